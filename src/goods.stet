@@ -1,0 +1,55 @@
+// The quantities, values and names that declarations, recipes and stock have in common.
+
+// The largest quantity and value are the ones that fill a declaration's 15 columns.
+pub type Thousandths = Decimal(3)
+pub type Quantity = Thousandths where 0 <= it <= 99_999_999_999.999
+pub type Dirhams = Decimal(2)
+pub type Value = Dirhams where 0 <= it <= 999_999_999_999.99
+
+pub type ItemNumber = Int where 1 <= it <= 9999
+
+// Goods can stand in for each other only if both the product and the origin are the same.
+pub data Goods { product: Text, origin: Text }
+
+pub Goods is Shown {
+  fn text(self) -> Text { "{@product} from {@origin}" }
+}
+
+// Names an item of an incoming declaration.
+pub data LineName { declaration: Text, item: ItemNumber }
+
+pub LineName is Shown {
+  fn text(self) -> Text { "{@declaration} item {@item}" }
+}
+
+// A code, such as a product's or a unit's, is one word of printable ASCII.
+pub fn is_code(word: [u8]) -> Bool { not word.is_empty() and word.all(byte => byte is '!'..='~') }
+
+pub fn is_origin(word: [u8]) -> Bool { word.size == 2 and word.all(byte => byte is 'A'..='Z') }
+
+// Decimal.read also takes signs and exponents, which on a declaration could only be slips.
+fn is_plain_number(text: Str) -> Bool { text.bytes.all(byte => byte is '0'..='9' | '.') }
+
+// Returns none for zero too, since no line or recipe is for nothing.
+pub fn parse_quantity(text: Str) -> Quantity? {
+  if not is_plain_number(text) { return none }
+  number = try Thousandths.read(text)
+  if number == 0 { none } else { Quantity.of(number) }
+}
+
+pub fn parse_value(text: Str) -> Value? {
+  if not is_plain_number(text) { return none }
+  Value.of(try Dirhams.read(text))
+}
+
+pub fn quantity_text(quantity: Thousandths) -> Text { quantity.text().without_trailing_zeros() }
+
+test "numbers are read exactly, or not at all" {
+  expect parse_quantity("12.5") == 12.5 and parse_quantity("0012") == 12
+  expect parse_quantity("99999999999.999") == 99_999_999_999.999
+  expect parse_quantity(each("", ".", "0", "-1", "1e3", "1,000", "1.0005", "100000000000")) is none
+  expect parse_value("0") == 0 and parse_value("19.99") == 19.99
+  expect parse_value(each("", "+1", "1.005", "1.2.3", "1000000000000")) is none
+}
+
+expect quantity_text(120) == "120" and quantity_text(0.25) == "0.25" and quantity_text(0) == "0"
