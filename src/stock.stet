@@ -10,11 +10,14 @@ pub data IncomingLine { name: LineName, date: time.Date, goods: Goods, unit: Tex
 // What an outgoing item takes from one incoming line, which is given by its position in the stock.
 pub data WriteOff { item: ItemNumber, line: Size, amount: Amount }
 
+// Goods that an outgoing item has to account for.
+pub data Need { goods: Goods, quantity: Quantity, unit: Text }
+
 pub data Completed { declaration: Declaration, write_offs: List<WriteOff> }
 
 // Why a write-off can't be made.
 pub data Misfit { line: Size, reason: MisfitReason }
-pub type MisfitReason = not_arrived | overdrawn
+pub type MisfitReason = not_arrived | overdrawn | other_goods | other_unit
 
 pub spec fn quantity_taken(write_offs: [WriteOff], line: Int) -> Int {
   write_offs.sum(each => if each.line == line { each.amount.quantity.units } else { 0 })
@@ -24,18 +27,53 @@ pub spec fn value_taken(write_offs: [WriteOff], line: Int) -> Int {
   write_offs.sum(each => if each.line == line { each.amount.value.units } else { 0 })
 }
 
+pub spec fn total_quantity(write_offs: [WriteOff]) -> Int {
+  write_offs.sum(each => each.amount.quantity.units)
+}
+
 pub spec fn have_arrived(lines: [IncomingLine], write_offs: [WriteOff], date: time.Date) -> Bool {
   every write_off in write_offs {
     write_off.line < lines.size and lines[write_off.line].date <= date
   }
 }
 
+spec fn is_oldest_first(lines: [IncomingLine]) -> Bool {
+  every later in 0..lines.size {
+    every at in 0..later { lines[at].date <= lines[later].date }
+  }
+}
+
+// Says that `next` is the first line from `start` on that holds these goods, or else the end.
+spec fn is_first_from(lines: [IncomingLine], goods: Goods, start: Int, next: Int) -> Bool {
+  0 <= start <= next <= lines.size
+    and (next == lines.size or lines[next].goods == goods)
+    and every at in start..next { lines[at].goods != goods }
+}
+
+spec fn links_alike(lines: [IncomingLine], next_alike: [Size]) -> Bool {
+  next_alike.size == lines.size
+    and every at, line in lines { is_first_from(lines, line.goods, at + 1, next_alike[at]) }
+}
+
+spec fn skips_only_empty(lines: [IncomingLine], left: [Amount], oldest: Map<Goods, Size>) -> Bool {
+  left.size == lines.size
+    and (every goods, at in oldest { at < lines.size and lines[at].goods == goods })
+    and every at, line in lines {
+      left[at].quantity == 0 or (oldest.get(line.goods) else lines.size) <= at
+    }
+}
+
 pub type Stock {
   pub readonly lines: List<IncomingLine>,
   pub readonly left: List<Amount>,
   pub readonly completed: List<Completed>,
+  next_alike: List<Size>,    // For each line, the next one with the same goods, or `lines.size`.
+  oldest: Map<Goods, Size>,  // Where to start looking, so that used-up lines aren't visited again.
 }
   claim @left.size == @lines.size
+  claim is_oldest_first(@lines)
+  claim links_alike(@lines, @next_alike)
+  claim skips_only_empty(@lines, @left, @oldest)
 
   // What was taken plus what's left is exactly what came in.
   claim every at, line in @lines {
@@ -54,11 +92,29 @@ pub type Stock {
   }
   claim every done in @completed { have_arrived(@lines, done.write_offs, done.declaration.date) }
 
+// Lines of the same day keep their order.
 pub fn Stock.new(take lines: List<IncomingLine>) -> Stock {
-  claim result.lines == old lines and result.completed.is_empty()
+  claim is_permutation(result.lines, old lines) and result.completed.is_empty()
+
+  lines.sort_by(line => line.date)
+  var next_alike = List<Size>.filled(lines.size, 0), oldest = Map<Goods, Size>()
+  for at in reverse 0..lines.size {
+    invariant next_alike.size == lines.size
+    invariant every goods, first in oldest {
+      first < lines.size and is_first_from(lines, goods, at, first)
+    }
+
+    invariant every later in at..lines.size { oldest.has(lines[later].goods) }
+    invariant every later in at..lines.size {
+      is_first_from(lines, lines[later].goods, later + 1, next_alike[later])
+    }
+
+    next_alike[at] = oldest.get(lines[at].goods) else lines.size
+    oldest[lines[at].goods] = at
+  }
 
   left = lines.map(line => line.brought)
-  Stock { lines, left, completed: [] }
+  Stock { lines, left, completed: [], next_alike, oldest }
 }
 
 // Makes all of a declaration's write-offs, or fails and makes none. Nothing else changes the stock.
@@ -82,6 +138,32 @@ pub fn Stock.complete(edit self, take declaration: Declaration, take write_offs:
   changed = take draft.changed
   overwrite(edit @left, changed)
   @completed.push(Completed { declaration, write_offs })
+  for line, _ in changed {
+    invariant skips_only_empty(@lines, @left, @oldest)
+
+    skip_empty(edit @oldest, @lines[line].goods, @lines, @left, @next_alike)
+  }
+}
+
+fn skip_empty(
+  edit oldest: Map<Goods, Size>,
+  goods: Goods,
+  lines: [IncomingLine],
+  left: [Amount],
+  next_alike: [Size],
+) {
+  proved require links_alike(lines, next_alike) and skips_only_empty(lines, left, oldest)
+  claim skips_only_empty(lines, left, oldest)
+
+  var line = oldest.get(goods) else return
+  while left[line].quantity == 0 and next_alike[line] < lines.size {
+    invariant line < lines.size and lines[line].goods == goods
+    invariant every at in 0..line { lines[at].goods != goods or left[at].quantity == 0 }
+
+    line = next_alike[line]
+  }
+
+  oldest[goods] = line
 }
 
 fn overwrite(edit left: List<Amount>, changed: Map<Size, Amount>) {
@@ -142,4 +224,116 @@ fn Draft.add(edit self, write_off: WriteOff) {
     else fail Misfit { line, reason: :overdrawn }
   @changed[line] = Amount { quantity, value }
   @write_offs.push(write_off)
+}
+
+// Returns the part of a line's value that goes with this much of it, to the nearest fils.
+pub fn IncomingLine.value_of(self, quantity: Quantity) -> Value {
+  require quantity <= @brought.quantity
+  claim if quantity == 0 { result == 0 }
+  claim -@brought.quantity.units
+    <= 2 * (result.units * @brought.quantity.units - @brought.value.units * quantity.units)
+    <= @brought.quantity.units
+
+  if quantity == 0 { return 0 }
+  @brought.value.mul_div(quantity.units, @brought.quantity.units, :half_down) else never
+}
+
+// Writes off all that's needed from the one line, or fails.
+pub fn Draft.take_from(edit self, item: ItemNumber, need: Need, line: Size) {
+  require line < @stock.lines.size
+  claim identical(@stock, old @stock) and @date == old @date
+  claim succeeds
+    == (@stock.lines[line].goods == need.goods
+      and @stock.lines[line].unit == need.unit
+      and @stock.lines[line].date <= @date
+      and need.quantity <= (old self).left(line).quantity)
+  claim if succeeds {
+    @write_offs.last() is some(added)
+      and @write_offs == old @write_offs + [added]
+      and added.item == item
+      and added.line == line
+      and added.amount.quantity == need.quantity
+  }
+
+  claim if succeeds {
+    @left(line).value
+      == min((old self).left(line).value, @stock.lines[line].value_of(@left(line).quantity))
+  }
+
+  source = @stock.lines[line]
+  if source.goods != need.goods { fail Misfit { line, reason: :other_goods } }
+  if source.unit != need.unit { fail Misfit { line, reason: :other_unit } }
+  if source.date > @date { fail Misfit { line, reason: :not_arrived } }
+  left = @left(line)
+  staying = Quantity.of(left.quantity - need.quantity) else fail Misfit { line, reason: :overdrawn }
+
+  // It's the value that stays which is rounded, so roundings don't build up, and the last of the
+  // goods take the last of the value.
+  value = left.value - min(left.value, source.value_of(staying))
+  @add(WriteOff { item, line, amount: Amount { quantity: need.quantity, value } })
+}
+
+// Says that every line of these goods before the position `end` is used up.
+pub spec fn Draft.is_used_up(self, goods: Goods, end: Int) -> Bool {
+  every at, line in @stock.lines {
+    if at < end and line.goods == goods { @left(at).quantity == 0 }
+  }
+}
+
+// Writes off as much of what's needed as has arrived, oldest first, and returns how much is
+// missing. It fails at a line in another unit, since going past it would leave older goods in
+// stock.
+pub fn Draft.take_oldest(edit self, item: ItemNumber, need: Need) -> Quantity {
+  claim identical(@stock, old @stock) and @date == old @date
+  claim if succeeds { @write_offs.size >= old @write_offs.size }
+  claim if succeeds { @write_offs[..old @write_offs.size] == old @write_offs }
+  claim if succeeds {
+    total_quantity(@write_offs) + result.units
+      == total_quantity(old @write_offs) + need.quantity.units
+  }
+
+  // It takes the same goods, and none while an older line has some left.
+  claim if succeeds {
+    every at in old @write_offs.size..@write_offs.size {
+      @write_offs[at].item == item
+        and @stock.lines[@write_offs[at].line].goods == need.goods
+        and @stock.lines[@write_offs[at].line].unit == need.unit
+        and @is_used_up(need.goods, @write_offs[at].line)
+    }
+  }
+
+  // Nothing is called missing while some of it is in stock.
+  claim if succeeds and result > 0 {
+    every at, line in @stock.lines {
+      if line.goods == need.goods and line.date <= @date { @left(at).quantity == 0 }
+    }
+  }
+
+  claim if fails {
+    @stock.lines.any(line => line.goods == need.goods and line.unit != need.unit)
+  }
+
+  var missing = need.quantity, line = @stock.oldest.get(need.goods) else @stock.lines.size
+  while missing > 0 and line < @stock.lines.size and @stock.lines[line].date <= @date {
+    invariant identical(@stock, old @stock) and @date == old @date
+    invariant line >= @stock.lines.size or @stock.lines[line].goods == need.goods
+    invariant missing == 0 or @is_used_up(need.goods, line)
+    invariant @write_offs.size >= old @write_offs.size
+    invariant @write_offs[..old @write_offs.size] == old @write_offs
+    invariant total_quantity(@write_offs) + missing.units
+      == total_quantity(old @write_offs) + need.quantity.units
+    invariant every at in old @write_offs.size..@write_offs.size {
+      @write_offs[at].item == item
+        and @stock.lines[@write_offs[at].line].goods == need.goods
+        and @stock.lines[@write_offs[at].line].unit == need.unit
+        and @is_used_up(need.goods, @write_offs[at].line)
+    }
+
+    quantity = min(missing, @left(line).quantity)
+    if quantity > 0 { @take_from(item, Need { ..need, quantity }, line) }
+    missing -= quantity
+    line = @stock.next_alike[line]
+  }
+
+  missing
 }

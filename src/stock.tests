@@ -39,3 +39,44 @@ test "one write-off that doesn't fit stops them all" {
   ]) fails Misfit { line: 0, reason: :overdrawn }
   expect stock.left == stock.lines.map(line => line.brought) and stock.completed.is_empty()
 }
+
+fn boxes(quantity: Quantity) -> Need {
+  Need { goods: Goods { product: "TEA", origin: "IN" }, quantity, unit: "BOX" }
+}
+
+test "the oldest line of the same goods goes first, whatever order they were given in" {
+  ceylon = IncomingLine { ..tea("LK", 2, 9, 90), goods: Goods { product: "TEA", origin: "LK" } }
+  stock = Stock.new([tea("late", 9, 5, 50), tea("B", 3, 4, 60), ceylon, tea("A", 1, 10, 100)])
+  expect stock.lines.map(line => line.name.declaration) == ["A", "LK", "B", "late"]
+  var draft = Draft.new(stock, day(8))
+  expect draft.take_oldest(1, boxes(11)) == 0
+  expect draft.take_oldest(1, boxes(5)) == 2
+  expect draft.write_offs == [write_off(0, 10, 100), write_off(2, 1, 15), write_off(2, 3, 45)]
+}
+
+test "a later declaration starts where the one before stopped" {
+  var stock = Stock.new([tea("A", 1, 10, 100), tea("B", 1, 4, 60), tea("C", 1, 1, 7)])
+  stock.complete(leaving_on(2), [write_off(0, 10, 100), write_off(2, 1, 7)])
+  var draft = Draft.new(stock, day(2))
+  expect draft.take_oldest(1, boxes(5)) == 1 and draft.write_offs == [write_off(1, 4, 60)]
+}
+
+test "an older line in another unit isn't passed over" {
+  stock = Stock.new([IncomingLine { ..tea("A", 1, 10, 100), unit: "KG" }, tea("B", 2, 4, 60)])
+  var draft = Draft.new(stock, day(2))
+  expect draft.take_oldest(1, boxes(1)) fails Misfit { line: 0, reason: :other_unit }
+}
+
+test "a value that doesn't divide is shared to the fils" {
+  stock = Stock.new([tea("A", 1, 3, 100)])
+  var draft = Draft.new(stock, day(1))
+  for _ in 0..3 { draft.take_from(1, boxes(1), 0) }
+  expect draft.write_offs.map(each => each.amount.value) == [33.33, 33.34, 33.33]
+}
+
+test "the largest quantity and value don't overflow" {
+  stock = Stock.new([tea("A", 1, 99_999_999_999.999, 999_999_999_999.99)])
+  var draft = Draft.new(stock, day(1))
+  draft.take_from(1, boxes(0.001), 0)
+  expect draft.left(0) == Amount { quantity: 99_999_999_999.998, value: 999_999_999_999.98 }
+}
