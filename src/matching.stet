@@ -1,0 +1,136 @@
+// Takes the outgoing declarations in date order, and completes or refuses each.
+import ./declarations { Declaration, Entry }
+import ./goods { LineName, Quantity, quantity_text }
+import ./stock { Amount, Draft, IncomingLine, Misfit, Need, Stock, WriteOff }
+
+pub data Refused { declaration: Declaration, reasons: List<Text> }
+pub data Outcome { stock: Stock, refused: List<Refused> }
+
+// The declarations contradict each other, so no result could be trusted.
+pub data Conflict { reason: Text }
+
+// Why an outgoing item can't be covered.
+type Gap { reason: Text }
+
+// Where each incoming line is in the stock.
+type Positions = Map<LineName, Size>
+
+pub fn match_all(take declarations: List<Declaration>) -> Outcome {
+  check_they_belong_together(declarations)
+
+  // The number breaks ties, so that the order of the files makes no difference.
+  declarations.sort_by(declaration => (declaration.date, declaration.number[..]))
+  var stock = Stock.new(incoming_lines(declarations)), refused = List<Refused>()
+  var positions = Map<LineName, Size>()
+  for at, line in stock.lines { positions[line.name] = at }
+  for declaration in take declarations {
+    if declaration.direction is :incoming { continue }
+    if settle(edit stock, positions, declaration) is some(refusal) { refused.push(refusal) }
+  }
+
+  Outcome { stock, refused }
+}
+
+fn check_they_belong_together(declarations: [Declaration]) {
+  var numbers = Set<Text>()
+  for declaration in declarations {
+    if numbers.has(declaration.number) {
+      fail Conflict { reason: "declaration {declaration.number} is given twice" }
+    }
+
+    numbers.add(declaration.number)
+    first = declarations[0]
+    if declaration.trader != first.trader {
+      fail Conflict {
+        reason: "declaration {declaration.number} is for trader {declaration.trader}, "
+          + "but {first.number} is for {first.trader}",
+      }
+    }
+  }
+}
+
+fn incoming_lines(declarations: [Declaration]) -> List<IncomingLine> {
+  var lines = List<IncomingLine>()
+  for declaration in declarations {
+    if declaration.direction is :outgoing { continue }
+    for item in declaration.items { lines.push(incoming_line(declaration, item.entry)) }
+  }
+
+  lines
+}
+
+fn incoming_line(declaration: Declaration, entry: Entry) -> IncomingLine {
+  name = LineName { declaration: declaration.number, item: entry.number }
+  value = entry.value else panic("an incoming item isn't read without a value")
+  brought = Amount { quantity: entry.quantity, value }
+  IncomingLine { name, date: declaration.date, goods: entry.goods, unit: entry.unit, brought }
+}
+
+// Completes the declaration, or says why it can't.
+fn settle(edit stock: Stock, positions: Positions, take declaration: Declaration) -> Refused? {
+  // A declaration that's refused uses no stock.
+  claim if result is not none { identical(stock, old stock) }
+  claim if result is none { stock.completed.size == old stock.completed.size + 1 }
+
+  match take plan(stock, positions, declaration) {
+    :uncovered(reasons) => Refused { declaration, reasons }
+    :covered(write_offs) => {
+      stock.complete(declaration, write_offs) catch _ {
+        panic("a draft's write-offs fit its stock")
+      }
+
+      none
+    }
+  }
+}
+
+type Plan = covered(List<WriteOff>) | uncovered(List<Text>)
+
+fn plan(stock: Stock, positions: Positions, declaration: Declaration) -> Plan {
+  var draft = Draft.new(stock, declaration.date), reasons = List<Text>()
+
+  // Items that name a line go first, or another item could empty it when others would have done.
+  for is_named in [true, false] {
+    for item in declaration.items {
+      if (item.entry.source is not none) != is_named { continue }
+      cover(edit draft, positions, item.entry) catch gap {
+        reasons.push("item {item.entry.number}: {gap.reason}")
+      }
+    }
+  }
+
+  if reasons.is_empty() { :covered(draft.write_offs) } else { :uncovered(reasons) }
+}
+
+fn cover(edit draft: Draft, positions: Positions, entry: Entry) {
+  need = Need { goods: entry.goods, quantity: entry.quantity, unit: entry.unit }
+  if entry.source is some(name) {
+    line = positions.get(name) else fail Gap { reason: "there is no incoming line {name}" }
+    draft.take_from(entry.number, need, line) catch misfit { fail explain(draft, need, misfit) }
+    return
+  }
+
+  missing = draft.take_oldest(entry.number, need) catch misfit { fail explain(draft, need, misfit) }
+  if missing > 0 { fail shortage(need, missing) }
+}
+
+fn shortage(need: Need, missing: Quantity) -> Gap {
+  Gap {
+    reason: "needs {quantity_text(need.quantity)} {need.unit} of {need.goods}, "
+      + "and is {quantity_text(missing)} {need.unit} short",
+  }
+}
+
+fn explain(draft: Draft, need: Need, misfit: Misfit) -> Gap {
+  line = draft.stock.lines[misfit.line]
+  left = draft.left(misfit.line)
+  reason = match misfit.reason {
+    :not_arrived => "{line.name} didn't arrive until {line.date}"
+    :other_goods => "{line.name} is {line.goods}, not {need.goods}"
+    :other_unit => "{line.name} is in {line.unit}, which no recipe converts to or from {need.unit}"
+    :overdrawn => "needs {quantity_text(need.quantity)} {need.unit} from {line.name}, "
+      + "which has {quantity_text(left.quantity)} {line.unit} left"
+  }
+
+  Gap { reason }
+}

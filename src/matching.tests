@@ -1,0 +1,93 @@
+import ./declarations
+import ./samples { header, incoming, item, outgoing }
+
+fn arrivals() -> Text {
+  incoming("IN-2", "2027-01-05", ["1 TEA IN 10 BOX 200", "2 MUG CN 6 PCS 30"])
+    + incoming("IN-1", "2027-01-02", ["1 TEA IN 10 BOX 100", "2 TEA LK 10 BOX 500"])
+}
+
+// Lists the write-offs, and then the refusals.
+fn results(text: Str) -> List<Text> {
+  outcome = match_all(declarations.parse(text))
+  var lines = List<Text>()
+  for done in outcome.stock.completed {
+    for each in done.write_offs {
+      source = outcome.stock.lines[each.line]
+      amount = "{quantity_text(each.amount.quantity)} {source.unit} {each.amount.value}"
+      lines.push("{done.declaration.number}/{each.item}: {amount} from {source.name}")
+    }
+  }
+
+  for refused in outcome.refused {
+    for reason in refused.reasons { lines.push("{refused.declaration.number} {reason}") }
+  }
+
+  lines
+}
+
+fn results_of(date: Str, items: [Text]) -> List<Text> {
+  results(arrivals() + outgoing("OUT", date, items))
+}
+
+test "an item takes the same product and origin, oldest first" {
+  expect results_of("2027-01-05", ["1 TEA IN 12 BOX"])
+    == ["OUT/1: 10 BOX 100.00 from IN-1 item 1", "OUT/1: 2 BOX 40.00 from IN-2 item 1"]
+}
+
+test "goods can't leave before they arrive" {
+  expect results_of("2027-01-04", ["1 TEA IN 12 BOX"])
+    == ["OUT item 1: needs 12 BOX of TEA from IN, and is 2 BOX short"]
+}
+
+test "a named line is kept for the item that names it" {
+  expect results_of("2027-01-05", ["1 TEA IN 5 BOX", "2 TEA IN 10 BOX - IN-1 1"])
+    == ["OUT/2: 10 BOX 100.00 from IN-1 item 1", "OUT/1: 5 BOX 100.00 from IN-2 item 1"]
+}
+
+test "a named line has to cover the item by itself, and every item's gap is reported" {
+  items: List<Text> = [
+    "1 TEA IN 11 BOX - IN-1 1",
+    "2 TEA IN 1 BOX - IN-1 2",
+    "3 TEA IN 1 BOX - IN-2 1",
+    "4 TEA IN 1 BOX - IN-1 3",
+    "5 TEA IN 1 KG - IN-1 1",
+  ]
+  expect results_of("2027-01-04", items) == [
+    "OUT item 1: needs 11 BOX from IN-1 item 1, which has 10 BOX left",
+    "OUT item 2: IN-1 item 2 is TEA from LK, not TEA from IN",
+    "OUT item 3: IN-2 item 1 didn't arrive until 2027-01-05",
+    "OUT item 4: there is no incoming line IN-1 item 3",
+    "OUT item 5: IN-1 item 1 is in BOX, which no recipe converts to or from KG",
+  ]
+}
+
+test "a refused declaration leaves its stock for the next" {
+  first = outgoing("A", "2027-01-06", ["1 TEA IN 10 BOX", "2 MUG CN 7 PCS"])
+  second = outgoing("B", "2027-01-07", ["1 TEA IN 10 BOX"])
+  expect results(arrivals() + first + second) == [
+    "B/1: 10 BOX 100.00 from IN-1 item 1",
+    "A item 2: needs 7 PCS of MUG from CN, and is 1 PCS short",
+  ]
+}
+
+test "declarations go by date and then by number, not by where they are in the files" {
+  mugs = [("A", "2027-01-07"), ("C", "2027-01-06"), ("B", "2027-01-06")].map(
+    ((number, date)) => outgoing(number, date, ["1 MUG CN 6 PCS"])
+  )
+  expect results(mugs.join("") + arrivals()) == [
+    "B/1: 6 PCS 30.00 from IN-2 item 2",
+    "C item 1: needs 6 PCS of MUG from CN, and is 6 PCS short",
+    "A item 1: needs 6 PCS of MUG from CN, and is 6 PCS short",
+  ]
+}
+
+test "a declaration can't be counted twice, or for another trader" {
+  expect results(arrivals() + arrivals()) fails Conflict {
+    reason: "declaration IN-2 is given twice",
+  }
+
+  stranger = header("X", "OUT", "2027-01-06").replace("AE-1001", "AE-2") + item("1 MUG CN 1 PCS")
+  expect results(arrivals() + stranger) fails Conflict {
+    reason: "declaration X is for trader AE-2, but IN-2 is for AE-1001",
+  }
+}
