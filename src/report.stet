@@ -1,0 +1,52 @@
+// Writes declarations back in the layout that they came in.
+import ./declarations { Declaration, Field }
+import ./goods { ItemNumber, quantity_text }
+import ./matching { Refused }
+import ./stock { IncomingLine, Stock, WriteOff }
+
+// Each item is followed by a W line for each incoming line that it's written off against.
+pub fn completed(stock: Stock) -> Text {
+  var out = ""
+  for done in stock.completed {
+    by_item = done.write_offs.group_by(write_off => write_off.item)
+    add_declaration(edit out, done.declaration, number => {
+      write_offs =
+        by_item.get(number) else panic("every item of a completed declaration is covered")
+      write_offs.map(write_off => write_off_line(write_off, stock.lines[write_off.line])).join("")
+    })
+  }
+
+  out
+}
+
+// The reasons are comments, so the file can be corrected and given again.
+pub fn refused(refusals: [Refused]) -> Text {
+  var out = ""
+  for refusal in refusals {
+    for reason in refusal.reasons { out.add("# {reason}\n") }
+    add_declaration(edit out, refusal.declaration, _ => "")
+  }
+
+  out
+}
+
+fn add_declaration(edit out: Text, declaration: Declaration, after_item: fn(ItemNumber) -> Text) {
+  out.add("{declaration.header}\n")
+  for item in declaration.items { out.add("{item.text}\n{after_item(item.entry.number)}") }
+  for container in declaration.containers { out.add("{container}\n") }
+}
+
+fn write_off_line(write_off: WriteOff, source: IncomingLine) -> Text {
+  cells: List<Text> = [
+    "W",
+    "{write_off.item}".pad_start(Field.item.width()),
+    source.goods.product.pad_end(Field.product.width()),
+    source.goods.origin,
+    quantity_text(write_off.amount.quantity).pad_start(Field.quantity.width()),
+    source.unit.pad_end(Field.unit.width()),
+    write_off.amount.value.text().pad_start(Field.value.width()),
+    source.name.declaration.pad_end(Field.source.width()),
+    "{source.name.item}".pad_start(Field.source_item.width()),
+  ]
+  cells.join(" ") + "\n"
+}
