@@ -8,6 +8,7 @@ import system
 import ./declarations { Declaration }
 import ./matching { Outcome }
 import ./report
+import ./statement
 
 // Writes off outgoing customs declarations against the incoming lines that they came from.
 data Options {
@@ -46,6 +47,7 @@ fn save(folder: Path, outcome: Outcome) {
   file_trees.save_tree_with(folder, options, (edit tree) => {
     tree.add_file("completed.txt", add => add(report.completed(outcome.stock)))
     tree.add_file("refused.txt", add => add(report.refused(outcome.refused)))
+    tree.add_file("statement.txt", add => add(statement.text(outcome.stock)))
   })
 }
 

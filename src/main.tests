@@ -32,6 +32,22 @@ const departure_completed = """
 
   """
 
+const remaining = """
+  WHAT SHOULD REMAIN
+
+  Product  Origin  Unit  Quantity  Value (AED)
+  MUG      CN      PCS          4        20.00
+  TEA      IN      BOX        7.5       150.00
+
+  BY INCOMING LINE
+
+  Declaration  Item  Arrived     Product  Origin  Unit  In  Out  Left  Value in  Value out  Value left
+  IN-1            1  2027-01-02  TEA      IN      BOX   10   10     0    100.00     100.00        0.00
+  IN-1            2  2027-01-02  MUG      CN      PCS    6    2     4     30.00      10.00       20.00
+  IN-2            1  2027-01-05  TEA      IN      BOX   10  2.5   7.5    200.00      50.00      150.00
+
+  """
+
 fn with_tool(scene: fn()) {
   scenarios.run(main, autostart: false, files: [("in", arrivals), ("out", departure)], scene)
 }
@@ -45,6 +61,7 @@ test "a declaration comes back with its write-offs" with scenarios {
     expect run_command("out in --out jan") == CommandResult { stdout: "1 completed, 0 refused\n" }
     expect read_file("jan/completed.txt") == departure_completed
     expect read_file("jan/refused.txt") == ""
+    expect read_file("jan/statement.txt") == remaining
   })
 }
 
@@ -65,6 +82,7 @@ test "a refused declaration is set aside, and can be given again" with scenarios
       == CommandResult { exit_code: 1, stdout: "refused OUT-2, {reason}\n1 completed, 1 refused\n" }
     expect read_file("jan/completed.txt") == departure_completed
     expect read_file("jan/refused.txt") == "# {reason}\n{mugs}"
+    expect read_file("jan/statement.txt") == remaining
 
     write_file("late", incoming("IN-3", "2027-01-07", ["1 MUG CN 1 PCS 5"]))
     expect run_command("in late out jan/refused.txt --out again")

@@ -1,0 +1,76 @@
+// The statement of what should remain: a total for each product and origin, then line by line.
+import unicode
+import ./stock { Stock }
+
+// In thousandths and fils. Many lines together can be more than a Decimal holds.
+type Total { quantity: i128 = 0, value: i128 = 0 }
+
+pub fn text(stock: Stock) -> Text {
+  "WHAT SHOULD REMAIN\n\n{totals_table(stock)}\nBY INCOMING LINE\n\n{lines_table(stock)}"
+}
+
+fn totals_table(stock: Stock) -> Text {
+  var totals = Map<(Text, Text, Text), Total>()
+  for at, line in stock.lines {
+    edit total = totals.get_or_insert((line.goods.product, line.goods.origin, line.unit), Total {})
+    total.quantity += stock.left[at].quantity.units
+    total.value += stock.left[at].value.units
+  }
+
+  var rows: List<List<Text>> = [["Product", "Origin", "Unit", "Quantity", "Value (AED)"]]
+  for entry in totals.entry_list().sorted_by(entry => entry.key) {
+    (product, origin, unit) = entry.key
+    rows.push([product, origin, unit, quantity(entry.value.quantity), value(entry.value.value)])
+  }
+
+  unicode.format_table(rows, [:left, :left, :left, :right, :right])
+}
+
+fn lines_table(stock: Stock) -> Text {
+  var rows: List<List<Text>> = [
+    ["Declaration", "Item", "Arrived", "Product", "Origin", "Unit"]
+      + ["In", "Out", "Left", "Value in", "Value out", "Value left"],
+  ]
+  for at, line in stock.lines {
+    (brought, left) = (line.brought, stock.left[at])
+    rows.push([
+      line.name.declaration,
+      "{line.name.item}",
+      "{line.date}",
+      line.goods.product,
+      line.goods.origin,
+      line.unit,
+      quantity(brought.quantity.units),
+      quantity(brought.quantity.units - left.quantity.units),
+      quantity(left.quantity.units),
+      value(brought.value.units),
+      value(brought.value.units - left.value.units),
+      value(left.value.units),
+    ])
+  }
+
+  unicode.format_table(rows, [
+    :left,
+    :right,
+    :left,
+    :left,
+    :left,
+    :left,
+    :right,
+    :right,
+    :right,
+    :right,
+    :right,
+    :right,
+  ])
+}
+
+fn quantity(thousandths: i128) -> Text {
+  "{thousandths / 1000}.{Int(thousandths % 1000).zero_pad(3)}".without_trailing_zeros()
+    .with_commas()
+}
+
+fn value(fils: i128) -> Text { "{fils / 100}.{Int(fils % 100).zero_pad(2)}".with_commas() }
+
+expect quantity(0) == "0" and quantity(1_200_050) == "1,200.05" and quantity(100_000) == "100"
+expect value(5) == "0.05" and value(10_000_000_000_000_000_000) == "100,000,000,000,000,000.00"
