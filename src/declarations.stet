@@ -1,6 +1,6 @@
 // Reads the fixed-width declarations. README.md has the layout.
 import time
-import ./goods { Goods, ItemNumber, LineName, Quantity, Value }
+import ./goods { Goods, ItemNumber, LineName, Need, Quantity, Value }
 
 pub type Direction = incoming | outgoing
 
@@ -27,6 +27,8 @@ pub data Entry {
   value: Value?,
   source: LineName?,
 }
+
+pub fn Entry.need(self) -> Need { Need { goods: @goods, quantity: @quantity, unit: @unit } }
 
 pub data BadLine { line: Int, reason: Text }
 
@@ -112,7 +114,7 @@ fn parse_entry(line: Str) -> Entry {
   origin = Field.origin.cut_from(line)
   if not goods.is_origin(origin) { fail Field.origin.mistake("must be two capital letters") }
   quantity = goods.parse_quantity(Field.quantity.digits(line))
-    else fail Field.quantity.mistake("must be from 0.001 to 99999999999.999, to three decimals")
+    else fail Field.quantity.mistake(goods.quantity_rule)
   unit = Field.unit.code(line)
   Entry {
     number,

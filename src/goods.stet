@@ -15,6 +15,12 @@ pub Goods is Shown {
   fn text(self) -> Text { "{@product} from {@origin}" }
 }
 
+// A quantity of goods that has to be accounted for.
+pub data Need { goods: Goods, quantity: Quantity, unit: Text }
+
+// Why a need can't be converted or covered.
+pub data Gap { reason: Text }
+
 // Names an item of an incoming declaration.
 pub data LineName { declaration: Text, item: ItemNumber }
 
@@ -29,6 +35,8 @@ pub fn is_origin(word: [u8]) -> Bool { word.size == 2 and word.all(byte => byte 
 
 // Decimal.read also takes signs and exponents, which on a declaration could only be slips.
 fn is_plain_number(text: Str) -> Bool { text.bytes.all(byte => byte is '0'..='9' | '.') }
+
+pub const quantity_rule = "must be from 0.001 to 99999999999.999, to three decimals"
 
 // Returns none for zero too, since no line or recipe is for nothing.
 pub fn parse_quantity(text: Str) -> Quantity? {

@@ -1,4 +1,4 @@
-// freezone FILE... --out FOLDER
+// freezone FILE... [--recipes FILE] --out FOLDER
 //
 // The only module that touches files. It reads the input, and saves the results as one new folder.
 import cli
@@ -7,18 +7,22 @@ import io
 import system
 import ./declarations { Declaration }
 import ./matching { Outcome }
+import ./recipes { Recipes }
 import ./report
 import ./statement
 
 // Writes off outgoing customs declarations against the incoming lines that they came from.
 data Options {
-  files: Files,   // incoming and outgoing declarations, in any order
-  out: cli.File,  // a new folder for the results
+  files: Files,        // incoming and outgoing declarations, in any order
+  recipes: cli.File?,  // the trader's packing recipes
+  out: cli.File,       // a new folder for the results
 }
 
 type Files = List<cli.File> where it.size > 0, "name at least one file of declarations"
 
-Options is cli.Cli { files as "FILE", out as "-o --out FOLDER" }
+Options is cli.Cli {
+  files as "FILE", recipes as "-r --recipes FILE", out as "-o --out FOLDER"
+}
 
 type Failure = bad_input(Text) | not_saved(Text)
 
@@ -41,6 +45,12 @@ fn read_declarations(files: [cli.File]) -> List<Declaration> {
   all
 }
 
+fn read_recipes(named: cli.File?) -> Recipes {
+  file = named else return Recipes.new()
+  text = read_text(file)
+  recipes.parse(text) catch e { fail Failure.bad_input("{file.text()}:{e.line}: {e.reason}") }
+}
+
 // The folder appears whole or not at all, and never replaces an earlier run's record.
 fn save(folder: Path, outcome: Outcome) {
   options = system.TreeOptions { max_total_bytes: Size.largest(), mode: 0o666 }
@@ -53,7 +63,8 @@ fn save(folder: Path, outcome: Outcome) {
 
 fn run(options: Options) -> u8 {
   given = read_declarations(options.files)
-  outcome = matching.match_all(given) catch e { fail Failure.bad_input(e.reason) }
+  packing = read_recipes(options.recipes)
+  outcome = matching.match_all(given, packing) catch e { fail Failure.bad_input(e.reason) }
   save(options.out.path(), outcome) catch e {
     fail Failure.not_saved("couldn't save {options.out.text()}: {e}")
   }

@@ -119,3 +119,13 @@ test "whatever fails, the results are all there or not at all" with scenarios {
 test "two runs into one folder don't mix their results" with scenarios {
   with_tool(() => check_concurrent("in out --out jan", "in --out jan", busy: ["in progress"]))
 }
+
+test "recipes are read from their own file" with scenarios {
+  with_tool(() => {
+    write_file("packs", "pack TEA CTN = 20 BOX\n")
+    write_file("cartons", outgoing("OUT-2", "2027-01-07", ["1 TEA IN 1 CTN"]))
+    expect run_command("in cartons --recipes packs --out jan").stdout == "1 completed, 0 refused\n"
+    write_file("packs", "pack TEA CTN = 1 CTN\n")
+    expect run_command("in -r packs --out feb") == stopped(2, "packs:1: CTN of TEA holds itself")
+  })
+}

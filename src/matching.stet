@@ -1,31 +1,29 @@
 // Takes the outgoing declarations in date order, and completes or refuses each.
 import ./declarations { Declaration, Entry }
-import ./goods { LineName, Quantity, quantity_text }
-import ./stock { Amount, Draft, IncomingLine, Misfit, Need, Stock, WriteOff }
+import ./goods { Gap, LineName, Need, Quantity, quantity_text }
+import ./recipes { Recipes }
+import ./stock { Amount, Draft, IncomingLine, Misfit, Stock, WriteOff }
 
 pub data Refused { declaration: Declaration, reasons: List<Text> }
 pub data Outcome { stock: Stock, refused: List<Refused> }
 
-// The declarations contradict each other, so no result could be trusted.
+// The declarations contradict each other or the recipes, so no result could be trusted.
 pub data Conflict { reason: Text }
 
-// Why an outgoing item can't be covered.
-type Gap { reason: Text }
+// What a declaration's words refer to: the recipes, and where each named line is in the stock.
+type References { recipes: read Recipes, positions: Map<LineName, Size> }
 
-// Where each incoming line is in the stock.
-type Positions = Map<LineName, Size>
-
-pub fn match_all(take declarations: List<Declaration>) -> Outcome {
+pub fn match_all(take declarations: List<Declaration>, recipes: Recipes) -> Outcome {
   check_they_belong_together(declarations)
 
   // The number breaks ties, so that the order of the files makes no difference.
   declarations.sort_by(declaration => (declaration.date, declaration.number[..]))
-  var stock = Stock.new(incoming_lines(declarations)), refused = List<Refused>()
-  var positions = Map<LineName, Size>()
-  for at, line in stock.lines { positions[line.name] = at }
+  var stock = Stock.new(incoming_lines(declarations, recipes)), refused = List<Refused>()
+  var references = References { recipes, positions: Map() }
+  for at, line in stock.lines { references.positions[line.name] = at }
   for declaration in take declarations {
     if declaration.direction is :incoming { continue }
-    if settle(edit stock, positions, declaration) is some(refusal) { refused.push(refusal) }
+    if settle(edit stock, references, declaration) is some(refusal) { refused.push(refusal) }
   }
 
   Outcome { stock, refused }
@@ -49,30 +47,31 @@ fn check_they_belong_together(declarations: [Declaration]) {
   }
 }
 
-fn incoming_lines(declarations: [Declaration]) -> List<IncomingLine> {
+fn incoming_lines(declarations: [Declaration], recipes: Recipes) -> List<IncomingLine> {
   var lines = List<IncomingLine>()
   for declaration in declarations {
     if declaration.direction is :outgoing { continue }
-    for item in declaration.items { lines.push(incoming_line(declaration, item.entry)) }
+    for item in declaration.items { lines.push(incoming_line(declaration, item.entry, recipes)) }
   }
 
   lines
 }
 
-fn incoming_line(declaration: Declaration, entry: Entry) -> IncomingLine {
+fn incoming_line(declaration: Declaration, entry: Entry, recipes: Recipes) -> IncomingLine {
   name = LineName { declaration: declaration.number, item: entry.number }
   value = entry.value else panic("an incoming item isn't read without a value")
-  brought = Amount { quantity: entry.quantity, value }
-  IncomingLine { name, date: declaration.date, goods: entry.goods, unit: entry.unit, brought }
+  unpacked = recipes.unpack(entry.need()) catch e { fail Conflict { reason: "{name}: {e.reason}" } }
+  brought = Amount { quantity: unpacked.quantity, value }
+  IncomingLine { name, date: declaration.date, goods: entry.goods, unit: unpacked.unit, brought }
 }
 
 // Completes the declaration, or says why it can't.
-fn settle(edit stock: Stock, positions: Positions, take declaration: Declaration) -> Refused? {
+fn settle(edit stock: Stock, references: References, take declaration: Declaration) -> Refused? {
   // A declaration that's refused uses no stock.
   claim if result is not none { identical(stock, old stock) }
   claim if result is none { stock.completed.size == old stock.completed.size + 1 }
 
-  match take plan(stock, positions, declaration) {
+  match take plan(stock, references, declaration) {
     :uncovered(reasons) => Refused { declaration, reasons }
     :covered(write_offs) => {
       stock.complete(declaration, write_offs) catch _ {
@@ -86,14 +85,14 @@ fn settle(edit stock: Stock, positions: Positions, take declaration: Declaration
 
 type Plan = covered(List<WriteOff>) | uncovered(List<Text>)
 
-fn plan(stock: Stock, positions: Positions, declaration: Declaration) -> Plan {
+fn plan(stock: Stock, references: References, declaration: Declaration) -> Plan {
   var draft = Draft.new(stock, declaration.date), reasons = List<Text>()
 
   // Items that name a line go first, or another item could empty it when others would have done.
   for is_named in [true, false] {
     for item in declaration.items {
       if (item.entry.source is not none) != is_named { continue }
-      cover(edit draft, positions, item.entry) catch gap {
+      cover(edit draft, references, item.entry) catch gap {
         reasons.push("item {item.entry.number}: {gap.reason}")
       }
     }
@@ -102,10 +101,11 @@ fn plan(stock: Stock, positions: Positions, declaration: Declaration) -> Plan {
   if reasons.is_empty() { :covered(draft.write_offs) } else { :uncovered(reasons) }
 }
 
-fn cover(edit draft: Draft, positions: Positions, entry: Entry) {
-  need = Need { goods: entry.goods, quantity: entry.quantity, unit: entry.unit }
+fn cover(edit draft: Draft, references: References, entry: Entry) {
+  need = references.recipes.unpack(entry.need())
   if entry.source is some(name) {
-    line = positions.get(name) else fail Gap { reason: "there is no incoming line {name}" }
+    line = references.positions.get(name)
+      else fail Gap { reason: "there is no incoming line {name}" }
     draft.take_from(entry.number, need, line) catch misfit { fail explain(draft, need, misfit) }
     return
   }

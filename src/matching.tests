@@ -7,8 +7,8 @@ fn arrivals() -> Text {
 }
 
 // Lists the write-offs, and then the refusals.
-fn results(text: Str) -> List<Text> {
-  outcome = match_all(declarations.parse(text))
+fn results(text: Str, packing: Str = "") -> List<Text> {
+  outcome = match_all(declarations.parse(text), recipes.parse(packing))
   var lines = List<Text>()
   for done in outcome.stock.completed {
     for each in done.write_offs {
@@ -89,5 +89,23 @@ test "a declaration can't be counted twice, or for another trader" {
   stranger = header("X", "OUT", "2027-01-06").replace("AE-1001", "AE-2") + item("1 MUG CN 1 PCS")
   expect results(arrivals() + stranger) fails Conflict {
     reason: "declaration X is for trader AE-2, but IN-2 is for AE-1001",
+  }
+}
+
+test "goods may leave in other packs than they came in" {
+  packs = "pack TEA CTN = 24 BOX\npack TEA TRAY = 5 BOX"
+  cartons = incoming("IN", "2027-01-02", ["1 TEA IN 1 CTN 100", "2 TEA IN 30 BOX 60"])
+  trays = outgoing("OUT", "2027-01-03", ["1 TEA IN 1 TRAY", "2 TEA IN 1 CTN - IN 2"])
+  expect results(cartons + trays, packs)
+    == ["OUT/2: 24 BOX 48.00 from IN item 2", "OUT/1: 5 BOX 20.83 from IN item 1"]
+}
+
+test "a quantity that doesn't convert exactly isn't rounded" {
+  pack = "pack TEA BOX = 0.25 KG"
+  fault = "0.001 BOX of TEA, at 0.25 KG each, has more than three decimals"
+  expect results(arrivals() + outgoing("OUT", "2027-01-03", ["1 TEA IN 0.001 BOX"]), pack)
+    == ["OUT item 1: {fault}"]
+  expect results(incoming("IN", "2027-01-03", ["1 TEA IN 0.001 BOX 1"]), pack) fails Conflict {
+    reason: "IN item 1: {fault}",
   }
 }

@@ -1,7 +1,7 @@
 // The stock account: what each incoming line brought in, what was written off, and what's left.
 import time
 import ./declarations { Declaration }
-import ./goods { Goods, ItemNumber, LineName, Quantity, Value }
+import ./goods { Goods, ItemNumber, LineName, Need, Quantity, Value }
 
 pub data Amount { quantity: Quantity, value: Value }
 
@@ -9,9 +9,6 @@ pub data IncomingLine { name: LineName, date: time.Date, goods: Goods, unit: Tex
 
 // What an outgoing item takes from one incoming line, which is given by its position in the stock.
 pub data WriteOff { item: ItemNumber, line: Size, amount: Amount }
-
-// Goods that an outgoing item has to account for.
-pub data Need { goods: Goods, quantity: Quantity, unit: Text }
 
 pub data Completed { declaration: Declaration, write_offs: List<WriteOff> }
 

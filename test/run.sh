@@ -19,7 +19,7 @@ expect_text() {
   grep -qF -- "$2" "$1" || { echo "expected '$2' in $1, but got: $(cat "$1")"; exit 1; }
 }
 
-expect_exit 1 "$PROGRAM" incoming.txt outgoing.txt --out january
+expect_exit 1 "$PROGRAM" incoming.txt outgoing.txt --recipes recipes.txt --out january
 expect_text out '1 completed, 1 refused'
 expect_text january/completed.txt \
   'W    1 TEA              IN              10 BOX             125.00 IN-0002             2'

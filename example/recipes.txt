@@ -1,0 +1,2 @@
+pack TEA CTN = 24 BOX
+pack MUG CTN = 6 PCS
