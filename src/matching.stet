@@ -1,6 +1,6 @@
 // Takes the outgoing declarations in date order, and completes or refuses each.
 import ./declarations { Declaration, Entry }
-import ./goods { Gap, LineName, Need, Quantity, quantity_text }
+import ./goods { Gap, LineName, Need, quantity_text }
 import ./recipes { Recipes }
 import ./stock { Amount, Draft, IncomingLine, Misfit, Stock, WriteOff }
 
@@ -110,15 +110,9 @@ fn cover(edit draft: Draft, references: References, entry: Entry) {
     return
   }
 
-  missing = draft.take_oldest(entry.number, need) catch misfit { fail explain(draft, need, misfit) }
-  if missing > 0 { fail shortage(need, missing) }
-}
-
-fn shortage(need: Need, missing: Quantity) -> Gap {
-  Gap {
-    reason: "needs {quantity_text(need.quantity)} {need.unit} of {need.goods}, "
-      + "and is {quantity_text(missing)} {need.unit} short",
-  }
+  references.recipes.trace(need, wanted => {
+    draft.take_oldest(entry.number, wanted) catch misfit { fail explain(draft, wanted, misfit) }
+  })
 }
 
 fn explain(draft: Draft, need: Need, misfit: Misfit) -> Gap {

@@ -109,3 +109,28 @@ test "a quantity that doesn't convert exactly isn't rounded" {
     reason: "IN item 1: {fault}",
   }
 }
+
+const gift = "kit GIFT SET = 2 BOX TEA IN + 1 PCS MUG CN"
+
+test "a kit is written off against its components, after any that came in ready-made" {
+  ready_made = incoming("IN-3", "2027-01-05", ["1 GIFT AE 1 SET 70"])
+  expect results(arrivals() + ready_made + outgoing("OUT", "2027-01-05", ["1 GIFT AE 7 SET"]), gift)
+    == [
+      "OUT/1: 1 SET 70.00 from IN-3 item 1",
+      "OUT/1: 10 BOX 100.00 from IN-1 item 1",
+      "OUT/1: 2 BOX 40.00 from IN-2 item 1",
+      "OUT/1: 6 PCS 30.00 from IN-2 item 2",
+    ]
+}
+
+test "a kit and a loose item can't both have the last mug" {
+  expect results(
+    arrivals() + outgoing("OUT", "2027-01-05", ["1 MUG CN 1 PCS", "2 GIFT AE 6 SET"]),
+    gift,
+  ) == ["OUT item 2: needs 6 PCS of MUG from CN, and is 1 PCS short"]
+}
+
+test "a kit that names a line has to have come in as that kit" {
+  expect results(arrivals() + outgoing("OUT", "2027-01-05", ["1 GIFT AE 1 SET - IN-1 1"]), gift)
+    == ["OUT item 1: IN-1 item 1 is TEA from IN, not GIFT from AE"]
+}

@@ -1,14 +1,20 @@
 // The trader's packing recipes, and the conversions that they allow.
 import graph
 import ./declarations { Field }
-import ./goods { Gap, Need, Quantity, Thousandths, quantity_text }
+import ./goods { Gap, Goods, Need, Quantity, Thousandths, quantity_text }
 
 // One of a product's units, such as a carton of tea.
 data Pack { product: Text, unit: Text }
 data Contents { quantity: Quantity, unit: Text, line: Int }
 
-// No pack holds itself, however indirectly: `parse` refuses that.
-pub type Recipes { packs: Map<Pack, Contents> = Map() }
+// With no origin, a component has the same one as its kit.
+data Component { product: Text, origin: Text?, per_kit: Contents }
+
+// A kit's level is higher than that of any of its components. Other products are at level 0.
+data Kit { unit: Text, components: List<Component>, line: Int, level: Int = 1 }
+
+// No pack or kit holds itself, however indirectly: `parse` refuses that.
+pub type Recipes { packs: Map<Pack, Contents> = Map(), kits: Map<Text, Kit> = Map() }
 
 pub data BadRecipe { line: Int, reason: Text }
 
@@ -22,6 +28,8 @@ pub fn parse(text: Str) -> Recipes {
   }
 
   recipes.check_packs()
+  recipes.check_kit_units()
+  recipes.set_levels()
   recipes
 }
 
@@ -39,8 +47,29 @@ fn Recipes.add(edit self, words: [Str], line: Int) {
 
       @packs[pack] = contents(quantity, inner_unit, line)
     }
+    ["kit", product, unit, "=", ..] => {
+      if @kits.has(product) {
+        fail BadRecipe { line, reason: "kit {product} is defined twice" }
+      }
+
+      components = words[4..].split_where(word => word == "+").map(part => component(part, line))
+      @kits[product] = Kit { unit, components, line }
+    }
+    ["kit", ..] => fail BadRecipe { line, reason: kit_form }
     else => fail BadRecipe { line, reason: "expected: pack PRODUCT UNIT = QUANTITY UNIT" }
   }
+}
+
+const kit_form = "expected: kit PRODUCT UNIT = QUANTITY UNIT PRODUCT [ORIGIN] + ..."
+
+fn component(words: [Str], line: Int) -> Component {
+  if words.size is not 3 | 4 { fail BadRecipe { line, reason: kit_form } }
+  origin = words.get(3)
+  if origin is some(code) and not goods.is_origin(code) {
+    fail BadRecipe { line, reason: "an origin must be two capital letters" }
+  }
+
+  Component { product: words[2], origin, per_kit: contents(words[0], words[1], line) }
 }
 
 fn contents(quantity_word: Str, unit: Str, line: Int) -> Contents {
@@ -66,6 +95,39 @@ fn Recipes.check_packs(self) {
   }
 }
 
+// Kits are traced after they're unpacked, so a recipe for an outer pack would never apply.
+fn Recipes.check_kit_units(self) {
+  for product, kit in @kits {
+    if @packs.has(Pack { product, unit: kit.unit }) {
+      fail BadRecipe {
+        line: kit.line,
+        reason: "{kit.unit} of {product} is a pack, so give the recipe for the unit inside it",
+      }
+    }
+  }
+}
+
+fn Recipes.set_levels(edit self) {
+  var edges = List<(Text, Text)>()
+  for product, kit in @kits {
+    for part in kit.components {
+      if @kits.has(part.product) { edges.push((product, part.product)) }
+    }
+  }
+
+  match graph.dependency_order(@kits.keys(), edges) {
+    :cycle(products) => {
+      fail BadRecipe { line: @kits[products[0]].line, reason: "kit {products[0]} contains itself" }
+    }
+    :sorted(products) => for product in products {
+      highest = @kits[product].components.map(part => @level(part.product)).max()
+      @kits[product].level = 1 + (highest else panic("a kit has at least one component"))
+    }
+  }
+}
+
+fn Recipes.level(self, product: Str) -> Int { @kits.get(product)?.level else 0 }
+
 // Converts to the innermost unit. Stock is counted in that one, since 5 boxes are no exact decimal
 // of a carton of 24.
 pub fn Recipes.unpack(self, take need: Need) -> Need {
@@ -77,6 +139,57 @@ pub fn Recipes.unpack(self, take need: Need) -> Need {
   }
 
   need
+}
+
+// Accounts for all of an unpacked need, or fails. `supply` gives what it has of some goods, and
+// returns how much is missing. What's missing of a kit is traced to its components.
+pub fn Recipes.trace(self, need: Need, supply: fn(Need) -> Quantity fails Gap) {
+  var pending = Map<(Goods, Text), Quantity>()
+  add_up(edit pending, need)
+
+  // Going down a level at a time asks for each component once, however many inner kits share it.
+  while pending.map(((goods, _), _) => @level(goods.product)).max() is some(level) {
+    batch = pending.filter_map(((goods, unit), quantity) => {
+      if @level(goods.product) == level { Need { goods, quantity, unit } } else { none }
+    })
+
+    pending.retain(((goods, _), _) => @level(goods.product) < level)
+    for wanted in batch {
+      missing = supply(wanted)
+      if missing == 0 { continue }
+      if level == 0 { fail shortage(wanted, missing) }
+      for part in @components(Need { ..wanted, quantity: missing }) { add_up(edit pending, part) }
+    }
+  }
+}
+
+fn Recipes.components(self, kits: Need) -> List<Need> {
+  kit = @kits[kits.goods.product]
+  if kit.unit != kits.unit {
+    fail Gap {
+      reason: "kit {kits.goods.product} is made by the {kit.unit}, "
+        + "which no recipe converts to or from {kits.unit}",
+    }
+  }
+
+  kit.components.map(part => @unpack(Need {
+    goods: Goods { product: part.product, origin: part.origin else kits.goods.origin },
+    quantity: multiply(kits, part.per_kit),
+    unit: part.per_kit.unit,
+  }))
+}
+
+fn add_up(edit pending: Map<(Goods, Text), Quantity>, need: Need) {
+  edit total = pending.get_or_insert((need.goods, need.unit), 0)
+  total = Quantity.of(total + need.quantity)
+    else fail Gap { reason: "the quantity of {need.goods} is too large" }
+}
+
+fn shortage(need: Need, missing: Quantity) -> Gap {
+  Gap {
+    reason: "needs {quantity_text(need.quantity)} {need.unit} of {need.goods}, "
+      + "and is {quantity_text(missing)} {need.unit} short",
+  }
 }
 
 fn multiply(need: Need, each_holds: Contents) -> Quantity {

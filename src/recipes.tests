@@ -1,5 +1,3 @@
-import ./goods { Goods }
-
 const packs = """
   # Recipes may come in any order.
   pack TEA BOX = 0.25 KG
@@ -45,4 +43,63 @@ test "a bad pack is reported with its line" {
   expect complaint(packs + "\npack TEA CTN = 12 BOX") == "6: CTN of TEA is defined twice"
   expect complaint("pack TEA BOX = 1 BOX") == "1: BOX of TEA holds itself"
   expect complaint(packs + "\npack TEA KG = 4 BOX").ends_with("of TEA holds itself")
+}
+
+const kits = """
+  kit HAMPER PCS = 2 SET GIFT + 1 CTN MUG CN
+  kit GIFT SET = 2 BOX TEA + 1 PCS MUG CN
+  """
+
+// Returns what a trace asks for, when the only kits in stock are this many GIFT sets.
+fn traced(recipes: Recipes, wanted: Need, ready_made: Quantity = 0) -> List<Need> {
+  var asked = List<Need>()
+  recipes.trace(wanted, next => {
+    asked.push(next)
+    if next.goods.product == "GIFT" { return next.quantity - min(next.quantity, ready_made) }
+    if recipes.kits.has(next.goods.product) { next.quantity } else { 0 }
+  })
+
+  asked
+}
+
+test "a kit is traced through inner kits and packs, and each component is asked for once" {
+  expect traced(parse(packs + "\n" + kits), need(3, "PCS", "HAMPER", "LK"), ready_made: 1) == [
+    need(3, "PCS", "HAMPER", "LK"),
+    need(6, "SET", "GIFT", "LK"),
+    need(23, "PCS", "MUG", "CN"),
+    need(2.5, "KG", "TEA", "LK"),
+  ]
+}
+
+test "kits that share inner kits don't multiply the work" {
+  var text = ""
+  for level in 0..60 {
+    for name in ["A", "B"] {
+      text.add("kit {name}{level} PCS = 0.5 PCS A{level + 1} + 0.5 PCS B{level + 1}\n")
+    }
+  }
+
+  expect traced(parse(text), need(2, "PCS", "A0")).last() == need(1, "PCS", "B60")
+}
+
+test "a kit that can't be traced exactly is refused" {
+  expect traced(parse(kits), need(1, "KG", "GIFT")) fails Gap {
+    reason: "kit GIFT is made by the SET, which no recipe converts to or from KG",
+  }
+
+  expect traced(
+    parse("kit K PCS = 1 PCS A + 1 PCS A"),
+    need(60_000_000_000, "PCS", "K"),
+  ) fails Gap { reason: "the quantity of A from IN is too large" }
+}
+
+test "a bad kit is reported with its line" {
+  bad_form = each("kit K", "kit K PCS =", "kit K PCS = 1 PCS A +", "kit K PCS = 1 PCS A 1 PCS B")
+  expect complaint(bad_form) == "1: {kit_form}"
+  expect complaint("kit K PCS = 1 PCS A China") == "1: an origin must be two capital letters"
+  expect complaint(kits + "\nkit GIFT SET = 1 PCS A") == "3: kit GIFT is defined twice"
+  expect complaint("kit K PCS = 1 PCS K") == "1: kit K contains itself"
+  expect complaint(kits + "\nkit MUG PCS = 1 PCS HAMPER").ends_with("contains itself")
+  expect complaint(kits + "\npack GIFT SET = 2 PCS")
+    == "2: SET of GIFT is a pack, so give the recipe for the unit inside it"
 }

@@ -23,7 +23,7 @@ expect_exit 1 "$PROGRAM" incoming.txt outgoing.txt --recipes recipes.txt --out j
 expect_text out '1 completed, 1 refused'
 expect_text january/completed.txt \
   'W    1 TEA              IN              10 BOX             125.00 IN-0002             2'
-expect_text january/refused.txt '# item 2: needs 300 PCS of MUG from CN, and is 20 PCS short'
+expect_text january/refused.txt '# item 2: needs 300 PCS of MUG from CN, and is 32 PCS short'
 
 expect_exit 3 "$PROGRAM" incoming.txt --out january
 expect_text err 'already exists'
