@@ -16,9 +16,12 @@ pub data Declaration {
   containers: List<Text> = [],
 }
 
-pub data Item { entry: Entry, text: Text }
+// Whether an earlier run has written it off.
+pub fn Declaration.is_completed(self) -> Bool { @items.any(item => not item.write_offs.is_empty()) }
 
-// The fields of an item line.
+pub data Item { entry: Entry, text: Text, write_offs: List<Entry> = [] }
+
+// The fields of an item line, or of a W line, which has the same columns.
 pub data Entry {
   number: ItemNumber,
   goods: Goods,
@@ -154,6 +157,19 @@ fn Declaration.add_item(edit self, line: Str) {
   @items.push(Item { entry, text: line })
 }
 
+fn Declaration.add_write_off(edit self, line: Str) {
+  if @direction is :incoming {
+    fail Mistake { reason: "an incoming declaration has no W lines" }
+  }
+
+  entry = parse_entry(line)
+  if entry.value is none { fail Field.value.mistake("is needed on a W line") }
+  if entry.source is none { fail Field.source.mistake("is needed on a W line") }
+  edit item = @items.last() else fail Mistake { reason: "a W line must follow its item" }
+  if item.entry.number != entry.number { fail Mistake { reason: "a W line must follow its item" } }
+  item.write_offs.push(entry)
+}
+
 fn Declaration.add_container(edit self, line: Str) {
   _ = Field.container.code(line)
   @containers.push(line)
@@ -165,8 +181,9 @@ fn add_line(edit declarations: List<Declaration>, line: Str) {
   edit current = declarations.last() else fail Mistake { reason: "a header line must come first" }
   match kind {
     "I" => current.add_item(line)
+    "W" => current.add_write_off(line)
     "C" => current.add_container(line)
-    else => fail Mistake { reason: "a line must begin with H, I, C or #" }
+    else => fail Mistake { reason: "a line must begin with H, I, W, C or #" }
   }
 }
 

@@ -1,4 +1,4 @@
-import ./samples { header, incoming, item, outgoing }
+import ./samples { header, incoming, item, outgoing, w_line }
 
 const sample = """
   # A comment, and then a blank line.
@@ -46,7 +46,7 @@ test "a file may be empty" { expect parse("").is_empty() }
 test "lines out of place are refused" {
   expect complaint(item("1 TEA IN 1 BOX")) == "1: a header line must come first"
   expect complaint("\n" + header("A", "IN", "2027-01-08")) == "2: this declaration has no items"
-  expect item_complaint("X 1") == "2: a line must begin with H, I, C or #"
+  expect item_complaint("X 1") == "2: a line must begin with H, I, W, C or #"
   expect complaint(outgoing("A", "2027-01-08", ["2 TEA IN 1 BOX", "2 TEA IN 1 BOX"]))
     == "3: the item number (columns 3-6) must be higher than the one before"
 }
@@ -80,4 +80,16 @@ test "a line that's shifted or cut short isn't misread" {
     == "2: column 43, after the quantity, must be blank"
   expect item_complaint(line[..line.size - 2])
     == "2: the value (columns 51-65) must be a number, aligned right"
+}
+
+test "a W line follows an outgoing item, and says all that it took" {
+  tea = item("1 TEA IN 1 BOX")
+  taken = w_line("1 TEA IN 1 BOX 5 IN-1 1")
+  expect parse(header("A", "OUT", "2027-01-08") + tea + taken)[0].is_completed()
+  expect item_complaint(taken) == "2: a W line must follow its item"
+  expect item_complaint(item("2 TEA IN 1 BOX") + taken) == "3: a W line must follow its item"
+  expect item_complaint(tea + w_line(each("1 TEA IN 1 BOX 5", "1 TEA IN 1 BOX - IN-1 1")))
+    .ends_with("is needed on a W line")
+  expect complaint(incoming("A", "2027-01-08", ["1 TEA IN 1 BOX 5"]) + taken)
+    == "3: an incoming declaration has no W lines"
 }

@@ -21,6 +21,15 @@ pub data Need { goods: Goods, quantity: Quantity, unit: Text }
 // Why a need can't be converted or covered.
 pub data Gap { reason: Text }
 
+// Quantities by their goods and unit.
+pub type Tally = Map<(Goods, Text), Quantity>
+
+pub fn add_up(edit tally: Tally, need: Need) {
+  edit total = tally.get_or_insert((need.goods, need.unit), 0)
+  total = Quantity.of(total + need.quantity)
+    else fail Gap { reason: "the quantity of {need.goods} is too large" }
+}
+
 // Names an item of an incoming declaration.
 pub data LineName { declaration: Text, item: ItemNumber }
 

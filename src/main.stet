@@ -13,7 +13,7 @@ import ./statement
 
 // Writes off outgoing customs declarations against the incoming lines that they came from.
 data Options {
-  files: Files,        // incoming and outgoing declarations, in any order
+  files: Files,        // incoming, outgoing and completed declarations, in any order
   recipes: cli.File?,  // the trader's packing recipes
   out: cli.File,       // a new folder for the results
 }
@@ -61,6 +61,16 @@ fn save(folder: Path, outcome: Outcome) {
   })
 }
 
+fn summary(outcome: Outcome) -> Text {
+  completed = outcome.stock.completed.size - outcome.earlier_count
+  counts = "{completed} completed, {outcome.refused.size} refused"
+  if outcome.earlier_count == 0 {
+    counts
+  } else {
+    "{counts}, {outcome.earlier_count} kept from before"
+  }
+}
+
 fn run(options: Options) -> u8 {
   given = read_declarations(options.files)
   packing = read_recipes(options.recipes)
@@ -75,7 +85,7 @@ fn run(options: Options) -> u8 {
     }
   }
 
-  Console.print("{outcome.stock.completed.size} completed, {outcome.refused.size} refused")
+  Console.print(summary(outcome))
   if outcome.refused.is_empty() { 0 } else { 1 }
 }
 

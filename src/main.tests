@@ -129,3 +129,14 @@ test "recipes are read from their own file" with scenarios {
     expect run_command("in -r packs --out feb") == stopped(2, "packs:1: CTN of TEA holds itself")
   })
 }
+
+test "completed declarations are carried into the next run" with scenarios {
+  with_tool(() => {
+    write_file("done", departure_completed)
+    write_file("mugs", outgoing("OUT-2", "2027-01-03", ["1 MUG CN 4 PCS"]))
+    expect run_command("in done mugs --out feb")
+      == CommandResult { stdout: "1 completed, 0 refused, 1 kept from before\n" }
+    expect read_file("feb/completed.txt") is some(text) and text.starts_with(departure_completed)
+    expect run_command("in out done --out mar") == stopped(2, "declaration OUT-1 is given twice")
+  })
+}

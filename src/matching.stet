@@ -1,11 +1,14 @@
 // Takes the outgoing declarations in date order, and completes or refuses each.
 import ./declarations { Declaration, Entry }
+import ./earlier
 import ./goods { Gap, LineName, Need, quantity_text }
 import ./recipes { Recipes }
 import ./stock { Amount, Draft, IncomingLine, Misfit, Stock, WriteOff }
 
 pub data Refused { declaration: Declaration, reasons: List<Text> }
-pub data Outcome { stock: Stock, refused: List<Refused> }
+
+// The stock's completed declarations begin with the `earlier_count` that came with their W lines.
+pub data Outcome { stock: Stock, earlier_count: Size, refused: List<Refused> }
 
 // The declarations contradict each other or the recipes, so no result could be trusted.
 pub data Conflict { reason: Text }
@@ -21,12 +24,20 @@ pub fn match_all(take declarations: List<Declaration>, recipes: Recipes) -> Outc
   var stock = Stock.new(incoming_lines(declarations, recipes)), refused = List<Refused>()
   var references = References { recipes, positions: Map() }
   for at, line in stock.lines { references.positions[line.name] = at }
+  for declaration in declarations {
+    if not declaration.is_completed() { continue }
+    earlier.enter(edit stock, declaration, recipes, references.positions) catch gap {
+      fail Conflict { reason: "the W lines of {declaration.number} can't stand: {gap.reason}" }
+    }
+  }
+
+  earlier_count = stock.completed.size
   for declaration in take declarations {
-    if declaration.direction is :incoming { continue }
+    if declaration.direction is :incoming or declaration.is_completed() { continue }
     if settle(edit stock, references, declaration) is some(refusal) { refused.push(refusal) }
   }
 
-  Outcome { stock, refused }
+  Outcome { stock, earlier_count, refused }
 }
 
 fn check_they_belong_together(declarations: [Declaration]) {

@@ -1,5 +1,5 @@
 import ./declarations
-import ./samples { header, incoming, item, outgoing }
+import ./samples { header, incoming, item, outgoing, w_line }
 
 fn arrivals() -> Text {
   incoming("IN-2", "2027-01-05", ["1 TEA IN 10 BOX 200", "2 MUG CN 6 PCS 30"])
@@ -133,4 +133,63 @@ test "a kit and a loose item can't both have the last mug" {
 test "a kit that names a line has to have come in as that kit" {
   expect results(arrivals() + outgoing("OUT", "2027-01-05", ["1 GIFT AE 1 SET - IN-1 1"]), gift)
     == ["OUT item 1: IN-1 item 1 is TEA from IN, not GIFT from AE"]
+}
+
+fn filed(number: Str, fields: Str, write_offs: [Text]) -> Text {
+  outgoing(number, "2027-01-04", [fields]) + write_offs.map(each => w_line(each)).join("")
+}
+
+test "a backdated declaration can't take what a completed one has written off" {
+  first = filed("B", "1 TEA IN 6 BOX", ["1 TEA IN 6 BOX 60 IN-1 1"])
+  expect results(arrivals() + first + outgoing("A", "2027-01-03", ["1 TEA IN 5 BOX"])) == [
+    "B/1: 6 BOX 60.00 from IN-1 item 1",
+    "A item 1: needs 5 BOX of TEA from IN, and is 1 BOX short",
+  ]
+}
+
+test "a stated value stands, and the next write-offs make up the difference" {
+  first = filed("A", "1 TEA IN 1 BOX", ["1 TEA IN 1 BOX 25 IN-1 1"])
+  more = outgoing("B", "2027-01-04", ["1 TEA IN 1 BOX", "2 TEA IN 8 BOX"])
+  expect results(arrivals() + first + more) == [
+    "A/1: 1 BOX 25.00 from IN-1 item 1",
+    "B/1: 1 BOX 0.00 from IN-1 item 1",
+    "B/2: 8 BOX 75.00 from IN-1 item 1",
+  ]
+}
+
+fn objection(text: Str) -> Text {
+  _ = match_all(declarations.parse(arrivals() + text), recipes.parse(gift)) catch Conflict(e) {
+    return e.reason.trim_prefix("the W lines of B can't stand: ")
+  }
+
+  "no objection"
+}
+
+test "W lines that don't fit the stock stop the run" {
+  six = "1 TEA IN 6 BOX"
+  overdrawn = "IN-1 item 1 would be written off for more than it brought in"
+  expect objection(
+    ["A", "B"].map(number => filed(number, six, ["1 TEA IN 6 BOX 1 IN-1 1"])).join("")
+  ) == overdrawn
+  expect objection(filed("B", six, ["1 TEA IN 6 BOX 100.01 IN-1 1"])) == overdrawn
+  expect objection(filed("B", six, ["1 TEA IN 6 BOX 60 IN-2 1"]))
+    == "IN-2 item 1 didn't arrive until 2027-01-05"
+  expect objection(filed("B", six, ["1 TEA IN 6 BOX 60 IN-9 1"]))
+    == "item 1: there is no incoming line IN-9 item 1"
+  expect objection(filed("B", six, ["1 TEA IN 6 BOX 60 IN-1 2"]))
+    == "item 1: IN-1 item 2 doesn't hold BOX of TEA from IN"
+}
+
+test "W lines that don't account for exactly their items stop the run" {
+  six: List<Text> = ["1 TEA IN 6 BOX 60 IN-1 1"]
+  expect objection(filed("B", "1 TEA IN 7 BOX", six))
+    == "item 1: needs 7 BOX of TEA from IN, and is 1 BOX short"
+  expect objection(filed("B", "1 TEA IN 5 BOX", six))
+    == "item 1: takes 1 BOX too many of TEA from IN"
+  expect objection(filed("B", "1 GIFT AE 3 SET", six))
+    == "item 1: needs 3 PCS of MUG from CN, and is 3 PCS short"
+  expect objection(filed("B", "1 TEA IN 6 BOX", six) + item("2 TEA LK 1 BOX"))
+    == "item 2: needs 1 BOX of TEA from LK, and is 1 BOX short"
+  expect objection(filed("B", "1 TEA IN 6 BOX - IN-2 1", six))
+    == "item 1: names IN-2 item 1, but takes from another line"
 }

@@ -1,7 +1,7 @@
 // The trader's packing recipes, and the conversions that they allow.
 import graph
 import ./declarations { Field }
-import ./goods { Gap, Goods, Need, Quantity, Thousandths, quantity_text }
+import ./goods { Gap, Goods, Need, Quantity, Tally, Thousandths, add_up, quantity_text }
 
 // One of a product's units, such as a carton of tea.
 data Pack { product: Text, unit: Text }
@@ -144,7 +144,7 @@ pub fn Recipes.unpack(self, take need: Need) -> Need {
 // Accounts for all of an unpacked need, or fails. `supply` gives what it has of some goods, and
 // returns how much is missing. What's missing of a kit is traced to its components.
 pub fn Recipes.trace(self, need: Need, supply: fn(Need) -> Quantity fails Gap) {
-  var pending = Map<(Goods, Text), Quantity>()
+  var pending = Tally()
   add_up(edit pending, need)
 
   // Going down a level at a time asks for each component once, however many inner kits share it.
@@ -177,12 +177,6 @@ fn Recipes.components(self, kits: Need) -> List<Need> {
     quantity: multiply(kits, part.per_kit),
     unit: part.per_kit.unit,
   }))
-}
-
-fn add_up(edit pending: Map<(Goods, Text), Quantity>, need: Need) {
-  edit total = pending.get_or_insert((need.goods, need.unit), 0)
-  total = Quantity.of(total + need.quantity)
-    else fail Gap { reason: "the quantity of {need.goods} is too large" }
 }
 
 fn shortage(need: Need, missing: Quantity) -> Gap {

@@ -19,6 +19,8 @@ fn laid_out(kind: Str, fields: Str) -> Text {
 
 pub fn item(fields: Str) -> Text { laid_out("I", fields) }
 
+pub fn w_line(fields: Str) -> Text { laid_out("W", fields) }
+
 pub fn incoming(number: Str, date: Str, items: [Text]) -> Text {
   header(number, "IN", date) + items.map(fields => item(fields)).join("")
 }

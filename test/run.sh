@@ -25,6 +25,12 @@ expect_text january/completed.txt \
   'W    1 TEA              IN              10 BOX             125.00 IN-0002             2'
 expect_text january/refused.txt '# item 2: needs 300 PCS of MUG from CN, and is 32 PCS short'
 
+# Given its own results, a run changes nothing.
+expect_exit 1 "$PROGRAM" incoming.txt january/completed.txt january/refused.txt \
+  --recipes recipes.txt --out again
+expect_text out '0 completed, 1 refused, 1 kept from before'
+diff -r january again
+
 expect_exit 3 "$PROGRAM" incoming.txt --out january
 expect_text err 'already exists'
 

@@ -1,0 +1,84 @@
+// Enters the declarations that an earlier run completed. They may have been filed, so their
+// write-offs stand as they are: matching them afresh could give their lines to someone else.
+import ./declarations { Declaration, Entry, Item }
+import ./goods { Gap, LineName, Need, Tally, add_up, quantity_text }
+import ./recipes { Recipes }
+import ./stock { Amount, IncomingLine, Stock, WriteOff }
+
+// Fails if the write-offs don't fit the stock, or don't account for exactly the items.
+pub fn enter(
+  edit stock: Stock,
+  take declaration: Declaration,
+  recipes: Recipes,
+  positions: Map<LineName, Size>,
+) {
+  var write_offs = List<WriteOff>()
+  for item in declaration.items {
+    {
+      stated = item.write_offs.map(entry => look_up(entry, stock.lines, recipes, positions))
+      check_cover(item, stated, stock.lines, recipes)
+      write_offs.append(stated)
+    } catch gap {
+      fail Gap { reason: "item {item.entry.number}: {gap.reason}" }
+    }
+  }
+
+  stock.complete(declaration, write_offs) catch misfit {
+    line = stock.lines[misfit.line]
+    fail Gap {
+      reason: if misfit.reason is :not_arrived {
+        "{line.name} didn't arrive until {line.date}"
+      } else {
+        "{line.name} would be written off for more than it brought in"
+      },
+    }
+  }
+}
+
+fn look_up(
+  entry: Entry,
+  lines: [IncomingLine],
+  recipes: Recipes,
+  positions: Map<LineName, Size>,
+) -> WriteOff {
+  (some(name), some(value)) = (entry.source, entry.value)
+    else panic("a W line isn't read without its value and its incoming line")
+  line = positions.get(name) else fail Gap { reason: "there is no incoming line {name}" }
+  taken = recipes.unpack(entry.need())
+  if lines[line].goods != taken.goods or lines[line].unit != taken.unit {
+    fail Gap { reason: "{name} doesn't hold {taken.unit} of {taken.goods}" }
+  }
+
+  WriteOff { item: entry.number, line, amount: Amount { quantity: taken.quantity, value } }
+}
+
+// Traces the item as if its write-offs were the whole stock. They have to be enough, with none
+// over.
+fn check_cover(item: Item, stated: [WriteOff], lines: [IncomingLine], recipes: Recipes) {
+  if item.entry.source is some(name) and stated.any(each => lines[each.line].name != name) {
+    fail Gap { reason: "names {name}, but takes from another line" }
+  }
+
+  var spare = Tally()
+  for write_off in stated {
+    line = lines[write_off.line]
+    add_up(edit spare, Need {
+      goods: line.goods,
+      quantity: write_off.amount.quantity,
+      unit: line.unit,
+    })
+  }
+
+  recipes.trace(recipes.unpack(item.entry.need()), wanted => {
+    edit available = spare.get((wanted.goods, wanted.unit)) else return wanted.quantity
+    used = min(available, wanted.quantity)
+    available -= used
+    wanted.quantity - used
+  })
+
+  for (goods, unit), quantity in spare {
+    if quantity > 0 {
+      fail Gap { reason: "takes {quantity_text(quantity)} {unit} too many of {goods}" }
+    }
+  }
+}
