@@ -2,6 +2,7 @@
 import server/scenarios {
   CommandResult, check_all_or_nothing, check_concurrent, read_file, run_command, write_file,
 }
+import ./model { Expected, World }
 import ./samples { incoming, outgoing }
 
 const arrivals = """
@@ -138,5 +139,60 @@ test "completed declarations are carried into the next run" with scenarios {
       == CommandResult { stdout: "1 completed, 0 refused, 1 kept from before\n" }
     expect read_file("feb/completed.txt") is some(text) and text.starts_with(departure_completed)
     expect run_command("in out done --out mar") == stopped(2, "declaration OUT-1 is given twice")
+  })
+}
+
+fn saved(folder: Str, name: Str) -> Text {
+  read_file("{folder}/{name}.txt") else panic("every run saves its three files")
+}
+
+// Reads a run's files back into the model's form.
+fn written(folder: Str) -> Expected {
+  var found = Expected { write_offs: [], refused: [], statement_rows: [] }, number = ""
+  for line in saved(folder, "completed").lines() {
+    words = line.words().list()
+    if words[0] == "H" { number = words[1] }
+    if words[0] == "W" { found.write_offs.push("{number} {words.join(" ")}") }
+  }
+
+  for line in saved(folder, "refused").lines() {
+    if line.starts_with("H") { found.refused.push(line.words().list()[1]) }
+  }
+
+  for line in saved(folder, "statement").lines() {
+    if line.starts_with("IN-") { found.statement_rows.push(line.words().list().join(" ")) }
+  }
+
+  Expected {
+    write_offs: found.write_offs.sorted(),
+    refused: found.refused.sorted(),
+    statement_rows: found.statement_rows.sorted(),
+  }
+}
+
+test "what's written agrees with a model that counts piece by piece" (seed: u32) with scenarios {
+  world = World.new(seed)
+  expected = world.expected()
+  with_tool(() => {
+    write_file("recipes", model.recipes_text)
+    write_file("all", world.outgoing_text() + world.incoming_text())
+    expect run_command("all -r recipes -o jan").exit_code == min(expected.refused.size, 1)
+    expect written("jan") == expected
+  })
+}
+
+test "a later run changes no earlier write-off, and its own stand too" (seed: u32) with scenarios {
+  world = World.new(seed)
+  with_tool(() => {
+    write_file("recipes", model.recipes_text)
+    write_file("in", world.incoming_text())
+    write_file("first", world.outgoing_text(0, 5))
+    write_file("second", world.outgoing_text(5, 9))
+    expect run_command("in first -r recipes -o a").stderr == ""
+    expect run_command("in a/completed.txt a/refused.txt second -r recipes -o b").stderr == ""
+    expect saved("b", "completed").starts_with(saved("a", "completed"))
+    expect run_command("in b/completed.txt -r recipes -o c").exit_code == 0
+    expect written("c").write_offs == written("b").write_offs
+    expect saved("c", "statement") == saved("b", "statement")
   })
 }
