@@ -1,0 +1,93 @@
+#!/usr/bin/env python3
+"""Runs the built program on a large history, and audits the files that it writes.
+
+The first argument, if any, is the number of incoming lines and of outgoing items.
+"""
+import os
+import random
+import subprocess
+import sys
+from collections import defaultdict
+from datetime import date, timedelta
+from decimal import Decimal
+
+SIZE = int(sys.argv[1]) if len(sys.argv) > 1 else 100_000
+PRODUCTS = 50
+rng = random.Random(1)
+
+
+def declarations(direction, per_declaration, fields):
+    count = SIZE // per_declaration
+    for number in range(count):
+        day = date(2020, 1, 1) + timedelta(days=number * 2000 // count)
+        yield f"H {f'{direction}-{number}':16} {direction:3} {day} AE-1001\n"
+        for item in range(1, per_declaration + 1):
+            product, quantity, unit, value = fields()
+            yield f"I {item:4} {product:16} CN {quantity:15} {unit:6} {value:>15}\n"
+
+
+def incoming_fields():
+    return f"P{rng.randrange(PRODUCTS)}", rng.randint(1, 9), "CTN", f"{rng.randrange(10**7) / 100:.2f}"
+
+
+def outgoing_fields():
+    if rng.randrange(4) == 0:
+        return f"K{rng.randrange(PRODUCTS)}", rng.randint(1, 39), "SET", ""
+    return f"P{rng.randrange(PRODUCTS)}", rng.randint(1, 125), "PCS", ""
+
+
+def run(*arguments):
+    command = [os.environ["PROGRAM"], "in.txt", *arguments, "--recipes", "recipes.txt"]
+    result = subprocess.run(command, stdout=subprocess.PIPE, text=True)
+    assert result.returncode == 1, result.returncode
+    print(result.stdout.splitlines()[-1])
+
+
+with open("in.txt", "w") as file:
+    file.writelines(declarations("IN", 100, incoming_fields))
+with open("out.txt", "w") as file:
+    file.writelines(declarations("OUT", 5, outgoing_fields))
+with open("recipes.txt", "w") as file:
+    for n in range(PRODUCTS):
+        file.write(f"pack P{n} CTN = 12 PCS\n")
+        file.write(f"kit K{n} SET = 2 PCS P{n} + 1 PCS P{(n + 1) % PRODUCTS}\n")
+
+run("out.txt", "--out", "first")
+
+brought, arrived = {}, {}
+for line in open("in.txt"):
+    words = line.split()
+    if words[0] == "H":
+        number, day = words[1], words[3]
+    else:
+        brought[number, words[1]] = (Decimal(words[4]) * 12, Decimal(words[6]))
+        arrived[number] = day
+
+quantity_taken, value_taken = defaultdict(Decimal), defaultdict(Decimal)
+pieces_owed = 0
+for line in open("first/completed.txt"):
+    words = line.split()
+    if words[0] == "W":
+        assert arrived[words[7]] <= day, line
+        quantity_taken[words[7], words[8]] += Decimal(words[4])
+        value_taken[words[7], words[8]] += Decimal(words[6])
+        pieces_owed -= Decimal(words[4])
+        continue
+    assert pieces_owed == 0, line
+    if words[0] == "H":
+        day = words[3]
+    else:
+        pieces_owed = int(words[4]) * (3 if words[5] == "SET" else 1)
+assert pieces_owed == 0 and len(quantity_taken) > SIZE * 0.8
+
+for line in open("first/statement.txt"):
+    if line.startswith("IN-"):
+        words = line.replace(",", "").split()
+        name, quantity_left, value_left = (words[0], words[1]), Decimal(words[8]), Decimal(words[11])
+        assert quantity_left >= 0 and value_left >= 0, line
+        whole = (quantity_taken[name] + quantity_left, value_taken[name] + value_left)
+        assert whole == brought.pop(name), line
+assert not brought
+
+run("first/completed.txt", "first/refused.txt", "--out", "second")
+assert open("second/statement.txt").read() == open("first/statement.txt").read()
