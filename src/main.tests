@@ -34,6 +34,8 @@ const departure_completed = """
   """
 
 const remaining = """
+  Stock of trader AE-1001, after the declarations up to 2027-01-06
+
   WHAT SHOULD REMAIN
 
   Product  Origin  Unit  Quantity  Value (AED)
@@ -100,6 +102,8 @@ test "bad input stops the run, and nothing is written" with scenarios {
     )
     expect run_command("in in --out jan") == stopped(2, "declaration IN-1 is given twice")
     expect run_command("in x --out jan") == stopped(2, "x: no such file or folder")
+    write_file("empty", "")
+    expect run_command("empty --out jan") == stopped(2, "the files hold no declarations")
     expect run_command("--out jan").exit_code == 2
     expect read_file("jan/completed.txt") is none
   })

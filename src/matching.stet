@@ -8,7 +8,7 @@ import ./stock { Amount, Draft, IncomingLine, Misfit, Stock, WriteOff }
 pub data Refused { declaration: Declaration, reasons: List<Text> }
 
 // The stock's completed declarations begin with the `earlier_count` that came with their W lines.
-pub data Outcome { stock: Stock, earlier_count: Size, refused: List<Refused> }
+pub data Outcome { trader: Text, stock: Stock, earlier_count: Size, refused: List<Refused> }
 
 // The declarations contradict each other or the recipes, so no result could be trusted.
 pub data Conflict { reason: Text }
@@ -17,7 +17,8 @@ pub data Conflict { reason: Text }
 type References { recipes: read Recipes, positions: Map<LineName, Size> }
 
 pub fn match_all(take declarations: List<Declaration>, recipes: Recipes) -> Outcome {
-  check_they_belong_together(declarations)
+  check_numbers(declarations)
+  trader = only_trader(declarations)
 
   // The number breaks ties, so that the order of the files makes no difference.
   declarations.sort_by(declaration => (declaration.date, declaration.number[..]))
@@ -37,10 +38,10 @@ pub fn match_all(take declarations: List<Declaration>, recipes: Recipes) -> Outc
     if settle(edit stock, references, declaration) is some(refusal) { refused.push(refusal) }
   }
 
-  Outcome { stock, earlier_count, refused }
+  Outcome { trader, stock, earlier_count, refused }
 }
 
-fn check_they_belong_together(declarations: [Declaration]) {
+fn check_numbers(declarations: [Declaration]) {
   var numbers = Set<Text>()
   for declaration in declarations {
     if numbers.has(declaration.number) {
@@ -48,7 +49,13 @@ fn check_they_belong_together(declarations: [Declaration]) {
     }
 
     numbers.add(declaration.number)
-    first = declarations[0]
+  }
+}
+
+// One trader's goods must never cover another's.
+fn only_trader(declarations: [Declaration]) -> Text {
+  first = declarations.first() else fail Conflict { reason: "the files hold no declarations" }
+  for declaration in declarations {
     if declaration.trader != first.trader {
       fail Conflict {
         reason: "declaration {declaration.number} is for trader {declaration.trader}, "
@@ -56,6 +63,8 @@ fn check_they_belong_together(declarations: [Declaration]) {
       }
     }
   }
+
+  first.trader
 }
 
 fn incoming_lines(declarations: [Declaration], recipes: Recipes) -> List<IncomingLine> {

@@ -5,8 +5,11 @@ import ./stock { Stock }
 // In thousandths and fils. Many lines together can be more than a Decimal holds.
 type Total { quantity: i128 = 0, value: i128 = 0 }
 
-pub fn text(stock: Stock) -> Text {
-  "WHAT SHOULD REMAIN\n\n{totals_table(stock)}\nBY INCOMING LINE\n\n{lines_table(stock)}"
+pub fn text(trader: Str, stock: Stock) -> Text {
+  dates = stock.lines.map(line => line.date) + stock.completed.map(done => done.declaration.date)
+  as_of = if dates.max() is some(latest) { ", after the declarations up to {latest}" } else { "" }
+  "Stock of trader {trader}{as_of}\n\n"
+    + "WHAT SHOULD REMAIN\n\n{totals_table(stock)}\nBY INCOMING LINE\n\n{lines_table(stock)}"
 }
 
 fn totals_table(stock: Stock) -> Text {
