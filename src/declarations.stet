@@ -190,6 +190,11 @@ fn add_line(edit declarations: List<Declaration>, line: Str) {
 pub fn parse(text: Str) -> List<Declaration> {
   var declarations = List<Declaration>(), header_lines = List<Int>()
   for index, line in text.lines() {
+    // Otherwise a comment or a description would hide all the lines that follow it.
+    if line.has('\r') {
+      fail BadLine { line: index + 1, reason: "lines must end in LF or CR LF" }
+    }
+
     if line.is_blank() or line.starts_with("#") { continue }
     add_line(edit declarations, line) catch e { fail BadLine { line: index + 1, reason: e.reason } }
     if line.starts_with("H") { header_lines.push(index + 1) }

@@ -41,6 +41,10 @@ test "every field is read from its columns" {
   ]
 }
 
+test "a file whose lines end in CR alone isn't taken for one long comment" {
+  expect complaint(sample.replace("\n", "\r")) == "1: lines must end in LF or CR LF"
+}
+
 test "a file may be empty" { expect parse("").is_empty() }
 
 test "lines out of place are refused" {
