@@ -3,6 +3,7 @@
 ## Open questions about the spec
 
 - **What is the fixed-width layout?** The spec gives no columns, so the ones in README.md are ours.
+- **Are values all in one currency?** They're taken to be dirhams, and nothing is converted.
 - **Is the same day "earlier"?** Declarations have no time of day, so goods may leave on the day that they arrive.
 - **Does a named line that runs short fall back to the oldest?** No. The declaration is refused, since it would otherwise say something that the trader didn't.
 - **What about a kit that also came in ready-made?** Ready-made kits are written off first, and only the rest is traced to components.
@@ -15,3 +16,18 @@
 4. A declaration that can't be fully covered uses no stock.
 5. An item is written off against the same product and origin, oldest first, unless it names a line.
 6. A completed declaration accounts for all of every item, through its packs and kits, and no quantity is rounded.
+7. A write-off that an earlier run made never changes, as long as its completed declaration is given again.
+
+## Other rules
+
+- Declarations go by date, and then by number compared as text. Incoming lines of one declaration go by item number.
+- Within a declaration, items that name a line are served first.
+- Codes are compared exactly, so `tea` isn't `TEA`. A product has one size for each unit and one kit recipe, so another size or recipe needs another code.
+- A write-off takes its share of the incoming line's value. What stays on the line is rounded to the nearest fils, with half a fils leaving, so the last of the goods take the last of the value.
+- If earlier W lines took more or less than their share of a value, the next write-offs from that line make up the difference.
+- An outgoing item's own value is kept as written, and plays no part in matching. Nor do containers, which are written after the items.
+- If the oldest line with stock is in a unit that no recipe converts, the declaration is refused. That line isn't passed over.
+- A kit that names a line has to have come in on that line as a kit.
+- Each step of a conversion has to be exact to three decimals, and fit the quantity field. Otherwise an outgoing declaration is refused, and an incoming one stops the run.
+- A declaration number that's given twice, a second trader, or input with no declarations stops the run.
+- W lines that no longer fit stop the run, as they will if a recipe that they used has changed. To match such a declaration afresh, delete its W lines.
