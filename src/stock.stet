@@ -96,7 +96,6 @@ pub fn Stock.new(take lines: List<IncomingLine>) -> Stock {
   lines.sort_by(line => line.date)
   var next_alike = List<Size>.filled(lines.size, 0), oldest = Map<Goods, Size>()
   for at in reverse 0..lines.size {
-    invariant next_alike.size == lines.size
     invariant every goods, first in oldest {
       first < lines.size and is_first_from(lines, goods, at, first)
     }
@@ -169,7 +168,6 @@ fn overwrite(edit left: List<Amount>, changed: Map<Size, Amount>) {
   claim every at, before in old left { left[at] == (changed.get(at) else before) }
 
   for line, amount in changed {
-    invariant left.size == old left.size
     invariant every at, before in old left {
       left[at] == if _rest.has(at) { before } else { changed.get(at) else before }
     }
