@@ -46,7 +46,7 @@ Write-offs that were made before then stand as they are, and the new completed.t
 | | 67-82, 84-87 | An incoming declaration and its item number: the line that an outgoing item names, if any, or that a W line takes from |
 | C, a container | 3-13 | Container number |
 
-Codes are one ASCII word, aligned left, and numbers are aligned right. The column after each field is blank. After a line's last field comes any UTF-8 text, which is kept. Blank lines, and lines that begin with `#`, are skipped in recipes too.
+Codes are one ASCII word, aligned left, and numbers are aligned right. The column after each field is blank. After a line's last field comes any UTF-8 text, which is kept. Blank lines, and lines that begin with `#`, are skipped, and lines end in LF or CR LF. That goes for recipes too.
 
 ## Recipes
 

@@ -132,6 +132,8 @@ test "recipes are read from their own file" with scenarios {
     expect run_command("in cartons --recipes packs --out jan").stdout == "1 completed, 0 refused\n"
     write_file("packs", "pack TEA CTN = 1 CTN\n")
     expect run_command("in -r packs --out feb") == stopped(2, "packs:1: CTN of TEA holds itself")
+    write_file("packs", "# recipes\rpack TEA CTN = 24 BOX\r")
+    expect run_command("in -r packs -o feb") == stopped(2, "packs:1: lines must end in LF or CR LF")
   })
 }
 

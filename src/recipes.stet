@@ -23,6 +23,11 @@ pub fn Recipes.new() -> Recipes { Recipes {} }
 pub fn parse(text: Str) -> Recipes {
   var recipes = Recipes {}
   for index, line in text.lines() {
+    // Otherwise a comment would hide all the recipes that follow it.
+    if line.has('\r') {
+      fail BadRecipe { line: index + 1, reason: "lines must end in LF or CR LF" }
+    }
+
     if line.is_blank() or line.starts_with("#") { continue }
     recipes.add(line.words().list(), index + 1)
   }

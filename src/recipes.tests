@@ -45,6 +45,13 @@ test "a bad pack is reported with its line" {
   expect complaint(packs + "\npack TEA KG = 4 BOX").ends_with("of TEA holds itself")
 }
 
+test "a file whose lines end in CR alone isn't taken for one long comment" {
+  expect complaint("# recipes\rpack TEA CTN = 24 BOX\r") == "1: lines must end in LF or CR LF"
+  expect complaint("pack MUG CTN = 6 PCS\n# tea\rpack TEA CTN = 24 BOX\n")
+    == "2: lines must end in LF or CR LF"
+  expect parse(packs.replace("\n", "\r\n")).unpack(need(1, "CTN", "TEA")) == need(6, "KG", "TEA")
+}
+
 const kits = """
   kit HAMPER PCS = 2 SET GIFT + 1 CTN MUG CN
   kit GIFT SET = 2 BOX TEA + 1 PCS MUG CN
