@@ -55,8 +55,17 @@ fn look_up(
 // Traces the item as if its write-offs were the whole stock. They have to be enough, with none
 // over.
 fn check_cover(item: Item, stated: [WriteOff], lines: [IncomingLine], recipes: Recipes) {
-  if item.entry.source is some(name) and stated.any(each => lines[each.line].name != name) {
-    fail Gap { reason: "names {name}, but takes from another line" }
+  if item.entry.source is some(name) {
+    for write_off in stated {
+      line = lines[write_off.line]
+      if line.name != name {
+        fail Gap { reason: "names {name}, but takes from another line" }
+      }
+
+      if line.goods != item.entry.goods {
+        fail Gap { reason: "{name} is {line.goods}, not {item.entry.goods}" }
+      }
+    }
   }
 
   var spare = Tally()

@@ -193,3 +193,10 @@ test "W lines that don't account for exactly their items stop the run" {
   expect objection(filed("B", "1 TEA IN 6 BOX - IN-2 1", six))
     == "item 1: names IN-2 item 1, but takes from another line"
 }
+
+test "W lines can't trace a kit that names a line to its components" {
+  kit = filed("B", "1 DUO IN 3 SET - IN-1 1", ["1 TEA IN 6 BOX 60 IN-1 1"])
+  expect results(arrivals() + kit, "kit DUO SET = 2 BOX TEA") fails Conflict {
+    reason: "the W lines of B can't stand: item 1: IN-1 item 1 is TEA from IN, not DUO from IN",
+  }
+}
