@@ -30,4 +30,5 @@
 - A kit that names a line has to have come in on that line as a kit.
 - Each step of a conversion has to be exact to three decimals, and fit the quantity field. Otherwise an outgoing declaration is refused, and an incoming one stops the run.
 - A declaration number that's given twice, a second trader, or input with no declarations stops the run.
-- W lines that no longer fit stop the run, as they will if a recipe that they used has changed. To match such a declaration afresh, delete its W lines.
+- An earlier run's W lines are written back as they were given, even if a new recipe has changed the innermost unit.
+- W lines that no longer fit stop the run, as they may if a recipe that they used has changed. To match such a declaration afresh, delete its W lines.

@@ -4,8 +4,8 @@ import ./goods { Goods, ItemNumber, LineName, Need, Quantity, Value }
 
 pub type Direction = incoming | outgoing
 
-// `header`, `containers` and each item's `text` are kept as they were written, so that the desk
-// gets back its own lines.
+// `header`, `containers` and the `text` of each item and W line are kept as they were written, so
+// that the desk gets back its own lines.
 pub data Declaration {
   number: Text,
   direction: Direction,
@@ -19,7 +19,9 @@ pub data Declaration {
 // Whether an earlier run has written it off.
 pub fn Declaration.is_completed(self) -> Bool { @items.any(item => not item.write_offs.is_empty()) }
 
-pub data Item { entry: Entry, text: Text, write_offs: List<Entry> = [] }
+pub data Item { entry: Entry, text: Text, write_offs: List<WLine> = [] }
+
+pub data WLine { entry: Entry, text: Text }
 
 // The fields of an item line, or of a W line, which has the same columns.
 pub data Entry {
@@ -167,7 +169,7 @@ fn Declaration.add_write_off(edit self, line: Str) {
   if entry.source is none { fail Field.source.mistake("is needed on a W line") }
   edit item = @items.last() else fail Mistake { reason: "a W line must follow its item" }
   if item.entry.number != entry.number { fail Mistake { reason: "a W line must follow its item" } }
-  item.write_offs.push(entry)
+  item.write_offs.push(WLine { entry, text: line })
 }
 
 fn Declaration.add_container(edit self, line: Str) {

@@ -15,7 +15,7 @@ pub fn enter(
   var write_offs = List<WriteOff>()
   for item in declaration.items {
     {
-      stated = item.write_offs.map(entry => look_up(entry, stock.lines, recipes, positions))
+      stated = item.write_offs.map(each => look_up(each.entry, stock.lines, recipes, positions))
       check_cover(item, stated, stock.lines, recipes)
       write_offs.append(stated)
     } catch gap {

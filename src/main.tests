@@ -148,6 +148,25 @@ test "completed declarations are carried into the next run" with scenarios {
   })
 }
 
+test "W lines from an earlier run come back just as they were written" with scenarios {
+  with_tool(() => {
+    filed = departure_completed.replace(
+      "   50.00 IN-2                1",
+      "00050.00 IN-2             0001 Filed 7 Jan",
+    )
+    expect filed != departure_completed
+    write_file("done", filed)
+    expect run_command("in done --out feb").exit_code == 0
+    expect read_file("feb/completed.txt") == filed
+
+    // A new innermost unit changes how the stock is counted, but not what was filed.
+    write_file("packs", "pack TEA BOX = 0.25 KG\n")
+    expect run_command("in done -r packs --out mar").exit_code == 0
+    expect read_file("mar/completed.txt") == filed
+    expect saved("mar", "statement").contains("TEA      IN      KG       1.875       150.00")
+  })
+}
+
 fn saved(folder: Str, name: Str) -> Text {
   read_file("{folder}/{name}.txt") else panic("every run saves its three files")
 }

@@ -1,6 +1,6 @@
 // Writes declarations back in the layout that they came in.
-import ./declarations { Declaration, Field }
-import ./goods { ItemNumber, quantity_text }
+import ./declarations { Declaration, Field, Item }
+import ./goods { quantity_text }
 import ./matching { Refused }
 import ./stock { IncomingLine, Stock, WriteOff }
 
@@ -9,9 +9,14 @@ pub fn completed(stock: Stock) -> Text {
   var out = ""
   for done in stock.completed {
     by_item = done.write_offs.group_by(write_off => write_off.item)
-    add_declaration(edit out, done.declaration, number => {
-      write_offs =
-        by_item.get(number) else panic("every item of a completed declaration is covered")
+    add_declaration(edit out, done.declaration, item => {
+      // An earlier run's lines may have been filed, so they aren't restated in today's units.
+      if not item.write_offs.is_empty() {
+        return item.write_offs.map(each => "{each.text}\n").join("")
+      }
+
+      write_offs = by_item.get(item.entry.number)
+        else panic("every item of a completed declaration is covered")
       write_offs.map(write_off => write_off_line(write_off, stock.lines[write_off.line])).join("")
     })
   }
@@ -30,9 +35,9 @@ pub fn refused(refusals: [Refused]) -> Text {
   out
 }
 
-fn add_declaration(edit out: Text, declaration: Declaration, after_item: fn(ItemNumber) -> Text) {
+fn add_declaration(edit out: Text, declaration: Declaration, after_item: fn(Item) -> Text) {
   out.add("{declaration.header}\n")
-  for item in declaration.items { out.add("{item.text}\n{after_item(item.entry.number)}") }
+  for item in declaration.items { out.add("{item.text}\n{after_item(item)}") }
   for container in declaration.containers { out.add("{container}\n") }
 }
 
