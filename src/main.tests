@@ -173,7 +173,7 @@ fn saved(folder: Str, name: Str) -> Text {
 
 // Reads a run's files back into the model's form.
 fn written(folder: Str) -> Expected {
-  var found = Expected { write_offs: [], refused: [], statement_rows: [] }, number = ""
+  var found = Expected {}, number = ""
   for line in saved(folder, "completed").lines() {
     words = line.words().list()
     if words[0] == "H" { number = words[1] }
@@ -185,21 +185,24 @@ fn written(folder: Str) -> Expected {
   }
 
   for line in saved(folder, "statement").lines() {
-    if line.starts_with("IN-") { found.statement_rows.push(line.words().list().join(" ")) }
+    row = line.words().list().join(" ").replace(",", "")
+    if row.starts_with("IN-") { found.statement_rows.push(row) }
+    if row.starts_with("P") and not row.starts_with("Product") { found.statement_totals.push(row) }
   }
 
   Expected {
     write_offs: found.write_offs.sorted(),
     refused: found.refused.sorted(),
+    statement_totals: found.statement_totals,
     statement_rows: found.statement_rows.sorted(),
   }
 }
 
 test "what's written agrees with a model that counts piece by piece" (seed: u32) with scenarios {
   world = World.new(seed)
-  expected = world.expected()
+  expected = world.expected([9])
   with_tool(() => {
-    write_file("recipes", model.recipes_text)
+    write_file("recipes", world.recipes_text())
     write_file("all", world.outgoing_text() + world.incoming_text())
     expect run_command("all -r recipes -o jan").exit_code == min(expected.refused.size, 1)
     expect written("jan") == expected
@@ -209,12 +212,13 @@ test "what's written agrees with a model that counts piece by piece" (seed: u32)
 test "a later run changes no earlier write-off, and its own stand too" (seed: u32) with scenarios {
   world = World.new(seed)
   with_tool(() => {
-    write_file("recipes", model.recipes_text)
+    write_file("recipes", world.recipes_text())
     write_file("in", world.incoming_text())
     write_file("first", world.outgoing_text(0, 5))
     write_file("second", world.outgoing_text(5, 9))
     expect run_command("in first -r recipes -o a").stderr == ""
     expect run_command("in a/completed.txt a/refused.txt second -r recipes -o b").stderr == ""
+    expect written("b") == world.expected([5, 9])
     expect saved("b", "completed").starts_with(saved("a", "completed"))
     expect run_command("in b/completed.txt -r recipes -o c").exit_code == 0
     expect written("c").write_offs == written("b").write_offs

@@ -1,63 +1,124 @@
-// A slow model of the whole job, from the words of SPEC.md and README.md. It hands out goods one
-// piece at a time, and calls nothing of the program's.
-import random
+// A slow model of the whole job, from the words of SPEC.md, README.md and NOTES.md. It hands out
+// goods one piece at a time, and calls nothing of the program's.
+//
+// A piece is an eighth of a unit, and recipes go in halves. A sixteenth needs four decimals, so a
+// conversion is exact to three just when it gives a whole number of pieces.
+import random { Rng }
 import ./samples { incoming, outgoing }
 
-pub const recipes_text = """
-  pack TEA CTN = 3 BOX
-  kit HAMPER PCS = 2 SET GIFT + 1 CTN TEA IN
-  kit GIFT SET = 2 BOX TEA + 1 PCS MUG CN
-  """
+// Pieces of the product P0 to P5, in the unit U0 to U3.
+data Lot { product: Int, origin: Text, unit: Int, pieces: Int }
 
-// `pieces` is how many of the product's smallest unit are in one of this.
-table Ware | product: Str | unit: Str | pieces: Int | smallest: Str {
-  box      | "TEA"        | "BOX"     | 1           | "BOX"
-  carton   | "TEA"        | "CTN"     | 3           | "BOX"
-  mug      | "MUG"        | "PCS"     | 1           | "PCS"
-  gift     | "GIFT"       | "SET"     | 1           | "SET"
-  hamper   | "HAMPER"     | "PCS"     | 1           | "PCS"
-}
+// A pack holds a unit with a lower number, and a kit holds products with lower numbers. Kits are
+// made by the U0.
+data Pack { halves: Int, unit: Int }
+data Part { product: Int, origin: Text?, halves: Int, unit: Int }
+data Product { packs: List<Pack?>, parts: List<Part> }
 
-// Arrival number n is the only item of declaration IN-n.
-data Arrival { day: Int, ware: Ware, origin: Text, count: Int, fils: Int }
-data Order { ware: Ware, origin: Text, count: Int, named: Int? }
+// Arrivals are listed in the order of their declarations and items.
+data Arrival { declaration: Int, item: Int, day: Int, lot: Lot, fils: Int }
+data Order { lot: Lot, named: Int? }
 data Departure { day: Int, orders: List<Order> }
 
-pub type World { arrivals: List<Arrival>, departures: List<Departure> }
+pub type World { products: List<Product>, arrivals: List<Arrival>, departures: List<Departure> }
+
+const origins: List<Text> = ["IN", "CN"]
+
+fn some_halves(edit rng: Rng) -> Int { [2, 2, 4, 4, 6, 1, 3][rng.below(7)] }
+
+fn some_unit(edit rng: Rng) -> Int { max(rng.below(6) - 2, 0) }
+
+fn some_pieces(edit rng: Rng, units: Int) -> Int {
+  if rng.below(3) == 0 { 1 + rng.below(8 * units) } else { 8 + 8 * rng.below(units) }
+}
+
+fn some_product(edit rng: Rng, number: Int) -> Product {
+  var product = Product { packs: [none], parts: [] }
+  for unit in 1..4 {
+    // Now and then a unit has no recipe, so that nothing converts it to the others.
+    pack = Pack { halves: some_halves(edit rng), unit: rng.below(unit) }
+    product.packs.push(if rng.below(25) == 0 { none } else { pack })
+  }
+
+  if number < 3 { return product }
+  for _ in 0..=rng.below(3) {
+    product.parts.push(Part {
+      product: rng.below(number),
+      origin: origins.get(rng.below(4)),
+      halves: some_halves(edit rng),
+      unit: some_unit(edit rng),
+    })
+  }
+
+  product
+}
 
 pub fn World.new(seed: u32) -> World {
-  var rng = random.new(seed), arrivals = List<Arrival>(), departures = List<Departure>()
-  origins = ["IN", "CN"]
-  for _ in 0..20 {
-    // Kits seldom come in ready-made.
-    ware = Ware.all[rng.below(if rng.below(4) == 0 { 5 } else { 3 })]
-    (day, origin) = (1 + rng.below(5), origins[rng.below(2)])
-    arrivals.push(Arrival { day, ware, origin, count: 1 + rng.below(7), fils: rng.below(2000) })
+  var rng = random.new(seed), world = World { products: [], arrivals: [], departures: [] }
+  for number in 0..6 { world.products.push(some_product(edit rng, number)) }
+  for declaration in 0..12 {
+    day = 1 + rng.below(5)
+    for item in 1..=1 + rng.below(5) {
+      // Kits seldom come in ready-made.
+      product = rng.below(if rng.below(3) == 0 { 6 } else { 3 })
+      pieces = some_pieces(edit rng, if product < 3 { 9 } else { 2 })
+      var lot = Lot { product, origin: origins[rng.below(2)], unit: some_unit(edit rng), pieces }
+
+      // An incoming item that doesn't convert stops the run, which matching.tests tries.
+      if world.unpacked(lot) is none { lot.pieces = 8 }
+      world.arrivals.push(Arrival { declaration, item, day, lot, fils: rng.below(200_000) })
+    }
   }
 
   for _ in 0..9 {
-    var orders = List<Order>()
-    for _ in 0..=rng.below(3) {
-      (at, count) = (rng.below(20), 1 + rng.below(3))
-      var order = Order { ware: arrivals[at].ware, origin: arrivals[at].origin, count, named: none }
-      if rng.below(3) == 0 { order.ware = Ware.all[rng.below(5)] }
-      if rng.below(6) == 0 { order.named = at }
-      orders.push(order)
-    }
-
-    departures.push(Departure { day: 2 + rng.below(6), orders })
+    orders = List.filled_by(1 + rng.below(3), _ => world.some_order(edit rng))
+    world.departures.push(Departure { day: 2 + rng.below(6), orders })
   }
 
-  World { arrivals, departures }
+  world
+}
+
+fn World.some_order(self, edit rng: Rng) -> Order {
+  at = rng.below(@arrivals.size)
+  var lot = Lot { ..@arrivals[at].lot, unit: some_unit(edit rng), pieces: some_pieces(edit rng, 2) }
+  if rng.below(3) == 0 { lot.product = rng.below(6) }
+  Order { lot, named: if rng.below(6) == 0 { at } else { none } }
 }
 
 fn money(fils: Int) -> Text { "{fils / 100}.{(fils % 100).zero_pad(2)}" }
 
+fn quantity(pieces: Int) -> Text {
+  "{pieces / 8}" + ["", ".125", ".25", ".375", ".5", ".625", ".75", ".875"][pieces % 8]
+}
+
+fn Lot.fields(self) -> Text { "P{@product} {@origin} {quantity(@pieces)} U{@unit}" }
+
+fn Arrival.number(self) -> Text { "IN-{@declaration.zero_pad(2)}" }
+
+// Outer packs and kits come first, before the recipes that they rely on.
+pub fn World.recipes_text(self) -> Text {
+  var text = ""
+  for number, product in reverse @products {
+    parts = product.parts.map(part => {
+      "{quantity(4 * part.halves)} U{part.unit} P{part.product} {part.origin else ""}"
+    })
+
+    if not parts.is_empty() { text.add("kit P{number} U0 = {parts.join(" + ")}\n") }
+    for unit, recipe in reverse product.packs {
+      pack = recipe else continue
+      text.add("pack P{number} U{unit} = {quantity(4 * pack.halves)} U{pack.unit}\n")
+    }
+  }
+
+  text
+}
+
 pub fn World.incoming_text(self) -> Text {
   var text = ""
-  for at, each in @arrivals {
-    fields = "1 {each.ware.product} {each.origin} {each.count} {each.ware.unit} {money(each.fils)}"
-    text.add(incoming("IN-{at.zero_pad(2)}", "2027-01-0{each.day}", [fields]))
+  for declaration in reverse 0..12 {
+    lines = @arrivals.filter(each => each.declaration == declaration)
+    items = lines.map(each => "{each.item} {each.lot.fields()} {money(each.fils)}")
+    text.add(incoming(lines[0].number(), "2027-01-0{lines[0].day}", items))
   }
 
   text
@@ -69,9 +130,8 @@ pub fn World.outgoing_text(self, from: Int = 0, to: Int = 9) -> Text {
   for at in reverse from..to {
     var items = List<Text>()
     for index, each in @departures[at].orders {
-      source = if each.named is some(line) { "- IN-{line.zero_pad(2)} 1" } else { "" }
-      fields = "{each.ware.product} {each.origin} {each.count} {each.ware.unit} {source}"
-      items.push("{index + 1} {fields}")
+      source = each.named.map(line => "- {@arrivals[line].number()} {@arrivals[line].item}")
+      items.push("{index + 1} {each.lot.fields()} {source else ""}")
     }
 
     text.add(outgoing("OUT-{at}", "2027-01-0{@departures[at].day}", items))
@@ -80,107 +140,175 @@ pub fn World.outgoing_text(self, from: Int = 0, to: Int = 9) -> Text {
   text
 }
 
+fn times(pieces: Int, halves: Int) -> Int? {
+  if pieces * halves % 2 == 0 { pieces * halves / 2 } else { none }
+}
+
+fn World.unpacked(self, lot: Lot) -> Lot? {
+  pack = @products[lot.product].packs[lot.unit] else return lot
+  @unpacked(Lot { ..lot, unit: pack.unit, pieces: try times(lot.pieces, pack.halves) })
+}
+
 data Piece { departure: Int, item: Int, arrival: Int, fils: Int }
 
+// `whole` is what each line brought in, unpacked, and `left` is how many pieces it still has.
+data Shelves { whole: List<Lot>, left: List<Int>, gone: List<Piece> = [] }
+
 // What the pieces still on a line are worth. Half a fils leaves with the goods.
-fn Arrival.worth(self, pieces_left: Int) -> Int {
-  whole = @count * @ware.pieces
-  (2 * @fils * pieces_left + whole - 1) / (2 * whole)
+fn World.worth(self, shelves: Shelves, at: Int) -> Int {
+  whole = shelves.whole[at].pieces
+  (2 * @arrivals[at].fils * shelves.left[at] + whole - 1) / (2 * whole)
 }
 
-fn World.pieces_left(self, gone: [Piece], at: Int) -> Int {
-  @arrivals[at].count * @arrivals[at].ware.pieces - gone.count(piece => piece.arrival == at)
-}
-
-// Finds one piece for an item, and returns whether it could.
-fn World.send(self, edit gone: List<Piece>, departure: Int, item: Int, order: Order) -> Bool {
+fn World.next_line(self, shelves: Shelves, lot: Lot, day: Int, named: Int?) -> Int? {
   var best: Int? = none
   for at, each in @arrivals {
-    is_usable = each.ware.product == order.ware.product
-      and each.origin == order.origin
-      and each.day <= @departures[departure].day
-      and @pieces_left(gone, at) > 0
-      and (order.named else at) == at
+    is_usable = each.lot.product == lot.product
+      and each.lot.origin == lot.origin
+      and each.day <= day
+      and shelves.left[at] > 0
+      and (named else at) == at
     if is_usable and (best.map(other => each.day < @arrivals[other].day) else true) { best = at }
   }
 
-  if best is some(arrival) {
-    left = @pieces_left(gone, arrival)
-    fils = @arrivals[arrival].worth(left) - @arrivals[arrival].worth(left - 1)
-    gone.push(Piece { departure, item, arrival, fils })
-    return true
+  best
+}
+
+// Hands out pieces while there are any, and returns how many are missing, or none at a line in
+// another unit.
+fn World.hand_out(self, edit shelves: Shelves, departure: Int, item: Int, lot: Lot) -> Int? {
+  (day, named) = (@departures[departure].day, @departures[departure].orders[item - 1].named)
+  for sent in 0..lot.pieces {
+    arrival = @next_line(shelves, lot, day, named) else return lot.pieces - sent
+    if shelves.whole[arrival].unit != lot.unit { return none }
+    before = @worth(shelves, arrival)
+    shelves.left[arrival] -= 1
+    fils = before - @worth(shelves, arrival)
+    shelves.gone.push(Piece { departure, item, arrival, fils })
   }
 
-  if order.named is not none { return false }
-  parts: List<(Int, Ware, Text)> = match order.ware {
-    :gift => [(2, :box, order.origin), (1, :mug, "CN")]
-    :hamper => [(2, :gift, order.origin), (3, :box, "IN")]
-    else => return false
-  }
+  0
+}
 
-  for (count, ware, origin) in parts {
-    for _ in 0..count {
-      part = Order { ware, origin, count: 1, named: none }
-      if not @send(edit gone, departure, item, part) { return false }
+// Returns whether all of an item could be sent.
+fn World.send(self, edit shelves: Shelves, departure: Int, item: Int) -> Bool {
+  order = @departures[departure].orders[item - 1]
+  var wanted: List<Lot> = [@unpacked(order.lot) else return false]
+  for product in reverse 0..@products.size {
+    parts = @products[product].parts
+    lots = wanted.filter(lot => lot.product == product)
+    for (origin, unit), alike in lots.group_by(lot => (copy lot.origin, lot.unit)) {
+      lot = Lot { product, origin, unit, pieces: alike.sum(each => each.pieces) }
+      missing = @hand_out(edit shelves, departure, item, lot) else return false
+      if missing == 0 { continue }
+      if order.named is not none or parts.is_empty() or unit != 0 { return false }
+      for part in parts {
+        packed = Lot {
+          product: part.product,
+          origin: part.origin else origin,
+          unit: part.unit,
+          pieces: times(missing, part.halves) else return false,
+        }
+
+        wanted.push(@unpacked(packed) else return false)
+      }
     }
   }
 
   true
 }
 
-fn World.pieces_sent(self) -> List<Piece> {
-  var gone = List<Piece>()
-  for departure in List.filled_by(9, at => at).sorted_by(at => @departures[at].day) {
-    var attempt = copy gone, is_covered = true
+// One run, on those of the first `count` departures that haven't gone yet.
+fn World.run(self, edit shelves: Shelves, count: Int) {
+  for departure in List.filled_by(count, at => at).sorted_by(at => @departures[at].day) {
+    if shelves.gone.any(piece => piece.departure == departure) { continue }
+    var attempt = copy shelves, is_covered = true
     orders = @departures[departure].orders
     for index in List.filled_by(orders.size, at => at).sorted_by(at => orders[at].named is none) {
-      for _ in 0..orders[index].count * orders[index].ware.pieces {
-        if not @send(edit attempt, departure, index + 1, orders[index]) { is_covered = false }
-      }
+      if not @send(edit attempt, departure, index + 1) { is_covered = false }
     }
 
-    if is_covered { gone = attempt }
+    if is_covered { shelves = attempt }
   }
-
-  gone
 }
 
-pub data Expected { write_offs: List<Text>, refused: List<Text>, statement_rows: List<Text> }
+fn World.shelves_after(self, runs: [Int]) -> Shelves {
+  whole = @arrivals.map(each => @unpacked(each.lot) else panic("every arrival converts"))
+  var shelves = Shelves { whole, left: whole.map(lot => lot.pieces) }
+  for count in runs { @run(edit shelves, count) }
+  shelves
+}
 
-// Each text is the words of a line that the program should write, and each list is sorted. A
-// write-off begins with its declaration's number.
-pub fn World.expected(self) -> Expected {
-  gone = @pieces_sent()
-  var expected = Expected { write_offs: [], refused: [], statement_rows: [] }
-  for (departure, item, at), pieces in gone.group_by(
+pub data Expected {
+  write_offs: List<Text> = [],
+  refused: List<Text> = [],
+  statement_totals: List<Text> = [],
+  statement_rows: List<Text> = [],
+}
+
+// What the last of some runs should write, if each is given this many of the departures. Each text
+// is the words of a line, and each list is sorted. A write-off begins with its declaration's
+// number.
+pub fn World.expected(self, runs: [Int]) -> Expected {
+  shelves = @shelves_after(runs)
+  var expected = Expected {}, totals = Map<Text, (Int, Int)>()
+  for (departure, item, at), pieces in shelves.gone.group_by(
     each => (each.departure, each.item, each.arrival)
   ) {
-    source = @arrivals[at]
+    lot = Lot { ..shelves.whole[at], pieces: pieces.size }
     expected.write_offs.push(
-      "OUT-{departure} W {item} {source.ware.product} {source.origin} {pieces.size} "
-        + "{source.ware.smallest} {money(pieces.sum(piece => piece.fils))} IN-{at.zero_pad(2)} 1"
+      "OUT-{departure} W {item} {lot.fields()} {money(pieces.sum(piece => piece.fils))} "
+        + "{@arrivals[at].number()} {@arrivals[at].item}"
     )
   }
 
   for at in 0..9 {
-    if not gone.any(piece => piece.departure == at) { expected.refused.push("OUT-{at}") }
+    if not shelves.gone.any(piece => piece.departure == at) { expected.refused.push("OUT-{at}") }
   }
 
   for at, each in @arrivals {
-    (whole, left) = (each.count * each.ware.pieces, @pieces_left(gone, at))
-    fils_out = gone.filter(piece => piece.arrival == at).sum(piece => piece.fils)
+    (lot, left) = (shelves.whole[at], shelves.left[at])
+    ware = "P{lot.product} {lot.origin} U{lot.unit}"
+    fils_out = shelves.gone.filter(piece => piece.arrival == at).sum(piece => piece.fils)
     expected.statement_rows.push(
-      "IN-{at.zero_pad(2)} 1 2027-01-0{each.day} {each.ware.product} {each.origin} "
-        + "{each.ware.smallest} {whole} {whole - left} {left} "
+      "{each.number()} {each.item} 2027-01-0{each.day} {ware} "
+        + "{quantity(lot.pieces)} {quantity(lot.pieces - left)} {quantity(left)} "
         + "{money(each.fils)} {money(fils_out)} {money(each.fils - fils_out)}"
     )
+    edit total = totals.get_or_insert(ware, (0, 0))
+    total = (total.0 + left, total.1 + each.fils - fils_out)
   }
 
+  expected.statement_totals =
+    totals.map((ware, total) => "{ware} {quantity(total.0)} {money(total.1)}").sorted()
   expected.write_offs.sort()
   expected
 }
 
 test "the worlds have plenty of both completed and refused declarations" {
-  refused = List.filled_by(40, seed => World.new(u32(seed)).expected().refused.size).sum()
+  refused = List.filled_by(40, seed => World.new(u32(seed)).expected([9]).refused.size).sum()
   expect 90 < refused < 270  // Of 360.
+}
+
+test "the worlds complete plenty of items that are hard to match" {
+  var seen = Map<Text, Int>()
+  for seed in 0..40 {
+    world = World.new(u32(seed))
+    for (departure, item), pieces in world.shelves_after([9]).gone
+        .group_by(each => (each.departure, each.item)) {
+      order = world.departures[departure].orders[item - 1]
+      product = world.products[order.lot.product]
+      taken = pieces.map(piece => world.arrivals[piece.arrival].lot.product)
+      is_traced = taken.any(each => each != order.lot.product)
+      if order.named is not none { seen.increment("named") }
+      if order.lot.pieces % 8 != 0 { seen.increment("a fraction") }
+      if (product.packs[order.lot.unit]?.unit else 0) > 0 { seen.increment("a pack in a pack") }
+      if is_traced and taken.has(order.lot.product) { seen.increment("partly ready-made") }
+      if is_traced and product.parts.any(part => part.product >= 3) {
+        seen.increment("a kit in a kit")
+      }
+    }
+  }
+
+  expect seen.size == 5 and seen.all((_, count) => count >= 10)
 }
