@@ -13,15 +13,34 @@ data Component { product: Text, origin: Text?, per_kit: Contents }
 // A kit's level is higher than that of any of its components. Other products are at level 0.
 data Kit { unit: Text, components: List<Component>, line: Int, level: Int = 1 }
 
-// No pack or kit holds itself, however indirectly: `parse` refuses that.
-pub type Recipes { packs: Map<Pack, Contents> = Map(), kits: Map<Text, Kit> = Map() }
+// The recipes as they're read, before they've been checked against each other.
+type Listing { packs: Map<Pack, Contents> = Map(), kits: Map<Text, Kit> = Map() }
+
+// No pack or kit holds itself, however indirectly, since ranks and levels fall on the way in.
+pub type Recipes {
+  packs: Map<Pack, Contents> = Map(),
+  ranks: Map<Pack, Size> = Map(),
+  kits: Map<Text, Kit> = Map(),
+} where packs_nest(packs, ranks) and kits_nest(kits)
+
+fn packs_nest(packs: Map<Pack, Contents>, ranks: Map<Pack, Size>) -> Bool {
+  every pack, inside in packs {
+    (ranks.get(Pack { ..pack, unit: inside.unit }) else 0) < (ranks.get(pack) else 0)
+  }
+}
+
+fn kits_nest(kits: Map<Text, Kit>) -> Bool {
+  every _, kit in kits {
+    kit.components.all(part => (kits.get(part.product)?.level else 0) < kit.level)
+  }
+}
 
 pub data BadRecipe { line: Int, reason: Text }
 
 pub fn Recipes.new() -> Recipes { Recipes {} }
 
 pub fn parse(text: Str) -> Recipes {
-  var recipes = Recipes {}
+  var listing = Listing {}
   for index, line in text.lines() {
     // Otherwise a comment would hide all the recipes that follow it.
     if line.has('\r') {
@@ -29,16 +48,16 @@ pub fn parse(text: Str) -> Recipes {
     }
 
     if line.is_blank() or line.starts_with("#") { continue }
-    recipes.add(line.words().list(), index + 1)
+    listing.add(line.words().list(), index + 1)
   }
 
-  recipes.check_packs()
-  recipes.check_kit_units()
-  recipes.set_levels()
-  recipes
+  ranks = listing.rank_packs()
+  listing.check_kit_units()
+  listing.set_levels()
+  Recipes { packs: listing.packs, ranks, kits: listing.kits }
 }
 
-fn Recipes.add(edit self, words: [Str], line: Int) {
+fn Listing.add(edit self, words: [Str], line: Int) {
   if not words.all(word => goods.is_code(word)) {
     fail BadRecipe { line, reason: "a recipe must be ASCII" }
   }
@@ -92,16 +111,25 @@ fn contents(quantity_word: Str, unit: Str, line: Int) -> Contents {
   Contents { quantity, unit, line }
 }
 
-fn Recipes.check_packs(self) {
+fn Listing.rank_packs(self) -> Map<Pack, Size> {
   edges = @packs.map((pack, inside) => (pack, Pack { ..pack, unit: inside.unit }))
-  if graph.dependency_order(@packs.keys(), edges) is :cycle(packs) {
-    pack = packs[0]
-    fail BadRecipe { line: @packs[pack].line, reason: "{pack.unit} of {pack.product} holds itself" }
+  var ranks = Map<Pack, Size>()
+  match graph.dependency_order(@packs.keys(), edges) {
+    :cycle(packs) => {
+      pack = packs[0]
+      fail BadRecipe {
+        line: @packs[pack].line,
+        reason: "{pack.unit} of {pack.product} holds itself",
+      }
+    }
+    :sorted(packs) => for at, pack in packs { ranks[pack] = at + 1 }
   }
+
+  ranks
 }
 
 // Kits are traced after they're unpacked, so a recipe for an outer pack would never apply.
-fn Recipes.check_kit_units(self) {
+fn Listing.check_kit_units(self) {
   for product, kit in @kits {
     if @packs.has(Pack { product, unit: kit.unit }) {
       fail BadRecipe {
@@ -112,7 +140,7 @@ fn Recipes.check_kit_units(self) {
   }
 }
 
-fn Recipes.set_levels(edit self) {
+fn Listing.set_levels(edit self) {
   var edges = List<(Text, Text)>()
   for product, kit in @kits {
     for part in kit.components {
@@ -125,7 +153,7 @@ fn Recipes.set_levels(edit self) {
       fail BadRecipe { line: @kits[products[0]].line, reason: "kit {products[0]} contains itself" }
     }
     :sorted(products) => for product in products {
-      highest = @kits[product].components.map(part => @level(part.product)).max()
+      highest = @kits[product].components.map(part => @kits.get(part.product)?.level else 0).max()
       @kits[product].level = 1 + (highest else panic("a kit has at least one component"))
     }
   }
@@ -133,12 +161,65 @@ fn Recipes.set_levels(edit self) {
 
 fn Recipes.level(self, product: Str) -> Int { @kits.get(product)?.level else 0 }
 
+// Says that multiplying these thousandths gives a quantity, with nothing to round.
+spec fn is_exact(thousandths: Int, each_holds: Contents) -> Bool {
+  thousandths * each_holds.quantity.units % 1000 == 0
+    and times(thousandths, each_holds) <= 99_999_999_999_999
+}
+
+spec fn times(thousandths: Int, each_holds: Contents) -> Int {
+  thousandths * each_holds.quantity.units / 1000
+}
+
+// The unit that's reached by opening one pack after another.
+pub spec fn Recipes.inner_unit(self, product: Text, unit: Text) -> Text {
+  decreases @ranks.get(Pack { product, unit }) else 0
+
+  inside = @packs.get(Pack { product, unit }) else return unit
+  @inner_unit(product, inside.unit)
+}
+
+// How many thousandths of the inner unit there are in these thousandths of a unit.
+pub spec fn Recipes.inner_count(self, product: Text, unit: Text, thousandths: Int) -> Int {
+  decreases @ranks.get(Pack { product, unit }) else 0
+
+  inside = @packs.get(Pack { product, unit }) else return thousandths
+  @inner_count(product, inside.unit, times(thousandths, inside))
+}
+
+pub spec fn Recipes.opens_exactly(self, product: Text, unit: Text, thousandths: Int) -> Bool {
+  decreases @ranks.get(Pack { product, unit }) else 0
+
+  inside = @packs.get(Pack { product, unit }) else return true
+  is_exact(thousandths, inside) and @opens_exactly(product, inside.unit, times(thousandths, inside))
+}
+
 // Converts to the innermost unit. Stock is counted in that one, since 5 boxes are no exact decimal
 // of a carton of 24.
 pub fn Recipes.unpack(self, take need: Need) -> Need {
-  claim if succeeds { result.goods == (old need).goods }
+  spec product = (old need).goods.product
+  spec unit = (old need).unit
+  spec thousandths = (old need).quantity.units
+  claim succeeds == @opens_exactly(product, unit, thousandths)
+  claim if succeeds {
+    result.goods == (old need).goods
+      and result.unit == @inner_unit(product, unit)
+      and result.quantity.units == @inner_count(product, unit, thousandths)
+  }
+
+  // What comes out is no pack.
+  claim if succeeds { not @packs.has(Pack { product, unit: result.unit }) }
+  claim terminates
 
   while @packs.get(Pack { product: need.goods.product, unit: need.unit }) is some(inside) {
+    decreases @ranks.get(Pack { product, unit: need.unit }) else 0
+    invariant need.goods == (old need).goods
+    invariant @inner_unit(product, need.unit) == @inner_unit(product, unit)
+    invariant @inner_count(product, need.unit, need.quantity.units)
+      == @inner_count(product, unit, thousandths)
+    invariant @opens_exactly(product, need.unit, need.quantity.units)
+      == @opens_exactly(product, unit, thousandths)
+
     need.quantity = multiply(need, inside)
     need.unit = inside.unit
   }
@@ -192,6 +273,8 @@ fn shortage(need: Need, missing: Quantity) -> Gap {
 }
 
 fn multiply(need: Need, each_holds: Contents) -> Quantity {
+  claim succeeds == is_exact(need.quantity.units, each_holds)
+
   // No quantity is rounded.
   claim if succeeds {
     result.units * 1000 == need.quantity.units * each_holds.quantity.units
