@@ -4,6 +4,7 @@ import ./declarations { Declaration, Entry, Item }
 import ./goods { Gap, LineName, Need, Tally, add_up, quantity_text }
 import ./recipes { Recipes }
 import ./stock { Amount, IncomingLine, Stock, WriteOff }
+import ./tracing { Tracing }
 
 // Fails if the write-offs don't fit the stock, or don't account for exactly the items.
 pub fn enter(
@@ -78,16 +79,17 @@ fn check_cover(item: Item, stated: [WriteOff], lines: [IncomingLine], recipes: R
     })
   }
 
-  recipes.trace(recipes.unpack(item.entry.need()), wanted => {
-    edit available = spare.get((wanted.goods, wanted.unit)) else return wanted.quantity
+  var tracing = Tracing.new(recipes.unpack(item.entry.need()))
+  while tracing.next(recipes) is some(wanted) {
+    edit available = spare.get_or_insert(wanted.ware(), 0)
     used = min(available, wanted.quantity)
     available -= used
-    wanted.quantity - used
-  })
+    if used < wanted.quantity { tracing.fall_back(recipes, wanted, wanted.quantity - used) }
+  }
 
-  for (goods, unit), quantity in spare {
+  for ware, quantity in spare {
     if quantity > 0 {
-      fail Gap { reason: "takes {quantity_text(quantity)} {unit} too many of {goods}" }
+      fail Gap { reason: "takes {quantity_text(quantity)} {ware.unit} too many of {ware.goods}" }
     }
   }
 }

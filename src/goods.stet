@@ -15,18 +15,42 @@ pub Goods is Shown {
   fn text(self) -> Text { "{@product} from {@origin}" }
 }
 
+// Goods in one unit, whose quantities can be added up.
+pub data Ware { goods: Goods, unit: Text }
+
 // A quantity of goods that has to be accounted for.
 pub data Need { goods: Goods, quantity: Quantity, unit: Text }
+
+pub fn Need.ware(self) -> Ware { Ware { goods: @goods, unit: @unit } }
+
+// A need as claims see it, in thousandths and with no limit.
+pub spec data Lot { ware: Ware, count: Int }
+
+pub spec fn Need.lot(self) -> Lot { Lot { ware: @ware(), count: @quantity.units } }
+
+pub spec fn Lot.count_of(self, ware: Ware) -> Int {
+  if @ware == ware { @count } else { 0 }
+}
+
+pub spec fn total(lots: [Lot], ware: Ware) -> Int { lots.sum(lot => lot.count_of(ware)) }
 
 // Why a need can't be converted or covered.
 pub data Gap { reason: Text }
 
-// Quantities by their goods and unit.
-pub type Tally = Map<(Goods, Text), Quantity>
+pub type Tally = Map<Ware, Quantity>
+
+pub spec fn tallied(tally: Tally, ware: Ware) -> Int { (tally.get(ware) else 0).units }
 
 pub fn add_up(edit tally: Tally, need: Need) {
-  edit total = tally.get_or_insert((need.goods, need.unit), 0)
-  total = Quantity.of(total + need.quantity)
+  claim succeeds == (tallied(old tally, need.ware()) + need.quantity.units <= 99_999_999_999_999)
+  claim if succeeds {
+    every ware: Ware {
+      tallied(tally, ware) == tallied(old tally, ware) + need.lot().count_of(ware)
+    }
+  }
+
+  edit sum = tally.get_or_insert(need.ware(), 0)
+  sum = Quantity.of(sum + need.quantity)
     else fail Gap { reason: "the quantity of {need.goods} is too large" }
 }
 

@@ -4,6 +4,7 @@ import ./earlier
 import ./goods { Gap, LineName, Need, quantity_text }
 import ./recipes { Recipes }
 import ./stock { Amount, Draft, IncomingLine, Misfit, Stock, WriteOff }
+import ./tracing { Tracing }
 
 pub data Refused { declaration: Declaration, reasons: List<Text> }
 
@@ -130,9 +131,14 @@ fn cover(edit draft: Draft, references: References, entry: Entry) {
     return
   }
 
-  references.recipes.trace(need, wanted => {
-    draft.take_oldest(entry.number, wanted) catch misfit { fail explain(draft, wanted, misfit) }
-  })
+  var tracing = Tracing.new(need)
+  while tracing.next(references.recipes) is some(wanted) {
+    missing = draft.take_oldest(entry.number, wanted) catch misfit {
+      fail explain(draft, wanted, misfit)
+    }
+
+    if missing > 0 { tracing.fall_back(references.recipes, wanted, missing) }
+  }
 }
 
 fn explain(draft: Draft, need: Need, misfit: Misfit) -> Gap {

@@ -1,7 +1,7 @@
 // The trader's packing recipes, and the conversions that they allow.
 import graph
 import ./declarations { Field }
-import ./goods { Gap, Goods, Need, Quantity, Tally, Thousandths, add_up, quantity_text }
+import ./goods { Gap, Goods, Lot, Need, Quantity, Thousandths, Ware, quantity_text }
 
 // One of a product's units, such as a carton of tea.
 data Pack { product: Text, unit: Text }
@@ -159,7 +159,9 @@ fn Listing.set_levels(edit self) {
   }
 }
 
-fn Recipes.level(self, product: Str) -> Int { @kits.get(product)?.level else 0 }
+pub fn Recipes.is_kit(self, product: Str) -> Bool { @kits.has(product) }
+
+pub fn Recipes.level(self, product: Str) -> Int { @kits.get(product)?.level else 0 }
 
 // Says that multiplying these thousandths gives a quantity, with nothing to round.
 spec fn is_exact(thousandths: Int, each_holds: Contents) -> Bool {
@@ -174,6 +176,7 @@ spec fn times(thousandths: Int, each_holds: Contents) -> Int {
 // The unit that's reached by opening one pack after another.
 pub spec fn Recipes.inner_unit(self, product: Text, unit: Text) -> Text {
   decreases @ranks.get(Pack { product, unit }) else 0
+  claim result.size <= max(unit.size, Size.max_items())
 
   inside = @packs.get(Pack { product, unit }) else return unit
   @inner_unit(product, inside.unit)
@@ -192,6 +195,13 @@ pub spec fn Recipes.opens_exactly(self, product: Text, unit: Text, thousandths: 
 
   inside = @packs.get(Pack { product, unit }) else return true
   is_exact(thousandths, inside) and @opens_exactly(product, inside.unit, times(thousandths, inside))
+}
+
+pub spec fn Recipes.unpacked(self, goods: Goods, unit: Text, thousandths: Int) -> Lot {
+  Lot {
+    ware: Ware { goods, unit: @inner_unit(goods.product, unit) },
+    count: @inner_count(goods.product, unit, thousandths),
+  }
 }
 
 // Converts to the innermost unit. Stock is counted in that one, since 5 boxes are no exact decimal
@@ -227,29 +237,35 @@ pub fn Recipes.unpack(self, take need: Need) -> Need {
   need
 }
 
-// Accounts for all of an unpacked need, or fails. `supply` gives what it has of some goods, and
-// returns how much is missing. What's missing of a kit is traced to its components.
-pub fn Recipes.trace(self, need: Need, supply: fn(Need) -> Quantity fails Gap) {
-  var pending = Tally()
-  add_up(edit pending, need)
+// What some kits take of one component, unpacked.
+spec fn Recipes.part_of(self, kits: Lot, part: Component) -> Lot {
+  goods = Goods { product: part.product, origin: part.origin else kits.ware.goods.origin }
+  @unpacked(goods, part.per_kit.unit, times(kits.count, part.per_kit))
+}
 
-  // Going down a level at a time asks for each component once, however many inner kits share it.
-  while pending.map(((goods, _), _) => @level(goods.product)).max() is some(level) {
-    batch = pending.filter_map(((goods, unit), quantity) => {
-      if @level(goods.product) == level { Need { goods, quantity, unit } } else { none }
-    })
+// What goes into some kits, one level down.
+pub spec fn Recipes.parts_of(self, kits: Lot) -> [Lot] {
+  kit = @kits.get(kits.ware.goods.product) else return []
+  kit.components.map(part => @part_of(kits, part))
+}
 
-    pending.retain(((goods, _), _) => @level(goods.product) < level)
-    for wanted in batch {
-      missing = supply(wanted)
-      if missing == 0 { continue }
-      if level == 0 { fail shortage(wanted, missing) }
-      for part in @components(Need { ..wanted, quantity: missing }) { add_up(edit pending, part) }
-    }
+pub spec fn Recipes.has_recipe(self, ware: Ware) -> Bool {
+  @kits.get(ware.goods.product) is some(kit) and kit.unit == ware.unit
+}
+
+pub spec fn Recipes.assembles_exactly(self, kits: Lot) -> Bool {
+  @has_recipe(kits.ware) and every part in @kits[kits.ware.goods.product].components {
+    is_exact(kits.count, part.per_kit)
+      and @opens_exactly(part.product, part.per_kit.unit, times(kits.count, part.per_kit))
   }
 }
 
-fn Recipes.components(self, kits: Need) -> List<Need> {
+// Returns what goes into some kits, unpacked.
+pub fn Recipes.components(self, kits: Need) -> List<Need> {
+  require @is_kit(kits.goods.product)
+  claim succeeds == @assembles_exactly(kits.lot())
+  claim if succeeds { result.map(part => part.lot()) == @parts_of(kits.lot()) }
+
   kit = @kits[kits.goods.product]
   if kit.unit != kits.unit {
     fail Gap {
@@ -263,13 +279,6 @@ fn Recipes.components(self, kits: Need) -> List<Need> {
     quantity: multiply(kits, part.per_kit),
     unit: part.per_kit.unit,
   }))
-}
-
-fn shortage(need: Need, missing: Quantity) -> Gap {
-  Gap {
-    reason: "needs {quantity_text(need.quantity)} {need.unit} of {need.goods}, "
-      + "and is {quantity_text(missing)} {need.unit} short",
-  }
 }
 
 fn multiply(need: Need, each_holds: Contents) -> Quantity {

@@ -1,3 +1,5 @@
+import ./tracing { Tracing }
+
 const packs = """
   # Recipes may come in any order.
   pack TEA BOX = 0.25 KG
@@ -59,12 +61,14 @@ const kits = """
 
 // Returns what a trace asks for, when the only kits in stock are this many GIFT sets.
 fn traced(recipes: Recipes, wanted: Need, ready_made: Quantity = 0) -> List<Need> {
-  var asked = List<Need>()
-  recipes.trace(wanted, next => {
+  var asked = List<Need>(), tracing = Tracing.new(wanted)
+  while tracing.next(recipes) is some(next) {
     asked.push(next)
-    if next.goods.product == "GIFT" { return next.quantity - min(next.quantity, ready_made) }
-    if recipes.kits.has(next.goods.product) { next.quantity } else { 0 }
-  })
+    supplied = if next.goods.product == "GIFT" { min(next.quantity, ready_made) } else { 0 }
+    if recipes.is_kit(next.goods.product) {
+      tracing.fall_back(recipes, next, next.quantity - supplied)
+    }
+  }
 
   asked
 }
