@@ -1,22 +1,17 @@
 // Enters the declarations that an earlier run completed. They may have been filed, so their
 // write-offs stand as they are: matching them afresh could give their lines to someone else.
 import ./declarations { Declaration, Entry, Item }
-import ./goods { Gap, LineName, Need, Tally, add_up, quantity_text }
+import ./goods { Gap, Need, Tally, add_up, quantity_text }
 import ./recipes { Recipes }
 import ./stock { Amount, IncomingLine, Stock, WriteOff }
 import ./tracing { Tracing }
 
 // Fails if the write-offs don't fit the stock, or don't account for exactly the items.
-pub fn enter(
-  edit stock: Stock,
-  take declaration: Declaration,
-  recipes: Recipes,
-  positions: Map<LineName, Size>,
-) {
+pub fn enter(edit stock: Stock, take declaration: Declaration, recipes: Recipes) {
   var write_offs = List<WriteOff>()
   for item in declaration.items {
     {
-      stated = item.write_offs.map(each => look_up(each.entry, stock.lines, recipes, positions))
+      stated = item.write_offs.map(each => look_up(each.entry, stock, recipes))
       check_cover(item, stated, stock.lines, recipes)
       write_offs.append(stated)
     } catch gap {
@@ -36,17 +31,12 @@ pub fn enter(
   }
 }
 
-fn look_up(
-  entry: Entry,
-  lines: [IncomingLine],
-  recipes: Recipes,
-  positions: Map<LineName, Size>,
-) -> WriteOff {
+fn look_up(entry: Entry, stock: Stock, recipes: Recipes) -> WriteOff {
   (some(name), some(value)) = (entry.source, entry.value)
     else panic("a W line isn't read without its value and its incoming line")
-  line = positions.get(name) else fail Gap { reason: "there is no incoming line {name}" }
+  line = stock.find(name) else fail Gap { reason: "there is no incoming line {name}" }
   taken = recipes.unpack(entry.need())
-  if lines[line].goods != taken.goods or lines[line].unit != taken.unit {
+  if stock.lines[line].goods != taken.goods or stock.lines[line].unit != taken.unit {
     fail Gap { reason: "{name} doesn't hold {taken.unit} of {taken.goods}" }
   }
 

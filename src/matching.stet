@@ -14,9 +14,6 @@ pub data Outcome { trader: Text, stock: Stock, earlier_count: Size, refused: Lis
 // The declarations contradict each other or the recipes, so no result could be trusted.
 pub data Conflict { reason: Text }
 
-// What a declaration's words refer to: the recipes, and where each named line is in the stock.
-type References { recipes: read Recipes, positions: Map<LineName, Size> }
-
 pub fn match_all(take declarations: List<Declaration>, recipes: Recipes) -> Outcome {
   check_numbers(declarations)
   trader = only_trader(declarations)
@@ -24,11 +21,9 @@ pub fn match_all(take declarations: List<Declaration>, recipes: Recipes) -> Outc
   // The number breaks ties, so that the order of the files makes no difference.
   declarations.sort_by(declaration => (declaration.date, declaration.number[..]))
   var stock = Stock.new(incoming_lines(declarations, recipes)), refused = List<Refused>()
-  var references = References { recipes, positions: Map() }
-  for at, line in stock.lines { references.positions[line.name] = at }
   for declaration in declarations {
     if not declaration.is_completed() { continue }
-    earlier.enter(edit stock, declaration, recipes, references.positions) catch gap {
+    earlier.enter(edit stock, declaration, recipes) catch gap {
       fail Conflict { reason: "the W lines of {declaration.number} can't stand: {gap.reason}" }
     }
   }
@@ -36,7 +31,7 @@ pub fn match_all(take declarations: List<Declaration>, recipes: Recipes) -> Outc
   earlier_count = stock.completed.size
   for declaration in take declarations {
     if declaration.direction is :incoming or declaration.is_completed() { continue }
-    if settle(edit stock, references, declaration) is some(refusal) { refused.push(refusal) }
+    if settle(edit stock, recipes, declaration) is some(refusal) { refused.push(refusal) }
   }
 
   Outcome { trader, stock, earlier_count, refused }
@@ -87,12 +82,12 @@ fn incoming_line(declaration: Declaration, entry: Entry, recipes: Recipes) -> In
 }
 
 // Completes the declaration, or says why it can't.
-fn settle(edit stock: Stock, references: References, take declaration: Declaration) -> Refused? {
+fn settle(edit stock: Stock, recipes: Recipes, take declaration: Declaration) -> Refused? {
   // A declaration that's refused uses no stock.
   claim if result is not none { identical(stock, old stock) }
   claim if result is none { stock.completed.size == old stock.completed.size + 1 }
 
-  match take plan(stock, references, declaration) {
+  match take plan(stock, recipes, declaration) {
     :uncovered(reasons) => Refused { declaration, reasons }
     :covered(write_offs) => {
       stock.complete(declaration, write_offs) catch _ {
@@ -106,14 +101,14 @@ fn settle(edit stock: Stock, references: References, take declaration: Declarati
 
 type Plan = covered(List<WriteOff>) | uncovered(List<Text>)
 
-fn plan(stock: Stock, references: References, declaration: Declaration) -> Plan {
+fn plan(stock: Stock, recipes: Recipes, declaration: Declaration) -> Plan {
   var draft = Draft.new(stock, declaration.date), reasons = List<Text>()
 
   // Items that name a line go first, or another item could empty it when others would have done.
   for is_named in [true, false] {
     for item in declaration.items {
       if (item.entry.source is not none) != is_named { continue }
-      cover(edit draft, references, item.entry) catch gap {
+      cover(edit draft, recipes, item.entry) catch gap {
         reasons.push("item {item.entry.number}: {gap.reason}")
       }
     }
@@ -122,22 +117,21 @@ fn plan(stock: Stock, references: References, declaration: Declaration) -> Plan 
   if reasons.is_empty() { :covered(draft.write_offs) } else { :uncovered(reasons) }
 }
 
-fn cover(edit draft: Draft, references: References, entry: Entry) {
-  need = references.recipes.unpack(entry.need())
+fn cover(edit draft: Draft, recipes: Recipes, entry: Entry) {
+  need = recipes.unpack(entry.need())
   if entry.source is some(name) {
-    line = references.positions.get(name)
-      else fail Gap { reason: "there is no incoming line {name}" }
+    line = draft.stock.find(name) else fail Gap { reason: "there is no incoming line {name}" }
     draft.take_from(entry.number, need, line) catch misfit { fail explain(draft, need, misfit) }
     return
   }
 
   var tracing = Tracing.new(need)
-  while tracing.next(references.recipes) is some(wanted) {
+  while tracing.next(recipes) is some(wanted) {
     missing = draft.take_oldest(entry.number, wanted) catch misfit {
       fail explain(draft, wanted, misfit)
     }
 
-    if missing > 0 { tracing.fall_back(references.recipes, wanted, missing) }
+    if missing > 0 { tracing.fall_back(recipes, wanted, missing) }
   }
 }
 

@@ -60,17 +60,24 @@ spec fn skips_only_empty(lines: [IncomingLine], left: [Amount], oldest: Map<Good
     }
 }
 
+spec fn lists_names(lines: [IncomingLine], positions: Map<LineName, Size>) -> Bool {
+  (every name, at in positions { at < lines.size and lines[at].name == name })
+    and every line in lines { positions.has(line.name) }
+}
+
 pub type Stock {
   pub readonly lines: List<IncomingLine>,
   pub readonly left: List<Amount>,
   pub readonly completed: List<Completed>,
   next_alike: List<Size>,    // For each line, the next one with the same goods, or `lines.size`.
   oldest: Map<Goods, Size>,  // Where to start looking, so that used-up lines aren't visited again.
+  positions: Map<LineName, Size>,
 }
   claim @left.size == @lines.size
   claim is_oldest_first(@lines)
   claim links_alike(@lines, @next_alike)
   claim skips_only_empty(@lines, @left, @oldest)
+  claim lists_names(@lines, @positions)
 
   // What was taken plus what's left is exactly what came in.
   claim every at, line in @lines {
@@ -89,9 +96,11 @@ pub type Stock {
   }
   claim every done in @completed { have_arrived(@lines, done.write_offs, done.declaration.date) }
 
-// Lines of the same day keep their order.
 pub fn Stock.new(take lines: List<IncomingLine>) -> Stock {
   claim is_permutation(result.lines, old lines) and result.completed.is_empty()
+
+  // Lines of the same day keep their order.
+  claim keeps_ties(result.lines, old lines, (a, b) => a.date < b.date)
 
   lines.sort_by(line => line.date)
   var next_alike = List<Size>.filled(lines.size, 0), oldest = Map<Goods, Size>()
@@ -109,8 +118,25 @@ pub fn Stock.new(take lines: List<IncomingLine>) -> Stock {
     oldest[lines[at].goods] = at
   }
 
+  var positions = Map<LineName, Size>()
+  for at, line in lines {
+    invariant every name, found in positions { found < lines.size and lines[found].name == name }
+    invariant every earlier in 0..at { positions.has(lines[earlier].name) }
+
+    positions[line.name] = at
+  }
+
   left = lines.map(line => line.brought)
-  Stock { lines, left, completed: [], next_alike, oldest }
+  Stock { lines, left, completed: [], next_alike, oldest, positions }
+}
+
+pub fn Stock.find(self, name: LineName) -> Size? {
+  claim match result {
+    some(at) => at < @lines.size and @lines[at].name == name
+    none => every line in @lines { line.name != name }
+  }
+
+  @positions.get(name)
 }
 
 // Makes all of a declaration's write-offs, or fails and makes none. Nothing else changes the stock.
