@@ -6,15 +6,19 @@ pub type Direction = incoming | outgoing
 
 // `header`, `containers` and the `text` of each item and W line are kept as they were written, so
 // that the desk gets back its own lines.
-pub data Declaration {
-  number: Text,
-  direction: Direction,
-  date: time.Date,
-  trader: Text,
-  header: Text,
-  items: List<Item> = [],
-  containers: List<Text> = [],
+pub type Declaration {
+  pub readonly number: Text,
+  pub readonly direction: Direction,
+  pub readonly date: time.Date,
+  pub readonly trader: Text,
+  pub readonly header: Text,
+  pub readonly items: List<Item> = [],
+  pub readonly containers: List<Text> = [],
 }
+  // A write-off refers to its item by number, so no two items share one.
+  claim every later, item in @items {
+    every at in 0..later { @items[at].entry.number < item.entry.number }
+  }
 
 // Whether an earlier run has written it off.
 pub fn Declaration.is_completed(self) -> Bool { @items.any(item => not item.write_offs.is_empty()) }

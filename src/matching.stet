@@ -1,9 +1,10 @@
 // Takes the outgoing declarations in date order, and completes or refuses each.
+import ./accounting { Assembly, accounts_for, accounts_for_item, lot_of, of_item }
 import ./declarations { Declaration, Entry }
 import ./earlier
-import ./goods { Gap, LineName, Need, quantity_text }
+import ./goods { Gap, ItemNumber, LineName, Need, Ware, quantity_text, tallied }
 import ./recipes { Recipes }
-import ./stock { Amount, Draft, IncomingLine, Misfit, Stock, WriteOff }
+import ./stock { Amount, Draft, IncomingLine, Misfit, Stock, WriteOff, ware_taken }
 import ./tracing { Tracing }
 
 pub data Refused { declaration: Declaration, reasons: List<Text> }
@@ -85,7 +86,13 @@ fn incoming_line(declaration: Declaration, entry: Entry, recipes: Recipes) -> In
 fn settle(edit stock: Stock, recipes: Recipes, take declaration: Declaration) -> Refused? {
   // A declaration that's refused uses no stock.
   claim if result is not none { identical(stock, old stock) }
-  claim if result is none { stock.completed.size == old stock.completed.size + 1 }
+  claim stock.lines == old stock.lines
+  claim if result is none {
+    stock.completed.last() is some(done)
+      and stock.completed == old stock.completed + [done]
+      and done.declaration == old declaration
+      and accounts_for(recipes, stock.lines, done.declaration, done.write_offs)
+  }
 
   match take plan(stock, recipes, declaration) {
     :uncovered(reasons) => Refused { declaration, reasons }
@@ -102,37 +109,101 @@ fn settle(edit stock: Stock, recipes: Recipes, take declaration: Declaration) ->
 type Plan = covered(List<WriteOff>) | uncovered(List<Text>)
 
 fn plan(stock: Stock, recipes: Recipes, declaration: Declaration) -> Plan {
-  var draft = Draft.new(stock, declaration.date), reasons = List<Text>()
+  claim if result is :covered(write_offs) {
+    accounts_for(recipes, stock.lines, declaration, write_offs)
+  }
 
-  // Items that name a line go first, or another item could empty it when others would have done.
-  for is_named in [true, false] {
-    for item in declaration.items {
-      if (item.entry.source is not none) != is_named { continue }
-      cover(edit draft, recipes, item.entry) catch gap {
-        reasons.push("item {item.entry.number}: {gap.reason}")
+  var draft = Draft.new(stock, declaration.date), reasons = List<Text>()
+  entries = in_serving_order(declaration)
+  for at, entry in entries {
+    invariant identical(draft.stock, stock) and draft.date == declaration.date
+    invariant if reasons.is_empty() {
+      every done in entries[..at] {
+        accounts_for_item(recipes, stock.lines, done, of_item(draft.write_offs, done.number))
       }
+    }
+
+    invariant if reasons.is_empty() {
+      every each in draft.write_offs {
+        any done in 0..at { entries[done].number == each.item }
+      }
+    }
+
+    spec before = draft.write_offs
+    cover(edit draft, recipes, entry) catch gap {
+      reasons.push("item {entry.number}: {gap.reason}")
+    }
+
+    prove if reasons.is_empty() {
+      accounts_for_item(recipes, stock.lines, entry, of_item(draft.write_offs, entry.number))
+        and every other: ItemNumber {
+          other == entry.number or of_item(draft.write_offs, other) == of_item(before, other)
+        }
+    } by {
+      accounting.adds_to_one_item(before, draft.write_offs[before.size..], entry.number)
     }
   }
 
   if reasons.is_empty() { :covered(draft.write_offs) } else { :uncovered(reasons) }
 }
 
+// Items that name a line go first, or another item could empty it when others would have done.
+fn in_serving_order(declaration: Declaration) -> List<Entry> {
+  claim is_permutation(result, declaration.items.map(item => item.entry))
+  claim every later, entry in result {
+    every at in 0..later {
+      result[at].number != entry.number and (result[at].source is not none or entry.source is none)
+    }
+  }
+
+  var entries = declaration.items.map(item => item.entry)
+  entries.sort_by(entry => entry.source is none)
+  entries
+}
+
 fn cover(edit draft: Draft, recipes: Recipes, entry: Entry) {
+  spec lines = (old draft).stock.lines
+  spec start = (old draft).write_offs.size
+  claim identical(draft.stock, old draft.stock) and draft.date == old draft.date
+  claim if succeeds {
+    start <= draft.write_offs.size
+      and draft.write_offs[..start] == old draft.write_offs
+      and (every at in start..draft.write_offs.size { draft.write_offs[at].item == entry.number })
+      and accounts_for_item(recipes, lines, entry, draft.write_offs[start..])
+  }
+
   need = recipes.unpack(entry.need())
+  spec var assembly = Assembly { kits: [] }
   if entry.source is some(name) {
     line = draft.stock.find(name) else fail Gap { reason: "there is no incoming line {name}" }
     draft.take_from(entry.number, need, line) catch misfit { fail explain(draft, need, misfit) }
+    proof accounting.is_witness(recipes, lines, entry, draft.write_offs[start..], assembly)
     return
   }
 
   var tracing = Tracing.new(need)
   while tracing.next(recipes) is some(wanted) {
+    invariant identical(draft.stock, old draft.stock) and draft.date == old draft.date
+    invariant start <= draft.write_offs.size and draft.write_offs[..start] == old draft.write_offs
+    invariant every at in start..draft.write_offs.size { draft.write_offs[at].item == entry.number }
+    invariant assembly.is_exact(recipes)
+    invariant every ware: Ware {
+      ware_taken(lines, draft.write_offs, ware)
+          - ware_taken(lines, old draft.write_offs, ware)
+          + tallied(tracing.owed, ware)
+        == lot_of(recipes, entry).count_of(ware) + assembly.consumes(recipes, ware)
+    }
+
     missing = draft.take_oldest(entry.number, wanted) catch misfit {
       fail explain(draft, wanted, misfit)
     }
 
-    if missing > 0 { tracing.fall_back(recipes, wanted, missing) }
+    if missing == 0 { continue }
+    tracing.fall_back(recipes, wanted, missing)
+    spec assembly = Assembly { kits: assembly.kits + [Need { ..wanted, quantity: missing }.lot()] }
   }
+
+  proof accounting.is_witness(recipes, lines, entry, draft.write_offs[start..], assembly)
 }
 
 fn explain(draft: Draft, need: Need, misfit: Misfit) -> Gap {

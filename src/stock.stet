@@ -1,11 +1,13 @@
 // The stock account: what each incoming line brought in, what was written off, and what's left.
 import time
 import ./declarations { Declaration }
-import ./goods { Goods, ItemNumber, LineName, Need, Quantity, Value }
+import ./goods { Goods, ItemNumber, LineName, Need, Quantity, Value, Ware }
 
 pub data Amount { quantity: Quantity, value: Value }
 
 pub data IncomingLine { name: LineName, date: time.Date, goods: Goods, unit: Text, brought: Amount }
+
+pub spec fn IncomingLine.ware(self) -> Ware { Ware { goods: @goods, unit: @unit } }
 
 // What an outgoing item takes from one incoming line, which is given by its position in the stock.
 pub data WriteOff { item: ItemNumber, line: Size, amount: Amount }
@@ -26,6 +28,16 @@ pub spec fn value_taken(write_offs: [WriteOff], line: Int) -> Int {
 
 pub spec fn total_quantity(write_offs: [WriteOff]) -> Int {
   write_offs.sum(each => each.amount.quantity.units)
+}
+
+pub spec fn ware_taken(lines: [IncomingLine], write_offs: [WriteOff], ware: Ware) -> Int {
+  write_offs.sum(each => {
+    if each.line < lines.size and lines[each.line].ware() == ware {
+      each.amount.quantity.units
+    } else {
+      0
+    }
+  })
 }
 
 pub spec fn have_arrived(lines: [IncomingLine], write_offs: [WriteOff], date: time.Date) -> Bool {
@@ -313,6 +325,14 @@ pub fn Draft.take_oldest(edit self, item: ItemNumber, need: Need) -> Quantity {
       == total_quantity(old @write_offs) + need.quantity.units
   }
 
+  claim if succeeds {
+    every ware: Ware {
+      ware_taken(@stock.lines, @write_offs, ware)
+          + Need { ..need, quantity: result }.lot().count_of(ware)
+        == ware_taken(@stock.lines, old @write_offs, ware) + need.lot().count_of(ware)
+    }
+  }
+
   // It takes the same goods, and none while an older line has some left.
   claim if succeeds {
     every at in old @write_offs.size..@write_offs.size {
@@ -343,6 +363,12 @@ pub fn Draft.take_oldest(edit self, item: ItemNumber, need: Need) -> Quantity {
     invariant @write_offs[..old @write_offs.size] == old @write_offs
     invariant total_quantity(@write_offs) + missing.units
       == total_quantity(old @write_offs) + need.quantity.units
+    invariant every ware: Ware {
+      ware_taken(@stock.lines, @write_offs, ware)
+          + Need { ..need, quantity: missing }.lot().count_of(ware)
+        == ware_taken(@stock.lines, old @write_offs, ware) + need.lot().count_of(ware)
+    }
+
     invariant every at in old @write_offs.size..@write_offs.size {
       @write_offs[at].item == item
         and @stock.lines[@write_offs[at].line].goods == need.goods

@@ -1,3 +1,5 @@
+import ./samples
+
 fn day(number: Int) -> time.Date { time.Date.of(2027, 1, number) else panic("it's in January") }
 
 fn tea(name: Str, arrival: Int, quantity: Quantity, value: Value) -> IncomingLine {
@@ -11,7 +13,7 @@ fn tea(name: Str, arrival: Int, quantity: Quantity, value: Value) -> IncomingLin
 }
 
 fn leaving_on(number: Int) -> Declaration {
-  Declaration { number: "OUT", direction: :outgoing, date: day(number), trader: "T", header: "" }
+  declarations.parse(samples.outgoing("OUT", "{day(number)}", ["1 TEA IN 1 BOX"]))[0]
 }
 
 fn write_off(line: Size, quantity: Quantity, value: Value) -> WriteOff {

@@ -1,0 +1,105 @@
+// What it means for write-offs to account for a declaration. Only claims use these.
+import ./declarations { Declaration, Entry }
+import ./goods { ItemNumber, Lot, Ware, total }
+import ./recipes { Recipes }
+import ./stock { IncomingLine, WriteOff, ware_taken }
+
+// The goods on a line of a declaration, in their innermost unit.
+pub spec fn lot_of(recipes: Recipes, entry: Entry) -> Lot {
+  recipes.unpacked(entry.goods, entry.unit, entry.quantity.units)
+}
+
+pub spec fn opens_exactly(recipes: Recipes, entry: Entry) -> Bool {
+  recipes.opens_exactly(entry.goods.product, entry.unit, entry.quantity.units)
+}
+
+// The kits that were put together in the free zone for one item, inner ones included.
+pub spec data Assembly { kits: List<Lot> }
+
+pub spec fn Assembly.is_exact(self, recipes: Recipes) -> Bool {
+  every lot in @kits { lot.count > 0 and recipes.assembles_exactly(lot) }
+}
+
+// How much more of a ware goes into the kits than comes out as kits.
+pub spec fn Assembly.consumes(self, recipes: Recipes, ware: Ware) -> Int {
+  @kits.sum(lot => total(recipes.parts_of(lot), ware) - lot.count_of(ware))
+}
+
+// Says that of every ware, what's written off is exactly what left as the item or went into kits.
+// So nothing is missing or over, and no other goods are taken.
+pub spec fn balances(
+  recipes: Recipes,
+  lines: [IncomingLine],
+  entry: Entry,
+  write_offs: [WriteOff],
+  assembly: Assembly,
+) -> Bool {
+  assembly.is_exact(recipes) and every ware: Ware {
+    ware_taken(lines, write_offs, ware)
+      == lot_of(recipes, entry).count_of(ware) + assembly.consumes(recipes, ware)
+  }
+}
+
+// An item that names a line takes its own goods from that line, and nothing else.
+pub spec fn keeps_to_name(lines: [IncomingLine], entry: Entry, write_offs: [WriteOff]) -> Bool {
+  name = entry.source else return true
+  every each in write_offs {
+    each.line < lines.size
+      and lines[each.line].name == name
+      and lines[each.line].goods == entry.goods
+  }
+}
+
+pub spec fn accounts_for_item(
+  recipes: Recipes,
+  lines: [IncomingLine],
+  entry: Entry,
+  write_offs: [WriteOff],
+) -> Bool {
+  opaque
+
+  opens_exactly(recipes, entry)
+    and keeps_to_name(lines, entry, write_offs)
+    and any assembly: Assembly { balances(recipes, lines, entry, write_offs, assembly) }
+}
+
+pub spec fn of_item(write_offs: [WriteOff], number: ItemNumber) -> [WriteOff] {
+  write_offs.filter(each => each.item == number)
+}
+
+// Every item is accounted for by its own write-offs, and there are no others.
+pub spec fn accounts_for(
+  recipes: Recipes,
+  lines: [IncomingLine],
+  declaration: Declaration,
+  write_offs: [WriteOff],
+) -> Bool {
+  (every item in declaration.items {
+    accounts_for_item(recipes, lines, item.entry, of_item(write_offs, item.entry.number))
+  })
+    and every each in write_offs {
+      any item in declaration.items { item.entry.number == each.item }
+    }
+}
+
+pub proof fn is_witness(
+  recipes: Recipes,
+  lines: [IncomingLine],
+  entry: Entry,
+  write_offs: [WriteOff],
+  assembly: Assembly,
+) {
+  require opens_exactly(recipes, entry) and keeps_to_name(lines, entry, write_offs)
+  require balances(recipes, lines, entry, write_offs, assembly)
+  claim accounts_for_item(recipes, lines, entry, write_offs)
+}
+
+// Adding one item's write-offs leaves those of the other items alone.
+pub proof fn adds_to_one_item(before: [WriteOff], added: [WriteOff], number: ItemNumber) {
+  require every each in before { each.item != number }
+  require every each in added { each.item == number }
+  claim of_item(before + added, number) == added
+  claim every other: ItemNumber {
+    other == number or of_item(before + added, other) == of_item(before, other)
+  }
+}
