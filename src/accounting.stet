@@ -1,5 +1,5 @@
 // What it means for write-offs to account for a declaration. Only claims use these.
-import ./declarations { Declaration, Entry }
+import ./declarations { Declaration, Entry, Item }
 import ./goods { ItemNumber, Lot, Ware, total }
 import ./recipes { Recipes }
 import ./stock { IncomingLine, WriteOff, ware_taken }
@@ -80,6 +80,45 @@ pub spec fn accounts_for(
     and every each in write_offs {
       any item in declaration.items { item.entry.number == each.item }
     }
+}
+
+// Says that a write-off has just the line, the goods, the quantity and the value of a W line.
+pub spec fn says(
+  recipes: Recipes,
+  lines: [IncomingLine],
+  written: Entry,
+  write_off: WriteOff,
+) -> Bool {
+  write_off.line < lines.size
+    and written.source == lines[write_off.line].name
+    and written.value == write_off.amount.value
+    and opens_exactly(recipes, written)
+    and lot_of(recipes, written).ware == lines[write_off.line].ware()
+    and lot_of(recipes, written).count == write_off.amount.quantity.units
+}
+
+// There's a write-off for each of the item's W lines, in their order, and no other.
+pub spec fn item_is_as_written(
+  recipes: Recipes,
+  lines: [IncomingLine],
+  item: Item,
+  write_offs: [WriteOff],
+) -> Bool {
+  opaque
+
+  write_offs.size == item.write_offs.size
+    and every at, written in item.write_offs { says(recipes, lines, written.entry, write_offs[at]) }
+}
+
+pub spec fn is_as_written(
+  recipes: Recipes,
+  lines: [IncomingLine],
+  declaration: Declaration,
+  write_offs: [WriteOff],
+) -> Bool {
+  every item in declaration.items {
+    item_is_as_written(recipes, lines, item, of_item(write_offs, item.entry.number))
+  }
 }
 
 pub proof fn is_witness(

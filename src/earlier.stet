@@ -1,22 +1,48 @@
 // Enters the declarations that an earlier run completed. They may have been filed, so their
 // write-offs stand as they are: matching them afresh could give their lines to someone else.
+import ./accounting {
+  Assembly, accounts_for, accounts_for_item, is_as_written, item_is_as_written, lot_of, of_item,
+  says,
+}
 import ./declarations { Declaration, Entry, Item }
-import ./goods { Gap, Need, Tally, add_up, quantity_text }
+import ./goods { Gap, ItemNumber, Need, Tally, Ware, add_up, quantity_text, tallied }
 import ./recipes { Recipes }
-import ./stock { Amount, IncomingLine, Stock, WriteOff }
+import ./stock { Amount, IncomingLine, Stock, WriteOff, ware_taken }
 import ./tracing { Tracing }
 
 // Fails if the write-offs don't fit the stock, or don't account for exactly the items.
 pub fn enter(edit stock: Stock, take declaration: Declaration, recipes: Recipes) {
+  claim stock.lines == old stock.lines
+  claim if succeeds {
+    stock.completed.last() is some(done)
+      and stock.completed == old stock.completed + [done]
+      and done.declaration == old declaration
+      and is_as_written(recipes, stock.lines, done.declaration, done.write_offs)
+      and accounts_for(recipes, stock.lines, done.declaration, done.write_offs)
+  }
+
   var write_offs = List<WriteOff>()
-  for item in declaration.items {
-    {
-      stated = item.write_offs.map(each => look_up(each.entry, stock, recipes))
-      check_cover(item, stated, stock.lines, recipes)
-      write_offs.append(stated)
-    } catch gap {
+  for at, item in declaration.items {
+    invariant every done in declaration.items[..at] {
+      item_is_as_written(recipes, stock.lines, done, of_item(write_offs, done.entry.number))
+        and accounts_for_item(
+          recipes,
+          stock.lines,
+          done.entry,
+          of_item(write_offs, done.entry.number),
+        )
+    }
+
+    invariant every each in write_offs {
+      any done in 0..at { declaration.items[done].entry.number == each.item }
+    }
+
+    stated = read_item(item, stock, recipes) catch gap {
       fail Gap { reason: "item {item.entry.number}: {gap.reason}" }
     }
+
+    proof accounting.adds_to_one_item(write_offs, stated, item.entry.number)
+    write_offs.append(stated)
   }
 
   stock.complete(declaration, write_offs) catch misfit {
@@ -31,7 +57,23 @@ pub fn enter(edit stock: Stock, take declaration: Declaration, recipes: Recipes)
   }
 }
 
-fn look_up(entry: Entry, stock: Stock, recipes: Recipes) -> WriteOff {
+fn read_item(item: Item, stock: Stock, recipes: Recipes) -> List<WriteOff> {
+  claim if succeeds {
+    item_is_as_written(recipes, stock.lines, item, result)
+      and accounts_for_item(recipes, stock.lines, item.entry, result)
+      and every each in result { each.item == item.entry.number }
+  }
+
+  stated = item.write_offs.map(each => look_up(item.entry.number, each.entry, stock, recipes))
+  check_cover(item.entry, stated, stock.lines, recipes)
+  stated
+}
+
+fn look_up(item: ItemNumber, entry: Entry, stock: Stock, recipes: Recipes) -> WriteOff {
+  claim if succeeds {
+    result.item == item and says(recipes, stock.lines, entry, result)
+  }
+
   (some(name), some(value)) = (entry.source, entry.value)
     else panic("a W line isn't read without its value and its incoming line")
   line = stock.find(name) else fail Gap { reason: "there is no incoming line {name}" }
@@ -40,27 +82,33 @@ fn look_up(entry: Entry, stock: Stock, recipes: Recipes) -> WriteOff {
     fail Gap { reason: "{name} doesn't hold {taken.unit} of {taken.goods}" }
   }
 
-  WriteOff { item: entry.number, line, amount: Amount { quantity: taken.quantity, value } }
+  WriteOff { item, line, amount: Amount { quantity: taken.quantity, value } }
 }
 
 // Traces the item as if its write-offs were the whole stock. They have to be enough, with none
 // over.
-fn check_cover(item: Item, stated: [WriteOff], lines: [IncomingLine], recipes: Recipes) {
-  if item.entry.source is some(name) {
+fn check_cover(entry: Entry, stated: [WriteOff], lines: [IncomingLine], recipes: Recipes) {
+  claim if succeeds { accounts_for_item(recipes, lines, entry, stated) }
+
+  if entry.source is some(name) {
     for write_off in stated {
       line = lines[write_off.line]
       if line.name != name {
         fail Gap { reason: "names {name}, but takes from another line" }
       }
 
-      if line.goods != item.entry.goods {
-        fail Gap { reason: "{name} is {line.goods}, not {item.entry.goods}" }
+      if line.goods != entry.goods {
+        fail Gap { reason: "{name} is {line.goods}, not {entry.goods}" }
       }
     }
   }
 
   var spare = Tally()
-  for write_off in stated {
+  for at, write_off in stated {
+    invariant every ware: Ware {
+      tallied(spare, ware) == ware_taken(lines, stated[..at], ware)
+    }
+
     line = lines[write_off.line]
     add_up(edit spare, Need {
       goods: line.goods,
@@ -69,12 +117,22 @@ fn check_cover(item: Item, stated: [WriteOff], lines: [IncomingLine], recipes: R
     })
   }
 
-  var tracing = Tracing.new(recipes.unpack(item.entry.need()))
+  spec var assembly = Assembly { kits: [] }
+  var tracing = Tracing.new(recipes.unpack(entry.need()))
   while tracing.next(recipes) is some(wanted) {
+    invariant assembly.is_exact(recipes)
+    invariant every ware: Ware {
+      ware_taken(lines, stated, ware) - tallied(spare, ware) + tallied(tracing.owed, ware)
+        == lot_of(recipes, entry).count_of(ware) + assembly.consumes(recipes, ware)
+    }
+
     edit available = spare.get_or_insert(wanted.ware(), 0)
     used = min(available, wanted.quantity)
     available -= used
-    if used < wanted.quantity { tracing.fall_back(recipes, wanted, wanted.quantity - used) }
+    missing = wanted.quantity - used
+    if missing == 0 { continue }
+    tracing.fall_back(recipes, wanted, missing)
+    spec assembly = Assembly { kits: assembly.kits + [Need { ..wanted, quantity: missing }.lot()] }
   }
 
   for ware, quantity in spare {
@@ -82,4 +140,6 @@ fn check_cover(item: Item, stated: [WriteOff], lines: [IncomingLine], recipes: R
       fail Gap { reason: "takes {quantity_text(quantity)} {ware.unit} too many of {ware.goods}" }
     }
   }
+
+  proof accounting.is_witness(recipes, lines, entry, stated, assembly)
 }
