@@ -19,6 +19,7 @@ pub type Declaration {
   claim every later, item in @items {
     every at in 0..later { @items[at].entry.number < item.entry.number }
   }
+  claim @direction is :outgoing or not @is_completed()
 
 // Whether an earlier run has written it off.
 pub fn Declaration.is_completed(self) -> Bool { @items.any(item => not item.write_offs.is_empty()) }

@@ -1,10 +1,10 @@
 // Takes the outgoing declarations in date order, and completes or refuses each.
-import ./accounting { Assembly, accounts_for, accounts_for_item, lot_of, of_item }
+import ./accounting { Assembly, accounts_for, accounts_for_item, is_as_written, lot_of, of_item }
 import ./declarations { Declaration, Entry }
 import ./earlier
 import ./goods { Gap, ItemNumber, LineName, Need, Ware, quantity_text, tallied }
 import ./recipes { Recipes }
-import ./stock { Amount, Draft, IncomingLine, Misfit, Stock, WriteOff, ware_taken }
+import ./stock { Amount, Completed, Draft, IncomingLine, Misfit, Stock, WriteOff, ware_taken }
 import ./tracing { Tracing }
 
 pub data Refused { declaration: Declaration, reasons: List<Text> }
@@ -16,13 +16,44 @@ pub data Outcome { trader: Text, stock: Stock, earlier_count: Size, refused: Lis
 pub data Conflict { reason: Text }
 
 pub fn match_all(take declarations: List<Declaration>, recipes: Recipes) -> Outcome {
+  // Each outgoing declaration is completed or refused, just once.
+  claim if succeeds {
+    every given: Declaration {
+      result.stock.completed.count(done => done.declaration == given)
+          + result.refused.count(refusal => refusal.declaration == given)
+        == if given.direction is :outgoing {
+          (old declarations).count(each => each == given)
+        } else {
+          0
+        }
+    }
+  }
+
+  claim if succeeds {
+    every done in result.stock.completed { stands(recipes, result.stock.lines, done) }
+  }
+
+  // One that an earlier run completed is never refused.
+  claim if succeeds {
+    every refusal in result.refused { not refusal.declaration.is_completed() }
+  }
+
   check_numbers(declarations)
   trader = only_trader(declarations)
 
   // The number breaks ties, so that the order of the files makes no difference.
   declarations.sort_by(declaration => (declaration.date, declaration.number[..]))
   var stock = Stock.new(incoming_lines(declarations, recipes)), refused = List<Refused>()
-  for declaration in declarations {
+  spec lines = stock.lines
+  spec sorted = declarations
+  for at, declaration in declarations {
+    invariant stock.lines == lines
+    invariant every done in stock.completed { stands(recipes, lines, done) }
+    invariant every given: Declaration {
+      stock.completed.count(done => done.declaration == given)
+        == if given.is_completed() { sorted[..at].count(each => each == given) } else { 0 }
+    }
+
     if not declaration.is_completed() { continue }
     earlier.enter(edit stock, declaration, recipes) catch gap {
       fail Conflict { reason: "the W lines of {declaration.number} can't stand: {gap.reason}" }
@@ -30,12 +61,34 @@ pub fn match_all(take declarations: List<Declaration>, recipes: Recipes) -> Outc
   }
 
   earlier_count = stock.completed.size
-  for declaration in take declarations {
+  for at, declaration in take declarations {
+    invariant stock.lines == lines
+    invariant every done in stock.completed { stands(recipes, lines, done) }
+    invariant every refusal in refused { not refusal.declaration.is_completed() }
+    invariant every given: Declaration {
+      stock.completed.count(done => done.declaration == given)
+          + refused.count(refusal => refusal.declaration == given)
+        == if given.is_completed() {
+          sorted.count(each => each == given)
+        } else if given.direction is :outgoing {
+          sorted[..at].count(each => each == given)
+        } else {
+          0
+        }
+    }
+
     if declaration.direction is :incoming or declaration.is_completed() { continue }
     if settle(edit stock, recipes, declaration) is some(refusal) { refused.push(refusal) }
   }
 
   Outcome { trader, stock, earlier_count, refused }
+}
+
+// The write-offs account for the declaration, and if it came with W lines, they're those.
+spec fn stands(recipes: Recipes, lines: [IncomingLine], done: Completed) -> Bool {
+  accounts_for(recipes, lines, done.declaration, done.write_offs)
+    and (not done.declaration.is_completed()
+      or is_as_written(recipes, lines, done.declaration, done.write_offs))
 }
 
 fn check_numbers(declarations: [Declaration]) {
@@ -85,7 +138,10 @@ fn incoming_line(declaration: Declaration, entry: Entry, recipes: Recipes) -> In
 // Completes the declaration, or says why it can't.
 fn settle(edit stock: Stock, recipes: Recipes, take declaration: Declaration) -> Refused? {
   // A declaration that's refused uses no stock.
-  claim if result is not none { identical(stock, old stock) }
+  claim if result is some(refusal) {
+    identical(stock, old stock) and refusal.declaration == old declaration
+  }
+
   claim stock.lines == old stock.lines
   claim if result is none {
     stock.completed.last() is some(done)
