@@ -13,6 +13,64 @@ pub spec fn opens_exactly(recipes: Recipes, entry: Entry) -> Bool {
   recipes.opens_exactly(entry.goods.product, entry.unit, entry.quantity.units)
 }
 
+// Says that a line of the stock is this item of this incoming declaration.
+pub spec fn came_as(
+  recipes: Recipes,
+  line: IncomingLine,
+  declaration: Declaration,
+  entry: Entry,
+) -> Bool {
+  declaration.direction is :incoming
+    and line.name.declaration == declaration.number
+    and line.name.item == entry.number
+    and line.date == declaration.date
+    and line.brought.value == entry.value
+    and opens_exactly(recipes, entry)
+    and line.ware() == lot_of(recipes, entry).ware
+    and line.brought.quantity.units == lot_of(recipes, entry).count
+}
+
+pub spec fn is_declared(recipes: Recipes, line: IncomingLine, declarations: [Declaration]) -> Bool {
+  any declaration in declarations {
+    any item in declaration.items { came_as(recipes, line, declaration, item.entry) }
+  }
+}
+
+pub spec fn is_stocked(
+  recipes: Recipes,
+  lines: [IncomingLine],
+  declaration: Declaration,
+  entry: Entry,
+) -> Bool {
+  any line in lines { came_as(recipes, line, declaration, entry) }
+}
+
+// Every line is an incoming item, and every incoming item is a line.
+pub spec fn holds_what_came(
+  recipes: Recipes,
+  lines: [IncomingLine],
+  declarations: [Declaration],
+) -> Bool {
+  (every line in lines { is_declared(recipes, line, declarations) })
+    and every declaration in declarations {
+      declaration.direction is :outgoing
+        or every item in declaration.items { is_stocked(recipes, lines, declaration, item.entry) }
+    }
+}
+
+// Lines go by date, then by declaration number, and then by item number. None is there twice.
+pub spec fn are_in_order(lines: [IncomingLine]) -> Bool {
+  every later, line in lines {
+    every at in 0..later { comes_before(lines[at], line) }
+  }
+}
+
+spec fn comes_before(a: IncomingLine, b: IncomingLine) -> Bool {
+  if a.date != b.date { return a.date < b.date }
+  if a.name.declaration != b.name.declaration { return a.name.declaration < b.name.declaration }
+  a.name.item < b.name.item
+}
+
 // The kits that were put together in the free zone for one item, inner ones included.
 pub spec data Assembly { kits: List<Lot> }
 

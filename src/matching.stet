@@ -1,5 +1,8 @@
 // Takes the outgoing declarations in date order, and completes or refuses each.
-import ./accounting { Assembly, accounts_for, accounts_for_item, is_as_written, lot_of, of_item }
+import ./accounting {
+  Assembly, accounts_for, accounts_for_item, are_in_order, came_as, holds_what_came, is_declared,
+  is_stocked, is_as_written, lot_of, of_item,
+}
 import ./declarations { Declaration, Entry }
 import ./earlier
 import ./goods { Gap, ItemNumber, LineName, Need, Ware, quantity_text, tallied }
@@ -16,6 +19,12 @@ pub data Outcome { trader: Text, stock: Stock, earlier_count: Size, refused: Lis
 pub data Conflict { reason: Text }
 
 pub fn match_all(take declarations: List<Declaration>, recipes: Recipes) -> Outcome {
+  claim if succeeds {
+    holds_what_came(recipes, result.stock.lines, old declarations)
+  }
+
+  claim if succeeds { are_in_order(result.stock.lines) }
+
   // Each outgoing declaration is completed or refused, just once.
   claim if succeeds {
     every given: Declaration {
@@ -91,9 +100,20 @@ spec fn stands(recipes: Recipes, lines: [IncomingLine], done: Completed) -> Bool
       or is_as_written(recipes, lines, done.declaration, done.write_offs))
 }
 
+spec fn have_own_numbers(declarations: [Declaration]) -> Bool {
+  every later, declaration in declarations {
+    every at in 0..later { declarations[at].number != declaration.number }
+  }
+}
+
 fn check_numbers(declarations: [Declaration]) {
+  claim if succeeds { have_own_numbers(declarations) }
+
   var numbers = Set<Text>()
-  for declaration in declarations {
+  for at, declaration in declarations {
+    invariant have_own_numbers(declarations[..at])
+    invariant every done in 0..at { numbers.has(declarations[done].number) }
+
     if numbers.has(declaration.number) {
       fail Conflict { reason: "declaration {declaration.number} is given twice" }
     }
@@ -117,17 +137,34 @@ fn only_trader(declarations: [Declaration]) -> Text {
   first.trader
 }
 
+spec fn goes_before(a: Declaration, b: Declaration) -> Bool {
+  a.date < b.date or (a.date == b.date and a.number < b.number)
+}
+
 fn incoming_lines(declarations: [Declaration], recipes: Recipes) -> List<IncomingLine> {
+  proved require every later, declaration in declarations {
+    every at in 0..later { goes_before(declarations[at], declaration) }
+  }
+
+  claim if succeeds {
+    holds_what_came(recipes, result, declarations) and are_in_order(result)
+  }
+
   var lines = List<IncomingLine>()
-  for declaration in declarations {
+  for at, declaration in declarations {
+    invariant holds_what_came(recipes, lines, declarations[..at]) and are_in_order(lines)
+
     if declaration.direction is :outgoing { continue }
-    for item in declaration.items { lines.push(incoming_line(declaration, item.entry, recipes)) }
+    lines.append(declaration.items.map(item => incoming_line(declaration, item.entry, recipes)))
   }
 
   lines
 }
 
 fn incoming_line(declaration: Declaration, entry: Entry, recipes: Recipes) -> IncomingLine {
+  require declaration.direction is :incoming
+  claim if succeeds { came_as(recipes, result, declaration, entry) }
+
   name = LineName { declaration: declaration.number, item: entry.number }
   value = entry.value else panic("an incoming item isn't read without a value")
   unpacked = recipes.unpack(entry.need()) catch e { fail Conflict { reason: "{name}: {e.reason}" } }

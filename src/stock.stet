@@ -113,6 +113,7 @@ pub fn Stock.new(take lines: List<IncomingLine>) -> Stock {
 
   // Lines of the same day keep their order.
   claim keeps_ties(result.lines, old lines, (a, b) => a.date < b.date)
+  claim if is_oldest_first(old lines) { result.lines == old lines }
 
   lines.sort_by(line => line.date)
   var next_alike = List<Size>.filled(lines.size, 0), oldest = Map<Goods, Size>()
