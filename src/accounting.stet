@@ -2,7 +2,7 @@
 import ./declarations { Declaration, Entry, Item }
 import ./goods { ItemNumber, Lot, Ware, total }
 import ./recipes { Recipes }
-import ./stock { IncomingLine, WriteOff, ware_taken }
+import ./stock { IncomingLine, Stock, WriteOff, quantity_taken, ware_taken }
 
 // The goods on a line of a declaration, in their innermost unit.
 pub spec fn lot_of(recipes: Recipes, entry: Entry) -> Lot {
@@ -138,6 +138,27 @@ pub spec fn accounts_for(
     and every each in write_offs {
       any item in declaration.items { item.entry.number == each.item }
     }
+}
+
+// Says that the write-offs leave nothing on any earlier line of the same goods as this one.
+pub spec fn empties_older(stock: Stock, write_offs: [WriteOff], line: Int) -> Bool {
+  0 <= line < stock.lines.size and every at in 0..line {
+    stock.lines[at].goods != stock.lines[line].goods
+      or quantity_taken(write_offs, at) == stock.left[at].quantity.units
+  }
+}
+
+// `stock` is as it was before the write-offs.
+pub spec fn takes_oldest_first(
+  stock: Stock,
+  declaration: Declaration,
+  write_offs: [WriteOff],
+) -> Bool {
+  every item in declaration.items {
+    item.entry.source is not none or every each in write_offs {
+      each.item != item.entry.number or empties_older(stock, write_offs, each.line)
+    }
+  }
 }
 
 // Says that a write-off has just the line, the goods, the quantity and the value of a W line.

@@ -1,7 +1,7 @@
 // Takes the outgoing declarations in date order, and completes or refuses each.
 import ./accounting {
   Assembly, accounts_for, accounts_for_item, are_in_order, came_as, holds_what_came, is_declared,
-  is_stocked, is_as_written, lot_of, of_item,
+  is_stocked, is_as_written, lot_of, empties_older, takes_oldest_first, of_item,
 }
 import ./declarations { Declaration, Entry }
 import ./earlier
@@ -185,12 +185,15 @@ fn settle(edit stock: Stock, recipes: Recipes, take declaration: Declaration) ->
       and stock.completed == old stock.completed + [done]
       and done.declaration == old declaration
       and accounts_for(recipes, stock.lines, done.declaration, done.write_offs)
+      and takes_oldest_first(old stock, done.declaration, done.write_offs)
   }
 
   match take plan(stock, recipes, declaration) {
     :uncovered(reasons) => Refused { declaration, reasons }
     :covered(write_offs) => {
       stock.complete(declaration, write_offs) catch _ {
+        // So a declaration that's covered is completed.
+        prove false
         panic("a draft's write-offs fit its stock")
       }
 
@@ -203,7 +206,9 @@ type Plan = covered(List<WriteOff>) | uncovered(List<Text>)
 
 fn plan(stock: Stock, recipes: Recipes, declaration: Declaration) -> Plan {
   claim if result is :covered(write_offs) {
-    accounts_for(recipes, stock.lines, declaration, write_offs)
+    stock.has_room(write_offs, declaration.date)
+      and accounts_for(recipes, stock.lines, declaration, write_offs)
+      and takes_oldest_first(stock, declaration, write_offs)
   }
 
   var draft = Draft.new(stock, declaration.date), reasons = List<Text>()
@@ -219,6 +224,14 @@ fn plan(stock: Stock, recipes: Recipes, declaration: Declaration) -> Plan {
     invariant if reasons.is_empty() {
       every each in draft.write_offs {
         any done in 0..at { entries[done].number == each.item }
+      }
+    }
+
+    invariant if reasons.is_empty() {
+      every done in entries[..at] {
+        done.source is not none or every each in draft.write_offs {
+          each.item != done.number or empties_older(stock, draft.write_offs, each.line)
+        }
       }
     }
 
@@ -265,6 +278,12 @@ fn cover(edit draft: Draft, recipes: Recipes, entry: Entry) {
       and accounts_for_item(recipes, lines, entry, draft.write_offs[start..])
   }
 
+  claim if succeeds and entry.source is none {
+    every at in start..draft.write_offs.size {
+      empties_older(draft.stock, draft.write_offs, draft.write_offs[at].line)
+    }
+  }
+
   need = recipes.unpack(entry.need())
   spec var assembly = Assembly { kits: [] }
   if entry.source is some(name) {
@@ -279,6 +298,10 @@ fn cover(edit draft: Draft, recipes: Recipes, entry: Entry) {
     invariant identical(draft.stock, old draft.stock) and draft.date == old draft.date
     invariant start <= draft.write_offs.size and draft.write_offs[..start] == old draft.write_offs
     invariant every at in start..draft.write_offs.size { draft.write_offs[at].item == entry.number }
+    invariant every at in start..draft.write_offs.size {
+      empties_older(draft.stock, draft.write_offs, draft.write_offs[at].line)
+    }
+
     invariant assembly.is_exact(recipes)
     invariant every ware: Ware {
       ware_taken(lines, draft.write_offs, ware)

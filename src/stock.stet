@@ -152,11 +152,19 @@ pub fn Stock.find(self, name: LineName) -> Size? {
   @positions.get(name)
 }
 
+pub spec fn Stock.has_room(self, write_offs: [WriteOff], date: time.Date) -> Bool {
+  have_arrived(@lines, write_offs, date) and every at, left in @left {
+    quantity_taken(write_offs, at) <= left.quantity.units
+      and value_taken(write_offs, at) <= left.value.units
+  }
+}
+
 // Makes all of a declaration's write-offs, or fails and makes none. Nothing else changes the stock.
 pub fn Stock.complete(edit self, take declaration: Declaration, take write_offs: List<WriteOff>) {
   require every write_off in write_offs { write_off.line < @lines.size }
   claim @lines == old @lines
   claim if fails { identical(self, old self) }
+  claim succeeds == (old self).has_room(old write_offs, (old declaration).date)
   claim if succeeds {
     @completed
       == old @completed + [Completed { declaration: old declaration, write_offs: old write_offs }]
@@ -247,6 +255,7 @@ pub fn Draft.left(self, line: Size) -> Amount {
 fn Draft.add(edit self, write_off: WriteOff) {
   require write_off.line < @stock.lines.size
   claim identical(@stock, old @stock) and @date == old @date
+  claim succeeds == @stock.has_room(old @write_offs + [write_off], @date)
   claim if succeeds { @write_offs == old @write_offs + [write_off] }
 
   line = write_off.line
@@ -344,6 +353,10 @@ pub fn Draft.take_oldest(edit self, item: ItemNumber, need: Need) -> Quantity {
     }
   }
 
+  claim if succeeds {
+    every at in 0..@stock.lines.size { @left(at).quantity <= (old self).left(at).quantity }
+  }
+
   // Nothing is called missing while some of it is in stock.
   claim if succeeds and result > 0 {
     every at, line in @stock.lines {
@@ -359,6 +372,10 @@ pub fn Draft.take_oldest(edit self, item: ItemNumber, need: Need) -> Quantity {
   while missing > 0 and line < @stock.lines.size and @stock.lines[line].date <= @date {
     invariant identical(@stock, old @stock) and @date == old @date
     invariant line >= @stock.lines.size or @stock.lines[line].goods == need.goods
+    invariant every at in 0..@stock.lines.size {
+      @left(at).quantity <= (old self).left(at).quantity
+    }
+
     invariant missing == 0 or @is_used_up(need.goods, line)
     invariant @write_offs.size >= old @write_offs.size
     invariant @write_offs[..old @write_offs.size] == old @write_offs
