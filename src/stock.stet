@@ -252,6 +252,17 @@ pub fn Draft.left(self, line: Size) -> Amount {
   @changed.get(line) else @stock.left[line]
 }
 
+// How much of a ware has arrived and is still there.
+pub spec fn Draft.available(self, ware: Ware) -> Int {
+  range_list(0, @stock.lines.size).sum(at => {
+    if @stock.lines[at].ware() == ware and @stock.lines[at].date <= @date {
+      @left(at).quantity.units
+    } else {
+      0
+    }
+  })
+}
+
 fn Draft.add(edit self, write_off: WriteOff) {
   require write_off.line < @stock.lines.size
   claim identical(@stock, old @stock) and @date == old @date
@@ -296,6 +307,12 @@ pub fn Draft.take_from(edit self, item: ItemNumber, need: Need, line: Size) {
       and added.item == item
       and added.line == line
       and added.amount.quantity == need.quantity
+  }
+
+  claim if succeeds {
+    every ware: Ware {
+      @available(ware) + need.lot().count_of(ware) == (old self).available(ware)
+    }
   }
 
   claim if succeeds {
@@ -357,6 +374,13 @@ pub fn Draft.take_oldest(edit self, item: ItemNumber, need: Need) -> Quantity {
     every at in 0..@stock.lines.size { @left(at).quantity <= (old self).left(at).quantity }
   }
 
+  claim if succeeds {
+    every ware: Ware {
+      @available(ware) + need.lot().count_of(ware)
+        == (old self).available(ware) + Need { ..need, quantity: result }.lot().count_of(ware)
+    }
+  }
+
   // Nothing is called missing while some of it is in stock.
   claim if succeeds and result > 0 {
     every at, line in @stock.lines {
@@ -374,6 +398,11 @@ pub fn Draft.take_oldest(edit self, item: ItemNumber, need: Need) -> Quantity {
     invariant line >= @stock.lines.size or @stock.lines[line].goods == need.goods
     invariant every at in 0..@stock.lines.size {
       @left(at).quantity <= (old self).left(at).quantity
+    }
+
+    invariant every ware: Ware {
+      @available(ware) + need.lot().count_of(ware)
+        == (old self).available(ware) + Need { ..need, quantity: missing }.lot().count_of(ware)
     }
 
     invariant missing == 0 or @is_used_up(need.goods, line)

@@ -1,0 +1,134 @@
+// What it means for the stock to be able to cover a declaration, in any way at all and not just the
+// program's. Only claims use these.
+import ./accounting { Assembly, lot_of }
+import ./declarations { Entry }
+import ./goods { LineName, Lot, Ware, total }
+import ./recipes { Recipes, parts_add_up }
+import ./stock { Draft }
+
+// Says that with these kits assembled, there's enough of every ware. The recipes round down here,
+// which can only favor the trader. Each kit is listed once, so that roundings can't build up.
+pub spec fn is_enough(recipes: Recipes, draft: Draft, wants: [Lot], assembly: Assembly) -> Bool {
+  (every later, lot in assembly.kits {
+    lot.count >= 0
+      and recipes.has_recipe(lot.ware)
+      and every at in 0..later { assembly.kits[at].ware != lot.ware }
+  })
+    and every ware: Ware {
+      total(wants, ware) + assembly.consumes(recipes, ware) <= draft.available(ware)
+    }
+}
+
+pub spec fn can_supply(recipes: Recipes, draft: Draft, wants: [Lot]) -> Bool {
+  opaque
+
+  any assembly: Assembly { is_enough(recipes, draft, wants, assembly) }
+}
+
+pub spec fn lots_of(recipes: Recipes, entries: [Entry]) -> [Lot] {
+  entries.map(entry => lot_of(recipes, entry))
+}
+
+// Says that the line that an item names is there, with the same goods, and has enough for all the
+// items that name it.
+pub spec fn names_fit(recipes: Recipes, draft: Draft, entries: [Entry]) -> Bool {
+  every entry in entries {
+    entry.source is none
+      or ((any line in draft.stock.lines { entry.source == line.name })
+        and every at, line in draft.stock.lines {
+          entry.source != line.name
+            or (line.ware() == lot_of(recipes, entry).ware
+              and line.date <= draft.date
+              and asked_of(recipes, entries, line.name) <= draft.left(at).quantity.units)
+        })
+  }
+}
+
+pub spec fn asked_of(recipes: Recipes, entries: [Entry], name: LineName) -> Int {
+  entries.sum(entry => if entry.source == name { lot_of(recipes, entry).count } else { 0 })
+}
+
+pub spec fn can_cover(recipes: Recipes, draft: Draft, entries: [Entry]) -> Bool {
+  names_fit(recipes, draft, entries) and can_supply(recipes, draft, lots_of(recipes, entries))
+}
+
+proof fn is_witness(recipes: Recipes, draft: Draft, wants: [Lot], assembly: Assembly) {
+  require is_enough(recipes, draft, wants, assembly)
+  claim can_supply(recipes, draft, wants)
+}
+
+// Taking goods that are wanted never spoils a cover.
+pub proof fn taking_is_safe(
+  recipes: Recipes,
+  before: Draft,
+  wanted: [Lot],
+  after: Draft,
+  wants: [Lot],
+) {
+  require every ware: Ware {
+    total(wants, ware) - after.available(ware) <= total(wanted, ware) - before.available(ware)
+  }
+
+  claim if can_supply(recipes, before, wanted) { can_supply(recipes, after, wants) }
+
+  prove every assembly: Assembly {
+    if is_enough(recipes, before, wanted, assembly) { can_supply(recipes, after, wants) }
+  } by {
+    is_witness(recipes, after, wants, assembly)
+  }
+}
+
+pub spec fn after_assembling(recipes: Recipes, wants: [Lot], kits: Lot) -> [Lot] {
+  wants + [Lot { ..kits, count: -kits.count }] + recipes.parts_of(kits)
+}
+
+// Nor does assembling kits that the stock is short of, since every cover has to assemble as many.
+pub proof fn assembling_is_safe(recipes: Recipes, draft: Draft, wants: [Lot], kits: Lot) {
+  require 0 < kits.count <= total(wants, kits.ware) - draft.available(kits.ware)
+  claim if can_supply(recipes, draft, wants) {
+    recipes.has_recipe(kits.ware)
+      and can_supply(recipes, draft, after_assembling(recipes, wants, kits))
+  }
+
+  prove every assembly: Assembly {
+    if is_enough(recipes, draft, wants, assembly) {
+      recipes.has_recipe(kits.ware)
+        and can_supply(recipes, draft, after_assembling(recipes, wants, kits))
+    }
+  } by {
+    leaves_enough(recipes, draft, wants, kits, assembly)
+  }
+}
+
+proof fn leaves_enough(
+  recipes: Recipes,
+  draft: Draft,
+  wants: [Lot],
+  kits: Lot,
+  assembly: Assembly,
+) {
+  require 0 < kits.count <= total(wants, kits.ware) - draft.available(kits.ware)
+  require is_enough(recipes, draft, wants, assembly)
+  claim recipes.has_recipe(kits.ware)
+  claim can_supply(recipes, draft, after_assembling(recipes, wants, kits))
+
+  prove every lot in assembly.kits { total(recipes.parts_of(lot), kits.ware) >= 0 } by {
+    parts_add_up(recipes, lot.ware, lot.count, 0, kits.ware)
+  }
+
+  prove total(assembly.kits, kits.ware) >= kits.count
+
+  if assembly.kits.find_where(lot => lot.ware == kits.ware) is some(at) {
+    prove total(assembly.kits, kits.ware) == assembly.kits[at].count
+    fewer = Lot { ..kits, count: assembly.kits[at].count - kits.count }
+    rest = Assembly { kits: assembly.kits.with_item_at(at, fewer) }
+    prove every ware: Ware {
+      total(after_assembling(recipes, wants, kits), ware) + rest.consumes(recipes, ware)
+        <= total(wants, ware) + assembly.consumes(recipes, ware)
+    } by {
+      parts_add_up(recipes, kits.ware, kits.count, fewer.count, ware)
+    }
+
+    is_witness(recipes, draft, after_assembling(recipes, wants, kits), rest)
+  }
+}
