@@ -3,7 +3,7 @@
 import ./accounting { Assembly, lot_of }
 import ./declarations { Entry }
 import ./goods { LineName, Lot, Ware, total }
-import ./recipes { Recipes, parts_add_up }
+import ./recipes { Recipes, counts_add_up, parts_add_up }
 import ./stock { Draft }
 
 // Says that with these kits assembled, there's enough of every ware. The recipes round down here,
@@ -131,4 +131,80 @@ proof fn leaves_enough(
 
     is_witness(recipes, draft, after_assembling(recipes, wants, kits), rest)
   }
+}
+
+pub proof fn are_not_negative(recipes: Recipes, entries: [Entry], ware: Ware) {
+  claim every entry in entries { lot_of(recipes, entry).count >= 0 }
+  claim total(lots_of(recipes, entries), ware) >= 0
+
+  prove every entry in entries { lot_of(recipes, entry).count >= 0 } by {
+    counts_add_up(
+      recipes,
+      entry.goods.product,
+      entry.unit,
+      entry.quantity.units,
+      0,
+      entry.quantity.units,
+    )
+  }
+}
+
+pub proof fn order_is_ignored(recipes: Recipes, draft: Draft, a: [Entry], b: [Entry]) {
+  require is_permutation(a, b)
+  claim if can_cover(recipes, draft, a) { can_cover(recipes, draft, b) }
+
+  taking_is_safe(recipes, draft, lots_of(recipes, a), draft, lots_of(recipes, b))
+}
+
+// What `can_cover` says of the first item.
+pub proof fn first_fits(
+  recipes: Recipes,
+  draft: Draft,
+  entry: Entry,
+  later: [Entry],
+  name: LineName,
+) {
+  require entry.source == name
+  claim if can_cover(recipes, draft, [entry] + later) {
+    (any line in draft.stock.lines { line.name == name }) and every at, line in draft.stock.lines {
+      line.name != name
+        or (line.ware() == lot_of(recipes, entry).ware
+          and line.date <= draft.date
+          and lot_of(recipes, entry).count <= draft.left(at).quantity.units)
+    }
+  }
+
+  are_not_negative(recipes, later, lot_of(recipes, entry).ware)
+  prove ([entry] + later)[0] == entry
+  prove asked_of(recipes, [entry] + later, name) >= lot_of(recipes, entry).count
+}
+
+// Serving the first item from the line that it names leaves enough for the others.
+pub proof fn naming_is_safe(
+  recipes: Recipes,
+  before: Draft,
+  entry: Entry,
+  later: [Entry],
+  after: Draft,
+) {
+  require identical(after.stock, before.stock) and after.date == before.date
+  require every at, line in before.stock.lines {
+    before.left(at).quantity.units - after.left(at).quantity.units
+      <= asked_of(recipes, [entry], line.name)
+  }
+
+  require every ware: Ware {
+    after.available(ware) + lot_of(recipes, entry).count_of(ware) == before.available(ware)
+  }
+
+  claim if can_cover(recipes, before, [entry] + later) { can_cover(recipes, after, later) }
+
+  are_not_negative(recipes, [entry], lot_of(recipes, entry).ware)
+  prove every at, other in later { ([entry] + later)[at + 1] == other }
+  prove every name: LineName {
+    asked_of(recipes, [entry] + later, name)
+      == asked_of(recipes, [entry], name) + asked_of(recipes, later, name)
+  }
+
+  taking_is_safe(recipes, before, lots_of(recipes, [entry] + later), after, lots_of(recipes, later))
 }

@@ -35,7 +35,8 @@ pub spec fn Lot.count_of(self, ware: Ware) -> Int {
 pub spec fn total(lots: [Lot], ware: Ware) -> Int { lots.sum(lot => lot.count_of(ware)) }
 
 // Why a need can't be converted or covered.
-pub data Gap { reason: Text }
+pub data Gap { reason: Text, cause: Cause = :stock }
+pub type Cause = stock | conversion
 
 pub type Tally = Map<Ware, Quantity>
 
@@ -51,7 +52,7 @@ pub fn add_up(edit tally: Tally, need: Need) {
 
   edit sum = tally.get_or_insert(need.ware(), 0)
   sum = Quantity.of(sum + need.quantity)
-    else fail Gap { reason: "the quantity of {need.goods} is too large" }
+    else fail Gap { reason: "the quantity of {need.goods} is too large", cause: :conversion }
 }
 
 // Names an item of an incoming declaration.

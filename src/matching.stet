@@ -3,14 +3,21 @@ import ./accounting {
   Assembly, accounts_for, accounts_for_item, are_in_order, came_as, holds_what_came, is_declared,
   is_stocked, is_as_written, lot_of, empties_older, takes_oldest_first, of_item,
 }
+import ./covering { can_cover, can_supply, lots_of }
 import ./declarations { Declaration, Entry }
 import ./earlier
-import ./goods { Gap, ItemNumber, LineName, Need, Ware, quantity_text, tallied }
+import ./goods { Gap, ItemNumber, LineName, Lot, Need, Ware, quantity_text, tallied, total }
 import ./recipes { Recipes }
 import ./stock { Amount, Completed, Draft, IncomingLine, Misfit, Stock, WriteOff, ware_taken }
 import ./tracing { Tracing }
 
-pub data Refused { declaration: Declaration, reasons: List<Text> }
+pub data Refused { declaration: Declaration, reasons: List<Reason> }
+
+pub data Reason { item: ItemNumber, gap: Gap }
+
+pub Reason is Shown {
+  fn text(self) -> Text { "item {@item}: {@gap.reason}" }
+}
 
 // The stock's completed declarations begin with the `earlier_count` that came with their W lines.
 pub data Outcome { trader: Text, stock: Stock, earlier_count: Size, refused: List<Refused> }
@@ -172,6 +179,19 @@ fn incoming_line(declaration: Declaration, entry: Entry, recipes: Recipes) -> In
   IncomingLine { name, date: declaration.date, goods: entry.goods, unit: unpacked.unit, brought }
 }
 
+// Says that the first reason is true. The others may only follow from it.
+spec fn is_justified(
+  recipes: Recipes,
+  stock: Stock,
+  declaration: Declaration,
+  reasons: [Reason],
+) -> Bool {
+  first = reasons.first() else return false
+  entries = declaration.items.map(item => item.entry)
+  first.gap.cause is :conversion
+    or not can_cover(recipes, Draft.new(stock, declaration.date), entries)
+}
+
 // Completes the declaration, or says why it can't.
 fn settle(edit stock: Stock, recipes: Recipes, take declaration: Declaration) -> Refused? {
   // A declaration that's refused uses no stock.
@@ -188,6 +208,10 @@ fn settle(edit stock: Stock, recipes: Recipes, take declaration: Declaration) ->
       and takes_oldest_first(old stock, done.declaration, done.write_offs)
   }
 
+  claim if result is some(refusal) {
+    is_justified(recipes, old stock, refusal.declaration, refusal.reasons)
+  }
+
   match take plan(stock, recipes, declaration) {
     :uncovered(reasons) => Refused { declaration, reasons }
     :covered(write_offs) => {
@@ -202,7 +226,7 @@ fn settle(edit stock: Stock, recipes: Recipes, take declaration: Declaration) ->
   }
 }
 
-type Plan = covered(List<WriteOff>) | uncovered(List<Text>)
+type Plan = covered(List<WriteOff>) | uncovered(List<Reason>)
 
 fn plan(stock: Stock, recipes: Recipes, declaration: Declaration) -> Plan {
   claim if result is :covered(write_offs) {
@@ -211,9 +235,25 @@ fn plan(stock: Stock, recipes: Recipes, declaration: Declaration) -> Plan {
       and takes_oldest_first(stock, declaration, write_offs)
   }
 
-  var draft = Draft.new(stock, declaration.date), reasons = List<Text>()
+  claim if result is :uncovered(reasons) { is_justified(recipes, stock, declaration, reasons) }
+
+  var draft = Draft.new(stock, declaration.date), reasons = List<Reason>()
   entries = in_serving_order(declaration)
+  spec is_coverable = can_cover(recipes, draft, declaration.items.map(item => item.entry))
+  proof covering.order_is_ignored(
+    recipes,
+    draft,
+    declaration.items.map(item => item.entry),
+    entries,
+  )
   for at, entry in entries {
+    invariant if is_coverable {
+      match reasons.first() {
+        some(first) => first.gap.cause is :conversion
+        none => can_cover(recipes, draft, entries[at..])
+      }
+    }
+
     invariant identical(draft.stock, stock) and draft.date == declaration.date
     invariant if reasons.is_empty() {
       every done in entries[..at] {
@@ -236,8 +276,8 @@ fn plan(stock: Stock, recipes: Recipes, declaration: Declaration) -> Plan {
     }
 
     spec before = draft.write_offs
-    cover(edit draft, recipes, entry) catch gap {
-      reasons.push("item {entry.number}: {gap.reason}")
+    cover(edit draft, recipes, entry, proof_only(entries[at + 1..])) catch gap {
+      reasons.push(Reason { item: entry.number, gap })
     }
 
     prove if reasons.is_empty() {
@@ -267,7 +307,9 @@ fn in_serving_order(declaration: Declaration) -> List<Entry> {
   entries
 }
 
-fn cover(edit draft: Draft, recipes: Recipes, entry: Entry) {
+// `later` is the items that are still to be served.
+fn cover(edit draft: Draft, recipes: Recipes, entry: Entry, later: ProofOnly<List<Entry>>) {
+  proved require entry.source is not none or every other in later { other.source is none }
   spec lines = (old draft).stock.lines
   spec start = (old draft).write_offs.size
   claim identical(draft.stock, old draft.stock) and draft.date == old draft.date
@@ -284,15 +326,26 @@ fn cover(edit draft: Draft, recipes: Recipes, entry: Entry) {
     }
   }
 
+  // Serving this item never uses up what would have covered the others.
+  spec is_coverable = can_cover(recipes, old draft, [entry] + later)
+  claim if is_coverable and succeeds { can_cover(recipes, draft, later) }
+  claim if is_coverable and fails gap { gap.cause is :conversion }
+
   need = recipes.unpack(entry.need())
   spec var assembly = Assembly { kits: [] }
   if entry.source is some(name) {
+    proof covering.first_fits(recipes, draft, entry, later, name)
     line = draft.stock.find(name) else fail Gap { reason: "there is no incoming line {name}" }
-    draft.take_from(entry.number, need, line) catch misfit { fail explain(draft, need, misfit) }
+    draft.take_from(entry.number, need, line) catch misfit {
+      fail Gap { reason: explain(draft, need, misfit) }
+    }
+
+    proof covering.naming_is_safe(recipes, old draft, entry, later, draft)
     proof accounting.is_witness(recipes, lines, entry, draft.write_offs[start..], assembly)
     return
   }
 
+  spec var wants = lots_of(recipes, [entry] + later)
   var tracing = Tracing.new(need)
   while tracing.next(recipes) is some(wanted) {
     invariant identical(draft.stock, old draft.stock) and draft.date == old draft.date
@@ -310,28 +363,40 @@ fn cover(edit draft: Draft, recipes: Recipes, entry: Entry) {
         == lot_of(recipes, entry).count_of(ware) + assembly.consumes(recipes, ware)
     }
 
-    missing = draft.take_oldest(entry.number, wanted) catch misfit {
-      fail explain(draft, wanted, misfit)
+    invariant if is_coverable { can_supply(recipes, draft, wants) }
+    invariant every ware: Ware {
+      total(wants, ware) == tallied(tracing.owed, ware) + total(lots_of(recipes, later), ware)
     }
 
+    spec before = draft
+    missing = draft.take_oldest(entry.number, wanted) catch misfit {
+      fail Gap { reason: explain(draft, wanted, misfit), cause: :conversion }
+    }
+
+    spec rest = wants + [Lot { ware: wanted.ware(), count: missing.units - wanted.quantity.units }]
+    proof covering.taking_is_safe(recipes, before, wants, draft, rest)
+    spec wants = rest
     if missing == 0 { continue }
+    spec kits = Need { ..wanted, quantity: missing }.lot()
+    proof covering.are_not_negative(recipes, later, wanted.ware())
+    proof covering.assembling_is_safe(recipes, draft, wants, kits)
+    spec wants = covering.after_assembling(recipes, wants, kits)
     tracing.fall_back(recipes, wanted, missing)
-    spec assembly = Assembly { kits: assembly.kits + [Need { ..wanted, quantity: missing }.lot()] }
+    spec assembly = Assembly { kits: assembly.kits + [kits] }
   }
 
+  proof covering.taking_is_safe(recipes, draft, wants, draft, lots_of(recipes, later))
   proof accounting.is_witness(recipes, lines, entry, draft.write_offs[start..], assembly)
 }
 
-fn explain(draft: Draft, need: Need, misfit: Misfit) -> Gap {
+fn explain(draft: Draft, need: Need, misfit: Misfit) -> Text {
   line = draft.stock.lines[misfit.line]
   left = draft.left(misfit.line)
-  reason = match misfit.reason {
+  match misfit.reason {
     :not_arrived => "{line.name} didn't arrive until {line.date}"
     :other_goods => "{line.name} is {line.goods}, not {need.goods}"
     :other_unit => "{line.name} is in {line.unit}, which no recipe converts to or from {need.unit}"
     :overdrawn => "needs {quantity_text(need.quantity)} {need.unit} from {line.name}, "
       + "which has {quantity_text(left.quantity)} {line.unit} left"
   }
-
-  Gap { reason }
 }

@@ -204,7 +204,7 @@ pub spec fn Recipes.unpacked(self, goods: Goods, unit: Text, thousandths: Int) -
   }
 }
 
-proof fn counts_add_up(recipes: Recipes, product: Text, unit: Text, a: Int, b: Int, both: Int) {
+pub proof fn counts_add_up(recipes: Recipes, product: Text, unit: Text, a: Int, b: Int, both: Int) {
   decreases recipes.ranks.get(Pack { product, unit }) else 0
   require 0 <= a and 0 <= b and a + b <= both
   claim 0 <= recipes.inner_count(product, unit, a)
@@ -271,6 +271,8 @@ pub fn Recipes.unpack(self, take need: Need) -> Need {
       and result.quantity.units == @inner_count(product, unit, thousandths)
   }
 
+  claim if fails gap { gap.cause is :conversion }
+
   // What comes out is no pack.
   claim if succeeds { not @packs.has(Pack { product, unit: result.unit }) }
   claim terminates
@@ -318,6 +320,7 @@ pub spec fn Recipes.assembles_exactly(self, kits: Lot) -> Bool {
 pub fn Recipes.components(self, kits: Need) -> List<Need> {
   require @is_kit(kits.goods.product)
   claim succeeds == @assembles_exactly(kits.lot())
+  claim if fails gap { gap.cause is :conversion }
   claim if succeeds { result.map(part => part.lot()) == @parts_of(kits.lot()) }
 
   kit = @kits[kits.goods.product]
@@ -325,6 +328,7 @@ pub fn Recipes.components(self, kits: Need) -> List<Need> {
     fail Gap {
       reason: "kit {kits.goods.product} is made by the {kit.unit}, "
         + "which no recipe converts to or from {kits.unit}",
+      cause: :conversion,
     }
   }
 
@@ -357,5 +361,6 @@ fn unconvertible(need: Need, each_holds: Contents, fault: Str) -> Gap {
   Gap {
     reason: "{quantity_text(need.quantity)} {need.unit} of {need.goods.product}, "
       + "at {quantity_text(each_holds.quantity)} {each_holds.unit} each, {fault}",
+    cause: :conversion,
   }
 }

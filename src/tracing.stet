@@ -45,6 +45,10 @@ pub fn Tracing.next(edit self, recipes: Recipes) -> Need? {
 pub fn Tracing.fall_back(edit self, recipes: Recipes, wanted: Need, missing: Quantity) {
   spec kits = Need { ..wanted, quantity: missing }.lot()
   claim if succeeds { recipes.assembles_exactly(kits) }
+  claim if fails gap {
+    (gap.cause is :conversion) == recipes.is_kit(wanted.goods.product)
+  }
+
   claim if succeeds {
     every ware: Ware {
       tallied(@owed, ware) == tallied(old @owed, ware) + total(recipes.parts_of(kits), ware)
