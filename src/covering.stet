@@ -1,10 +1,10 @@
 // What it means for the stock to be able to cover a declaration, in any way at all and not just the
 // program's. Only claims use these.
-import ./accounting { Assembly, lot_of }
+import ./accounting { Assembly, lot_of, opens_exactly }
 import ./declarations { Entry }
 import ./goods { LineName, Lot, Ware, total }
 import ./recipes { Recipes, counts_add_up, parts_add_up }
-import ./stock { Draft }
+import ./stock { Draft, IncomingLine }
 
 // Says that with these kits assembled, there's enough of every ware. The recipes round down here,
 // which can only favor the trader. Each kit is listed once, so that roundings can't build up.
@@ -50,6 +50,79 @@ pub spec fn asked_of(recipes: Recipes, entries: [Entry], name: LineName) -> Int 
 
 pub spec fn can_cover(recipes: Recipes, draft: Draft, entries: [Entry]) -> Bool {
   names_fit(recipes, draft, entries) and can_supply(recipes, draft, lots_of(recipes, entries))
+}
+
+// What an item needs of a ware, once these kits have been traced to their components.
+pub spec fn needed(recipes: Recipes, entry: Entry, assembly: Assembly, ware: Ware) -> Int {
+  lot_of(recipes, entry).count_of(ware) + assembly.consumes(recipes, ware)
+}
+
+// Says that tracing an item this far leads to goods that don't convert. Either there's too much of
+// them, or some came in another unit, or they're kits that their recipe doesn't make exactly.
+spec fn leads_to_snag(
+  recipes: Recipes,
+  lines: [IncomingLine],
+  entry: Entry,
+  assembly: Assembly,
+  lot: Lot,
+) -> Bool {
+  assembly.is_exact(recipes)
+    and (every ware: Ware { needed(recipes, entry, assembly, ware) >= 0 })
+    and 0 < lot.count <= needed(recipes, entry, assembly, lot.ware)
+    and (lot.count > 99_999_999_999_999
+      or lines.any(line => line.goods == lot.ware.goods and line.unit != lot.ware.unit)
+      or (recipes.is_kit(lot.ware.goods.product) and not recipes.assembles_exactly(lot)))
+}
+
+pub spec fn may_not_convert(recipes: Recipes, lines: [IncomingLine], entry: Entry) -> Bool {
+  opaque
+
+  not opens_exactly(recipes, entry) or any assembly: Assembly {
+    any lot: Lot { leads_to_snag(recipes, lines, entry, assembly, lot) }
+  }
+}
+
+pub proof fn snags(
+  recipes: Recipes,
+  lines: [IncomingLine],
+  entry: Entry,
+  assembly: Assembly,
+  lot: Lot,
+) {
+  claim if leads_to_snag(recipes, lines, entry, assembly, lot) {
+    may_not_convert(recipes, lines, entry)
+  }
+}
+
+pub proof fn assembling_snags(
+  recipes: Recipes,
+  lines: [IncomingLine],
+  entry: Entry,
+  assembly: Assembly,
+  kits: Lot,
+) {
+  require assembly.is_exact(recipes)
+    and every ware: Ware { needed(recipes, entry, assembly, ware) >= 0 }
+  require 0 < kits.count <= needed(recipes, entry, assembly, kits.ware)
+
+  spec next = Assembly { kits: assembly.kits + [kits] }
+  claim if recipes.is_kit(kits.ware.goods.product) and not recipes.assembles_exactly(kits) {
+    may_not_convert(recipes, lines, entry)
+  }
+
+  claim every ware: Ware {
+    if recipes.assembles_exactly(kits) and needed(recipes, entry, next, ware) > 99_999_999_999_999 {
+      may_not_convert(recipes, lines, entry)
+    }
+  } by {
+    prove every other: Ware { total(recipes.parts_of(kits), other) >= 0 } by {
+      parts_add_up(recipes, kits.ware, kits.count, 0, other)
+    }
+
+    snags(recipes, lines, entry, next, Lot { ware, count: needed(recipes, entry, next, ware) })
+  }
+
+  snags(recipes, lines, entry, assembly, kits)
 }
 
 proof fn is_witness(recipes: Recipes, draft: Draft, wants: [Lot], assembly: Assembly) {

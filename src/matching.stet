@@ -3,7 +3,7 @@ import ./accounting {
   Assembly, accounts_for, accounts_for_item, are_in_order, came_as, holds_what_came, is_declared,
   is_stocked, is_as_written, lot_of, empties_older, takes_oldest_first, of_item,
 }
-import ./covering { can_cover, can_supply, lots_of }
+import ./covering { can_cover, can_supply, lots_of, may_not_convert, needed }
 import ./declarations { Declaration, Entry }
 import ./earlier
 import ./goods { Gap, ItemNumber, LineName, Lot, Need, Ware, quantity_text, tallied, total }
@@ -188,8 +188,12 @@ spec fn is_justified(
 ) -> Bool {
   first = reasons.first() else return false
   entries = declaration.items.map(item => item.entry)
-  first.gap.cause is :conversion
-    or not can_cover(recipes, Draft.new(stock, declaration.date), entries)
+  match first.gap.cause {
+    :stock => not can_cover(recipes, Draft.new(stock, declaration.date), entries)
+    :conversion => any entry in entries {
+      entry.number == first.item and may_not_convert(recipes, stock.lines, entry)
+    }
+  }
 }
 
 // Completes the declaration, or says why it can't.
@@ -247,13 +251,8 @@ fn plan(stock: Stock, recipes: Recipes, declaration: Declaration) -> Plan {
     entries,
   )
   for at, entry in entries {
-    invariant if is_coverable {
-      match reasons.first() {
-        some(first) => first.gap.cause is :conversion
-        none => can_cover(recipes, draft, entries[at..])
-      }
-    }
-
+    invariant if reasons.is_empty() and is_coverable { can_cover(recipes, draft, entries[at..]) }
+    invariant reasons.is_empty() or is_justified(recipes, stock, declaration, reasons)
     invariant identical(draft.stock, stock) and draft.date == declaration.date
     invariant if reasons.is_empty() {
       every done in entries[..at] {
@@ -329,7 +328,9 @@ fn cover(edit draft: Draft, recipes: Recipes, entry: Entry, later: ProofOnly<Lis
   // Serving this item never uses up what would have covered the others.
   spec is_coverable = can_cover(recipes, old draft, [entry] + later)
   claim if is_coverable and succeeds { can_cover(recipes, draft, later) }
-  claim if is_coverable and fails gap { gap.cause is :conversion }
+  claim if fails gap {
+    if gap.cause is :stock { not is_coverable } else { may_not_convert(recipes, lines, entry) }
+  }
 
   need = recipes.unpack(entry.need())
   spec var assembly = Assembly { kits: [] }
@@ -357,6 +358,10 @@ fn cover(edit draft: Draft, recipes: Recipes, entry: Entry, later: ProofOnly<Lis
 
     invariant assembly.is_exact(recipes)
     invariant every ware: Ware {
+      needed(recipes, entry, assembly, ware) >= tallied(tracing.owed, ware)
+    }
+
+    invariant every ware: Ware {
       ware_taken(lines, draft.write_offs, ware)
           - ware_taken(lines, old draft.write_offs, ware)
           + tallied(tracing.owed, ware)
@@ -369,6 +374,7 @@ fn cover(edit draft: Draft, recipes: Recipes, entry: Entry, later: ProofOnly<Lis
     }
 
     spec before = draft
+    proof covering.snags(recipes, lines, entry, assembly, wanted.lot())
     missing = draft.take_oldest(entry.number, wanted) catch misfit {
       fail Gap { reason: explain(draft, wanted, misfit), cause: :conversion }
     }
@@ -381,8 +387,9 @@ fn cover(edit draft: Draft, recipes: Recipes, entry: Entry, later: ProofOnly<Lis
     proof covering.are_not_negative(recipes, later, wanted.ware())
     proof covering.assembling_is_safe(recipes, draft, wants, kits)
     spec wants = covering.after_assembling(recipes, wants, kits)
-    tracing.fall_back(recipes, wanted, missing)
+    proof covering.assembling_snags(recipes, lines, entry, assembly, kits)
     spec assembly = Assembly { kits: assembly.kits + [kits] }
+    tracing.fall_back(recipes, wanted, missing)
   }
 
   proof covering.taking_is_safe(recipes, draft, wants, draft, lots_of(recipes, later))

@@ -110,6 +110,15 @@ test "a quantity that doesn't convert exactly isn't rounded" {
   }
 }
 
+test "an item is refused at the oldest line with stock, if that's in a unit that doesn't convert" {
+  sacks = incoming("IN-0", "2027-01-01", ["1 TEA IN 2 SACK 80"])
+  boxes = outgoing("B", "2027-01-04", ["1 TEA IN 1 BOX"])
+  expect results(arrivals() + sacks + boxes)
+    == ["B item 1: IN-0 item 1 is in SACK, which no recipe converts to or from BOX"]
+  expect results(arrivals() + sacks + outgoing("A", "2027-01-04", ["1 TEA IN 2 SACK"]) + boxes)
+    == ["A/1: 2 SACK 80.00 from IN-0 item 1", "B/1: 1 BOX 10.00 from IN-1 item 1"]
+}
+
 const gift = "kit GIFT SET = 2 BOX TEA IN + 1 PCS MUG CN"
 
 test "a kit is written off against its components, after any that came in ready-made" {

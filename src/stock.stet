@@ -389,7 +389,8 @@ pub fn Draft.take_oldest(edit self, item: ItemNumber, need: Need) -> Quantity {
   }
 
   claim if fails {
-    @stock.lines.any(line => line.goods == need.goods and line.unit != need.unit)
+    need.quantity > 0
+      and @stock.lines.any(line => line.goods == need.goods and line.unit != need.unit)
   }
 
   var missing = need.quantity, line = @stock.oldest.get(need.goods) else @stock.lines.size

@@ -49,6 +49,12 @@ pub fn Tracing.fall_back(edit self, recipes: Recipes, wanted: Need, missing: Qua
     (gap.cause is :conversion) == recipes.is_kit(wanted.goods.product)
   }
 
+  claim if fails and recipes.assembles_exactly(kits) {
+    any ware: Ware {
+      tallied(old @owed, ware) + total(recipes.parts_of(kits), ware) > 99_999_999_999_999
+    }
+  }
+
   claim if succeeds {
     every ware: Ware {
       tallied(@owed, ware) == tallied(old @owed, ware) + total(recipes.parts_of(kits), ware)
