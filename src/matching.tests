@@ -1,4 +1,5 @@
 import ./declarations
+import ./goods { quantity_text }
 import ./samples { header, incoming, item, outgoing, w_line }
 
 fn arrivals() -> Text {

@@ -1,4 +1,6 @@
 // The trader's packing recipes, and the conversions that they allow.
+part proofs/recipes
+
 import graph
 import ./declarations { Field }
 import ./goods { Gap, Goods, Lot, Need, Quantity, Thousandths, Ware, quantity_text, total }
@@ -201,60 +203,6 @@ pub spec fn Recipes.unpacked(self, goods: Goods, unit: Text, thousandths: Int) -
   Lot {
     ware: Ware { goods, unit: @inner_unit(goods.product, unit) },
     count: @inner_count(goods.product, unit, thousandths),
-  }
-}
-
-pub proof fn counts_add_up(recipes: Recipes, product: Text, unit: Text, a: Int, b: Int, both: Int) {
-  decreases recipes.ranks.get(Pack { product, unit }) else 0
-  require 0 <= a and 0 <= b and a + b <= both
-  claim 0 <= recipes.inner_count(product, unit, a)
-  claim recipes.inner_count(product, unit, a) + recipes.inner_count(product, unit, b)
-    <= recipes.inner_count(product, unit, both)
-
-  if recipes.packs.get(Pack { product, unit }) is some(inside) {
-    times_adds_up(inside, a, b, both)
-    counts_add_up(
-      recipes,
-      product,
-      inside.unit,
-      times(a, inside),
-      times(b, inside),
-      times(both, inside),
-    )
-  }
-}
-
-proof fn times_adds_up(each_holds: Contents, a: Int, b: Int, both: Int) {
-  require 0 <= a and 0 <= b and a + b <= both
-  claim 0 <= times(a, each_holds) and 0 <= times(b, each_holds)
-  claim times(a, each_holds) + times(b, each_holds) <= times(both, each_holds)
-}
-
-// Making kits in two batches takes no more than making them in one.
-pub proof fn parts_add_up(recipes: Recipes, kit: Ware, a: Int, b: Int, ware: Ware) {
-  require 0 <= a and 0 <= b
-  claim 0 <= total(recipes.parts_of(Lot { ware: kit, count: a }), ware)
-  claim total(recipes.parts_of(Lot { ware: kit, count: a }), ware)
-      + total(recipes.parts_of(Lot { ware: kit, count: b }), ware)
-    <= total(recipes.parts_of(Lot { ware: kit, count: a + b }), ware)
-
-  if recipes.kits.get(kit.goods.product) is some(recipe) {
-    prove every part in recipe.components {
-      0 <= recipes.part_of(Lot { ware: kit, count: a }, part).count_of(ware)
-        and recipes.part_of(Lot { ware: kit, count: a }, part).count_of(ware)
-            + recipes.part_of(Lot { ware: kit, count: b }, part).count_of(ware)
-          <= recipes.part_of(Lot { ware: kit, count: a + b }, part).count_of(ware)
-    } by {
-      times_adds_up(part.per_kit, a, b, a + b)
-      counts_add_up(
-        recipes,
-        part.product,
-        part.per_kit.unit,
-        times(a, part.per_kit),
-        times(b, part.per_kit),
-        times(a + b, part.per_kit),
-      )
-    }
   }
 }
 

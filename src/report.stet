@@ -1,7 +1,7 @@
 // Writes declarations back in the layout that they came in.
 import ./declarations { Declaration, Field, Item }
 import ./goods { quantity_text }
-import ./matching { Refused }
+import ./settling { Refused }
 import ./stock { IncomingLine, Stock, WriteOff }
 
 // Each item is followed by a W line for each incoming line that it's written off against.

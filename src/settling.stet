@@ -1,0 +1,247 @@
+// Completes one outgoing declaration against the stock, or refuses it.
+import ./accounting {
+  Assembly, accounts_for, accounts_for_item, empties_older, lot_of, of_item, takes_oldest_first,
+}
+import ./covering { can_cover, can_supply, lots_of, may_not_convert, needed }
+import ./declarations { Declaration, Entry }
+import ./goods { Gap, ItemNumber, Lot, Need, Ware, quantity_text, tallied, total }
+import ./recipes { Recipes }
+import ./stock { Draft, Misfit, Stock, WriteOff, ware_taken }
+import ./tracing { Tracing }
+
+pub data Refused { declaration: Declaration, reasons: List<Reason> }
+
+pub data Reason { item: ItemNumber, gap: Gap }
+
+pub Reason is Shown {
+  fn text(self) -> Text { "item {@item}: {@gap.reason}" }
+}
+
+// Says that the first reason is true. The others may only follow from it.
+spec fn is_justified(
+  recipes: Recipes,
+  stock: Stock,
+  declaration: Declaration,
+  reasons: [Reason],
+) -> Bool {
+  first = reasons.first() else return false
+  entries = declaration.items.map(item => item.entry)
+  match first.gap.cause {
+    :stock => not can_cover(recipes, Draft.new(stock, declaration.date), entries)
+    :conversion => any entry in entries {
+      entry.number == first.item and may_not_convert(recipes, stock.lines, entry)
+    }
+  }
+}
+
+// Completes the declaration, or says why it can't.
+pub fn settle(edit stock: Stock, recipes: Recipes, take declaration: Declaration) -> Refused? {
+  // A declaration that's refused uses no stock.
+  claim if result is some(refusal) {
+    identical(stock, old stock) and refusal.declaration == old declaration
+  }
+
+  claim stock.lines == old stock.lines
+  claim if result is none {
+    stock.completed.last() is some(done)
+      and stock.completed == old stock.completed + [done]
+      and done.declaration == old declaration
+      and accounts_for(recipes, stock.lines, done.declaration, done.write_offs)
+      and takes_oldest_first(old stock, done.declaration, done.write_offs)
+  }
+
+  claim if result is some(refusal) {
+    is_justified(recipes, old stock, refusal.declaration, refusal.reasons)
+  }
+
+  match take plan(stock, recipes, declaration) {
+    :uncovered(reasons) => Refused { declaration, reasons }
+    :covered(write_offs) => {
+      stock.complete(declaration, write_offs) catch _ {
+        // So a declaration that's covered is completed.
+        prove false
+        panic("a draft's write-offs fit its stock")
+      }
+
+      none
+    }
+  }
+}
+
+type Plan = covered(List<WriteOff>) | uncovered(List<Reason>)
+
+fn plan(stock: Stock, recipes: Recipes, declaration: Declaration) -> Plan {
+  claim if result is :covered(write_offs) {
+    stock.has_room(write_offs, declaration.date)
+      and accounts_for(recipes, stock.lines, declaration, write_offs)
+      and takes_oldest_first(stock, declaration, write_offs)
+  }
+
+  claim if result is :uncovered(reasons) { is_justified(recipes, stock, declaration, reasons) }
+
+  var draft = Draft.new(stock, declaration.date), reasons = List<Reason>()
+  entries = in_serving_order(declaration)
+  spec is_coverable = can_cover(recipes, draft, declaration.items.map(item => item.entry))
+  proof covering.order_is_ignored(
+    recipes,
+    draft,
+    declaration.items.map(item => item.entry),
+    entries,
+  )
+  for at, entry in entries {
+    invariant if reasons.is_empty() and is_coverable { can_cover(recipes, draft, entries[at..]) }
+    invariant reasons.is_empty() or is_justified(recipes, stock, declaration, reasons)
+    invariant identical(draft.stock, stock) and draft.date == declaration.date
+    invariant if reasons.is_empty() {
+      every done in entries[..at] {
+        accounts_for_item(recipes, stock.lines, done, of_item(draft.write_offs, done.number))
+      }
+    }
+
+    invariant if reasons.is_empty() {
+      every each in draft.write_offs {
+        any done in 0..at { entries[done].number == each.item }
+      }
+    }
+
+    invariant if reasons.is_empty() {
+      every done in entries[..at] {
+        done.source is not none or every each in draft.write_offs {
+          each.item != done.number or empties_older(stock, draft.write_offs, each.line)
+        }
+      }
+    }
+
+    spec before = draft.write_offs
+    cover(edit draft, recipes, entry, proof_only(entries[at + 1..])) catch gap {
+      reasons.push(Reason { item: entry.number, gap })
+    }
+
+    prove if reasons.is_empty() {
+      accounts_for_item(recipes, stock.lines, entry, of_item(draft.write_offs, entry.number))
+        and every other: ItemNumber {
+          other == entry.number or of_item(draft.write_offs, other) == of_item(before, other)
+        }
+    } by {
+      accounting.adds_to_one_item(before, draft.write_offs[before.size..], entry.number)
+    }
+  }
+
+  if reasons.is_empty() { :covered(draft.write_offs) } else { :uncovered(reasons) }
+}
+
+// Items that name a line go first, or another item could empty it when others would have done.
+fn in_serving_order(declaration: Declaration) -> List<Entry> {
+  claim is_permutation(result, declaration.items.map(item => item.entry))
+  claim every later, entry in result {
+    every at in 0..later {
+      result[at].number != entry.number and (result[at].source is not none or entry.source is none)
+    }
+  }
+
+  var entries = declaration.items.map(item => item.entry)
+  entries.sort_by(entry => entry.source is none)
+  entries
+}
+
+// `later` is the items that are still to be served.
+fn cover(edit draft: Draft, recipes: Recipes, entry: Entry, later: ProofOnly<List<Entry>>) {
+  proved require entry.source is not none or every other in later { other.source is none }
+  spec lines = (old draft).stock.lines
+  spec start = (old draft).write_offs.size
+  claim identical(draft.stock, old draft.stock) and draft.date == old draft.date
+  claim if succeeds {
+    start <= draft.write_offs.size
+      and draft.write_offs[..start] == old draft.write_offs
+      and (every at in start..draft.write_offs.size { draft.write_offs[at].item == entry.number })
+      and accounts_for_item(recipes, lines, entry, draft.write_offs[start..])
+  }
+
+  claim if succeeds and entry.source is none {
+    every at in start..draft.write_offs.size {
+      empties_older(draft.stock, draft.write_offs, draft.write_offs[at].line)
+    }
+  }
+
+  // Serving this item never uses up what would have covered the others.
+  spec is_coverable = can_cover(recipes, old draft, [entry] + later)
+  claim if is_coverable and succeeds { can_cover(recipes, draft, later) }
+  claim if fails gap {
+    if gap.cause is :stock { not is_coverable } else { may_not_convert(recipes, lines, entry) }
+  }
+
+  need = recipes.unpack(entry.need())
+  spec var assembly = Assembly { kits: [] }
+  if entry.source is some(name) {
+    proof covering.first_fits(recipes, draft, entry, later, name)
+    line = draft.stock.find(name) else fail Gap { reason: "there is no incoming line {name}" }
+    draft.take_from(entry.number, need, line) catch misfit {
+      fail Gap { reason: explain(draft, need, misfit) }
+    }
+
+    proof covering.naming_is_safe(recipes, old draft, entry, later, draft)
+    proof accounting.is_witness(recipes, lines, entry, draft.write_offs[start..], assembly)
+    return
+  }
+
+  spec var wants = lots_of(recipes, [entry] + later)
+  var tracing = Tracing.new(need)
+  while tracing.next(recipes) is some(wanted) {
+    invariant identical(draft.stock, old draft.stock) and draft.date == old draft.date
+    invariant start <= draft.write_offs.size and draft.write_offs[..start] == old draft.write_offs
+    invariant every at in start..draft.write_offs.size { draft.write_offs[at].item == entry.number }
+    invariant every at in start..draft.write_offs.size {
+      empties_older(draft.stock, draft.write_offs, draft.write_offs[at].line)
+    }
+
+    invariant assembly.is_exact(recipes)
+    invariant every ware: Ware {
+      needed(recipes, entry, assembly, ware) >= tallied(tracing.owed, ware)
+    }
+
+    invariant every ware: Ware {
+      ware_taken(lines, draft.write_offs, ware)
+          - ware_taken(lines, old draft.write_offs, ware)
+          + tallied(tracing.owed, ware)
+        == lot_of(recipes, entry).count_of(ware) + assembly.consumes(recipes, ware)
+    }
+
+    invariant if is_coverable { can_supply(recipes, draft, wants) }
+    invariant every ware: Ware {
+      total(wants, ware) == tallied(tracing.owed, ware) + total(lots_of(recipes, later), ware)
+    }
+
+    spec before = draft
+    proof covering.snags(recipes, lines, entry, assembly, wanted.lot())
+    missing = draft.take_oldest(entry.number, wanted) catch misfit {
+      fail Gap { reason: explain(draft, wanted, misfit), cause: :conversion }
+    }
+
+    spec rest = wants + [Lot { ware: wanted.ware(), count: missing.units - wanted.quantity.units }]
+    proof covering.taking_is_safe(recipes, before, wants, draft, rest)
+    spec wants = rest
+    if missing == 0 { continue }
+    spec kits = Need { ..wanted, quantity: missing }.lot()
+    proof covering.are_not_negative(recipes, later, wanted.ware())
+    proof covering.assembling_is_safe(recipes, draft, wants, kits)
+    spec wants = covering.after_assembling(recipes, wants, kits)
+    proof covering.assembling_snags(recipes, lines, entry, assembly, kits)
+    spec assembly = Assembly { kits: assembly.kits + [kits] }
+    tracing.fall_back(recipes, wanted, missing)
+  }
+
+  proof covering.taking_is_safe(recipes, draft, wants, draft, lots_of(recipes, later))
+  proof accounting.is_witness(recipes, lines, entry, draft.write_offs[start..], assembly)
+}
+
+fn explain(draft: Draft, need: Need, misfit: Misfit) -> Text {
+  line = draft.stock.lines[misfit.line]
+  left = draft.left(misfit.line)
+  match misfit.reason {
+    :not_arrived => "{line.name} didn't arrive until {line.date}"
+    :other_goods => "{line.name} is {line.goods}, not {need.goods}"
+    :other_unit => "{line.name} is in {line.unit}, which no recipe converts to or from {need.unit}"
+    :overdrawn => "needs {quantity_text(need.quantity)} {need.unit} from {line.name}, "
+      + "which has {quantity_text(left.quantity)} {line.unit} left"
+  }
+}
