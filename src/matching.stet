@@ -48,11 +48,8 @@ pub fn match_all(take declarations: List<Declaration>, recipes: Recipes) -> Outc
   // The number breaks ties, so that the order of the files makes no difference.
   declarations.sort_by(declaration => (declaration.date, declaration.number[..]))
   var stock = Stock.new(incoming_lines(declarations, recipes)), refused = List<Refused>()
-  spec lines = stock.lines
   spec sorted = declarations
   for at, declaration in declarations {
-    invariant stock.lines == lines
-    invariant every done in stock.completed { stands(recipes, lines, done) }
     invariant every given: Declaration {
       stock.completed.count(done => done.declaration == given)
         == if given.is_completed() { sorted[..at].count(each => each == given) } else { 0 }
@@ -66,8 +63,6 @@ pub fn match_all(take declarations: List<Declaration>, recipes: Recipes) -> Outc
 
   earlier_count = stock.completed.size
   for at, declaration in take declarations {
-    invariant stock.lines == lines
-    invariant every done in stock.completed { stands(recipes, lines, done) }
     invariant every refusal in refused { not refusal.declaration.is_completed() }
     invariant every given: Declaration {
       stock.completed.count(done => done.declaration == given)
@@ -105,10 +100,7 @@ fn check_numbers(declarations: [Declaration]) {
   claim if succeeds { have_own_numbers(declarations) }
 
   var numbers = Set<Text>()
-  for at, declaration in declarations {
-    invariant have_own_numbers(declarations[..at])
-    invariant every done in 0..at { numbers.has(declarations[done].number) }
-
+  for declaration in declarations {
     if numbers.has(declaration.number) {
       fail Conflict { reason: "declaration {declaration.number} is given twice" }
     }

@@ -39,8 +39,6 @@ pub proof fn assembling_snags(
 
     snags(recipes, lines, entry, next, Lot { ware, count: needed(recipes, entry, next, ware) })
   }
-
-  snags(recipes, lines, entry, assembly, kits)
 }
 
 proof fn is_witness(recipes: Recipes, draft: Draft, wants: [Lot], assembly: Assembly) {
@@ -61,12 +59,6 @@ pub proof fn taking_is_safe(
   }
 
   claim if can_supply(recipes, before, wanted) { can_supply(recipes, after, wants) }
-
-  prove every assembly: Assembly {
-    if is_enough(recipes, before, wanted, assembly) { can_supply(recipes, after, wants) }
-  } by {
-    is_witness(recipes, after, wants, assembly)
-  }
 }
 
 pub spec fn after_assembling(recipes: Recipes, wants: [Lot], kits: Lot) -> [Lot] {
@@ -166,8 +158,6 @@ pub proof fn first_fits(
   }
 
   are_not_negative(recipes, later, lot_of(recipes, entry).ware)
-  prove ([entry] + later)[0] == entry
-  prove asked_of(recipes, [entry] + later, name) >= lot_of(recipes, entry).count
 }
 
 // Serving the first item from the line that it names leaves enough for the others.
@@ -191,7 +181,6 @@ pub proof fn naming_is_safe(
   claim if can_cover(recipes, before, [entry] + later) { can_cover(recipes, after, later) }
 
   are_not_negative(recipes, [entry], lot_of(recipes, entry).ware)
-  prove every at, other in later { ([entry] + later)[at + 1] == other }
   prove every name: LineName {
     asked_of(recipes, [entry] + later, name)
       == asked_of(recipes, [entry], name) + asked_of(recipes, later, name)

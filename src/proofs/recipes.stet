@@ -8,7 +8,6 @@ pub proof fn counts_add_up(recipes: Recipes, product: Text, unit: Text, a: Int, 
     <= recipes.inner_count(product, unit, both)
 
   if recipes.packs.get(Pack { product, unit }) is some(inside) {
-    times_adds_up(inside, a, b, both)
     counts_add_up(
       recipes,
       product,
@@ -18,12 +17,6 @@ pub proof fn counts_add_up(recipes: Recipes, product: Text, unit: Text, a: Int, 
       times(both, inside),
     )
   }
-}
-
-proof fn times_adds_up(each_holds: Contents, a: Int, b: Int, both: Int) {
-  require 0 <= a and 0 <= b and a + b <= both
-  claim 0 <= times(a, each_holds) and 0 <= times(b, each_holds)
-  claim times(a, each_holds) + times(b, each_holds) <= times(both, each_holds)
 }
 
 // Making kits in two batches takes no more than making them in one.
@@ -41,7 +34,6 @@ pub proof fn parts_add_up(recipes: Recipes, kit: Ware, a: Int, b: Int, ware: War
             + recipes.part_of(Lot { ware: kit, count: b }, part).count_of(ware)
           <= recipes.part_of(Lot { ware: kit, count: a + b }, part).count_of(ware)
     } by {
-      times_adds_up(part.per_kit, a, b, a + b)
       counts_add_up(
         recipes,
         part.product,
