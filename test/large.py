@@ -54,7 +54,7 @@ with open("recipes.txt", "w") as file:
 
 run("out.txt", "--out", "first")
 
-brought, arrived = {}, {}
+brought, arrived, product_of = {}, {}, {}
 for line in open("in.txt"):
     words = line.split()
     if words[0] == "H":
@@ -62,23 +62,30 @@ for line in open("in.txt"):
     else:
         brought[number, words[1]] = (Decimal(words[4]) * 12, Decimal(words[6]))
         arrived[number] = day
+        product_of[number, words[1]] = words[2]
 
 quantity_taken, value_taken = defaultdict(Decimal), defaultdict(Decimal)
-pieces_owed = 0
+pieces_owed = defaultdict(Decimal)
 for line in open("first/completed.txt"):
     words = line.split()
     if words[0] == "W":
         assert arrived[words[7]] <= day, line
+        assert product_of[words[7], words[8]] == words[2], line
         quantity_taken[words[7], words[8]] += Decimal(words[4])
         value_taken[words[7], words[8]] += Decimal(words[6])
-        pieces_owed -= Decimal(words[4])
+        pieces_owed[words[2]] -= Decimal(words[4])
         continue
-    assert pieces_owed == 0, line
+    assert not any(pieces_owed.values()), line
+    pieces_owed.clear()
     if words[0] == "H":
         day = words[3]
+    elif words[5] == "SET":
+        kit = int(words[2][1:])
+        pieces_owed[f"P{kit}"] = 2 * int(words[4])
+        pieces_owed[f"P{(kit + 1) % PRODUCTS}"] = int(words[4])
     else:
-        pieces_owed = int(words[4]) * (3 if words[5] == "SET" else 1)
-assert pieces_owed == 0 and len(quantity_taken) > SIZE * 0.8
+        pieces_owed[words[2]] = int(words[4])
+assert not any(pieces_owed.values()) and len(quantity_taken) > SIZE * 0.8
 
 for line in open("first/statement.txt"):
     if line.startswith("IN-"):
@@ -91,3 +98,4 @@ assert not brought
 
 run("first/completed.txt", "first/refused.txt", "--out", "second")
 assert open("second/statement.txt").read() == open("first/statement.txt").read()
+assert open("second/completed.txt").read() == open("first/completed.txt").read()
