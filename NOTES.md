@@ -17,6 +17,7 @@
 5. An item is written off against the same product and origin, oldest first, unless it names a line.
 6. A completed declaration accounts for all of every item, through its packs and kits, and no quantity is rounded.
 7. A write-off that an earlier run made never changes, as long as its completed declaration is given again.
+8. A declaration is refused only if the stock can't cover it, or one of its items doesn't convert.
 
 ## Other rules
 

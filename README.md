@@ -58,16 +58,36 @@ A `pack` says what one unit of a product holds. A `kit` lists the quantity, unit
 
 ## What's proved
 
-These hold for the program's stock account, for every input:
+The proofs begin at the declarations and recipes as they were read, and end at the stock account, before it's printed. They hold for every run that isn't stopped for bad input. src/accounting.stet and src/covering.stet define their terms.
 
+**The stock**
+
+- It has one line for each incoming item and no other, with that item's date, goods, value and unpacked quantity. Lines go by date, then by declaration number, and then by item number.
 - No incoming line is written off for more quantity or value than it brought in, or by a declaration dated before it arrived.
 - For each line, the quantity and value taken plus those left equal what it brought in, exactly.
-- A declaration that's refused leaves the stock as it was.
-- A draw on stock takes only the product, origin and unit that it asks for. Unless it names a line, it takes nothing while an older line has some left, and comes up short only when all that has arrived is used up.
-- A multiplication by a pack size or a kit's quantity is never rounded.
+- Unpacking gives the innermost unit, and multiplies by the size of each pack on the way. It's never rounded, and fails just when a step isn't exact or doesn't fit.
+
+**Outgoing declarations**
+
+- Each is either completed or refused, once. One that's refused leaves the stock as it was.
+- In a completed one, each item's write-offs are exactly its goods, with any kits that aren't taken ready-made replaced by what their recipes list. Nothing is missing, over or rounded, and no other product or origin is taken.
+- An item that names a line takes its own goods, from that line alone. Any other item that's matched in this run takes from a line only if the declaration leaves nothing on the earlier lines of those goods.
+- One that came with W lines is never refused. Its write-offs are those lines and no others: the same incoming line, goods and value, and the same quantity once it's unpacked.
+- One is refused for want of stock only if, when its turn comes, no choice of lines and of kits to assemble would cover it. The only other refusal is of an item that leads, through its packs and kits, to a quantity that's inexact or too large, or to a unit that doesn't convert.
+
+That last point is proved of a refusal's first reason. For a conversion it's loose: it shows that the item could meet such a fault, as a kit with a fraction in its recipe can, and not that it did.
+
+## What's checked on every run
+
+- W lines from an earlier run have to fit the stock and account for exactly their items. It's proved that none get past otherwise.
+- No pack or kit may hold itself.
 
 ## What's only tested
 
-Reading and writing the files, the order of declarations and items, and working out which draws an item needs through its packs and kits. So it's tested, and not proved, that a declaration is completed just when all of it is covered. The whole command is compared with a model that hands out goods one piece at a time, saving is tried with crashes and a failing disk, and test/large.py audits the files from 100,000 incoming lines and as many outgoing items.
+- Reading and writing the files, which includes the statement's totals, and that earlier W lines come back letter for letter.
+- That a run stops only for bad input, and so that sound W lines are accepted.
+- The order in which outgoing declarations take their turns, and that ready-made kits go before components.
+- That an item is refused for a conversion just when it needs that one, and the wording of every reason.
+- The share of a line's value that each item takes. It's proved only for a single draw on one line.
 
-W lines from an earlier run are checked on every run: they have to fit the stock and account for exactly their items.
+The whole command is compared, over one run and over two, with a model that hands out goods one piece at a time. Its inputs have generated recipes, with fractions, packs within packs and kits within kits. Saving is tried with crashes and a failing disk, and test/large.py audits the files from 100,000 incoming lines and as many outgoing items.
