@@ -22,7 +22,12 @@ pub type Declaration {
   claim @direction is :outgoing or not @is_completed()
 
 // Whether an earlier run has written it off.
-pub fn Declaration.is_completed(self) -> Bool { @items.any(item => not item.write_offs.is_empty()) }
+pub fn Declaration.is_completed(self) -> Bool {
+  // The claims on W lines rely on this to say which declarations have some.
+  claim result == (@items.sum(item => item.write_offs.size) > 0)
+
+  @items.any(item => not item.write_offs.is_empty())
+}
 
 pub data Item { entry: Entry, text: Text, write_offs: List<WLine> = [] }
 
