@@ -137,6 +137,18 @@ test "recipes are read from their own file" with scenarios {
   })
 }
 
+test "a second recipes file or folder doesn't quietly replace the first" with scenarios {
+  with_tool(() => {
+    write_file("packs", "pack TEA CTN = 20 BOX\n")
+    write_file("kits", "kit GIFT SET = 2 BOX TEA IN\n")
+    write_file("cartons", outgoing("OUT-2", "2027-01-07", ["1 TEA IN 1 CTN"]))
+    expect run_command("in cartons -r packs --recipes kits -o jan")
+      == stopped(2, "--recipes was given twice (see --help)")
+    expect run_command("in -o feb --out jan") == stopped(2, "--out was given twice (see --help)")
+    expect read_file("jan/completed.txt") is none
+  })
+}
+
 test "completed declarations are carried into the next run" with scenarios {
   with_tool(() => {
     write_file("done", departure_completed)
