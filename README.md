@@ -7,7 +7,7 @@ Writes off outgoing customs declarations against the incoming lines that they ca
     stet build
     tmp/main example/incoming.txt example/outgoing.txt --recipes example/recipes.txt --out tmp/january
 
-Name any number of one trader's declaration files, in any order. `--recipes` may be left out. `--out` is a new folder, which appears whole or not at all, and holds:
+Name any number of one trader's declaration files, in any order. `--recipes` names one file, and may be left out. `--out` is a new folder, which appears whole or not at all, and holds:
 
 | File | What's in it |
 |-|-|
