@@ -1,40 +1,70 @@
 #!/usr/bin/env python3
 """Checks that items take about as long in one long declaration as in many short ones.
 
-Both runs are timed on the same machine and by CPU time, so a slow or busy one makes no difference.
+It tries each way that an item can reach the stock, with each way that a declaration can end. Runs
+are compared by CPU time, so a slow or busy machine makes little difference.
 """
 import os
+import random
 import resource
 import shutil
 import subprocess
 
 ITEMS = 9999  # The most that a declaration can have.
-LINES = 200_000
+LINES = 100_000  # Of one piece each.
 MOST_SLOWDOWN = 4
+rng = random.Random(1)
 
 
-def declarations(direction, day, items, per_declaration):
-    for at, (product, quantity, unit, value) in enumerate(items):
-        if at % per_declaration == 0:
-            yield f"H {f'{direction}-{at:06}':16} {direction:3} {day} AE-1001\n"
-        yield f"I {at % per_declaration + 1:4} {product:16} CN {quantity:15} {unit:6} {value:>15}\n"
+def write(path, direction, items, per_declaration):
+    with open(path, "w") as file:
+        for at, (product, quantity, unit, named) in enumerate(items):
+            number, item = divmod(at, per_declaration)
+            if item == 0:
+                file.write(f"H {f'{direction}-{number:04}':16} {direction:3} 2027-01-01 AE-1001\n")
+            source = "" if named is None else f"{f'IN-{named // 100:04}':16} {named % 100 + 1:4}"
+            file.write(f"I {item + 1:4} {product:16} CN {quantity:15} {unit:6} {100:15} {source}\n")
 
 
-def seconds(items, per_declaration, exit_code):
-    with open("out.txt", "w") as file:
-        file.writelines(declarations("OUT", "2027-01-02", items, per_declaration))
-    shutil.rmtree("results", ignore_errors=True)
+def seconds(outgoing, out, exit_code):
+    shutil.rmtree(out, ignore_errors=True)
     before = resource.getrusage(resource.RUSAGE_CHILDREN)
-    command = [os.environ["PROGRAM"], "in.txt", "out.txt", "--out", "results"]
+    command = [os.environ["PROGRAM"], "in.txt", outgoing, "--recipes", "recipes.txt", "--out", out]
     assert subprocess.run(command, stdout=subprocess.DEVNULL).returncode == exit_code
     after = resource.getrusage(resource.RUSAGE_CHILDREN)
     return after.ru_utime + after.ru_stime - before.ru_utime - before.ru_stime
 
 
-with open("in.txt", "w") as file:
-    file.writelines(declarations("IN", "2027-01-01", [("P", 1, "PCS", 100)] * LINES, 100))
+def compare(what, short, long):
+    print(f"{what}: {short:.1f} s in short declarations, {long:.1f} s in a long one")
+    return long < MOST_SLOWDOWN * short
 
-items = [("P", LINES // ITEMS, "PCS", "")] * ITEMS
-short, long = seconds(items, 10, 0), seconds(items, ITEMS, 0)
-print(f"{short:.1f} s in short declarations, {long:.1f} s in a long one")
-assert long < MOST_SLOWDOWN * short
+
+# Each makes the item at a position, which takes about this many pieces.
+KINDS = {
+    "loose": lambda at, pieces: ("P", pieces, "PCS", None),
+    "packed": lambda at, pieces: ("P", pieces // 2, "PAIR", None),
+    "kits": lambda at, pieces: ("DUO", pieces // 2, "SET", None),
+    "partly named": lambda at, pieces: ("P", pieces, "PCS", None) if at % 9 else ("P", 1, "PCS", LINES - 1 - at),
+}
+
+# The average pieces in an item, the unit of the last incoming line, and the exit code.
+ENDINGS = {"covered": (8, "PCS", 0), "short": (40, "PCS", 1), "unconvertible": (40, "SACK", 1)}
+
+with open("recipes.txt", "w") as file:
+    file.write("pack P PAIR = 2 PCS\nkit DUO SET = 2 PCS P\n")
+
+results = []
+for ending, (pieces, last_unit, exit_code) in ENDINGS.items():
+    write("in.txt", "IN", [("P", 1, "PCS", None)] * LINES + [("P", 1, last_unit, None)], 100)
+    for kind, make in KINDS.items():
+        items = [make(at, rng.randint(2, 2 * pieces - 2)) for at in range(ITEMS)]
+        write("short.txt", "OUT", items, 10)
+        write("long.txt", "OUT", items, ITEMS)
+        times = [seconds(f"{name}.txt", name, exit_code) for name in ("short", "long")]
+        results.append(compare(f"{kind}, {ending}", *times))
+        if exit_code == 0:
+            times = [seconds(f"{name}/completed.txt", "again", 0) for name in ("short", "long")]
+            results.append(compare(f"{kind}, carried forward", *times))
+
+assert all(results)
