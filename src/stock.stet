@@ -230,8 +230,10 @@ pub type Draft {
   pub readonly date: time.Date,
   pub readonly write_offs: List<WriteOff>,
   changed: Map<Size, Amount>,
+  oldest: Map<Goods, Size>,  // Like the stock's, but past the lines that this draft has used up.
 }
   claim every line, _ in @changed { line < @stock.lines.size }
+  claim every goods, at in @oldest { @can_start_at(goods, at) }
   claim have_arrived(@stock.lines, @write_offs, @date)
   claim every at, before in @stock.left {
     quantity_taken(@write_offs, at) + (@changed.get(at) else before).quantity.units
@@ -242,7 +244,7 @@ pub type Draft {
   }
 
 pub fn Draft.new(stock: Stock, date: time.Date) -> Draft {
-  Draft { stock, date, write_offs: [], changed: Map() }
+  Draft { stock, date, write_offs: [], changed: Map(), oldest: Map() }
 }
 
 // Returns what would be left on a line after the write-offs so far.
@@ -340,6 +342,29 @@ pub spec fn Draft.is_used_up(self, goods: Goods, end: Int) -> Bool {
   }
 }
 
+spec fn Draft.can_start_at(self, goods: Goods, start: Int) -> Bool {
+  0 <= start
+    and (start >= @stock.lines.size or @stock.lines[start].goods == goods)
+    and @is_used_up(goods, start)
+}
+
+// Returns the first line of these goods that has some left, or else the end. It goes on from where
+// the last call stopped, or each item would go over all the lines that the ones before it took.
+fn Draft.find_oldest(edit self, goods: Goods) -> Size {
+  claim identical(self, Draft { ..old self, oldest: @oldest })
+  claim @can_start_at(goods, result)
+
+  var line = @oldest.get(goods) else @stock.oldest.get(goods) else @stock.lines.size
+  while line < @stock.lines.size and @left(line).quantity == 0 {
+    invariant @can_start_at(goods, line)
+
+    line = @stock.next_alike[line]
+  }
+
+  @oldest[goods] = line
+  line
+}
+
 // Writes off as much of what's needed as has arrived, oldest first, and returns how much is
 // missing. It fails at a line in another unit, since going past it would leave older goods in
 // stock.
@@ -393,7 +418,7 @@ pub fn Draft.take_oldest(edit self, item: ItemNumber, need: Need) -> Quantity {
       and @stock.lines.any(line => line.goods == need.goods and line.unit != need.unit)
   }
 
-  var missing = need.quantity, line = @stock.oldest.get(need.goods) else @stock.lines.size
+  var missing = need.quantity, line = @find_oldest(need.goods)
   while missing > 0 and line < @stock.lines.size and @stock.lines[line].date <= @date {
     invariant identical(@stock, old @stock) and @date == old @date
     invariant line >= @stock.lines.size or @stock.lines[line].goods == need.goods
