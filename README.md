@@ -80,6 +80,7 @@ That last point is proved of a refusal's first reason. For a conversion it's loo
 ## What's checked on every run
 
 - W lines from an earlier run have to fit the stock and account for exactly their items. It's proved that none get past otherwise.
+- The declarations have to be all one trader's. It's proved that no run finishes otherwise.
 - No pack or kit may hold itself.
 
 ## What's only tested

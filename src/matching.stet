@@ -20,6 +20,11 @@ pub fn match_all(take declarations: List<Declaration>, recipes: Recipes) -> Outc
 
   claim if succeeds { are_in_order(result.stock.lines) }
 
+  // One trader's goods never cover another's.
+  claim if succeeds {
+    every given in old declarations { given.trader == result.trader }
+  }
+
   // Each outgoing declaration is completed or refused, just once.
   claim if succeeds {
     every given: Declaration {
@@ -109,7 +114,6 @@ fn check_numbers(declarations: [Declaration]) {
   }
 }
 
-// One trader's goods must never cover another's.
 fn only_trader(declarations: [Declaration]) -> Text {
   first = declarations.first() else fail Conflict { reason: "the files hold no declarations" }
   for declaration in declarations {
