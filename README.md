@@ -58,7 +58,7 @@ A `pack` says what one unit of a product holds. A `kit` lists the quantity, unit
 
 ## What's proved
 
-The proofs begin at the declarations and recipes as they were read, and end at the stock account, before it's printed. They hold for every run that isn't stopped for bad input. src/accounting.stet and src/covering.stet define their terms.
+The proofs begin at the declarations and recipes as they were read, and end at the stock account, before it's printed. They hold for every run that isn't stopped for bad input. src/accounting.stet, src/covering.stet and src/turns.stet define their terms.
 
 **The stock**
 
@@ -70,6 +70,7 @@ The proofs begin at the declarations and recipes as they were read, and end at t
 **Outgoing declarations**
 
 - Each is either completed or refused, once. One that's refused leaves the stock as it was.
+- They take their turns by date and then by number, after all those that came with W lines.
 - In a completed one, each item's write-offs are exactly its goods, with any kits that aren't taken ready-made replaced by what their recipes list. Nothing is missing, over or rounded, and no other product or origin is taken.
 - An item that names a line takes its own goods, from that line alone. Any other item that's matched in this run takes from a line only if the declaration leaves nothing on the earlier lines of those goods.
 - One that came with W lines is never refused. Its write-offs are those lines and no others: the same incoming line, goods and value, and the same quantity once it's unpacked.
@@ -87,7 +88,7 @@ That last point is proved of a refusal's first reason. For a conversion it's loo
 
 - Reading and writing the files, which includes the statement's totals, and that earlier W lines come back letter for letter.
 - That a run stops only for bad input, and so that sound W lines are accepted.
-- The order in which outgoing declarations take their turns, and that ready-made kits go before components.
+- That ready-made kits go before components.
 - That an item is refused for a conversion just when it needs that one, and the wording of every reason.
 - The share of a line's value that each item takes. It's proved only for a single draw on one line.
 

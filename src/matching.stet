@@ -6,6 +6,7 @@ import ./goods { LineName }
 import ./recipes { Recipes }
 import ./settling { Refused, settle }
 import ./stock { Amount, Completed, IncomingLine, Stock }
+import ./turns { goes_before, is_still_to_come, were_settled_in_turn }
 
 // The stock's completed declarations begin with the `earlier_count` that came with their W lines.
 pub data Outcome { trader: Text, stock: Stock, earlier_count: Size, refused: List<Refused> }
@@ -42,6 +43,8 @@ pub fn match_all(take declarations: List<Declaration>, recipes: Recipes) -> Outc
     every done in result.stock.completed { stands(recipes, result.stock.lines, done) }
   }
 
+  claim if succeeds { were_settled_in_turn(recipes, result.stock, result.refused) }
+
   // One that an earlier run completed is never refused.
   claim if succeeds {
     every refusal in result.refused { not refusal.declaration.is_completed() }
@@ -55,6 +58,7 @@ pub fn match_all(take declarations: List<Declaration>, recipes: Recipes) -> Outc
   var stock = Stock.new(incoming_lines(declarations, recipes)), refused = List<Refused>()
   spec sorted = declarations
   for at, declaration in declarations {
+    invariant every done in stock.completed { done.declaration.is_completed() }
     invariant every given: Declaration {
       stock.completed.count(done => done.declaration == given)
         == if given.is_completed() { sorted[..at].count(each => each == given) } else { 0 }
@@ -68,6 +72,8 @@ pub fn match_all(take declarations: List<Declaration>, recipes: Recipes) -> Outc
 
   earlier_count = stock.completed.size
   for at, declaration in take declarations {
+    invariant were_settled_in_turn(recipes, stock, refused)
+    invariant every later in at..sorted.size { is_still_to_come(sorted[later], stock, refused) }
     invariant every refusal in refused { not refusal.declaration.is_completed() }
     invariant every given: Declaration {
       stock.completed.count(done => done.declaration == given)
@@ -82,7 +88,19 @@ pub fn match_all(take declarations: List<Declaration>, recipes: Recipes) -> Outc
     }
 
     if declaration.direction is :incoming or declaration.is_completed() { continue }
-    if settle(edit stock, recipes, declaration) is some(refusal) { refused.push(refusal) }
+    spec before = stock
+    if settle(edit stock, recipes, declaration) is some(refusal) {
+      proof turns.refusing_keeps_turns(recipes, stock, refused, refusal)
+      refused.push(refusal)
+    } else {
+      proof turns.completing_keeps_turns(
+        recipes,
+        before,
+        refused,
+        stock.completed[before.completed.size],
+        stock,
+      )
+    }
   }
 
   Outcome { trader, stock, earlier_count, refused }
@@ -126,10 +144,6 @@ fn only_trader(declarations: [Declaration]) -> Text {
   }
 
   first.trader
-}
-
-spec fn goes_before(a: Declaration, b: Declaration) -> Bool {
-  a.date < b.date or (a.date == b.date and a.number < b.number)
 }
 
 fn incoming_lines(declarations: [Declaration], recipes: Recipes) -> List<IncomingLine> {

@@ -18,7 +18,7 @@ pub Reason is Shown {
 }
 
 // Says that the first reason is true. The others may only follow from it.
-spec fn is_justified(
+pub spec fn is_justified(
   recipes: Recipes,
   stock: Stock,
   declaration: Declaration,

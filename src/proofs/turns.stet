@@ -1,0 +1,38 @@
+part of turns
+
+pub proof fn completing_keeps_turns(
+  recipes: Recipes,
+  before: Stock,
+  refused: [Refused],
+  done: Completed,
+  after: Stock,
+) {
+  require were_settled_in_turn(recipes, before, refused)
+  require is_still_to_come(done.declaration, before, refused)
+  require not done.declaration.is_completed()
+  require after.lines == before.lines and after.completed == before.completed + [done]
+  require takes_oldest_first(before, done.declaration, done.write_offs)
+  claim were_settled_in_turn(recipes, after, refused)
+
+  prove ahead_of(done.declaration, after.completed) == before.completed
+  prove took_oldest(before.lines, before.completed, done)
+  prove every other: Declaration {
+    goes_before(done.declaration, other)
+      or ahead_of(other, after.completed) == ahead_of(other, before.completed)
+  }
+}
+
+pub proof fn refusing_keeps_turns(
+  recipes: Recipes,
+  stock: Stock,
+  refused: [Refused],
+  refusal: Refused,
+) {
+  require were_settled_in_turn(recipes, stock, refused)
+  require is_still_to_come(refusal.declaration, stock, refused)
+  require is_justified(recipes, stock, refusal.declaration, refusal.reasons)
+  claim were_settled_in_turn(recipes, stock, refused + [refusal])
+
+  prove ahead_of(refusal.declaration, stock.completed) == stock.completed
+  prove had_cause(recipes, stock.lines, stock.completed, refusal)
+}
