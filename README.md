@@ -76,7 +76,7 @@ The proofs begin at the declarations and recipes as they were read, and end at t
 - One that came with W lines is never refused. Its write-offs are those lines and no others: the same incoming line, goods and value, and the same quantity once it's unpacked.
 - One is refused for want of stock only if, when its turn comes, no choice of lines and of kits to assemble would cover it. The only other refusal is of an item that leads, through its packs and kits, to a quantity that's inexact or too large, or to a unit that doesn't convert.
 
-That last point is proved of a refusal's first reason. For a conversion it's loose: it shows that the item could meet such a fault, as a kit with a fraction in its recipe can, and not that it did.
+That last point is proved of a refusal's first reason. For a conversion it's loose: it shows that the item could meet such a fault, and not that it did. A kit with a fraction in its recipe could, and so could goods that are also in stock in a unit that doesn't convert.
 
 ## What's checked on every run
 

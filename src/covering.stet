@@ -2,11 +2,12 @@
 // program's. Only claims use these.
 part proofs/covering
 
+import time
 import ./accounting { Assembly, lot_of, opens_exactly }
 import ./declarations { Entry }
 import ./goods { LineName, Lot, Ware, total }
 import ./recipes { Recipes, counts_add_up, parts_add_up }
-import ./stock { Draft, IncomingLine }
+import ./stock { Draft, Stock }
 
 // Says that with these kits assembled, there's enough of every ware. The recipes round down here,
 // which can only favor the trader. Each kit is listed once, so that roundings can't build up.
@@ -60,10 +61,12 @@ pub spec fn needed(recipes: Recipes, entry: Entry, assembly: Assembly, ware: War
 }
 
 // Says that tracing an item this far leads to goods that don't convert. Either there's too much of
-// them, or some came in another unit, or they're kits that their recipe doesn't make exactly.
+// them, or some are in stock in another unit, or they're kits that their recipe doesn't make
+// exactly.
 spec fn leads_to_snag(
   recipes: Recipes,
-  lines: [IncomingLine],
+  stock: Stock,
+  date: time.Date,
   entry: Entry,
   assembly: Assembly,
   lot: Lot,
@@ -72,14 +75,14 @@ spec fn leads_to_snag(
     and (every ware: Ware { needed(recipes, entry, assembly, ware) >= 0 })
     and 0 < lot.count <= needed(recipes, entry, assembly, lot.ware)
     and (lot.count > 99_999_999_999_999
-      or lines.any(line => line.goods == lot.ware.goods and line.unit != lot.ware.unit)
+      or stock.has_other_unit(lot.ware, date)
       or (recipes.is_kit(lot.ware.goods.product) and not recipes.assembles_exactly(lot)))
 }
 
-pub spec fn may_not_convert(recipes: Recipes, lines: [IncomingLine], entry: Entry) -> Bool {
+pub spec fn may_not_convert(recipes: Recipes, stock: Stock, date: time.Date, entry: Entry) -> Bool {
   opaque
 
   not opens_exactly(recipes, entry) or any assembly: Assembly {
-    any lot: Lot { leads_to_snag(recipes, lines, entry, assembly, lot) }
+    any lot: Lot { leads_to_snag(recipes, stock, date, entry, assembly, lot) }
   }
 }

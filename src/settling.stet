@@ -29,7 +29,7 @@ pub spec fn is_justified(
   match first.gap.cause {
     :stock => not can_cover(recipes, Draft.new(stock, declaration.date), entries)
     :conversion => any entry in entries {
-      entry.number == first.item and may_not_convert(recipes, stock.lines, entry)
+      entry.number == first.item and may_not_convert(recipes, stock, declaration.date, entry)
     }
   }
 }
@@ -167,7 +167,11 @@ fn cover(edit draft: Draft, recipes: Recipes, entry: Entry, later: ProofOnly<Lis
   spec is_coverable = can_cover(recipes, old draft, [entry] + later)
   claim if is_coverable and succeeds { can_cover(recipes, draft, later) }
   claim if fails gap {
-    if gap.cause is :stock { not is_coverable } else { may_not_convert(recipes, lines, entry) }
+    if gap.cause is :stock {
+      not is_coverable
+    } else {
+      may_not_convert(recipes, draft.stock, draft.date, entry)
+    }
   }
 
   need = recipes.unpack(entry.need())
@@ -212,7 +216,7 @@ fn cover(edit draft: Draft, recipes: Recipes, entry: Entry, later: ProofOnly<Lis
     }
 
     spec before = draft
-    proof covering.snags(recipes, lines, entry, assembly, wanted.lot())
+    proof covering.snags(recipes, draft.stock, draft.date, entry, assembly, wanted.lot())
     missing = draft.take_oldest(entry.number, wanted) catch misfit {
       fail Gap { reason: explain(draft, wanted, misfit), cause: :conversion }
     }
@@ -225,7 +229,7 @@ fn cover(edit draft: Draft, recipes: Recipes, entry: Entry, later: ProofOnly<Lis
     proof covering.are_not_negative(recipes, later, wanted.ware())
     proof covering.assembling_is_safe(recipes, draft, wants, kits)
     spec wants = covering.after_assembling(recipes, wants, kits)
-    proof covering.assembling_snags(recipes, lines, entry, assembly, kits)
+    proof covering.assembling_snags(recipes, draft.stock, draft.date, entry, assembly, kits)
     spec assembly = Assembly { kits: assembly.kits + [kits] }
     tracing.fall_back(recipes, wanted, missing)
   }

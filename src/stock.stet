@@ -159,6 +159,16 @@ pub spec fn Stock.has_room(self, write_offs: [WriteOff], date: time.Date) -> Boo
   }
 }
 
+// Says that some of the same goods have arrived in another unit, and are still there.
+pub spec fn Stock.has_other_unit(self, ware: Ware, date: time.Date) -> Bool {
+  any at, line in @lines {
+    line.goods == ware.goods
+      and line.unit != ware.unit
+      and line.date <= date
+      and @left[at].quantity > 0
+  }
+}
+
 // Makes all of a declaration's write-offs, or fails and makes none. Nothing else changes the stock.
 pub fn Stock.complete(edit self, take declaration: Declaration, take write_offs: List<WriteOff>) {
   require every write_off in write_offs { write_off.line < @lines.size }
@@ -414,8 +424,7 @@ pub fn Draft.take_oldest(edit self, item: ItemNumber, need: Need) -> Quantity {
   }
 
   claim if fails {
-    need.quantity > 0
-      and @stock.lines.any(line => line.goods == need.goods and line.unit != need.unit)
+    need.quantity > 0 and @stock.has_other_unit(need.ware(), @date)
   }
 
   var missing = need.quantity, line = @find_oldest(need.goods)

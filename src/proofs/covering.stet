@@ -2,19 +2,21 @@ part of covering
 
 pub proof fn snags(
   recipes: Recipes,
-  lines: [IncomingLine],
+  stock: Stock,
+  date: time.Date,
   entry: Entry,
   assembly: Assembly,
   lot: Lot,
 ) {
-  claim if leads_to_snag(recipes, lines, entry, assembly, lot) {
-    may_not_convert(recipes, lines, entry)
+  claim if leads_to_snag(recipes, stock, date, entry, assembly, lot) {
+    may_not_convert(recipes, stock, date, entry)
   }
 }
 
 pub proof fn assembling_snags(
   recipes: Recipes,
-  lines: [IncomingLine],
+  stock: Stock,
+  date: time.Date,
   entry: Entry,
   assembly: Assembly,
   kits: Lot,
@@ -25,19 +27,22 @@ pub proof fn assembling_snags(
 
   spec next = Assembly { kits: assembly.kits + [kits] }
   claim if recipes.is_kit(kits.ware.goods.product) and not recipes.assembles_exactly(kits) {
-    may_not_convert(recipes, lines, entry)
+    may_not_convert(recipes, stock, date, entry)
   }
 
   claim every ware: Ware {
     if recipes.assembles_exactly(kits) and needed(recipes, entry, next, ware) > 99_999_999_999_999 {
-      may_not_convert(recipes, lines, entry)
+      may_not_convert(recipes, stock, date, entry)
     }
   } by {
     prove every other: Ware { total(recipes.parts_of(kits), other) >= 0 } by {
       parts_add_up(recipes, kits.ware, kits.count, 0, other)
     }
 
-    snags(recipes, lines, entry, next, Lot { ware, count: needed(recipes, entry, next, ware) })
+    snags(recipes, stock, date, entry, next, Lot {
+      ware,
+      count: needed(recipes, entry, next, ware),
+    })
   }
 }
 
