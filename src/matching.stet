@@ -58,7 +58,6 @@ pub fn match_all(take declarations: List<Declaration>, recipes: Recipes) -> Outc
   var stock = Stock.new(incoming_lines(declarations, recipes)), refused = List<Refused>()
   spec sorted = declarations
   for at, declaration in declarations {
-    invariant every done in stock.completed { done.declaration.is_completed() }
     invariant every given: Declaration {
       stock.completed.count(done => done.declaration == given)
         == if given.is_completed() { sorted[..at].count(each => each == given) } else { 0 }
@@ -74,7 +73,6 @@ pub fn match_all(take declarations: List<Declaration>, recipes: Recipes) -> Outc
   for at, declaration in take declarations {
     invariant were_settled_in_turn(recipes, stock, refused)
     invariant every later in at..sorted.size { is_still_to_come(sorted[later], stock, refused) }
-    invariant every refusal in refused { not refusal.declaration.is_completed() }
     invariant every given: Declaration {
       stock.completed.count(done => done.declaration == given)
           + refused.count(refusal => refusal.declaration == given)

@@ -16,10 +16,6 @@ pub proof fn completing_keeps_turns(
 
   prove ahead_of(done.declaration, after.completed) == before.completed
   prove took_oldest(before.lines, before.completed, done)
-  prove every other: Declaration {
-    goes_before(done.declaration, other)
-      or ahead_of(other, after.completed) == ahead_of(other, before.completed)
-  }
 }
 
 pub proof fn refusing_keeps_turns(
@@ -32,7 +28,4 @@ pub proof fn refusing_keeps_turns(
   require is_still_to_come(refusal.declaration, stock, refused)
   require is_justified(recipes, stock, refusal.declaration, refusal.reasons)
   claim were_settled_in_turn(recipes, stock, refused + [refusal])
-
-  prove ahead_of(refusal.declaration, stock.completed) == stock.completed
-  prove had_cause(recipes, stock.lines, stock.completed, refusal)
 }
