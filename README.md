@@ -54,7 +54,7 @@ Codes are one ASCII word, aligned left, and numbers are aligned right. The colum
     pack MUG CTN = 6 PCS
     kit GIFT SET = 2 BOX TEA IN + 1 PCS MUG CN
 
-A `pack` says what one unit of a product holds. A `kit` lists the quantity, unit, product and origin of each component. A component with no origin has the outgoing kit's. Packs may hold packs, and kits may hold kits. New W lines and the statement count each product in its innermost unit.
+A `pack` says what one unit of a product holds. A `kit` lists the quantity, unit, product and origin of each component. A component with no origin has that of the kit whose recipe lists it. Packs may hold packs, and kits may hold kits. New W lines and the statement count each product in its innermost unit.
 
 ## What's proved
 

@@ -133,6 +133,12 @@ test "a kit is written off against its components, after any that came in ready-
     ]
 }
 
+test "a component with no origin has its own kit's, and not the outer one's" {
+  kits = "kit HAMPER PCS = 1 SET DUO LK + 1 BOX TEA\nkit DUO SET = 2 BOX TEA"
+  expect results(arrivals() + outgoing("OUT", "2027-01-05", ["1 HAMPER IN 1 PCS"]), kits)
+    == ["OUT/1: 1 BOX 10.00 from IN-1 item 1", "OUT/1: 2 BOX 100.00 from IN-1 item 2"]
+}
+
 test "a kit and a loose item can't both have the last mug" {
   expect results(
     arrivals() + outgoing("OUT", "2027-01-05", ["1 MUG CN 1 PCS", "2 GIFT AE 6 SET"]),
