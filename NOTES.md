@@ -7,6 +7,13 @@
 - **Is the same day "earlier"?** Declarations have no time of day, so goods may leave on the day that they arrive.
 - **Does a named line that runs short fall back to the oldest?** No. The declaration is refused, since it would otherwise say something that the trader didn't.
 - **What about a kit that also came in ready-made?** Ready-made kits are written off first, and only the rest is traced to components.
+- **Should value that's left without goods stop the run?** It doesn't. If 10 BOX left for 100.00, and their incoming line is then corrected to 140.00, the statement shows 0 BOX worth 40.00. Stopping would hold up every run until the filed W lines were changed.
+- **Should a declaration end in a count of its lines?** It has none, so a file that's cut short may pass for a whole one, and lose items, a named line or a kit's last components. A completed.txt that's cut short or left out frees its stock to be written off again.
+- **Should the pack sizes be kept with the results?** They aren't. Changing a carton from 24 boxes to 20 recounts every carton that ever came in, with no warning while the W lines still fit.
+- **May ready-made kits be passed over if the rest would be inexact?** No. With 0.625 KG of a component to the KG, 10 KG of a blend can be assembled, but is refused if 0.5 KG came in ready-made. A recipe in grams avoids that.
+- **Should the order of items matter where units don't convert?** It does. With an older line of 2 SACK and a newer one in BOX, a declaration of 2 SACK and then 1 BOX is completed, and one of 1 BOX and then 2 SACK is refused. A pack recipe, or naming the lines, avoids that.
+- **Is any origin right for a kit?** It's not checked against its components' origins, if the recipe gives them.
+- **Should the statement mention refused declarations?** It doesn't, and it counts their goods as remaining, even if they're dated before the day in its heading.
 
 ## Rules that must always hold
 
@@ -25,7 +32,7 @@
 - Within a declaration, items that name a line are served first.
 - Codes are compared exactly, so `tea` isn't `TEA`. A product has one size for each unit and one kit recipe, so another size or recipe needs another code.
 - A write-off takes its share of the incoming line's value. What stays on the line is rounded to the nearest fils, with half a fils leaving, so the last of the goods take the last of the value.
-- If earlier W lines took more or less than their share of a value, the next write-offs from that line make up the difference.
+- If earlier W lines took more or less than their share of a value, the next write-offs from that line make up the difference. If the line has no goods left, the difference stays on it.
 - An outgoing item's own value is kept as written, and plays no part in matching. Nor do containers, which are written after the items.
 - If the oldest line with stock is in a unit that no recipe converts, the declaration is refused. That line isn't passed over.
 - A kit that names a line has to have come in on that line as a kit.
