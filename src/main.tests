@@ -3,7 +3,7 @@ import server/scenarios {
   CommandResult, check_all_or_nothing, check_concurrent, read_file, run_command, write_file,
 }
 import ./model { Expected, World }
-import ./samples { incoming, outgoing }
+import ./samples { incoming, outgoing, w_line }
 
 const arrivals = """
   H IN-1             IN  2027-01-02 AE-1001
@@ -106,6 +106,52 @@ test "bad input stops the run, and nothing is written" with scenarios {
     expect run_command("empty --out jan") == stopped(2, "the files hold no declarations")
     expect run_command("--out jan").exit_code == 2
     expect read_file("jan/completed.txt") is none
+  })
+}
+
+fn cut_short(file: Str, line: Int) -> CommandResult {
+  stopped(
+    2,
+    "{file}:{line}: the file may be cut short, since this line doesn't end in LF or CR LF. "
+      + "If it's whole, add a line ending",
+  )
+}
+
+test "a recipe file that's cut short doesn't lose a kit's last component" with scenarios {
+  with_tool(() => {
+    write_file("gifts", outgoing("O1", "2027-01-05", ["1 GIFT AE 2 SET"]))
+    write_file("cut", "pack TEA CTN = 24 BOX\nkit GIFT SET = 2 BOX TEA IN")
+    expect run_command("in gifts -r cut -o jan") == cut_short("cut", 2)
+    expect read_file("jan/completed.txt") is none
+
+    write_file("whole", "pack TEA CTN = 24 BOX\r\nkit GIFT SET = 2 BOX TEA IN + 1 PCS MUG CN\r\n")
+    expect run_command("in gifts -r whole -o jan")
+      == CommandResult { stdout: "1 completed, 0 refused\n" }
+    expect saved("jan", "completed").contains(w_line("1 MUG CN 2 PCS 10.00 IN-1 2"))
+    expect run_command("in jan/completed.txt jan/refused.txt -r whole -o feb")
+      == CommandResult { stdout: "0 completed, 0 refused, 1 kept from before\n" }
+  })
+}
+
+test "a declaration that's cut short doesn't lose the line that it names" with scenarios {
+  with_tool(() => {
+    write_file("out", outgoing("O1", "2027-01-05", ["1 TEA IN 4 BOX - IN-2 1"]).cut_text("IN-2").0)
+    expect run_command("in out -o jan") == cut_short("out", 2)
+  })
+}
+
+test "a completed.txt that's cut short doesn't free its stock" with scenarios {
+  with_tool(() => {
+    first = outgoing("O1", "2027-01-05", ["1 TEA IN 4 BOX"]) + w_line("1 TEA IN 4 BOX 40 IN-1 1")
+    write_file("done", first + outgoing("O2", "2027-01-06", ["1 TEA IN 6 BOX"]).trim_end())
+    expect run_command("in done -o jan") == cut_short("done", 5)
+  })
+}
+
+test "even a comment has to end in a whole line ending" with scenarios {
+  with_tool(() => {
+    write_file("in", arrivals.replace("\n", "\r\n") + "# end of January\r")
+    expect run_command("in -o jan") == cut_short("in", 6)
   })
 }
 
