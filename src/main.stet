@@ -26,6 +26,17 @@ Options is cli.Cli {
 
 type Failure = bad_input(Text) | not_saved(Text)
 
+// No results are saved from a file that ends inside a line, and there's no other way to read one.
+claim before save(_, _) {
+  every io.read_text(_, _) returned text { ends_between_lines(text.bytes) }
+}
+
+claim never uses files except [io.read_text, save]
+
+spec fn ends_between_lines(contents: [u8]) -> Bool {
+  contents.is_empty() or contents == "\u{feff}".bytes or contents.last() == '\n'
+}
+
 fn read_text(file: cli.File) -> Text {
   text = io.read_text(file.path()) catch e { fail Failure.bad_input(e.unquoted()) }
   text.trim_prefix("\u{feff}")

@@ -155,6 +155,41 @@ test "even a comment has to end in a whole line ending" with scenarios {
   })
 }
 
+test "wherever a file is cut, it's called cut short just if that's inside a line" with scenarios {
+  (command, sample) = each(
+    ("cut out -o jan", arrivals),
+    ("in cut -o jan", departure),
+    ("in cut -o jan", departure_completed),
+    ("in out -r cut -o jan", "# وصفات\n\n \npack TEA CTN = 24 BOX\nkit SET PCS = 2 BOX TEA IN\n"),
+  )
+  (mark, ending) = each(("", "\n"), ("\u{feff}", "\r\n"))
+  with_tool(() => {
+    var kept = List<u8>()
+    for at, line in sample.lines() {
+      whole_line = if at == 0 { "{mark}{line}{ending}" } else { "{line}{ending}" }
+      for count, byte in whole_line.bytes {
+        kept.push(byte)
+        write_file("cut", kept)
+        if count + 1 == whole_line.size or kept == mark.bytes {
+          expect not run_command(command.replace("jan", "{kept.size}")).stderr.contains("cut short")
+        } else {
+          expect run_command(command) == cut_short("cut", at + 1)
+          expect read_file("jan/completed.txt") is none
+        }
+      }
+    }
+  })
+}
+
+test "an empty file is whole, with or without a byte order mark" with scenarios {
+  with_tool(() => {
+    write_file("empty", each("", "\u{feff}"))
+    write_file("packs", each("", "\u{feff}"))
+    expect run_command("in out empty -r packs -o jan")
+      == CommandResult { stdout: "1 completed, 0 refused\n" }
+  })
+}
+
 test "an earlier run's results aren't replaced" with scenarios {
   with_tool(() => {
     expect run_command("in out --out jan").exit_code == 0
