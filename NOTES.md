@@ -8,7 +8,6 @@
 - **Does a named line that runs short fall back to the oldest?** No. The declaration is refused, since it would otherwise say something that the trader didn't.
 - **What about a kit that also came in ready-made?** Ready-made kits are written off first, and only the rest is traced to components.
 - **Should value that's left without goods stop the run?** It doesn't. If 10 BOX left for 100.00, and their incoming line is then corrected to 140.00, the statement shows 0 BOX worth 40.00. Stopping would hold up every run until the filed W lines were changed.
-- **Should a declaration end in a count of its lines?** It has none, so a file that's cut short may pass for a whole one, and lose items, a named line or a kit's last components. A completed.txt that's cut short or left out frees its stock to be written off again.
 - **Should the pack sizes be kept with the results?** They aren't. Changing a carton from 24 boxes to 20 recounts every carton that ever came in, with no warning while the W lines still fit.
 - **May ready-made kits be passed over if the rest would be inexact?** No. With 0.625 KG of a component to the KG, 10 KG of a blend can be assembled, but is refused if 0.5 KG came in ready-made. A recipe in grams avoids that.
 - **Should the order of items matter where units don't convert?** It does. With an older line of 2 SACK and a newer one in BOX, a declaration of 2 SACK and then 1 BOX is completed, and one of 1 BOX and then 2 SACK is refused. A pack recipe, or naming the lines, avoids that.
@@ -25,6 +24,7 @@
 6. A completed declaration accounts for all of every item, through its packs and kits, and no quantity is rounded.
 7. A write-off that an earlier run made never changes, as long as its completed declaration is given again.
 8. A declaration is refused only if the stock can't cover it, or one of its items doesn't convert.
+9. No run finishes on a file that ends inside a line, and every file that the program writes for the next run can be given back to it.
 
 ## Other rules
 
@@ -38,5 +38,6 @@
 - A kit that names a line has to have come in on that line as a kit.
 - Each step of a conversion has to be exact to three decimals, and fit the quantity field. Otherwise an outgoing declaration is refused, and an incoming one stops the run.
 - A declaration number that's given twice, a second trader, or input with no declarations stops the run.
+- A file that ends inside a line is called cut short before any other fault in it is reported, even if the cut splits a character. But one that's marked as Windows's UTF-16 is always refused for its encoding.
 - An earlier run's W lines are written back as they were given, even if a new recipe has changed the innermost unit.
 - W lines that no longer fit stop the run, as they may if a recipe that they used has changed. To match such a declaration afresh, delete its W lines.

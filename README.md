@@ -48,6 +48,8 @@ Write-offs that were made before then stand as they are, and the new completed.t
 
 Codes are one ASCII word, aligned left, and numbers are aligned right. The column after each field is blank. After a line's last field comes any UTF-8 text, which is kept. Blank lines, and lines that begin with `#`, are skipped, and lines end in LF or CR LF. That goes for recipes too.
 
+**The last line needs its line ending too,** even if it's a comment. Otherwise the run stops with exit code 2, since the file may be cut short. An empty file is fine, with or without a byte order mark. A cut exactly at a line's end, or a file that's left out, can't be seen. If that happens to completed.txt, the stock that it no longer lists can be written off again.
+
 ## Recipes
 
     pack TEA CTN = 24 BOX
@@ -82,6 +84,7 @@ That last point is proved of a refusal's first reason. For a conversion it's loo
 
 - W lines from an earlier run have to fit the stock and account for exactly their items. It's proved that none get past otherwise.
 - The declarations have to be all one trader's. It's proved that no run finishes otherwise.
+- Each file has to be empty or end in a line ending. It's proved that no results are saved otherwise.
 - No pack or kit may hold itself.
 
 ## What's only tested
@@ -92,4 +95,4 @@ That last point is proved of a refusal's first reason. For a conversion it's loo
 - That an item is refused for a conversion just when it needs that one, and the wording of every reason.
 - The share of a line's value that each item takes. It's proved only for a single draw on one line.
 
-The whole command is compared, over one run and over two, with a model that hands out goods one piece at a time. Its inputs have generated recipes, with fractions, packs within packs and kits within kits. Saving is tried with crashes and a failing disk, and test/large.py audits the files from 100,000 incoming lines and as many outgoing items. test/scaling.py checks that one long declaration takes about as long as the same items in short ones.
+The whole command is compared, over one run and over two, with a model that hands out goods one piece at a time. Its inputs have generated recipes, with fractions, packs within packs and kits within kits. Each kind of input file is cut at every byte. Saving is tried with crashes and a failing disk, and test/large.py audits the files from 100,000 incoming lines and as many outgoing items. test/scaling.py checks that one long declaration takes about as long as the same items in short ones.

@@ -28,18 +28,33 @@ type Failure = bad_input(Text) | not_saved(Text)
 
 // No results are saved from a file that ends inside a line, and there's no other way to read one.
 claim before save(_, _) {
-  every io.read_text(_, _) returned text { ends_between_lines(text.bytes) }
+  every io.read(_, _) returned contents { ends_between_lines(contents) }
 }
 
-claim never uses files except [io.read_text, save]
+claim never uses files except [io.read, save]
 
 spec fn ends_between_lines(contents: [u8]) -> Bool {
   contents.is_empty() or contents == "\u{feff}".bytes or contents.last() == '\n'
 }
 
+// The ending is checked before the text is decoded, since a cut may fall inside a character.
 fn read_text(file: cli.File) -> Text {
-  text = io.read_text(file.path()) catch e { fail Failure.bad_input(e.unquoted()) }
-  text.trim_prefix("\u{feff}")
+  contents = io.read(file.path()) catch e { fail Failure.bad_input(e.unquoted()) }
+  not_utf8 = Failure.bad_input(io.error(file.path(), :not_utf8).unquoted())
+
+  // A whole file in Windows's UTF-16 has a zero after its last LF, and would be called cut short.
+  if contents.starts_with([0xff, 0xfe]) { fail not_utf8 }
+
+  bytes = contents.strip_prefix("\u{feff}") else contents[..]
+  if bytes.last() is some(last) and last != '\n' {
+    line = bytes.count(byte => byte == '\n') + 1
+    fail Failure.bad_input(
+      "{file.text()}:{line}: the file may be cut short, since this line doesn't end in "
+        + "LF or CR LF. If it's whole, add a line ending"
+    )
+  }
+
+  bytes.utf8() else fail not_utf8
 }
 
 fn read_declarations(files: [cli.File]) -> List<Declaration> {

@@ -190,6 +190,16 @@ test "an empty file is whole, with or without a byte order mark" with scenarios 
   })
 }
 
+test "a whole file in another encoding isn't called cut short" with scenarios {
+  latin_1: List<u8> = ['#', 0xe9, '\n']
+  utf16_little_endian: List<u8> = [0xff, 0xfe, '#', 0, '\r', 0, '\n', 0]
+  utf16_big_endian: List<u8> = [0xfe, 0xff, 0, '#', 0, '\n']
+  with_tool(() => {
+    write_file("other", each(latin_1, utf16_little_endian, utf16_big_endian))
+    expect run_command("in other -o jan") == stopped(2, "other: it isn't UTF-8 text")
+  })
+}
+
 test "an earlier run's results aren't replaced" with scenarios {
   with_tool(() => {
     expect run_command("in out --out jan").exit_code == 0
@@ -214,6 +224,8 @@ test "recipes are read from their own file" with scenarios {
     write_file("packs", "pack TEA CTN = 1 CTN\n")
     expect run_command("in -r packs --out feb") == stopped(2, "packs:1: CTN of TEA holds itself")
     write_file("packs", "# recipes\rpack TEA CTN = 24 BOX\r")
+    expect run_command("in -r packs -o feb") == cut_short("packs", 1)
+    write_file("packs", "# recipes\rpack TEA CTN = 24 BOX\r\n")
     expect run_command("in -r packs -o feb") == stopped(2, "packs:1: lines must end in LF or CR LF")
   })
 }
