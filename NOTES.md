@@ -2,17 +2,7 @@
 
 ## Open questions about the spec
 
-- **What is the fixed-width layout?** The spec gives no columns, so the ones in README.md are ours.
-- **Are values all in one currency?** They're taken to be dirhams, and nothing is converted.
-- **Is the same day "earlier"?** Declarations have no time of day, so goods may leave on the day that they arrive.
-- **Does a named line that runs short fall back to the oldest?** No. The declaration is refused, since it would otherwise say something that the trader didn't.
-- **What about a kit that also came in ready-made?** Ready-made kits are written off first, and only the rest is traced to components.
-- **Should value that's left without goods stop the run?** It doesn't. If 10 BOX left for 100.00, and their incoming line is then corrected to 140.00, the statement shows 0 BOX worth 40.00. Stopping would hold up every run until the filed W lines were changed.
-- **Should the pack sizes be kept with the results?** They aren't. Changing a carton from 24 boxes to 20 recounts every carton that ever came in, with no warning while the W lines still fit.
-- **May ready-made kits be passed over if the rest would be inexact?** No. With 0.625 KG of a component to the KG, 10 KG of a blend can be assembled, but is refused if 0.5 KG came in ready-made. A recipe in grams avoids that.
-- **Should the order of items matter where units don't convert?** It does. With an older line of 2 SACK and a newer one in BOX, a declaration of 2 SACK and then 1 BOX is completed, and one of 1 BOX and then 2 SACK is refused. A pack recipe, or naming the lines, avoids that.
-- **Is any origin right for a kit?** It's not checked against its components' origins, if the recipe gives them.
-- **Should the statement mention refused declarations?** It doesn't, and it counts their goods as remaining, even if they're dated before the day in its heading.
+None.
 
 ## Rules that must always hold
 
@@ -25,19 +15,28 @@
 7. A write-off that an earlier run made never changes, as long as its completed declaration is given again.
 8. A declaration is refused only if the stock can't cover it, or one of its items doesn't convert.
 9. No run finishes on a file that ends inside a line, and every file that the program writes for the next run can be given back to it.
+10. Every line that's left with value but no goods is warned of, and no other.
+11. The statement lists each refused declaration once, and no other.
 
 ## Other rules
 
+- The fixed-width layout is our own, as README.md gives it. All values are in dirhams, and none is converted.
+- Declarations have no time of day, so goods may leave on the day that they arrive.
 - Declarations go by date, and then by number compared as text. Incoming lines of one declaration go by item number.
-- Within a declaration, items that name a line are served first.
+- Within a declaration, items that name a line are served first. If the named line is short, the declaration is refused, and doesn't fall back to the oldest.
 - Codes are compared exactly, so `tea` isn't `TEA`. A product has one size for each unit and one kit recipe, so another size or recipe needs another code.
+- Pack sizes aren't kept with the results. Changing a carton from 24 boxes to 20 recounts every carton that ever came in, with no warning about the size while the W lines still fit.
 - A write-off takes its share of the incoming line's value. What stays on the line is rounded to the nearest fils, with half a fils leaving, so the last of the goods take the last of the value.
-- If earlier W lines took more or less than their share of a value, the next write-offs from that line make up the difference. If the line has no goods left, the difference stays on it.
+- If earlier W lines took more or less than their share of a value, the next write-offs from that line make up the difference. If the line has no goods left, the difference stays on it, and the run warns of it and goes on.
 - An outgoing item's own value is kept as written, and plays no part in matching. Nor do containers, which are written after the items.
 - If the oldest line with stock is in a unit that no recipe converts, the declaration is refused. That line isn't passed over.
+- So the order of items can matter where units don't convert. With an older line of 2 SACK and a newer one in BOX, a declaration of 2 SACK and then 1 BOX is completed, and one of 1 BOX and then 2 SACK is refused. A pack recipe, or naming the lines, avoids that.
+- Kits that came in ready-made are written off first, and only the rest is traced to components, even where that rest is inexact. With 0.625 KG of a component to the KG, 10 KG of a blend can be assembled, but is refused if 0.5 KG came in ready-made. A recipe in grams avoids that.
+- A kit may have any origin. It's not checked against its components' origins.
 - A kit that names a line has to have come in on that line as a kit.
 - Each step of a conversion has to be exact to three decimals, and fit the quantity field. Otherwise an outgoing declaration is refused, and an incoming one stops the run.
 - A declaration number that's given twice, a second trader, or input with no declarations stops the run.
 - A file that ends inside a line is called cut short before any other fault in it is reported, even if the cut splits a character. But one that's marked as Windows's UTF-16 is always refused for its encoding.
 - An earlier run's W lines are written back as they were given, even if a new recipe has changed the innermost unit.
 - W lines that no longer fit stop the run, as they may if a recipe that they used has changed. To match such a declaration afresh, delete its W lines.
+- The statement counts a refused declaration's goods as remaining, and the date in its heading takes no account of refused declarations.
