@@ -84,7 +84,7 @@ That last point is proved of a refusal's first reason. For a conversion it's loo
 
 - W lines from an earlier run have to fit the stock and account for exactly their items. It's proved that none get past otherwise.
 - The declarations have to be all one trader's. It's proved that no run finishes otherwise.
-- Each file has to be empty or end in a line ending. It's proved that no results are saved otherwise.
+- Each file has to be empty or end in a line ending. It's proved that no results are saved otherwise, and that the text made for completed.txt and refused.txt is always empty or ends in one.
 - No pack or kit may hold itself.
 
 ## What's only tested

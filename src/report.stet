@@ -6,6 +6,8 @@ import ./stock { IncomingLine, Stock, WriteOff }
 
 // Each item is followed by a W line for each incoming line that it's written off against.
 pub fn completed(stock: Stock) -> Text {
+  claim result.is_empty() or result.ends_with("\n")  // The next run won't call it cut short.
+
   var out = ""
   for done in stock.completed {
     by_item = done.write_offs.group_by(write_off => write_off.item)
@@ -26,6 +28,8 @@ pub fn completed(stock: Stock) -> Text {
 
 // The reasons are comments, so the file can be corrected and given again.
 pub fn refused(refusals: [Refused]) -> Text {
+  claim result.is_empty() or result.ends_with("\n")
+
   var out = ""
   for refusal in refusals {
     for reason in refusal.reasons { out.add("# {reason}\n") }
