@@ -21,7 +21,9 @@ The exit code is 0 if nothing was refused, and 1 if something was, as in the exa
 
     tmp/main example/incoming.txt tmp/january/completed.txt tmp/january/refused.txt --recipes example/recipes.txt --out tmp/february
 
-Write-offs that were made before then stand as they are, and the new completed.txt holds both old and new.
+Write-offs that were made before then stand as they are, and the new completed.txt holds both old and new. So if an incoming value is corrected upward after all its goods have left, the difference stays on the line. The run goes on, with the same exit code, and warns of each such line on standard output, between the refusals and the summary:
+
+    warning: I1 item 1 has no goods left, but is still worth 40.00
 
 ## Declarations
 
@@ -67,6 +69,7 @@ The proofs begin at the declarations and recipes as they were read, and end at t
 - It has one line for each incoming item and no other, with that item's date, goods, value and unpacked quantity. Lines go by date, then by declaration number, and then by item number.
 - No incoming line is written off for more quantity or value than it brought in, or by a declaration dated before it arrived.
 - For each line, the quantity and value taken plus those left equal what it brought in, exactly.
+- The lines that are picked for a warning are just those whose goods have all been written off and whose value hasn't, once each and in the stock's order. Printing the warnings is only tested.
 - Unpacking gives the innermost unit, and multiplies by the size of each pack on the way. It's never rounded, and fails just when a step isn't exact or doesn't fit.
 
 **Outgoing declarations**
@@ -95,4 +98,4 @@ That last point is proved of a refusal's first reason. For a conversion it's loo
 - That an item is refused for a conversion just when it needs that one, and the wording of every reason.
 - The share of a line's value that each item takes. It's proved only for a single draw on one line.
 
-The whole command is compared, over one run and over two, with a model that hands out goods one piece at a time. Its inputs have generated recipes, with fractions, packs within packs and kits within kits. Each kind of input file is cut at every byte. Saving is tried with crashes and a failing disk, and test/large.py audits the files from 100,000 incoming lines and as many outgoing items. test/scaling.py checks that one long declaration takes about as long as the same items in short ones.
+The whole command is compared, over one run, over two and after values are corrected, with a model that hands out goods one piece at a time. Its inputs have generated recipes, with fractions, packs within packs and kits within kits. Each kind of input file is cut at every byte. Saving is tried with crashes and a failing disk, and test/large.py audits the files from 100,000 incoming lines and as many outgoing items. test/scaling.py checks that one long declaration takes about as long as the same items in short ones.

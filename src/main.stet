@@ -111,6 +111,11 @@ fn run(options: Options) -> u8 {
     }
   }
 
+  for at in outcome.stock.value_without_goods() {
+    (line, left) = (outcome.stock.lines[at], outcome.stock.left[at])
+    Console.print("warning: {line.name} has no goods left, but is still worth {left.value}")
+  }
+
   Console.print(summary(outcome))
   if outcome.refused.is_empty() { 0 } else { 1 }
 }

@@ -3,7 +3,7 @@ import server/scenarios {
   CommandResult, check_all_or_nothing, check_concurrent, read_file, run_command, write_file,
 }
 import ./model { Expected, World }
-import ./samples { incoming, outgoing, w_line }
+import ./samples { incoming, item, outgoing, w_line }
 
 const arrivals = """
   H IN-1             IN  2027-01-02 AE-1001
@@ -272,6 +272,48 @@ test "W lines from an earlier run come back just as they were written" with scen
   })
 }
 
+// A completed declaration that took this much tea from I1 item 1, and 6 mugs from the line named.
+fn tea_and_mugs(boxes: Int, mugs_from: Str) -> Text {
+  outgoing("O1", "2027-01-05", ["1 TEA IN {boxes} BOX"])
+    + w_line("1 TEA IN {boxes} BOX {10 * boxes}.00 I1 1")
+    + item("2 MUG CN 6 PCS")
+    + w_line("2 MUG CN 6 PCS 30.00 {mugs_from}")
+}
+
+test "value with no goods is warned of, oldest line first, after the refusals" with scenarios {
+  with_tool(() => {
+    write_file(
+      "in",
+      incoming("I1", "2027-01-02", ["1 TEA IN 10 BOX 140.00"])
+        + incoming("I2", "2027-01-01", ["3 MUG CN 6 PCS 1280.50"]),
+    )
+    write_file("done", tea_and_mugs(10, "I2 3"))
+    write_file("out", outgoing("O2", "2027-01-07", ["1 TEA IN 1 BOX"]))
+    expect run_command("in done out -o jan") == CommandResult {
+      exit_code: 1,
+      stdout: """
+        refused O2, item 1: needs 1 BOX of TEA from IN, and is 1 BOX short
+        warning: I2 item 3 has no goods left, but is still worth 1250.50
+        warning: I1 item 1 has no goods left, but is still worth 40.00
+        0 completed, 1 refused, 1 kept from before
+
+        """,
+    }
+  })
+}
+
+test "one fils is warned of, but not a value that left with the last goods" with scenarios {
+  with_tool(() => {
+    write_file("in", incoming("I1", "2027-01-02", ["1 TEA IN 10 BOX 140", "2 MUG CN 6 PCS 30.01"]))
+    write_file("done", tea_and_mugs(9, "I1 2"))
+    write_file("out", outgoing("O2", "2027-01-07", ["1 TEA IN 1 BOX"]))
+    expect run_command("in done out -o jan") == CommandResult {
+      stdout: "warning: I1 item 2 has no goods left, but is still worth 0.01\n"
+        + "1 completed, 0 refused, 1 kept from before\n",
+    }
+  })
+}
+
 fn saved(folder: Str, name: Str) -> Text {
   read_file("{folder}/{name}.txt") else panic("every run saves its three files")
 }
@@ -328,5 +370,22 @@ test "a later run changes no earlier write-off, and its own stand too" (seed: u3
     expect run_command("in b/completed.txt -r recipes -o c").exit_code == 0
     expect written("c").write_offs == written("b").write_offs
     expect saved("c", "statement") == saved("b", "statement")
+  })
+}
+
+test "after values are corrected, the warnings are the model's" (seed: u32) with scenarios {
+  world = World.new(seed)
+  corrected = world.corrected(seed)
+  with_tool(() => {
+    write_file("recipes", world.recipes_text())
+    write_file("all", world.outgoing_text() + world.incoming_text())
+    expect not run_command("all -r recipes -o a").stdout.contains("warning")
+
+    write_file("in", corrected.incoming_text())
+    result = run_command("in a/completed.txt -r recipes -o b")
+    printed = result.stdout.lines()
+    expect result.exit_code == 0
+    expect printed[..printed.size - 1].join("\n") == world.warnings(corrected).join("\n")
+    expect saved("b", "completed") == saved("a", "completed")
   })
 }

@@ -285,6 +285,38 @@ pub fn World.expected(self, runs: [Int]) -> Expected {
   expected
 }
 
+// The same world, after about half of its incoming values have been corrected upward.
+pub fn World.corrected(self, seed: u32) -> World {
+  var rng = random.new(seed), world = copy self
+  for edit each in world.arrivals { each.fils += [0, 0, 1, rng.below(200_000)][rng.below(4)] }
+  world
+}
+
+// What's warned of when the write-offs of one run are given again, with the corrected values.
+pub fn World.warnings(self, corrected: World) -> List<Text> {
+  shelves = @shelves_after([9])
+  var warnings = List<Text>()
+  for at in List.filled_by(@arrivals.size, at => at).sorted_by(at => @arrivals[at].day) {
+    each = corrected.arrivals[at]
+    fils = each.fils - shelves.gone.filter(piece => piece.arrival == at).sum(piece => piece.fils)
+    if shelves.left[at] > 0 or fils == 0 { continue }
+    warnings.push(
+      "warning: {each.number()} item {each.item} has no goods left, but is still worth {money(fils)}"
+    )
+  }
+
+  warnings
+}
+
+test "the corrections leave plenty of lines with value but no goods" {
+  counts = List.filled_by(40, seed => {
+    world = World.new(u32(seed))
+    world.warnings(world.corrected(u32(seed))).size
+  })
+
+  expect counts.count(count => count >= 2) >= 10
+}
+
 test "the worlds have plenty of both completed and refused declarations" {
   refused = List.filled_by(40, seed => World.new(u32(seed)).expected([9]).refused.size).sum()
   expect 90 < refused < 270  // Of 360.

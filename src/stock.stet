@@ -152,6 +152,27 @@ pub fn Stock.find(self, name: LineName) -> Size? {
   @positions.get(name)
 }
 
+// Returns the positions of the lines that have no goods left, but still have some value.
+pub fn Stock.value_without_goods(self) -> List<Size> {
+  claim every later, line in result {
+    line < @lines.size and every at in 0..later { result[at] < line }
+  }
+
+  // No value stays behind unnoticed once all that a line brought in has been written off.
+  claim every at, line in @lines {
+    result.has(at)
+      == (@completed.sum(done => quantity_taken(done.write_offs, at)) == line.brought.quantity.units
+        and @completed.sum(done => value_taken(done.write_offs, at)) != line.brought.value.units)
+  }
+
+  var found = List<Size>()
+  for at, left in @left {
+    if left.quantity == 0 and left.value > 0 { found.push(at) }
+  }
+
+  found
+}
+
 pub spec fn Stock.has_room(self, write_offs: [WriteOff], date: time.Date) -> Bool {
   have_arrived(@lines, write_offs, date) and every at, left in @left {
     quantity_taken(write_offs, at) <= left.quantity.units
