@@ -13,7 +13,7 @@ Name any number of one trader's declaration files, in any order. `--recipes` nam
 |-|-|
 | completed.txt | The outgoing declarations that were covered, with W (write-off) lines after each item |
 | refused.txt | Those that weren't, each after its reasons. They have used no stock |
-| statement.txt | What should remain, by product and by incoming line |
+| statement.txt | What should remain, by product and by incoming line, and then the number and date of any refused declarations |
 
 The exit code is 0 if nothing was refused, and 1 if something was, as in the example. It's 2 for bad input, and then nothing is written, or 3 if the folder couldn't be saved.
 
@@ -92,7 +92,7 @@ That last point is proved of a refusal's first reason. For a conversion it's loo
 
 ## What's only tested
 
-- Reading and writing the files, which includes the statement's totals, and that earlier W lines come back letter for letter.
+- Reading and writing the files, which includes the statement's totals and its list of refusals, and that earlier W lines come back letter for letter.
 - That a run stops only for bad input, and so that sound W lines are accepted.
 - That ready-made kits go before components.
 - That an item is refused for a conversion just when it needs that one, and the wording of every reason.

@@ -83,7 +83,9 @@ fn save(folder: Path, outcome: Outcome) {
   file_trees.save_tree_with(folder, options, (edit tree) => {
     tree.add_file("completed.txt", add => add(report.completed(outcome.stock)))
     tree.add_file("refused.txt", add => add(report.refused(outcome.refused)))
-    tree.add_file("statement.txt", add => add(statement.text(outcome.trader, outcome.stock)))
+    tree.add_file("statement.txt", add => {
+      add(statement.text(outcome.trader, outcome.stock, outcome.refused))
+    })
   })
 }
 

@@ -51,6 +51,8 @@ const remaining = """
 
   """
 
+const refused_heading = "\nREFUSED, AND NOT WRITTEN OFF ABOVE\n\n"
+
 fn with_tool(scene: fn()) {
   scenarios.run(main, autostart: false, files: [("in", arrivals), ("out", departure)], scene)
 }
@@ -85,11 +87,29 @@ test "a refused declaration is set aside, and can be given again" with scenarios
       == CommandResult { exit_code: 1, stdout: "refused OUT-2, {reason}\n1 completed, 1 refused\n" }
     expect read_file("jan/completed.txt") == departure_completed
     expect read_file("jan/refused.txt") == "# {reason}\n{mugs}"
-    expect read_file("jan/statement.txt") == remaining
+    expect read_file("jan/statement.txt")
+      == remaining + refused_heading + "Declaration  Date\nOUT-2        2027-01-07\n"
 
     write_file("late", incoming("IN-3", "2027-01-07", ["1 MUG CN 1 PCS 5"]))
     expect run_command("in late out jan/refused.txt --out again")
       == CommandResult { stdout: "2 completed, 0 refused\n" }
+  })
+}
+
+test "the statement lists a refusal once, however many reasons it has" with scenarios {
+  with_tool(() => {
+    write_file(
+      "more",
+      outgoing("A", "2027-01-08", ["1 MUG CN 5 PCS", "2 JAM FR 1 JAR"])
+        + outgoing("OUT-2027-0000002", "2027-01-01", ["1 TEA IN 1 BOX"]),
+    )
+    expect run_command("in out more -o jan").exit_code == 1
+    expect saved("jan", "statement") == remaining + refused_heading + """
+      Declaration       Date
+      OUT-2027-0000002  2027-01-01
+      A                 2027-01-08
+
+      """
   })
 }
 
@@ -333,14 +353,14 @@ fn written(folder: Str) -> Expected {
 
   for line in saved(folder, "statement").lines() {
     row = line.words().list().join(" ").replace(",", "")
+    if row.starts_with("OUT-") { found.statement_refusals.push(row) }
     if row.starts_with("IN-") { found.statement_rows.push(row) }
     if row.starts_with("P") and not row.starts_with("Product") { found.statement_totals.push(row) }
   }
 
   Expected {
+    ..found,
     write_offs: found.write_offs.sorted(),
-    refused: found.refused.sorted(),
-    statement_totals: found.statement_totals,
     statement_rows: found.statement_rows.sorted(),
   }
 }
@@ -369,7 +389,9 @@ test "a later run changes no earlier write-off, and its own stand too" (seed: u3
     expect saved("b", "completed").starts_with(saved("a", "completed"))
     expect run_command("in b/completed.txt -r recipes -o c").exit_code == 0
     expect written("c").write_offs == written("b").write_offs
-    expect saved("c", "statement") == saved("b", "statement")
+
+    // This run isn't given the refused declarations, so its statement ends before them.
+    expect saved("c", "statement") == saved("b", "statement").cut_text(refused_heading).0
   })
 }
 

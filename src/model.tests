@@ -244,11 +244,12 @@ pub data Expected {
   refused: List<Text> = [],
   statement_totals: List<Text> = [],
   statement_rows: List<Text> = [],
+  statement_refusals: List<Text> = [],
 }
 
 // What the last of some runs should write, if each is given this many of the departures. Each text
-// is the words of a line, and each list is sorted. A write-off begins with its declaration's
-// number.
+// is the words of a line, and each list is sorted, with refusals in the order of their turns. A
+// write-off begins with its declaration's number.
 pub fn World.expected(self, runs: [Int]) -> Expected {
   shelves = @shelves_after(runs)
   var expected = Expected {}, totals = Map<Text, (Int, Int)>()
@@ -262,8 +263,10 @@ pub fn World.expected(self, runs: [Int]) -> Expected {
     )
   }
 
-  for at in 0..9 {
-    if not shelves.gone.any(piece => piece.departure == at) { expected.refused.push("OUT-{at}") }
+  for at in List.filled_by(9, at => at).sorted_by(at => @departures[at].day) {
+    if shelves.gone.any(piece => piece.departure == at) { continue }
+    expected.refused.push("OUT-{at}")
+    expected.statement_refusals.push("OUT-{at} 2027-01-0{@departures[at].day}")
   }
 
   for at, each in @arrivals {

@@ -1,15 +1,18 @@
 // The statement of what should remain: a total for each product and origin, then line by line.
+// The trader gets it by itself, so it also lists any declarations that were refused.
 import unicode
+import ./settling { Refused }
 import ./stock { Stock }
 
 // In thousandths and fils. Many lines together can be more than a Decimal holds.
 type Total { quantity: i128 = 0, value: i128 = 0 }
 
-pub fn text(trader: Str, stock: Stock) -> Text {
+pub fn text(trader: Str, stock: Stock, refusals: [Refused]) -> Text {
   dates = stock.lines.map(line => line.date) + stock.completed.map(done => done.declaration.date)
   as_of = if dates.max() is some(latest) { ", after the declarations up to {latest}" } else { "" }
   "Stock of trader {trader}{as_of}\n\n"
     + "WHAT SHOULD REMAIN\n\n{totals_table(stock)}\nBY INCOMING LINE\n\n{lines_table(stock)}"
+    + refused_section(refusals)
 }
 
 fn totals_table(stock: Stock) -> Text {
@@ -66,6 +69,16 @@ fn lines_table(stock: Stock) -> Text {
     :right,
     :right,
   ])
+}
+
+fn refused_section(refusals: [Refused]) -> Text {
+  if refusals.is_empty() { return "" }
+  var rows: List<List<Text>> = [["Declaration", "Date"]]
+  for refusal in refusals {
+    rows.push([refusal.declaration.number, "{refusal.declaration.date}"])
+  }
+
+  "\nREFUSED, AND NOT WRITTEN OFF ABOVE\n\n{unicode.format_table(rows, [:left, :left])}"
 }
 
 fn quantity(thousandths: i128) -> Text {
