@@ -31,6 +31,16 @@ expect_exit 1 "$PROGRAM" incoming.txt january/completed.txt january/refused.txt 
 expect_text out '0 completed, 1 refused, 1 kept from before'
 diff -r january again
 
+# If standard output can't be written, the results are still saved, and the exit code says so
+# whether or not anything was refused.
+if [ -c /dev/full ]; then
+  expect_exit 101 sh -c '"$@" > /dev/full' sh "$PROGRAM" incoming.txt --out unrefused
+  test -s unrefused/statement.txt
+  expect_exit 101 sh -c '"$@" > /dev/full' sh \
+    "$PROGRAM" incoming.txt outgoing.txt --recipes recipes.txt --out unprinted
+  diff -r january unprinted
+fi
+
 expect_exit 3 "$PROGRAM" incoming.txt --out january
 expect_text err 'already exists'
 
