@@ -15,7 +15,7 @@ Name any number of one trader's declaration files, in any order. `--recipes` nam
 | refused.txt | Those that weren't, each after its reasons. They have used no stock |
 | statement.txt | What should remain, by product and by incoming line, and then the number and date of any refused declarations |
 
-The exit code is 0 if nothing was refused, and 1 if something was, as in the example. It's 2 for bad input, and then nothing is written, or 3 if the folder couldn't be saved.
+The exit code is 0 if nothing was refused, and 1 if something was, as in the example. It's 2 for bad input, and then nothing is written, or 3 if the folder couldn't be saved. It's 101 if the results were saved but standard output couldn't be written, so any warnings were lost, or 141 if that's because its reader stopped early, as `| head` does.
 
 **The program remembers nothing between runs.** Next time, give it all the incoming declarations, the latest completed.txt in place of the outgoing ones that it holds, and any new or corrected ones:
 

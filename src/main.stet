@@ -24,7 +24,7 @@ Options is cli.Cli {
   files as "FILE", recipes as "-r --recipes FILE", out as "-o --out FOLDER"
 }
 
-type Failure = bad_input(Text) | not_saved(Text)
+type Failure = bad_input(Text) | not_saved(Text) | not_printed(Text)
 
 // No results are saved from a file that ends inside a line, and there's no other way to read one.
 claim before save(_, _) {
@@ -99,6 +99,22 @@ fn summary(outcome: Outcome) -> Text {
   }
 }
 
+// Fails if any output is lost. Console.print would leave that unreported when the exit code is 1.
+fn print_outcome(outcome: Outcome) {
+  io.with_stdout(add => {
+    for refusal in outcome.refused {
+      for reason in refusal.reasons { add("refused {refusal.declaration.number}, {reason}\n") }
+    }
+
+    for at in outcome.stock.value_without_goods() {
+      (line, left) = (outcome.stock.lines[at], outcome.stock.left[at])
+      add("warning: {line.name} has no goods left, but is still worth {left.value}\n")
+    }
+
+    add("{summary(outcome)}\n")
+  })
+}
+
 fn run(options: Options) -> u8 {
   given = read_declarations(options.files)
   packing = read_recipes(options.recipes)
@@ -107,18 +123,10 @@ fn run(options: Options) -> u8 {
     fail Failure.not_saved("couldn't save {options.out.text()}: {e}")
   }
 
-  for refusal in outcome.refused {
-    for reason in refusal.reasons {
-      Console.print("refused {refusal.declaration.number}, {reason}")
-    }
+  print_outcome(outcome) catch e {
+    fail Failure.not_printed("saved {options.out.text()}, but couldn't write to {e.unquoted()}")
   }
 
-  for at in outcome.stock.value_without_goods() {
-    (line, left) = (outcome.stock.lines[at], outcome.stock.left[at])
-    Console.print("warning: {line.name} has no goods left, but is still worth {left.value}")
-  }
-
-  Console.print(summary(outcome))
   if outcome.refused.is_empty() { 0 } else { 1 }
 }
 
@@ -132,6 +140,7 @@ fn main() -> u8 {
     match failure {
       :bad_input(message) => report_error(2, message)
       :not_saved(message) => report_error(3, message)
+      :not_printed(message) => report_error(101, message)
     }
   }
 }
