@@ -37,10 +37,12 @@ def outgoing_fields():
 
 
 def run(*arguments):
-    command = [os.environ["PROGRAM"], "in.txt", *arguments, "--recipes", "recipes.txt"]
+    command = [os.environ["PROGRAM"], *arguments, "--recipes", "recipes.txt"]
     result = subprocess.run(command, stdout=subprocess.PIPE, text=True)
     assert result.returncode == 1, result.returncode
-    print(result.stdout.splitlines()[-1])
+    printed = result.stdout.splitlines()
+    print(printed[-1])
+    return [line for line in printed if line.startswith("warning")]
 
 
 with open("in.txt", "w") as file:
@@ -52,7 +54,7 @@ with open("recipes.txt", "w") as file:
         file.write(f"pack P{n} CTN = 12 PCS\n")
         file.write(f"kit K{n} SET = 2 PCS P{n} + 1 PCS P{(n + 1) % PRODUCTS}\n")
 
-run("out.txt", "--out", "first")
+assert not run("in.txt", "out.txt", "--out", "first")
 
 brought, arrived, product_of = {}, {}, {}
 for line in open("in.txt"):
@@ -87,6 +89,7 @@ for line in open("first/completed.txt"):
         pieces_owed[words[2]] = int(words[4])
 assert not any(pieces_owed.values()) and len(quantity_taken) > SIZE * 0.8
 
+emptied = []
 for line in open("first/statement.txt"):
     if line.startswith("IN-"):
         words = line.replace(",", "").split()
@@ -94,8 +97,23 @@ for line in open("first/statement.txt"):
         assert quantity_left >= 0 and value_left >= 0, line
         whole = (quantity_taken[name] + quantity_left, value_taken[name] + value_left)
         assert whole == brought.pop(name), line
+        if quantity_left == 0:
+            emptied.append(name)
 assert not brought
 
-run("first/completed.txt", "first/refused.txt", "--out", "second")
+refused = [line.split() for line in open("first/refused.txt") if line.startswith("H")]
+listed = [line.split() for line in open("first/statement.txt") if line.startswith("OUT-")]
+assert listed == [[words[1], words[3]] for words in refused]
+
+assert not run("in.txt", "first/completed.txt", "first/refused.txt", "--out", "second")
 assert open("second/statement.txt").read() == open("first/statement.txt").read()
 assert open("second/completed.txt").read() == open("first/completed.txt").read()
+
+# With every value corrected upward, each line that was emptied is warned of.
+with open("corrected.txt", "w") as file:
+    for line in open("in.txt"):
+        file.write(line if line[0] == "H" else f"{line[:50]}{Decimal(line[50:]) + 1000:15}\n")
+warnings = run("corrected.txt", "first/completed.txt", "first/refused.txt", "--out", "third")
+assert len(emptied) > SIZE * 0.8 and warnings == [
+    f"warning: {number} item {item} has no goods left, but is still worth 1000.00" for number, item in emptied
+]
