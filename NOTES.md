@@ -11,12 +11,15 @@ None.
 3. What was taken from a line plus what remains equals what it brought in, exactly, in quantity and in value.
 4. A declaration that can't be fully covered uses no stock.
 5. An item is written off against the same product and origin, oldest first, unless it names a line.
-6. A completed declaration accounts for all of every item, through its packs and kits, and no quantity is rounded.
+6. A completed declaration accounts for all of every item, through its packs and kits, by the recipes of the one day that counts for that item, and no quantity is rounded.
 7. A write-off that an earlier run made never changes, as long as its completed declaration is given again.
 8. A declaration is refused only if the stock can't cover it, or one of its items doesn't convert.
 9. No run finishes on a file that ends inside a line, and every file that the program writes for the next run can be given back to it.
 10. Every line that's left with value but no goods is warned of, and no other.
 11. The statement lists each refused declaration once, and no other.
+12. Adding a dated recipe never changes how a declaration dated before it is counted, written off or refused, in any run that finishes.
+13. A product's stock is counted in the same unit on every day.
+14. Recipes with no dates hold on every day, and bring no warning about sizes.
 
 ## Other rules
 
@@ -24,8 +27,11 @@ None.
 - Declarations have no time of day, so goods may leave on the day that they arrive.
 - Declarations go by date, and then by number compared as text. Incoming lines of one declaration go by item number.
 - Within a declaration, items that name a line are served first. If the named line is short, the declaration is refused, and doesn't fall back to the oldest.
-- Codes are compared exactly, so `tea` isn't `TEA`. A product has one size for each unit and one kit recipe, so another size or recipe needs another code.
-- Pack sizes aren't kept with the results. Changing a carton from 24 boxes to 20 recounts every carton that ever came in, with no warning about the size while the W lines still fit.
+- Codes are compared exactly, so `tea` isn't `TEA`. On any one day, a product has one size for each unit and one kit recipe.
+- Pack sizes aren't kept with the results. Editing a carton's recipe from 24 boxes to 20, in place of adding a dated one, recounts every carton that it applies to, with no warning about the size while the W lines still fit.
+- The warning about sizes compares pack by pack, on the two dates alone. So 10 cartons of 24 and 12 cartons of 20 are pallets of different sizes, and a size that has changed back is the same.
+- A kit that came in ready-made is its item's own goods, so the warning about sizes covers its packs.
+- A kit's W lines go from outer kits to inner ones, as they're nested on the declaration's date.
 - A write-off takes its share of the incoming line's value. What stays on the line is rounded to the nearest fils, with half a fils leaving, so the last of the goods take the last of the value.
 - If earlier W lines took more or less than their share of a value, the next write-offs from that line make up the difference. If the line has no goods left, the difference stays on it, and the run warns of it and goes on.
 - An outgoing item's own value is kept as written, and plays no part in matching. Nor do containers, which are written after the items.
@@ -38,5 +44,6 @@ None.
 - A declaration number that's given twice, a second trader, or input with no declarations stops the run.
 - A file that ends inside a line is called cut short before any other fault in it is reported, even if the cut splits a character. But one that's marked as Windows's UTF-16 is always refused for its encoding.
 - An earlier run's W lines are written back as they were given, even if a new recipe has changed the innermost unit.
-- W lines that no longer fit stop the run, as they may if a recipe that they used has changed. To match such a declaration afresh, delete its W lines.
+- If such a W line's unit is now a pack, it's unpacked like an item that names its line. The run stops if that makes its size depend on a recipe dated after both that line and a declaration that's still to be matched, since rule 12 would break.
+- W lines that no longer fit stop the run, as they may if a recipe that they used has been edited, or one has been backdated. To match such a declaration afresh, delete its W lines.
 - The statement counts a refused declaration's goods as remaining, and the date in its heading takes no account of refused declarations.
