@@ -3,7 +3,7 @@ part proofs/accounting
 
 import ./declarations { Declaration, Entry, Item }
 import ./goods { ItemNumber, Lot, Ware, total }
-import ./recipes { Recipes }
+import ./recipes { RecipeBook, Recipes }
 import ./stock { IncomingLine, Stock, WriteOff, quantity_taken, ware_taken }
 
 // The goods on a line of a declaration, in their innermost unit.
@@ -15,13 +15,15 @@ pub spec fn opens_exactly(recipes: Recipes, entry: Entry) -> Bool {
   recipes.opens_exactly(entry.goods.product, entry.unit, entry.quantity.units)
 }
 
-// Says that a line of the stock is this item of this incoming declaration.
+// Says that a line of the stock is this item of this incoming declaration, unpacked by the
+// recipes of its own date.
 pub spec fn came_as(
-  recipes: Recipes,
+  book: RecipeBook,
   line: IncomingLine,
   declaration: Declaration,
   entry: Entry,
 ) -> Bool {
+  recipes = book.on(declaration.date)
   declaration.direction is :incoming
     and line.name.declaration == declaration.number
     and line.name.item == entry.number
@@ -32,31 +34,31 @@ pub spec fn came_as(
     and line.brought.quantity.units == lot_of(recipes, entry).count
 }
 
-pub spec fn is_declared(recipes: Recipes, line: IncomingLine, declarations: [Declaration]) -> Bool {
+pub spec fn is_declared(book: RecipeBook, line: IncomingLine, declarations: [Declaration]) -> Bool {
   any declaration in declarations {
-    any item in declaration.items { came_as(recipes, line, declaration, item.entry) }
+    any item in declaration.items { came_as(book, line, declaration, item.entry) }
   }
 }
 
 pub spec fn is_stocked(
-  recipes: Recipes,
+  book: RecipeBook,
   lines: [IncomingLine],
   declaration: Declaration,
   entry: Entry,
 ) -> Bool {
-  any line in lines { came_as(recipes, line, declaration, entry) }
+  any line in lines { came_as(book, line, declaration, entry) }
 }
 
 // Every line is an incoming item, and every incoming item is a line.
 pub spec fn holds_what_came(
-  recipes: Recipes,
+  book: RecipeBook,
   lines: [IncomingLine],
   declarations: [Declaration],
 ) -> Bool {
-  (every line in lines { is_declared(recipes, line, declarations) })
+  (every line in lines { is_declared(book, line, declarations) })
     and every declaration in declarations {
       declaration.direction is :outgoing
-        or every item in declaration.items { is_stocked(recipes, lines, declaration, item.entry) }
+        or every item in declaration.items { is_stocked(book, lines, declaration, item.entry) }
     }
 }
 

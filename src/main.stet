@@ -7,7 +7,7 @@ import io
 import system
 import ./declarations { Declaration }
 import ./matching { Outcome }
-import ./recipes { Recipes }
+import ./recipes { RecipeBook }
 import ./report
 import ./statement
 
@@ -71,8 +71,8 @@ fn read_declarations(files: [cli.File]) -> List<Declaration> {
   all
 }
 
-fn read_recipes(named: cli.File?) -> Recipes {
-  file = named else return Recipes.new()
+fn read_recipes(named: cli.File?) -> RecipeBook {
+  file = named else return RecipeBook.new()
   text = read_text(file)
   recipes.parse(text) catch e { fail Failure.bad_input("{file.text()}:{e.line}: {e.reason}") }
 }

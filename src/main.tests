@@ -334,6 +334,52 @@ test "one fils is warned of, but not a value that left with the last goods" with
   })
 }
 
+// Runs the command on these declarations and recipes, into the folder "results".
+fn run_with(recipes: Str, given: [Text]) -> CommandResult {
+  write_file("d.txt", given.join(""))
+  write_file("r.txt", recipes + "\n")
+  run_command("d.txt --recipes r.txt --out results")
+}
+
+fn with_refusals(lines: Str) -> CommandResult {
+  CommandResult { exit_code: 1, stdout: lines + "\n" }
+}
+
+test "cartons come in and go out at the size of their own day" with scenarios {
+  recipes = """
+    from 2027-03-01 pack TEA CTN = 12 BOX
+    from 2027-02-01 pack TEA CTN = 20 BOX
+    pack TEA CTN = 24 BOX
+    """
+  with_tool(() => {
+    expect run_with(recipes, [
+      incoming("I1", "2027-01-31", ["1 TEA IN 10 CTN 2400.00"]),
+      incoming("I2", "2027-02-01", ["1 TEA IN 10 CTN 2200.00"]),
+      incoming("I3", "2027-03-01", ["1 TEA IN 1 CTN 130.00"]),
+      outgoing("O1", "2027-02-05", ["1 TEA IN 441 BOX"]),
+      outgoing("O2", "2027-02-06", ["1 TEA IN 440 BOX"]),
+      outgoing("O3", "2027-03-02", ["1 TEA IN 2 CTN"]),
+    ])
+      == with_refusals("""
+        refused O1, item 1: needs 441 BOX of TEA from IN, and is 1 BOX short
+        refused O3, item 1: needs 24 BOX of TEA from IN, and is 12 BOX short
+        1 completed, 2 refused
+        """)
+    expect saved("results", "statement").contains("TEA      IN      BOX         12       130.00")
+  })
+}
+
+test "a bad dated recipe stops the run, and nothing is written" with scenarios {
+  with_tool(() => {
+    given: List<Text> = [incoming("I1", "2027-01-02", ["1 TEA IN 40 BOX 400.00"])]
+    expect run_with("from 2027-02-01 pack TEA CTN = 20 BOX", given)
+      == stopped(2, "r.txt:1: CTN of TEA needs an undated recipe too")
+    expect run_with("pack TEA CTN = 24 BOX\nfrom 2027-02-01 pack TEA CTN = 4 TRAY", given)
+      == stopped(2, "r.txt:2: CTN of TEA must hold the same unit as on line 1, which is BOX")
+    expect read_file("results/completed.txt") is none
+  })
+}
+
 fn saved(folder: Str, name: Str) -> Text {
   read_file("{folder}/{name}.txt") else panic("every run saves its three files")
 }

@@ -3,7 +3,7 @@ import ./accounting { accounts_for, are_in_order, came_as, holds_what_came, is_a
 import ./declarations { Declaration, Entry }
 import ./earlier
 import ./goods { LineName }
-import ./recipes { Recipes }
+import ./recipes { RecipeBook }
 import ./settling { Refused, settle }
 import ./stock { Amount, Completed, IncomingLine, Stock }
 import ./turns { goes_before, is_still_to_come, were_settled_in_turn }
@@ -14,10 +14,8 @@ pub data Outcome { trader: Text, stock: Stock, earlier_count: Size, refused: Lis
 // The declarations contradict each other or the recipes, so no result could be trusted.
 pub data Conflict { reason: Text }
 
-pub fn match_all(take declarations: List<Declaration>, recipes: Recipes) -> Outcome {
-  claim if succeeds {
-    holds_what_came(recipes, result.stock.lines, old declarations)
-  }
+pub fn match_all(take declarations: List<Declaration>, book: RecipeBook) -> Outcome {
+  claim if succeeds { holds_what_came(book, result.stock.lines, old declarations) }
 
   claim if succeeds { are_in_order(result.stock.lines) }
 
@@ -40,10 +38,10 @@ pub fn match_all(take declarations: List<Declaration>, recipes: Recipes) -> Outc
   }
 
   claim if succeeds {
-    every done in result.stock.completed { stands(recipes, result.stock.lines, done) }
+    every done in result.stock.completed { stands(book, result.stock.lines, done) }
   }
 
-  claim if succeeds { were_settled_in_turn(recipes, result.stock, result.refused) }
+  claim if succeeds { were_settled_in_turn(book, result.stock, result.refused) }
 
   // One that an earlier run completed is never refused.
   claim if succeeds {
@@ -55,7 +53,7 @@ pub fn match_all(take declarations: List<Declaration>, recipes: Recipes) -> Outc
 
   // The number breaks ties, so that the order of the files makes no difference.
   declarations.sort_by(declaration => (declaration.date, declaration.number[..]))
-  var stock = Stock.new(incoming_lines(declarations, recipes)), refused = List<Refused>()
+  var stock = Stock.new(incoming_lines(declarations, book)), refused = List<Refused>()
   spec sorted = declarations
   for at, declaration in declarations {
     invariant every given: Declaration {
@@ -64,14 +62,14 @@ pub fn match_all(take declarations: List<Declaration>, recipes: Recipes) -> Outc
     }
 
     if not declaration.is_completed() { continue }
-    earlier.enter(edit stock, declaration, recipes) catch gap {
+    earlier.enter(edit stock, declaration, book.on(declaration.date)) catch gap {
       fail Conflict { reason: "the W lines of {declaration.number} can't stand: {gap.reason}" }
     }
   }
 
   earlier_count = stock.completed.size
   for at, declaration in take declarations {
-    invariant were_settled_in_turn(recipes, stock, refused)
+    invariant were_settled_in_turn(book, stock, refused)
     invariant every later in at..sorted.size { is_still_to_come(sorted[later], stock, refused) }
     invariant every given: Declaration {
       stock.completed.count(done => done.declaration == given)
@@ -87,12 +85,12 @@ pub fn match_all(take declarations: List<Declaration>, recipes: Recipes) -> Outc
 
     if declaration.direction is :incoming or declaration.is_completed() { continue }
     spec before = stock
-    if settle(edit stock, recipes, declaration) is some(refusal) {
-      proof turns.refusing_keeps_turns(recipes, stock, refused, refusal)
+    if settle(edit stock, book.on(declaration.date), declaration) is some(refusal) {
+      proof turns.refusing_keeps_turns(book, stock, refused, refusal)
       refused.push(refusal)
     } else {
       proof turns.completing_keeps_turns(
-        recipes,
+        book,
         before,
         refused,
         stock.completed[before.completed.size],
@@ -105,7 +103,8 @@ pub fn match_all(take declarations: List<Declaration>, recipes: Recipes) -> Outc
 }
 
 // The write-offs account for the declaration, and if it came with W lines, they're those.
-spec fn stands(recipes: Recipes, lines: [IncomingLine], done: Completed) -> Bool {
+spec fn stands(book: RecipeBook, lines: [IncomingLine], done: Completed) -> Bool {
+  recipes = book.on(done.declaration.date)
   accounts_for(recipes, lines, done.declaration, done.write_offs)
     and (not done.declaration.is_completed()
       or is_as_written(recipes, lines, done.declaration, done.write_offs))
@@ -144,33 +143,36 @@ fn only_trader(declarations: [Declaration]) -> Text {
   first.trader
 }
 
-fn incoming_lines(declarations: [Declaration], recipes: Recipes) -> List<IncomingLine> {
+fn incoming_lines(declarations: [Declaration], book: RecipeBook) -> List<IncomingLine> {
   proved require every later, declaration in declarations {
     every at in 0..later { goes_before(declarations[at], declaration) }
   }
 
   claim if succeeds {
-    holds_what_came(recipes, result, declarations) and are_in_order(result)
+    holds_what_came(book, result, declarations) and are_in_order(result)
   }
 
   var lines = List<IncomingLine>()
   for at, declaration in declarations {
-    invariant holds_what_came(recipes, lines, declarations[..at]) and are_in_order(lines)
+    invariant holds_what_came(book, lines, declarations[..at]) and are_in_order(lines)
 
     if declaration.direction is :outgoing { continue }
-    lines.append(declaration.items.map(item => incoming_line(declaration, item.entry, recipes)))
+    lines.append(declaration.items.map(item => incoming_line(declaration, item.entry, book)))
   }
 
   lines
 }
 
-fn incoming_line(declaration: Declaration, entry: Entry, recipes: Recipes) -> IncomingLine {
+fn incoming_line(declaration: Declaration, entry: Entry, book: RecipeBook) -> IncomingLine {
   require declaration.direction is :incoming
-  claim if succeeds { came_as(recipes, result, declaration, entry) }
+  claim if succeeds { came_as(book, result, declaration, entry) }
 
   name = LineName { declaration: declaration.number, item: entry.number }
   value = entry.value else panic("an incoming item isn't read without a value")
-  unpacked = recipes.unpack(entry.need()) catch e { fail Conflict { reason: "{name}: {e.reason}" } }
+  unpacked = book.on(declaration.date).unpack(entry.need()) catch e {
+    fail Conflict { reason: "{name}: {e.reason}" }
+  }
+
   brought = Amount { quantity: unpacked.quantity, value }
   IncomingLine { name, date: declaration.date, goods: entry.goods, unit: unpacked.unit, brought }
 }

@@ -2,8 +2,10 @@
 part proofs/recipes
 
 import graph
+import time { Date }
 import ./declarations { Field }
 import ./goods { Gap, Goods, Lot, Need, Quantity, Thousandths, Ware, quantity_text, total }
+import ./timeline { Timeline }
 
 // One of a product's units, such as a carton of tea.
 data Pack { product: Text, unit: Text }
@@ -15,19 +17,26 @@ data Component { product: Text, origin: Text?, per_kit: Contents }
 // A kit's level is higher than that of any of its components. Other products are at level 0.
 data Kit { unit: Text, components: List<Component>, line: Int, level: Int = 1 }
 
-// The recipes as they're read, before they've been checked against each other.
-type Listing { packs: Map<Pack, Contents> = Map(), kits: Map<Text, Kit> = Map() }
+// The recipes as they're read, before they've been checked against each other. Each pack's are kept
+// by their dates, in the order of their lines.
+type Listing { packs: Map<Pack, Map<Date?, Contents>> = Map(), kits: Map<Text, Kit> = Map() }
 
-// No pack or kit holds itself, however indirectly, since ranks and levels fall on the way in.
-pub type Recipes {
-  packs: Map<Pack, Contents> = Map(),
+// The recipes of all dates. No pack or kit holds itself, however indirectly, since ranks and levels
+// fall on the way in.
+pub type RecipeBook {
+  packs: Map<Pack, Timeline<Contents>> = Map(),
   ranks: Map<Pack, Size> = Map(),
   kits: Map<Text, Kit> = Map(),
 } where packs_nest(packs, ranks) and kits_nest(kits)
 
-fn packs_nest(packs: Map<Pack, Contents>, ranks: Map<Pack, Size>) -> Bool {
-  every pack, inside in packs {
-    (ranks.get(Pack { ..pack, unit: inside.unit }) else 0) < (ranks.get(pack) else 0)
+// The recipes that hold on one day.
+pub data Recipes { book: read RecipeBook, day: Date }
+
+// A pack also holds the same unit on every day.
+fn packs_nest(packs: Map<Pack, Timeline<Contents>>, ranks: Map<Pack, Size>) -> Bool {
+  every pack, sizes in packs {
+    (ranks.get(Pack { ..pack, unit: sizes.first.unit }) else 0) < (ranks.get(pack) else 0)
+      and sizes.changes.all(change => change.value.unit == sizes.first.unit)
   }
 }
 
@@ -39,9 +48,11 @@ fn kits_nest(kits: Map<Text, Kit>) -> Bool {
 
 pub data BadRecipe { line: Int, reason: Text }
 
-pub fn Recipes.new() -> Recipes { Recipes {} }
+pub fn RecipeBook.new() -> RecipeBook { RecipeBook {} }
 
-pub fn parse(text: Str) -> Recipes {
+pub fn RecipeBook.on(self, day: Date) -> Recipes { Recipes { book: self, day } }
+
+pub fn parse(text: Str) -> RecipeBook {
   var listing = Listing {}
   for index, line in text.lines() {
     // Otherwise a comment would hide all the recipes that follow it.
@@ -53,10 +64,11 @@ pub fn parse(text: Str) -> Recipes {
     listing.add(line.words().list(), index + 1)
   }
 
-  ranks = listing.rank_packs()
+  packs = listing.pack_timelines()
+  ranks = rank_packs(packs)
   listing.check_kit_units()
   listing.set_levels()
-  Recipes { packs: listing.packs, ranks, kits: listing.kits }
+  RecipeBook { packs, ranks, kits: listing.kits }
 }
 
 fn Listing.add(edit self, words: [Str], line: Int) {
@@ -64,14 +76,34 @@ fn Listing.add(edit self, words: [Str], line: Int) {
     fail BadRecipe { line, reason: "a recipe must be ASCII" }
   }
 
+  if words is not ["from", ..] { return @add_recipe(words, none, line) }
+  date = Date.parse(words.get(1) else "")
+    else fail BadRecipe { line, reason: "from must be followed by a real day, as YYYY-MM-DD" }
+  if words is not [_, _, "pack", ..] {
+    fail BadRecipe { line, reason: "from {date} must be followed by a recipe" }
+  }
+
+  @add_recipe(words[2..], date, line)
+}
+
+fn Listing.add_recipe(edit self, words: [Str], date: Date?, line: Int) {
+  twice = if date is some(day) { "defined twice from {day}" } else { "defined twice" }
   match words {
     ["pack", product, unit, "=", quantity, inner_unit] => {
-      pack = Pack { product, unit }
-      if @packs.has(pack) {
-        fail BadRecipe { line, reason: "{unit} of {product} is defined twice" }
+      edit sizes = @packs.get_or_insert(Pack { product, unit }, Map())
+      if sizes.has(date) {
+        fail BadRecipe { line, reason: "{unit} of {product} is {twice}" }
       }
 
-      @packs[pack] = contents(quantity, inner_unit, line)
+      sizes[date] = contents(quantity, inner_unit, line)
+      first = sizes.value_at(0)
+      if first.unit != inner_unit {
+        fail BadRecipe {
+          line,
+          reason: "{unit} of {product} must hold the same unit as on line {first.line}, "
+            + "which is {first.unit}",
+        }
+      }
     }
     ["kit", product, unit, "=", ..] => {
       if @kits.has(product) {
@@ -113,14 +145,37 @@ fn contents(quantity_word: Str, unit: Str, line: Int) -> Contents {
   Contents { quantity, unit, line }
 }
 
-fn Listing.rank_packs(self) -> Map<Pack, Size> {
-  edges = @packs.map((pack, inside) => (pack, Pack { ..pack, unit: inside.unit }))
+fn dated_only<T: Copy + Owned>(recipes: Map<Date?, T>) -> Map<Date, T> {
+  var dated = Map<Date, T>()
+  for date, recipe in recipes {
+    if date is some(day) { dated[day] = recipe }
+  }
+
+  dated
+}
+
+fn Listing.pack_timelines(self) -> Map<Pack, Timeline<Contents>> {
+  var timelines = Map<Pack, Timeline<Contents>>()
+  for pack, sizes in @packs {
+    undated = sizes.get(none) else fail BadRecipe {
+      line: sizes.value_at(0).line,
+      reason: "{pack.unit} of {pack.product} needs an undated recipe too",
+    }
+
+    timelines[pack] = Timeline.new(undated, dated_only(sizes))
+  }
+
+  timelines
+}
+
+fn rank_packs(timelines: Map<Pack, Timeline<Contents>>) -> Map<Pack, Size> {
+  edges = timelines.map((pack, sizes) => (pack, Pack { ..pack, unit: sizes.first.unit }))
   var ranks = Map<Pack, Size>()
-  match graph.dependency_order(@packs.keys(), edges) {
+  match graph.dependency_order(timelines.keys(), edges) {
     :cycle(packs) => {
       pack = packs[0]
       fail BadRecipe {
-        line: @packs[pack].line,
+        line: timelines[pack].first.line,
         reason: "{pack.unit} of {pack.product} holds itself",
       }
     }
@@ -161,9 +216,15 @@ fn Listing.set_levels(edit self) {
   }
 }
 
-pub fn Recipes.is_kit(self, product: Str) -> Bool { @kits.has(product) }
+fn Recipes.inside(self, pack: Pack) -> read Contents? {
+  from self
 
-pub fn Recipes.level(self, product: Str) -> Int { @kits.get(product)?.level else 0 }
+  (try @book.packs.get(pack)).on(@day)
+}
+
+pub fn Recipes.is_kit(self, product: Str) -> Bool { @book.kits.has(product) }
+
+pub fn Recipes.level(self, product: Str) -> Int { @book.kits.get(product)?.level else 0 }
 
 // Says that multiplying these thousandths gives a quantity, with nothing to round.
 spec fn is_exact(thousandths: Int, each_holds: Contents) -> Bool {
@@ -177,25 +238,25 @@ spec fn times(thousandths: Int, each_holds: Contents) -> Int {
 
 // The unit that's reached by opening one pack after another.
 pub spec fn Recipes.inner_unit(self, product: Text, unit: Text) -> Text {
-  decreases @ranks.get(Pack { product, unit }) else 0
+  decreases @book.ranks.get(Pack { product, unit }) else 0
   claim result.size <= max(unit.size, Size.max_items())
 
-  inside = @packs.get(Pack { product, unit }) else return unit
+  inside = @inside(Pack { product, unit }) else return unit
   @inner_unit(product, inside.unit)
 }
 
 // How many thousandths of the inner unit there are in these thousandths of a unit.
 pub spec fn Recipes.inner_count(self, product: Text, unit: Text, thousandths: Int) -> Int {
-  decreases @ranks.get(Pack { product, unit }) else 0
+  decreases @book.ranks.get(Pack { product, unit }) else 0
 
-  inside = @packs.get(Pack { product, unit }) else return thousandths
+  inside = @inside(Pack { product, unit }) else return thousandths
   @inner_count(product, inside.unit, times(thousandths, inside))
 }
 
 pub spec fn Recipes.opens_exactly(self, product: Text, unit: Text, thousandths: Int) -> Bool {
-  decreases @ranks.get(Pack { product, unit }) else 0
+  decreases @book.ranks.get(Pack { product, unit }) else 0
 
-  inside = @packs.get(Pack { product, unit }) else return true
+  inside = @inside(Pack { product, unit }) else return true
   is_exact(thousandths, inside) and @opens_exactly(product, inside.unit, times(thousandths, inside))
 }
 
@@ -222,11 +283,11 @@ pub fn Recipes.unpack(self, take need: Need) -> Need {
   claim if fails gap { gap.cause is :conversion }
 
   // What comes out is no pack.
-  claim if succeeds { not @packs.has(Pack { product, unit: result.unit }) }
+  claim if succeeds { not @book.packs.has(Pack { product, unit: result.unit }) }
   claim terminates
 
-  while @packs.get(Pack { product: need.goods.product, unit: need.unit }) is some(inside) {
-    decreases @ranks.get(Pack { product, unit: need.unit }) else 0
+  while @inside(Pack { product: need.goods.product, unit: need.unit }) is some(inside) {
+    decreases @book.ranks.get(Pack { product, unit: need.unit }) else 0
     invariant need.goods == (old need).goods
     invariant @inner_unit(product, need.unit) == @inner_unit(product, unit)
     invariant @inner_count(product, need.unit, need.quantity.units)
@@ -249,16 +310,16 @@ spec fn Recipes.part_of(self, kits: Lot, part: Component) -> Lot {
 
 // What goes into some kits, one level down.
 pub spec fn Recipes.parts_of(self, kits: Lot) -> [Lot] {
-  kit = @kits.get(kits.ware.goods.product) else return []
+  kit = @book.kits.get(kits.ware.goods.product) else return []
   kit.components.map(part => @part_of(kits, part))
 }
 
 pub spec fn Recipes.has_recipe(self, ware: Ware) -> Bool {
-  @kits.get(ware.goods.product) is some(kit) and kit.unit == ware.unit
+  @book.kits.get(ware.goods.product) is some(kit) and kit.unit == ware.unit
 }
 
 pub spec fn Recipes.assembles_exactly(self, kits: Lot) -> Bool {
-  @has_recipe(kits.ware) and every part in @kits[kits.ware.goods.product].components {
+  @has_recipe(kits.ware) and every part in @book.kits[kits.ware.goods.product].components {
     is_exact(kits.count, part.per_kit)
       and @opens_exactly(part.product, part.per_kit.unit, times(kits.count, part.per_kit))
   }
@@ -271,7 +332,7 @@ pub fn Recipes.components(self, kits: Need) -> List<Need> {
   claim if fails gap { gap.cause is :conversion }
   claim if succeeds { result.map(part => part.lot()) == @parts_of(kits.lot()) }
 
-  kit = @kits[kits.goods.product]
+  kit = @book.kits[kits.goods.product]
   if kit.unit != kits.unit {
     fail Gap {
       reason: "kit {kits.goods.product} is made by the {kit.unit}, "

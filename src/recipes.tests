@@ -12,20 +12,26 @@ fn need(quantity: Quantity, unit: Str, product: Str, origin: Str = "IN") -> Need
   Need { goods: Goods { product, origin }, quantity, unit }
 }
 
+fn date(text: Str) -> Date { Date.parse(text) else panic("it's a real day") }
+
+const some_day = date("2027-01-01")
+
 fn complaint(text: Str) -> Text {
   _ = parse(text) catch e { return "{e.line}: {e.reason}" }
   "no complaint"
 }
 
 test "a pack converts to its product's innermost unit" {
-  recipes = parse(packs)
+  book = parse(packs)
+  recipes = book.on(some_day)
   expect recipes.unpack(need(2.5, "CTN", "TEA")) == need(15, "KG", "TEA")
   expect recipes.unpack(need(2.5, "CTN", "MUG")) == need(15, "PCS", "MUG")
   expect recipes.unpack(need(2.5, "BOX", "MUG")) == need(2.5, "BOX", "MUG")
 }
 
 test "a conversion is exact or refused" {
-  recipes = parse(packs + "\npack SAND SHIP = 99999999999 KG")
+  book = parse(packs + "\npack SAND SHIP = 99999999999 KG")
+  recipes = book.on(some_day)
   expect recipes.unpack(need(0.001, "BOX", "TEA")) fails Gap {
     reason: "0.001 BOX of TEA, at 0.25 KG each, has more than three decimals",
     cause: :conversion,
@@ -49,11 +55,43 @@ test "a bad pack is reported with its line" {
   expect complaint(packs + "\npack TEA KG = 4 BOX").ends_with("of TEA holds itself")
 }
 
+test "each pack has the size of the day, in whatever order the lines are" {
+  book = parse("""
+    from 2027-03-01 pack TEA CTN = 12 BOX
+    from 2027-02-15 pack TEA BOX = 0.5 KG
+    from 2027-02-01 pack TEA CTN = 20 BOX
+    {packs}
+    """)
+  days = ["2027-01-31", "2027-02-01", "2027-02-15", "2027-02-28", "2027-03-01", "9999-12-31"]
+  expect days.map(day => book.on(date(day)).unpack(need(1, "CTN", "TEA")).quantity)
+    == [6, 5, 10, 10, 6, 6]
+}
+
+test "from needs a real day and then a recipe" {
+  no_day = each("from", "from pack T C = 1 B", "from 2027-02-29 pack T C = 1 B", "from 2027-2-1")
+  expect complaint(no_day) == "1: from must be followed by a real day, as YYYY-MM-DD"
+  expect complaint("from 2027-02-01" + each("", " # soon", " from 2027-03-01 pack T C = 1 B"))
+    == "1: from 2027-02-01 must be followed by a recipe"
+  expect complaint("from 2027-02-01 pack T C").starts_with("1: expected: pack PRODUCT UNIT")
+}
+
+test "a pack's recipes have their own dates and one unit, and one of them is undated" {
+  dated = "from 2027-02-01 pack TEA CTN = 20 BOX"
+  expect complaint("{packs}\n{dated}\n{dated}") == "7: CTN of TEA is defined twice from 2027-02-01"
+  expect complaint("pack TEA BOX = 1 KG\n{dated}") == "2: CTN of TEA needs an undated recipe too"
+  expect complaint("{dated}\npack TEA CTN = 4 TRAY")
+    == "2: CTN of TEA must hold the same unit as on line 1, which is BOX"
+
+  // Even the first day of all isn't the same as no date.
+  expect complaint("{packs}\nfrom 0000-01-01 pack TEA CTN = 20 BOX") == "no complaint"
+}
+
 test "a file whose lines end in CR alone isn't taken for one long comment" {
   expect complaint("# recipes\rpack TEA CTN = 24 BOX\r") == "1: lines must end in LF or CR LF"
   expect complaint("pack MUG CTN = 6 PCS\n# tea\rpack TEA CTN = 24 BOX\n")
     == "2: lines must end in LF or CR LF"
-  expect parse(packs.replace("\n", "\r\n")).unpack(need(1, "CTN", "TEA")) == need(6, "KG", "TEA")
+  expect parse(packs.replace("\n", "\r\n")).on(some_day).unpack(need(1, "CTN", "TEA"))
+    == need(6, "KG", "TEA")
 }
 
 const kits = """
@@ -62,7 +100,8 @@ const kits = """
   """
 
 // Returns what a trace asks for, when the only kits in stock are this many GIFT sets.
-fn traced(recipes: Recipes, wanted: Need, ready_made: Quantity = 0) -> List<Need> {
+fn traced(book: RecipeBook, wanted: Need, ready_made: Quantity = 0) -> List<Need> {
+  recipes = book.on(some_day)
   var asked = List<Need>(), tracing = Tracing.new(wanted)
   while tracing.next(recipes) is some(next) {
     asked.push(next)

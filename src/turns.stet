@@ -3,7 +3,7 @@ part proofs/turns
 
 import ./accounting { takes_oldest_first }
 import ./declarations { Declaration }
-import ./recipes { Recipes }
+import ./recipes { RecipeBook }
 import ./settling { Refused, is_justified }
 import ./stock { Completed, IncomingLine, Stock }
 
@@ -30,7 +30,7 @@ pub spec fn took_oldest(lines: [IncomingLine], ahead: [Completed], done: Complet
 }
 
 pub spec fn had_cause(
-  recipes: Recipes,
+  book: RecipeBook,
   lines: [IncomingLine],
   ahead: [Completed],
   refusal: Refused,
@@ -40,19 +40,24 @@ pub spec fn had_cause(
   any stock: Stock {
     stock.lines == lines
       and stock.completed == ahead
-      and is_justified(recipes, stock, refusal.declaration, refusal.reasons)
+      and is_justified(
+        book.on(refusal.declaration.date),
+        stock,
+        refusal.declaration,
+        refusal.reasons,
+      )
   }
 }
 
 // Against the stock as it stood at its turn, each declaration that this run completed went oldest
 // first, and each that it refused had to be.
-pub spec fn were_settled_in_turn(recipes: Recipes, stock: Stock, refused: [Refused]) -> Bool {
+pub spec fn were_settled_in_turn(book: RecipeBook, stock: Stock, refused: [Refused]) -> Bool {
   (every done in stock.completed {
     done.declaration.is_completed()
       or took_oldest(stock.lines, ahead_of(done.declaration, stock.completed), done)
   })
     and every refusal in refused {
-      had_cause(recipes, stock.lines, ahead_of(refusal.declaration, stock.completed), refusal)
+      had_cause(book, stock.lines, ahead_of(refusal.declaration, stock.completed), refusal)
     }
 }
 

@@ -1,13 +1,13 @@
 part of recipes
 
 pub proof fn counts_add_up(recipes: Recipes, product: Text, unit: Text, a: Int, b: Int, both: Int) {
-  decreases recipes.ranks.get(Pack { product, unit }) else 0
+  decreases recipes.book.ranks.get(Pack { product, unit }) else 0
   require 0 <= a and 0 <= b and a + b <= both
   claim 0 <= recipes.inner_count(product, unit, a)
   claim recipes.inner_count(product, unit, a) + recipes.inner_count(product, unit, b)
     <= recipes.inner_count(product, unit, both)
 
-  if recipes.packs.get(Pack { product, unit }) is some(inside) {
+  if recipes.inside(Pack { product, unit }) is some(inside) {
     counts_add_up(
       recipes,
       product,
@@ -27,7 +27,7 @@ pub proof fn parts_add_up(recipes: Recipes, kit: Ware, a: Int, b: Int, ware: War
       + total(recipes.parts_of(Lot { ware: kit, count: b }), ware)
     <= total(recipes.parts_of(Lot { ware: kit, count: a + b }), ware)
 
-  if recipes.kits.get(kit.goods.product) is some(recipe) {
+  if recipes.book.kits.get(kit.goods.product) is some(recipe) {
     prove every part in recipe.components {
       0 <= recipes.part_of(Lot { ware: kit, count: a }, part).count_of(ware)
         and recipes.part_of(Lot { ware: kit, count: a }, part).count_of(ware)

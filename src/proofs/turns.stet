@@ -1,31 +1,36 @@
 part of turns
 
 pub proof fn completing_keeps_turns(
-  recipes: Recipes,
+  book: RecipeBook,
   before: Stock,
   refused: [Refused],
   done: Completed,
   after: Stock,
 ) {
-  require were_settled_in_turn(recipes, before, refused)
+  require were_settled_in_turn(book, before, refused)
   require is_still_to_come(done.declaration, before, refused)
   require not done.declaration.is_completed()
   require after.lines == before.lines and after.completed == before.completed + [done]
   require takes_oldest_first(before, done.declaration, done.write_offs)
-  claim were_settled_in_turn(recipes, after, refused)
+  claim were_settled_in_turn(book, after, refused)
 
   prove ahead_of(done.declaration, after.completed) == before.completed
   prove took_oldest(before.lines, before.completed, done)
 }
 
 pub proof fn refusing_keeps_turns(
-  recipes: Recipes,
+  book: RecipeBook,
   stock: Stock,
   refused: [Refused],
   refusal: Refused,
 ) {
-  require were_settled_in_turn(recipes, stock, refused)
+  require were_settled_in_turn(book, stock, refused)
   require is_still_to_come(refusal.declaration, stock, refused)
-  require is_justified(recipes, stock, refusal.declaration, refusal.reasons)
-  claim were_settled_in_turn(recipes, stock, refused + [refusal])
+  require is_justified(
+    book.on(refusal.declaration.date),
+    stock,
+    refusal.declaration,
+    refusal.reasons,
+  )
+  claim were_settled_in_turn(book, stock, refused + [refusal])
 }
