@@ -369,6 +369,50 @@ test "cartons come in and go out at the size of their own day" with scenarios {
   })
 }
 
+test "a kit goes by its declaration's date at every level" with scenarios {
+  recipes = """
+    pack TEA CTN = 24 BOX
+    from 2027-02-01 pack TEA CTN = 20 BOX
+    kit GIFT SET = 2 BOX TEA IN
+    from 2027-01-20 kit GIFT SET = 1 CTN TEA IN
+    from 2027-01-10 kit HAMPER SET = 2 SET GIFT
+    """
+  with_tool(() => {
+    expect run_with(recipes, [
+      incoming("I1", "2027-01-02", ["1 TEA IN 5 CTN 1200.00"]),
+      outgoing("O1", "2027-01-09", ["1 HAMPER AE 1 SET"]),
+      outgoing("O2", "2027-01-10", ["1 HAMPER AE 1 SET"]),
+      outgoing("O3", "2027-02-01", ["1 HAMPER AE 3 SET"]),
+      outgoing("O4", "2027-02-02", ["1 HAMPER AE 2 SET"]),
+    ])
+      == with_refusals("""
+        refused O1, item 1: needs 1 SET of HAMPER from AE, and is 1 SET short
+        refused O3, item 1: needs 120 BOX of TEA from IN, and is 4 BOX short
+        2 completed, 2 refused
+        """)
+  })
+}
+
+test "W lines stand when a later recipe is added, but not a backdated one" with scenarios {
+  recipes = "kit GIFT SET = 2 BOX TEA IN\nfrom DAY kit GIFT SET = 3 BOX TEA IN"
+  given: List<Text> = [
+    incoming("I1", "2027-01-02", ["1 TEA IN 40 BOX 400.00"]),
+    outgoing("O1", "2027-01-10", ["1 GIFT AE 5 SET"]) + w_line("1 TEA IN 10 BOX 100.00 I1 1"),
+    outgoing("O2", "2027-02-01", ["1 GIFT AE 11 SET"]),
+    outgoing("O3", "2027-02-02", ["1 GIFT AE 10 SET"]),
+  ]
+  with_tool(() => {
+    expect run_with(recipes.replace("DAY", "2027-01-10"), given) == stopped(
+      2,
+      "the W lines of O1 can't stand: item 1: needs 15 BOX of TEA from IN, and is 5 BOX short",
+    )
+    expect run_with(recipes.replace("DAY", "2027-01-11"), given) == with_refusals("""
+      refused O2, item 1: needs 33 BOX of TEA from IN, and is 3 BOX short
+      1 completed, 1 refused, 1 kept from before
+      """)
+  })
+}
+
 test "a bad dated recipe stops the run, and nothing is written" with scenarios {
   with_tool(() => {
     given: List<Text> = [incoming("I1", "2027-01-02", ["1 TEA IN 40 BOX 400.00"])]

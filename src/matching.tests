@@ -151,6 +151,17 @@ test "a kit that names a line has to have come in as that kit" {
     == ["OUT item 1: IN-1 item 1 is TEA from IN, not GIFT from AE"]
 }
 
+test "a later kit recipe changes neither the order of write-offs nor the reason for a refusal" {
+  given = arrivals()
+    + outgoing("A", "2027-01-05", ["1 GIFT AE 1 SET"])
+    + outgoing("B", "2027-01-05", ["1 GIFT AE 99 SET"])
+  expect results(given, "{gift}\nfrom 2027-01-06 kit MUG PCS = 1 KG CLAY") == [
+    "A/1: 2 BOX 20.00 from IN-1 item 1",
+    "A/1: 1 PCS 5.00 from IN-2 item 2",
+    "B item 1: needs 198 BOX of TEA from IN, and is 180 BOX short",
+  ]
+}
+
 fn filed(number: Str, fields: Str, write_offs: [Text]) -> Text {
   outgoing(number, "2027-01-04", [fields]) + write_offs.map(each => w_line(each)).join("")
 }

@@ -14,19 +14,27 @@ data Contents { quantity: Quantity, unit: Text, line: Int }
 // With no origin, a component has the same one as its kit.
 data Component { product: Text, origin: Text?, per_kit: Contents }
 
-// A kit's level is higher than that of any of its components. Other products are at level 0.
-data Kit { unit: Text, components: List<Component>, line: Int, level: Int = 1 }
+data Kit { unit: Text, components: List<Component>, line: Int }
 
-// The recipes as they're read, before they've been checked against each other. Each pack's are kept
-// by their dates, in the order of their lines.
-type Listing { packs: Map<Pack, Map<Date?, Contents>> = Map(), kits: Map<Text, Kit> = Map() }
+// A product's recipes as a kit, of which there's none until the first date if all are dated.
+//
+// On each day, a kit's level is one higher than its highest component's, and other products are at
+// level 0. Levels set the order of write-offs, so each goes by the recipes of its own day alone.
+data KitHistory { recipes: Timeline<Kit?>, levels: Timeline<Int>, rank: Size }
 
-// The recipes of all dates. No pack or kit holds itself, however indirectly, since ranks and levels
-// fall on the way in.
+// The recipes as they're read, before they've been checked against each other. Those of one pack or
+// kit are kept by their dates, in the order of their lines.
+type Listing {
+  packs: Map<Pack, Map<Date?, Contents>> = Map(),
+  kits: Map<Text, Map<Date?, Kit>> = Map(),
+}
+
+// The recipes of all dates. No pack or kit holds itself, however indirectly, since ranks fall on
+// the way in.
 pub type RecipeBook {
   packs: Map<Pack, Timeline<Contents>> = Map(),
   ranks: Map<Pack, Size> = Map(),
-  kits: Map<Text, Kit> = Map(),
+  kits: Map<Text, KitHistory> = Map(),
 } where packs_nest(packs, ranks) and kits_nest(kits)
 
 // The recipes that hold on one day.
@@ -40,10 +48,16 @@ fn packs_nest(packs: Map<Pack, Timeline<Contents>>, ranks: Map<Pack, Size>) -> B
   }
 }
 
-fn kits_nest(kits: Map<Text, Kit>) -> Bool {
-  every _, kit in kits {
-    kit.components.all(part => (kits.get(part.product)?.level else 0) < kit.level)
+fn kits_nest(kits: Map<Text, KitHistory>) -> Bool {
+  every _, history in kits {
+    parts_rank_below(kits, history.recipes.first, history.rank)
+      and history.recipes.changes.all(change => parts_rank_below(kits, change.value, history.rank))
   }
+}
+
+fn parts_rank_below(kits: Map<Text, KitHistory>, recipe: Kit?, rank: Size) -> Bool {
+  kit = recipe else return true
+  kit.components.all(part => (kits.get(part.product)?.rank else 0) < rank)
 }
 
 pub data BadRecipe { line: Int, reason: Text }
@@ -67,8 +81,7 @@ pub fn parse(text: Str) -> RecipeBook {
   packs = listing.pack_timelines()
   ranks = rank_packs(packs)
   listing.check_kit_units()
-  listing.set_levels()
-  RecipeBook { packs, ranks, kits: listing.kits }
+  RecipeBook { packs, ranks, kits: listing.kit_histories() }
 }
 
 fn Listing.add(edit self, words: [Str], line: Int) {
@@ -79,7 +92,7 @@ fn Listing.add(edit self, words: [Str], line: Int) {
   if words is not ["from", ..] { return @add_recipe(words, none, line) }
   date = Date.parse(words.get(1) else "")
     else fail BadRecipe { line, reason: "from must be followed by a real day, as YYYY-MM-DD" }
-  if words is not [_, _, "pack", ..] {
+  if words is not [_, _, "pack" | "kit", ..] {
     fail BadRecipe { line, reason: "from {date} must be followed by a recipe" }
   }
 
@@ -106,12 +119,18 @@ fn Listing.add_recipe(edit self, words: [Str], date: Date?, line: Int) {
       }
     }
     ["kit", product, unit, "=", ..] => {
-      if @kits.has(product) {
-        fail BadRecipe { line, reason: "kit {product} is defined twice" }
-      }
-
+      edit recipes = @kits.get_or_insert(product, Map())
+      if recipes.has(date) { fail BadRecipe { line, reason: "kit {product} is {twice}" } }
       components = words[4..].split_where(word => word == "+").map(part => component(part, line))
-      @kits[product] = Kit { unit, components, line }
+      recipes[date] = Kit { unit, components, line }
+      first = recipes.value_at(0)
+      if first.unit != unit {
+        fail BadRecipe {
+          line,
+          reason: "kit {product} must be for the same unit as on line {first.line}, "
+            + "which is {first.unit}",
+        }
+      }
     }
     ["kit", ..] => fail BadRecipe { line, reason: kit_form }
     else => fail BadRecipe { line, reason: "expected: pack PRODUCT UNIT = QUANTITY UNIT" }
@@ -187,7 +206,8 @@ fn rank_packs(timelines: Map<Pack, Timeline<Contents>>) -> Map<Pack, Size> {
 
 // Kits are traced after they're unpacked, so a recipe for an outer pack would never apply.
 fn Listing.check_kit_units(self) {
-  for product, kit in @kits {
+  for product, recipes in @kits {
+    kit = recipes.value_at(0)
     if @packs.has(Pack { product, unit: kit.unit }) {
       fail BadRecipe {
         line: kit.line,
@@ -197,23 +217,79 @@ fn Listing.check_kit_units(self) {
   }
 }
 
-fn Listing.set_levels(edit self) {
+// Puts inner kits before outer ones, taking the recipes of all dates together.
+fn Listing.kits_in_order(self) -> List<Text> {
   var edges = List<(Text, Text)>()
-  for product, kit in @kits {
-    for part in kit.components {
-      if @kits.has(part.product) { edges.push((product, part.product)) }
+  for product, recipes in @kits {
+    for _, kit in recipes {
+      for part in kit.components {
+        if @kits.has(part.product) { edges.push((product, part.product)) }
+      }
     }
   }
 
-  match graph.dependency_order(@kits.keys(), edges) {
+  match take graph.dependency_order(@kits.keys(), edges) {
     :cycle(products) => {
-      fail BadRecipe { line: @kits[products[0]].line, reason: "kit {products[0]} contains itself" }
+      (outer, inner) = (products[0], products[1 % products.size])
+      recipes = @kits[outer].values()
+      kit = recipes.first_where(kit => kit.components.any(part => part.product == inner))
+        else panic("each step of a cycle is in a recipe")
+      fail BadRecipe { line: kit.line, reason: "kit {outer} contains itself" }
     }
-    :sorted(products) => for product in products {
-      highest = @kits[product].components.map(part => @kits.get(part.product)?.level else 0).max()
-      @kits[product].level = 1 + (highest else panic("a kit has at least one component"))
-    }
+    :sorted(products) => products
   }
+}
+
+fn Listing.kit_histories(self) -> Map<Text, KitHistory> {
+  var histories = Map<Text, KitHistory>()
+  for at, product in @kits_in_order() {
+    var dated = Map<Date, Kit?>()
+    for date, kit in dated_only(@kits[product]) { dated[date] = kit }
+    recipes = Timeline<Kit?>.new(@kits[product].get(none), dated)
+    histories[product] = KitHistory { recipes, levels: levels_of(recipes, histories), rank: at + 1 }
+  }
+
+  histories
+}
+
+// A kit's level can only change on a day when its recipe does, or the level of an inner kit.
+fn levels_of(recipes: Timeline<Kit?>, inner: Map<Text, KitHistory>) -> Timeline<Int> {
+  var products = Set.of(products_in(recipes.first)), days = Set<Date>()
+  for change in recipes.changes {
+    products.extend(products_in(change.value))
+    days.add(change.date)
+  }
+
+  for product in products {
+    history = inner.get(product) else continue
+    for change in history.levels.changes { days.add(change.date) }
+  }
+
+  first = level_of(recipes.first, product => inner.get(product)?.levels.first else 0)
+  var changes = Map<Date, Int>(), before = first
+  for day in days.keys().sorted() {
+    level = level_of(recipes.on(day), product => level_on(inner, product, day))
+    if level != before { changes[day] = level }
+    before = level
+  }
+
+  Timeline.new(first, changes)
+}
+
+fn products_in(recipe: Kit?) -> List<Text> {
+  kit = recipe else return []
+  kit.components.map(part => part.product)
+}
+
+fn level_of(recipe: Kit?, inner_level: fn(Str) -> Int) -> Int {
+  kit = recipe else return 0
+  highest = kit.components.map(part => inner_level(part.product)).max()
+  1 + (highest else panic("a kit has at least one component"))
+}
+
+fn level_on(kits: Map<Text, KitHistory>, product: Str, day: Date) -> Int {
+  history = kits.get(product) else return 0
+  history.levels.on(day)
 }
 
 fn Recipes.inside(self, pack: Pack) -> read Contents? {
@@ -222,9 +298,15 @@ fn Recipes.inside(self, pack: Pack) -> read Contents? {
   (try @book.packs.get(pack)).on(@day)
 }
 
-pub fn Recipes.is_kit(self, product: Str) -> Bool { @book.kits.has(product) }
+fn Recipes.kit(self, product: Str) -> read Kit? {
+  from self
 
-pub fn Recipes.level(self, product: Str) -> Int { @book.kits.get(product)?.level else 0 }
+  (try @book.kits.get(product)).recipes.on(@day)
+}
+
+pub fn Recipes.is_kit(self, product: Str) -> Bool { @kit(product) is not none }
+
+pub fn Recipes.level(self, product: Str) -> Int { level_on(@book.kits, product, @day) }
 
 // Says that multiplying these thousandths gives a quantity, with nothing to round.
 spec fn is_exact(thousandths: Int, each_holds: Contents) -> Bool {
@@ -310,16 +392,17 @@ spec fn Recipes.part_of(self, kits: Lot, part: Component) -> Lot {
 
 // What goes into some kits, one level down.
 pub spec fn Recipes.parts_of(self, kits: Lot) -> [Lot] {
-  kit = @book.kits.get(kits.ware.goods.product) else return []
+  kit = @kit(kits.ware.goods.product) else return []
   kit.components.map(part => @part_of(kits, part))
 }
 
 pub spec fn Recipes.has_recipe(self, ware: Ware) -> Bool {
-  @book.kits.get(ware.goods.product) is some(kit) and kit.unit == ware.unit
+  @kit(ware.goods.product) is some(kit) and kit.unit == ware.unit
 }
 
 pub spec fn Recipes.assembles_exactly(self, kits: Lot) -> Bool {
-  @has_recipe(kits.ware) and every part in @book.kits[kits.ware.goods.product].components {
+  kit = @kit(kits.ware.goods.product) else return false
+  @has_recipe(kits.ware) and every part in kit.components {
     is_exact(kits.count, part.per_kit)
       and @opens_exactly(part.product, part.per_kit.unit, times(kits.count, part.per_kit))
   }
@@ -332,7 +415,7 @@ pub fn Recipes.components(self, kits: Need) -> List<Need> {
   claim if fails gap { gap.cause is :conversion }
   claim if succeeds { result.map(part => part.lot()) == @parts_of(kits.lot()) }
 
-  kit = @book.kits[kits.goods.product]
+  kit = @kit(kits.goods.product) else never
   if kit.unit != kits.unit {
     fail Gap {
       reason: "kit {kits.goods.product} is made by the {kit.unit}, "

@@ -156,3 +156,35 @@ test "a bad kit is reported with its line" {
   expect complaint(kits + "\npack GIFT SET = 2 PCS")
     == "2: SET of GIFT is a pack, so give the recipe for the unit inside it"
 }
+
+test "a kit's recipes have their own dates and one unit" {
+  dated = "from 2027-02-01 kit GIFT SET = 1 PCS A"
+  expect complaint("{dated}\n{kits}\n{dated}") == "4: kit GIFT is defined twice from 2027-02-01"
+  expect complaint("{kits}\n{dated.replace("SET", "BAG")}")
+    == "3: kit GIFT must be for the same unit as on line 2, which is SET"
+  expect complaint("pack GIFT SET = 2 PCS\n{dated}").starts_with("2: SET of GIFT is a pack")
+  expect complaint("from 2027-02-01 kit K") == "1: {kit_form}"
+}
+
+test "a kit can't contain itself, even through recipes that never hold on the same day" {
+  expect complaint("kit K PCS = 1 PCS A\nfrom 2027-02-01 kit K PCS = 1 PCS K")
+    == "2: kit K contains itself"
+  expect complaint("""
+    from 2027-02-01 kit A PCS = 1 PCS X
+    kit A PCS = 1 PCS B
+    from 2027-03-01 kit B PCS = 1 PCS A
+    """)
+    == "2: kit A contains itself"
+}
+
+test "a kit's level follows the recipes of the day, at any depth" {
+  book = parse("""
+    {kits}
+    from 2027-02-01 kit TEA BOX = 0.25 KG LEAF
+    from 2027-03-01 kit GIFT SET = 1 PCS MUG
+    from 2027-04-01 kit HAMPER PCS = 1 PCS MUG
+    """)
+  days = ["2027-01-31", "2027-02-01", "2027-03-01", "2027-04-01"]
+  expect days.map(day => book.on(date(day)).level("HAMPER")) == [2, 3, 2, 1]
+  expect days.map(day => book.on(date(day)).level("TEA")) == [0, 1, 1, 1]
+}

@@ -27,7 +27,7 @@ pub proof fn parts_add_up(recipes: Recipes, kit: Ware, a: Int, b: Int, ware: War
       + total(recipes.parts_of(Lot { ware: kit, count: b }), ware)
     <= total(recipes.parts_of(Lot { ware: kit, count: a + b }), ware)
 
-  if recipes.book.kits.get(kit.goods.product) is some(recipe) {
+  if recipes.kit(kit.goods.product) is some(recipe) {
     prove every part in recipe.components {
       0 <= recipes.part_of(Lot { ware: kit, count: a }, part).count_of(ware)
         and recipes.part_of(Lot { ware: kit, count: a }, part).count_of(ware)
