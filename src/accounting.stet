@@ -1,6 +1,7 @@
 // What it means for write-offs to account for a declaration. Only claims use these.
 part proofs/accounting
 
+import time { Date }
 import ./declarations { Declaration, Entry, Item }
 import ./goods { ItemNumber, Lot, Ware, total }
 import ./recipes { RecipeBook, Recipes }
@@ -28,6 +29,7 @@ pub spec fn came_as(
     and line.name.declaration == declaration.number
     and line.name.item == entry.number
     and line.date == declaration.date
+    and line.declared_unit == entry.unit
     and line.brought.value == entry.value
     and opens_exactly(recipes, entry)
     and line.ware() == lot_of(recipes, entry).ware
@@ -73,6 +75,38 @@ spec fn comes_before(a: IncomingLine, b: IncomingLine) -> Bool {
   if a.date != b.date { return a.date < b.date }
   if a.name.declaration != b.name.declaration { return a.name.declaration < b.name.declaration }
   a.name.item < b.name.item
+}
+
+// A line came packed in its declared unit, and in each pack inside that.
+pub spec fn came_packed_in(book: RecipeBook, line: IncomingLine, unit: Text) -> Bool {
+  unit == line.declared_unit or book.packs_in(line.goods.product, line.declared_unit).has(unit)
+}
+
+// An item goes by its declaration's date, unless it names a line that has arrived, and is in a unit
+// that the line came packed in.
+pub spec fn day_that_counts(
+  book: RecipeBook,
+  lines: [IncomingLine],
+  date: Date,
+  entry: Entry,
+) -> Date {
+  if entry.source is some(name)
+      and lines.find_last_where(line => line.name == name) is some(at)
+      and lines[at].date <= date
+      and came_packed_in(book, lines[at], entry.unit) {
+    lines[at].date
+  } else {
+    date
+  }
+}
+
+pub spec fn counted_by(
+  book: RecipeBook,
+  lines: [IncomingLine],
+  date: Date,
+  entry: Entry,
+) -> Recipes {
+  book.on(day_that_counts(book, lines, date, entry))
 }
 
 // The kits that were put together in the free zone for one item, inner ones included.
@@ -129,15 +163,21 @@ pub spec fn of_item(write_offs: [WriteOff], number: ItemNumber) -> [WriteOff] {
   write_offs.filter(each => each.item == number)
 }
 
-// Every item is accounted for by its own write-offs, and there are no others.
+// Every item is accounted for by its own write-offs and the recipes of its one day, and there are
+// no other write-offs.
 pub spec fn accounts_for(
-  recipes: Recipes,
+  book: RecipeBook,
   lines: [IncomingLine],
   declaration: Declaration,
   write_offs: [WriteOff],
 ) -> Bool {
   (every item in declaration.items {
-    accounts_for_item(recipes, lines, item.entry, of_item(write_offs, item.entry.number))
+    accounts_for_item(
+      counted_by(book, lines, declaration.date, item.entry),
+      lines,
+      item.entry,
+      of_item(write_offs, item.entry.number),
+    )
   })
     and every each in write_offs {
       any item in declaration.items { item.entry.number == each.item }
@@ -167,11 +207,13 @@ pub spec fn takes_oldest_first(
 
 // Says that a write-off has just the line, the goods, the quantity and the value of a W line.
 pub spec fn says(
-  recipes: Recipes,
+  book: RecipeBook,
   lines: [IncomingLine],
+  date: Date,
   written: Entry,
   write_off: WriteOff,
 ) -> Bool {
+  recipes = counted_by(book, lines, date, written)
   write_off.line < lines.size
     and written.source == lines[write_off.line].name
     and written.value == write_off.amount.value
@@ -182,24 +224,26 @@ pub spec fn says(
 
 // There's a write-off for each of the item's W lines, in their order, and no other.
 pub spec fn item_is_as_written(
-  recipes: Recipes,
+  book: RecipeBook,
   lines: [IncomingLine],
+  date: Date,
   item: Item,
   write_offs: [WriteOff],
 ) -> Bool {
   opaque
 
-  write_offs.size == item.write_offs.size
-    and every at, written in item.write_offs { says(recipes, lines, written.entry, write_offs[at]) }
+  write_offs.size == item.write_offs.size and every at, written in item.write_offs {
+    says(book, lines, date, written.entry, write_offs[at])
+  }
 }
 
 pub spec fn is_as_written(
-  recipes: Recipes,
+  book: RecipeBook,
   lines: [IncomingLine],
   declaration: Declaration,
   write_offs: [WriteOff],
 ) -> Bool {
   every item in declaration.items {
-    item_is_as_written(recipes, lines, item, of_item(write_offs, item.entry.number))
+    item_is_as_written(book, lines, declaration.date, item, of_item(write_offs, item.entry.number))
   }
 }

@@ -3,11 +3,11 @@
 part proofs/covering
 
 import time
-import ./accounting { Assembly, lot_of, opens_exactly }
+import ./accounting { Assembly, counted_by, lot_of, opens_exactly }
 import ./declarations { Entry }
 import ./goods { LineName, Lot, Ware, total }
-import ./recipes { Recipes, counts_add_up, parts_add_up }
-import ./stock { Draft, Stock }
+import ./recipes { RecipeBook, Recipes, counts_add_up, parts_add_up }
+import ./stock { Draft, IncomingLine, Stock }
 
 // Says that with these kits assembled, there's enough of every ware. The recipes round down here,
 // which can only favor the trader. Each kit is listed once, so that roundings can't build up.
@@ -28,31 +28,43 @@ pub spec fn can_supply(recipes: Recipes, draft: Draft, wants: [Lot]) -> Bool {
   any assembly: Assembly { is_enough(recipes, draft, wants, assembly) }
 }
 
-pub spec fn lots_of(recipes: Recipes, entries: [Entry]) -> [Lot] {
-  entries.map(entry => lot_of(recipes, entry))
+// What the items of a declaration of this date ask for, each by the recipes that count for it.
+pub spec data Asking { book: read RecipeBook, lines: [IncomingLine], date: time.Date }
+
+pub spec fn asking_of(book: RecipeBook, draft: Draft) -> Asking {
+  Asking { book, lines: draft.stock.lines, date: draft.date }
+}
+
+pub spec fn Asking.lot(self, entry: Entry) -> Lot {
+  lot_of(counted_by(@book, @lines, @date, entry), entry)
+}
+
+pub spec fn Asking.lots(self, entries: [Entry]) -> [Lot] { entries.map(entry => @lot(entry)) }
+
+pub spec fn Asking.count_from(self, entries: [Entry], name: LineName) -> Int {
+  entries.sum(entry => if entry.source == name { @lot(entry).count } else { 0 })
 }
 
 // Says that the line that an item names is there, with the same goods, and has enough for all the
 // items that name it.
-pub spec fn names_fit(recipes: Recipes, draft: Draft, entries: [Entry]) -> Bool {
+pub spec fn names_fit(book: RecipeBook, draft: Draft, entries: [Entry]) -> Bool {
+  asking = asking_of(book, draft)
   every entry in entries {
     entry.source is none
       or ((any line in draft.stock.lines { entry.source == line.name })
         and every at, line in draft.stock.lines {
           entry.source != line.name
-            or (line.ware() == lot_of(recipes, entry).ware
+            or (line.ware() == asking.lot(entry).ware
               and line.date <= draft.date
-              and asked_of(recipes, entries, line.name) <= draft.left(at).quantity.units)
+              and asking.count_from(entries, line.name) <= draft.left(at).quantity.units)
         })
   }
 }
 
-pub spec fn asked_of(recipes: Recipes, entries: [Entry], name: LineName) -> Int {
-  entries.sum(entry => if entry.source == name { lot_of(recipes, entry).count } else { 0 })
-}
-
-pub spec fn can_cover(recipes: Recipes, draft: Draft, entries: [Entry]) -> Bool {
-  names_fit(recipes, draft, entries) and can_supply(recipes, draft, lots_of(recipes, entries))
+// Kits are assembled by the recipes of the declaration's date.
+pub spec fn can_cover(book: RecipeBook, draft: Draft, entries: [Entry]) -> Bool {
+  names_fit(book, draft, entries)
+    and can_supply(book.on(draft.date), draft, asking_of(book, draft).lots(entries))
 }
 
 // What an item needs of a ware, once these kits have been traced to their components.

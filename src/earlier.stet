@@ -1,32 +1,40 @@
 // Enters the declarations that an earlier run completed. They may have been filed, so their
 // write-offs stand as they are: matching them afresh could give their lines to someone else.
+import time { Date }
 import ./accounting {
-  Assembly, accounts_for, accounts_for_item, is_as_written, item_is_as_written, lot_of, of_item,
-  says,
+  Assembly, accounts_for, accounts_for_item, counted_by, is_as_written, item_is_as_written, lot_of,
+  of_item, says,
 }
+import ./counting { recipes_for }
 import ./declarations { Declaration, Entry, Item }
 import ./goods { Gap, ItemNumber, Need, Tally, Ware, add_up, quantity_text, tallied }
-import ./recipes { Recipes }
+import ./recipes { RecipeBook, Recipes }
 import ./stock { Amount, IncomingLine, Stock, WriteOff, ware_taken }
 import ./tracing { Tracing }
 
 // Fails if the write-offs don't fit the stock, or don't account for exactly the items.
-pub fn enter(edit stock: Stock, take declaration: Declaration, recipes: Recipes) {
+pub fn enter(edit stock: Stock, take declaration: Declaration, book: RecipeBook) {
   claim stock.lines == old stock.lines
   claim if succeeds {
     stock.completed.last() is some(done)
       and stock.completed == old stock.completed + [done]
       and done.declaration == old declaration
-      and is_as_written(recipes, stock.lines, done.declaration, done.write_offs)
-      and accounts_for(recipes, stock.lines, done.declaration, done.write_offs)
+      and is_as_written(book, stock.lines, done.declaration, done.write_offs)
+      and accounts_for(book, stock.lines, done.declaration, done.write_offs)
   }
 
   var write_offs = List<WriteOff>()
   for at, item in declaration.items {
     invariant every done in declaration.items[..at] {
-      item_is_as_written(recipes, stock.lines, done, of_item(write_offs, done.entry.number))
+      item_is_as_written(
+        book,
+        stock.lines,
+        declaration.date,
+        done,
+        of_item(write_offs, done.entry.number),
+      )
         and accounts_for_item(
-          recipes,
+          counted_by(book, stock.lines, declaration.date, done.entry),
           stock.lines,
           done.entry,
           of_item(write_offs, done.entry.number),
@@ -37,7 +45,7 @@ pub fn enter(edit stock: Stock, take declaration: Declaration, recipes: Recipes)
       any done in 0..at { declaration.items[done].entry.number == each.item }
     }
 
-    stated = read_item(item, stock, recipes) catch gap {
+    stated = read_item(item, declaration.date, stock, book) catch gap {
       fail Gap { reason: "item {item.entry.number}: {gap.reason}" }
     }
 
@@ -57,27 +65,34 @@ pub fn enter(edit stock: Stock, take declaration: Declaration, recipes: Recipes)
   }
 }
 
-fn read_item(item: Item, stock: Stock, recipes: Recipes) -> List<WriteOff> {
+fn read_item(item: Item, date: Date, stock: Stock, book: RecipeBook) -> List<WriteOff> {
   claim if succeeds {
-    item_is_as_written(recipes, stock.lines, item, result)
-      and accounts_for_item(recipes, stock.lines, item.entry, result)
+    item_is_as_written(book, stock.lines, date, item, result)
+      and accounts_for_item(
+        counted_by(book, stock.lines, date, item.entry),
+        stock.lines,
+        item.entry,
+        result,
+      )
       and every each in result { each.item == item.entry.number }
   }
 
-  stated = item.write_offs.map(each => look_up(item.entry.number, each.entry, stock, recipes))
-  check_cover(item.entry, stated, stock.lines, recipes)
+  stated = item.write_offs.map(each => look_up(item.entry.number, each.entry, date, stock, book))
+  check_cover(item.entry, stated, stock.lines, recipes_for(book, stock, date, item.entry))
   stated
 }
 
-fn look_up(item: ItemNumber, entry: Entry, stock: Stock, recipes: Recipes) -> WriteOff {
+fn look_up(item: ItemNumber, entry: Entry, date: Date, stock: Stock, book: RecipeBook) -> WriteOff {
   claim if succeeds {
-    result.item == item and says(recipes, stock.lines, entry, result)
+    result.item == item and says(book, stock.lines, date, entry, result)
   }
 
   (some(name), some(value)) = (entry.source, entry.value)
     else panic("a W line isn't read without its value and its incoming line")
   line = stock.find(name) else fail Gap { reason: "there is no incoming line {name}" }
-  taken = recipes.unpack(entry.need())
+
+  // A W line names a line too, so if it's in one of that line's packs, it took packs of that size.
+  taken = recipes_for(book, stock, date, entry).unpack(entry.need())
   if stock.lines[line].goods != taken.goods or stock.lines[line].unit != taken.unit {
     fail Gap { reason: "{name} doesn't hold {taken.unit} of {taken.goods}" }
   }

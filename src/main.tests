@@ -413,6 +413,33 @@ test "W lines stand when a later recipe is added, but not a backdated one" with 
   })
 }
 
+const pallets =
+  "pack TEA PLT = 10 CTN\npack TEA CTN = 24 BOX\nfrom 2027-02-01 pack TEA CTN = 20 BOX"
+
+test "an item that names a line takes the packs that it came in at their own size" with scenarios {
+  with_tool(() => {
+    expect run_with(pallets, [
+      incoming("I1", "2027-01-02", [
+        "1 TEA IN 1 PLT 2400.00",
+        "2 TEA IN 100 BOX 1000.00",
+        "3 TEA IN 5 CTN 1200.00",
+      ]),
+      outgoing("O1", "2027-02-02", ["1 TEA IN 1 CTN - I1 1"])
+        + w_line("1 TEA IN 24 BOX 240.00 I1 1"),
+      outgoing("O2", "2027-02-03", ["1 TEA IN 10 CTN - I1 1"]),
+      outgoing("O3", "2027-02-04", ["1 TEA IN 6 CTN - I1 2"]),
+      outgoing("O4", "2027-02-05", ["1 TEA IN 1 PLT - I1 3"]),
+      outgoing("O5", "2027-02-06", ["1 TEA IN 9 CTN - I1 1", "2 TEA IN 5 CTN - I1 2"]),
+    ])
+      == with_refusals("""
+        refused O2, item 1: needs 240 BOX from I1 item 1, which has 216 BOX left
+        refused O3, item 1: needs 120 BOX from I1 item 2, which has 100 BOX left
+        refused O4, item 1: needs 200 BOX from I1 item 3, which has 120 BOX left
+        1 completed, 3 refused, 1 kept from before
+        """)
+  })
+}
+
 test "a bad dated recipe stops the run, and nothing is written" with scenarios {
   with_tool(() => {
     given: List<Text> = [incoming("I1", "2027-01-02", ["1 TEA IN 40 BOX 400.00"])]

@@ -62,7 +62,7 @@ pub fn match_all(take declarations: List<Declaration>, book: RecipeBook) -> Outc
     }
 
     if not declaration.is_completed() { continue }
-    earlier.enter(edit stock, declaration, book.on(declaration.date)) catch gap {
+    earlier.enter(edit stock, declaration, book) catch gap {
       fail Conflict { reason: "the W lines of {declaration.number} can't stand: {gap.reason}" }
     }
   }
@@ -85,7 +85,7 @@ pub fn match_all(take declarations: List<Declaration>, book: RecipeBook) -> Outc
 
     if declaration.direction is :incoming or declaration.is_completed() { continue }
     spec before = stock
-    if settle(edit stock, book.on(declaration.date), declaration) is some(refusal) {
+    if settle(edit stock, book, declaration) is some(refusal) {
       proof turns.refusing_keeps_turns(book, stock, refused, refusal)
       refused.push(refusal)
     } else {
@@ -104,10 +104,9 @@ pub fn match_all(take declarations: List<Declaration>, book: RecipeBook) -> Outc
 
 // The write-offs account for the declaration, and if it came with W lines, they're those.
 spec fn stands(book: RecipeBook, lines: [IncomingLine], done: Completed) -> Bool {
-  recipes = book.on(done.declaration.date)
-  accounts_for(recipes, lines, done.declaration, done.write_offs)
+  accounts_for(book, lines, done.declaration, done.write_offs)
     and (not done.declaration.is_completed()
-      or is_as_written(recipes, lines, done.declaration, done.write_offs))
+      or is_as_written(book, lines, done.declaration, done.write_offs))
 }
 
 spec fn have_own_numbers(declarations: [Declaration]) -> Bool {
@@ -174,5 +173,12 @@ fn incoming_line(declaration: Declaration, entry: Entry, book: RecipeBook) -> In
   }
 
   brought = Amount { quantity: unpacked.quantity, value }
-  IncomingLine { name, date: declaration.date, goods: entry.goods, unit: unpacked.unit, brought }
+  IncomingLine {
+    name,
+    date: declaration.date,
+    goods: entry.goods,
+    declared_unit: entry.unit,
+    unit: unpacked.unit,
+    brought,
+  }
 }

@@ -227,3 +227,27 @@ test "W lines can't trace a kit that names a line to its components" {
     reason: "the W lines of B can't stand: item 1: IN-1 item 1 is TEA from IN, not DUO from IN",
   }
 }
+
+const shrinking = "pack TEA CTN = 24 BOX\nfrom 2027-01-04 pack TEA CTN = 20 BOX"
+
+test "a named line's own sizes count from the day that it arrives, and not before" {
+  // By the line's date, 0.001 CTN wouldn't convert.
+  packs = "pack TEA CTN = 24 BOX\nfrom 2027-01-04 pack TEA CTN = 0.5 BOX"
+  given = incoming("IN", "2027-01-04", ["1 TEA IN 2 CTN 10"])
+    + outgoing("A", "2027-01-03", ["1 TEA IN 0.001 CTN - IN 1"])
+    + outgoing("B", "2027-01-04", ["1 TEA IN 2 CTN - IN 1"])
+  expect results(given, packs)
+    == ["B/1: 1 BOX 10.00 from IN item 1", "A item 1: IN item 1 didn't arrive until 2027-01-04"]
+}
+
+test "a W line that was written in cartons still takes its own line's cartons" {
+  two = incoming("IN", "2027-01-02", ["1 TEA IN 2 CTN 10"])
+  both: List<Text> = ["1 TEA IN 2 CTN 10 IN 1"]
+  expect results(two + filed("B", "1 TEA IN 2 CTN - IN 1", both), shrinking)
+    == ["B/1: 48 BOX 10.00 from IN item 1"]
+
+  // Counted at the new size, it would put 8 boxes back on a line that it had emptied.
+  expect results(two + filed("B", "1 TEA IN 2 CTN", both), shrinking) fails Conflict {
+    reason: "the W lines of B can't stand: item 1: takes 8 BOX too many of TEA from IN",
+  }
+}

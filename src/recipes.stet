@@ -292,6 +292,30 @@ fn level_on(kits: Map<Text, KitHistory>, product: Str, day: Date) -> Int {
   history.levels.on(day)
 }
 
+// The packs that are opened on the way to the innermost unit, which are the same on every day.
+pub spec fn RecipeBook.packs_in(self, product: Text, unit: Text) -> [Text] {
+  decreases @ranks.get(Pack { product, unit }) else 0
+
+  sizes = @packs.get(Pack { product, unit }) else return []
+  [unit] + @packs_in(product, sizes.first.unit)
+}
+
+// Whether a unit is a pack that's opened in unpacking the outer one.
+pub fn RecipeBook.opens_through(self, product: Text, outer: Text, unit: Text) -> Bool {
+  claim result == @packs_in(product, outer).has(unit)
+
+  var pack = Pack { product, unit: outer }
+  while @packs.get(pack) is some(sizes) {
+    invariant pack.product == product
+    invariant @packs_in(product, pack.unit).has(unit) == @packs_in(product, outer).has(unit)
+
+    if pack.unit == unit { return true }
+    pack.unit = sizes.first.unit
+  }
+
+  false
+}
+
 fn Recipes.inside(self, pack: Pack) -> read Contents? {
   from self
 

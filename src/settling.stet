@@ -1,11 +1,13 @@
 // Completes one outgoing declaration against the stock, or refuses it.
 import ./accounting {
-  Assembly, accounts_for, accounts_for_item, empties_older, lot_of, of_item, takes_oldest_first,
+  Assembly, accounts_for, accounts_for_item, counted_by, empties_older, lot_of, of_item,
+  takes_oldest_first,
 }
-import ./covering { can_cover, can_supply, lots_of, may_not_convert, needed }
+import ./counting { recipes_for }
+import ./covering { asking_of, can_cover, can_supply, may_not_convert, needed }
 import ./declarations { Declaration, Entry }
 import ./goods { Gap, ItemNumber, Lot, Need, Ware, quantity_text, tallied, total }
-import ./recipes { Recipes }
+import ./recipes { RecipeBook }
 import ./stock { Draft, Misfit, Stock, WriteOff, ware_taken }
 import ./tracing { Tracing }
 
@@ -19,7 +21,7 @@ pub Reason is Shown {
 
 // Says that the first reason is true. The others may only follow from it.
 pub spec fn is_justified(
-  recipes: Recipes,
+  book: RecipeBook,
   stock: Stock,
   declaration: Declaration,
   reasons: [Reason],
@@ -27,15 +29,21 @@ pub spec fn is_justified(
   first = reasons.first() else return false
   entries = declaration.items.map(item => item.entry)
   match first.gap.cause {
-    :stock => not can_cover(recipes, Draft.new(stock, declaration.date), entries)
+    :stock => not can_cover(book, Draft.new(stock, declaration.date), entries)
     :conversion => any entry in entries {
-      entry.number == first.item and may_not_convert(recipes, stock, declaration.date, entry)
+      entry.number == first.item
+        and may_not_convert(
+          counted_by(book, stock.lines, declaration.date, entry),
+          stock,
+          declaration.date,
+          entry,
+        )
     }
   }
 }
 
 // Completes the declaration, or says why it can't.
-pub fn settle(edit stock: Stock, recipes: Recipes, take declaration: Declaration) -> Refused? {
+pub fn settle(edit stock: Stock, book: RecipeBook, take declaration: Declaration) -> Refused? {
   // A declaration that's refused uses no stock.
   claim if result is some(refusal) {
     identical(stock, old stock) and refusal.declaration == old declaration
@@ -46,15 +54,15 @@ pub fn settle(edit stock: Stock, recipes: Recipes, take declaration: Declaration
     stock.completed.last() is some(done)
       and stock.completed == old stock.completed + [done]
       and done.declaration == old declaration
-      and accounts_for(recipes, stock.lines, done.declaration, done.write_offs)
+      and accounts_for(book, stock.lines, done.declaration, done.write_offs)
       and takes_oldest_first(old stock, done.declaration, done.write_offs)
   }
 
   claim if result is some(refusal) {
-    is_justified(recipes, old stock, refusal.declaration, refusal.reasons)
+    is_justified(book, old stock, refusal.declaration, refusal.reasons)
   }
 
-  match take plan(stock, recipes, declaration) {
+  match take plan(stock, book, declaration) {
     :uncovered(reasons) => Refused { declaration, reasons }
     :covered(write_offs) => {
       stock.complete(declaration, write_offs) catch _ {
@@ -70,31 +78,31 @@ pub fn settle(edit stock: Stock, recipes: Recipes, take declaration: Declaration
 
 type Plan = covered(List<WriteOff>) | uncovered(List<Reason>)
 
-fn plan(stock: Stock, recipes: Recipes, declaration: Declaration) -> Plan {
+fn plan(stock: Stock, book: RecipeBook, declaration: Declaration) -> Plan {
   claim if result is :covered(write_offs) {
     stock.has_room(write_offs, declaration.date)
-      and accounts_for(recipes, stock.lines, declaration, write_offs)
+      and accounts_for(book, stock.lines, declaration, write_offs)
       and takes_oldest_first(stock, declaration, write_offs)
   }
 
-  claim if result is :uncovered(reasons) { is_justified(recipes, stock, declaration, reasons) }
+  claim if result is :uncovered(reasons) { is_justified(book, stock, declaration, reasons) }
 
   var draft = Draft.new(stock, declaration.date), reasons = List<Reason>()
   entries = in_serving_order(declaration)
-  spec is_coverable = can_cover(recipes, draft, declaration.items.map(item => item.entry))
-  proof covering.order_is_ignored(
-    recipes,
-    draft,
-    declaration.items.map(item => item.entry),
-    entries,
-  )
+  spec is_coverable = can_cover(book, draft, declaration.items.map(item => item.entry))
+  proof covering.order_is_ignored(book, draft, declaration.items.map(item => item.entry), entries)
   for at, entry in entries {
-    invariant if reasons.is_empty() and is_coverable { can_cover(recipes, draft, entries[at..]) }
-    invariant reasons.is_empty() or is_justified(recipes, stock, declaration, reasons)
+    invariant if reasons.is_empty() and is_coverable { can_cover(book, draft, entries[at..]) }
+    invariant reasons.is_empty() or is_justified(book, stock, declaration, reasons)
     invariant identical(draft.stock, stock) and draft.date == declaration.date
     invariant if reasons.is_empty() {
       every done in entries[..at] {
-        accounts_for_item(recipes, stock.lines, done, of_item(draft.write_offs, done.number))
+        accounts_for_item(
+          counted_by(book, stock.lines, declaration.date, done),
+          stock.lines,
+          done,
+          of_item(draft.write_offs, done.number),
+        )
       }
     }
 
@@ -113,12 +121,17 @@ fn plan(stock: Stock, recipes: Recipes, declaration: Declaration) -> Plan {
     }
 
     spec before = draft.write_offs
-    cover(edit draft, recipes, entry, proof_only(entries[at + 1..])) catch gap {
+    cover(edit draft, book, entry, proof_only(entries[at + 1..])) catch gap {
       reasons.push(Reason { item: entry.number, gap })
     }
 
     prove if reasons.is_empty() {
-      accounts_for_item(recipes, stock.lines, entry, of_item(draft.write_offs, entry.number))
+      accounts_for_item(
+        counted_by(book, stock.lines, declaration.date, entry),
+        stock.lines,
+        entry,
+        of_item(draft.write_offs, entry.number),
+      )
         and every other: ItemNumber {
           other == entry.number or of_item(draft.write_offs, other) == of_item(before, other)
         }
@@ -145,16 +158,17 @@ fn in_serving_order(declaration: Declaration) -> List<Entry> {
 }
 
 // `later` is the items that are still to be served.
-fn cover(edit draft: Draft, recipes: Recipes, entry: Entry, later: ProofOnly<List<Entry>>) {
+fn cover(edit draft: Draft, book: RecipeBook, entry: Entry, later: ProofOnly<List<Entry>>) {
   proved require entry.source is not none or every other in later { other.source is none }
   spec lines = (old draft).stock.lines
+  spec counted = counted_by(book, lines, (old draft).date, entry)
   spec start = (old draft).write_offs.size
   claim identical(draft.stock, old draft.stock) and draft.date == old draft.date
   claim if succeeds {
     start <= draft.write_offs.size
       and draft.write_offs[..start] == old draft.write_offs
       and (every at in start..draft.write_offs.size { draft.write_offs[at].item == entry.number })
-      and accounts_for_item(recipes, lines, entry, draft.write_offs[start..])
+      and accounts_for_item(counted, lines, entry, draft.write_offs[start..])
   }
 
   claim if succeeds and entry.source is none {
@@ -164,31 +178,33 @@ fn cover(edit draft: Draft, recipes: Recipes, entry: Entry, later: ProofOnly<Lis
   }
 
   // Serving this item never uses up what would have covered the others.
-  spec is_coverable = can_cover(recipes, old draft, [entry] + later)
-  claim if is_coverable and succeeds { can_cover(recipes, draft, later) }
+  spec is_coverable = can_cover(book, old draft, [entry] + later)
+  claim if is_coverable and succeeds { can_cover(book, draft, later) }
   claim if fails gap {
     if gap.cause is :stock {
       not is_coverable
     } else {
-      may_not_convert(recipes, draft.stock, draft.date, entry)
+      may_not_convert(counted, draft.stock, draft.date, entry)
     }
   }
 
+  recipes = recipes_for(book, draft.stock, draft.date, entry)
   need = recipes.unpack(entry.need())
+  spec asking = asking_of(book, draft)
   spec var assembly = Assembly { kits: [] }
   if entry.source is some(name) {
-    proof covering.first_fits(recipes, draft, entry, later, name)
+    proof covering.first_fits(book, draft, entry, later, name)
     line = draft.stock.find(name) else fail Gap { reason: "there is no incoming line {name}" }
     draft.take_from(entry.number, need, line) catch misfit {
       fail Gap { reason: explain(draft, need, misfit) }
     }
 
-    proof covering.naming_is_safe(recipes, old draft, entry, later, draft)
+    proof covering.naming_is_safe(book, old draft, entry, later, draft)
     proof accounting.is_witness(recipes, lines, entry, draft.write_offs[start..], assembly)
     return
   }
 
-  spec var wants = lots_of(recipes, [entry] + later)
+  spec var wants = asking.lots([entry] + later)
   var tracing = Tracing.new(need)
   while tracing.next(recipes) is some(wanted) {
     invariant identical(draft.stock, old draft.stock) and draft.date == old draft.date
@@ -212,7 +228,7 @@ fn cover(edit draft: Draft, recipes: Recipes, entry: Entry, later: ProofOnly<Lis
 
     invariant if is_coverable { can_supply(recipes, draft, wants) }
     invariant every ware: Ware {
-      total(wants, ware) == tallied(tracing.owed, ware) + total(lots_of(recipes, later), ware)
+      total(wants, ware) == tallied(tracing.owed, ware) + total(asking.lots(later), ware)
     }
 
     spec before = draft
@@ -226,7 +242,7 @@ fn cover(edit draft: Draft, recipes: Recipes, entry: Entry, later: ProofOnly<Lis
     spec wants = rest
     if missing == 0 { continue }
     spec kits = Need { ..wanted, quantity: missing }.lot()
-    proof covering.are_not_negative(recipes, later, wanted.ware())
+    proof covering.are_not_negative(asking, later, wanted.ware())
     proof covering.assembling_is_safe(recipes, draft, wants, kits)
     spec wants = covering.after_assembling(recipes, wants, kits)
     proof covering.assembling_snags(recipes, draft.stock, draft.date, entry, assembly, kits)
@@ -234,7 +250,7 @@ fn cover(edit draft: Draft, recipes: Recipes, entry: Entry, later: ProofOnly<Lis
     tracing.fall_back(recipes, wanted, missing)
   }
 
-  proof covering.taking_is_safe(recipes, draft, wants, draft, lots_of(recipes, later))
+  proof covering.taking_is_safe(recipes, draft, wants, draft, asking.lots(later))
   proof accounting.is_witness(recipes, lines, entry, draft.write_offs[start..], assembly)
 }
 

@@ -5,7 +5,15 @@ import ./goods { Goods, ItemNumber, LineName, Need, Quantity, Value, Ware }
 
 pub data Amount { quantity: Quantity, value: Value }
 
-pub data IncomingLine { name: LineName, date: time.Date, goods: Goods, unit: Text, brought: Amount }
+// `unit` is the innermost one, which the line is counted in.
+pub data IncomingLine {
+  name: LineName,
+  date: time.Date,
+  goods: Goods,
+  declared_unit: Text,
+  unit: Text,
+  brought: Amount,
+}
 
 pub spec fn IncomingLine.ware(self) -> Ware { Ware { goods: @goods, unit: @unit } }
 
@@ -74,7 +82,7 @@ spec fn skips_only_empty(lines: [IncomingLine], left: [Amount], oldest: Map<Good
 
 spec fn lists_names(lines: [IncomingLine], positions: Map<LineName, Size>) -> Bool {
   (every name, at in positions { at < lines.size and lines[at].name == name })
-    and every line in lines { positions.has(line.name) }
+    and every at, line in lines { positions.get(line.name) is some(found) and at <= found }
 }
 
 pub type Stock {
@@ -134,7 +142,9 @@ pub fn Stock.new(take lines: List<IncomingLine>) -> Stock {
   var positions = Map<LineName, Size>()
   for at, line in lines {
     invariant every name, found in positions { found < lines.size and lines[found].name == name }
-    invariant every earlier in 0..at { positions.has(lines[earlier].name) }
+    invariant every earlier in 0..at {
+      positions.get(lines[earlier].name) is some(found) and earlier <= found
+    }
 
     positions[line.name] = at
   }
@@ -148,6 +158,8 @@ pub fn Stock.find(self, name: LineName) -> Size? {
     some(at) => at < @lines.size and @lines[at].name == name
     none => every line in @lines { line.name != name }
   }
+
+  claim result == @lines.find_last_where(line => line.name == name)
 
   @positions.get(name)
 }

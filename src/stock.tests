@@ -7,6 +7,7 @@ fn tea(name: Str, arrival: Int, quantity: Quantity, value: Value) -> IncomingLin
     name: LineName { declaration: name, item: 1 },
     date: day(arrival),
     goods: Goods { product: "TEA", origin: "IN" },
+    declared_unit: "BOX",
     unit: "BOX",
     brought: Amount { quantity, value },
   }

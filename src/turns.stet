@@ -40,12 +40,7 @@ pub spec fn had_cause(
   any stock: Stock {
     stock.lines == lines
       and stock.completed == ahead
-      and is_justified(
-        book.on(refusal.declaration.date),
-        stock,
-        refusal.declaration,
-        refusal.reasons,
-      )
+      and is_justified(book, stock, refusal.declaration, refusal.reasons)
   }
 }
 

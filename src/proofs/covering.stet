@@ -121,13 +121,13 @@ proof fn leaves_enough(
   }
 }
 
-pub proof fn are_not_negative(recipes: Recipes, entries: [Entry], ware: Ware) {
-  claim every entry in entries { lot_of(recipes, entry).count >= 0 }
-  claim total(lots_of(recipes, entries), ware) >= 0
+pub proof fn are_not_negative(asking: Asking, entries: [Entry], ware: Ware) {
+  claim every entry in entries { asking.lot(entry).count >= 0 }
+  claim total(asking.lots(entries), ware) >= 0
 
-  prove every entry in entries { lot_of(recipes, entry).count >= 0 } by {
+  prove every entry in entries { asking.lot(entry).count >= 0 } by {
     counts_add_up(
-      recipes,
+      counted_by(asking.book, asking.lines, asking.date, entry),
       entry.goods.product,
       entry.unit,
       entry.quantity.units,
@@ -137,59 +137,73 @@ pub proof fn are_not_negative(recipes: Recipes, entries: [Entry], ware: Ware) {
   }
 }
 
-pub proof fn order_is_ignored(recipes: Recipes, draft: Draft, a: [Entry], b: [Entry]) {
-  require is_permutation(a, b)
-  claim if can_cover(recipes, draft, a) { can_cover(recipes, draft, b) }
+pub proof fn order_is_ignored(book: RecipeBook, draft: Draft, a: [Entry], b: [Entry]) {
+  spec asking = asking_of(book, draft)
 
-  taking_is_safe(recipes, draft, lots_of(recipes, a), draft, lots_of(recipes, b))
+  require is_permutation(a, b)
+
+  claim if can_cover(book, draft, a) { can_cover(book, draft, b) }
+
+  taking_is_safe(book.on(draft.date), draft, asking.lots(a), draft, asking.lots(b))
 }
 
 // What `can_cover` says of the first item.
 pub proof fn first_fits(
-  recipes: Recipes,
+  book: RecipeBook,
   draft: Draft,
   entry: Entry,
   later: [Entry],
   name: LineName,
 ) {
+  spec asking = asking_of(book, draft)
+
   require entry.source == name
-  claim if can_cover(recipes, draft, [entry] + later) {
+
+  claim if can_cover(book, draft, [entry] + later) {
     (any line in draft.stock.lines { line.name == name }) and every at, line in draft.stock.lines {
       line.name != name
-        or (line.ware() == lot_of(recipes, entry).ware
+        or (line.ware() == asking.lot(entry).ware
           and line.date <= draft.date
-          and lot_of(recipes, entry).count <= draft.left(at).quantity.units)
+          and asking.lot(entry).count <= draft.left(at).quantity.units)
     }
   }
 
-  are_not_negative(recipes, later, lot_of(recipes, entry).ware)
+  are_not_negative(asking, later, asking.lot(entry).ware)
 }
 
 // Serving the first item from the line that it names leaves enough for the others.
 pub proof fn naming_is_safe(
-  recipes: Recipes,
+  book: RecipeBook,
   before: Draft,
   entry: Entry,
   later: [Entry],
   after: Draft,
 ) {
+  spec asking = asking_of(book, before)
+
   require identical(after.stock, before.stock) and after.date == before.date
   require every at, line in before.stock.lines {
     before.left(at).quantity.units - after.left(at).quantity.units
-      <= asked_of(recipes, [entry], line.name)
+      <= asking.count_from([entry], line.name)
   }
 
   require every ware: Ware {
-    after.available(ware) + lot_of(recipes, entry).count_of(ware) == before.available(ware)
+    after.available(ware) + asking.lot(entry).count_of(ware) == before.available(ware)
   }
 
-  claim if can_cover(recipes, before, [entry] + later) { can_cover(recipes, after, later) }
+  claim if can_cover(book, before, [entry] + later) { can_cover(book, after, later) }
 
-  are_not_negative(recipes, [entry], lot_of(recipes, entry).ware)
+  are_not_negative(asking, [entry], asking.lot(entry).ware)
   prove every name: LineName {
-    asked_of(recipes, [entry] + later, name)
-      == asked_of(recipes, [entry], name) + asked_of(recipes, later, name)
+    asking.count_from([entry] + later, name)
+      == asking.count_from([entry], name) + asking.count_from(later, name)
   }
 
-  taking_is_safe(recipes, before, lots_of(recipes, [entry] + later), after, lots_of(recipes, later))
+  taking_is_safe(
+    book.on(before.date),
+    before,
+    asking.lots([entry] + later),
+    after,
+    asking.lots(later),
+  )
 }

@@ -26,11 +26,6 @@ pub proof fn refusing_keeps_turns(
 ) {
   require were_settled_in_turn(book, stock, refused)
   require is_still_to_come(refusal.declaration, stock, refused)
-  require is_justified(
-    book.on(refusal.declaration.date),
-    stock,
-    refusal.declaration,
-    refusal.reasons,
-  )
+  require is_justified(book, stock, refusal.declaration, refusal.reasons)
   claim were_settled_in_turn(book, stock, refused + [refusal])
 }
