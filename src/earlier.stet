@@ -12,8 +12,14 @@ import ./recipes { RecipeBook, Recipes }
 import ./stock { Amount, IncomingLine, Stock, WriteOff, ware_taken }
 import ./tracing { Tracing }
 
-// Fails if the write-offs don't fit the stock, or don't account for exactly the items.
-pub fn enter(edit stock: Stock, take declaration: Declaration, book: RecipeBook) {
+// Fails if the write-offs don't fit the stock, or don't account for exactly the items. `first_open`
+// is the date of the earliest declaration that's still to be matched, if any is.
+pub fn enter(
+  edit stock: Stock,
+  take declaration: Declaration,
+  book: RecipeBook,
+  first_open: Date?,
+) {
   claim stock.lines == old stock.lines
   claim if succeeds {
     stock.completed.last() is some(done)
@@ -45,7 +51,7 @@ pub fn enter(edit stock: Stock, take declaration: Declaration, book: RecipeBook)
       any done in 0..at { declaration.items[done].entry.number == each.item }
     }
 
-    stated = read_item(item, declaration.date, stock, book) catch gap {
+    stated = read_item(item, declaration.date, stock, book, first_open) catch gap {
       fail Gap { reason: "item {item.entry.number}: {gap.reason}" }
     }
 
@@ -65,7 +71,13 @@ pub fn enter(edit stock: Stock, take declaration: Declaration, book: RecipeBook)
   }
 }
 
-fn read_item(item: Item, date: Date, stock: Stock, book: RecipeBook) -> List<WriteOff> {
+fn read_item(
+  item: Item,
+  date: Date,
+  stock: Stock,
+  book: RecipeBook,
+  first_open: Date?,
+) -> List<WriteOff> {
   claim if succeeds {
     item_is_as_written(book, stock.lines, date, item, result)
       and accounts_for_item(
@@ -77,12 +89,21 @@ fn read_item(item: Item, date: Date, stock: Stock, book: RecipeBook) -> List<Wri
       and every each in result { each.item == item.entry.number }
   }
 
-  stated = item.write_offs.map(each => look_up(item.entry.number, each.entry, date, stock, book))
+  stated = item.write_offs.map(
+    each => look_up(item.entry.number, each.entry, date, stock, book, first_open)
+  )
   check_cover(item.entry, stated, stock.lines, recipes_for(book, stock, date, item.entry))
   stated
 }
 
-fn look_up(item: ItemNumber, entry: Entry, date: Date, stock: Stock, book: RecipeBook) -> WriteOff {
+fn look_up(
+  item: ItemNumber,
+  entry: Entry,
+  date: Date,
+  stock: Stock,
+  book: RecipeBook,
+  first_open: Date?,
+) -> WriteOff {
   claim if succeeds {
     result.item == item and says(book, stock.lines, date, entry, result)
   }
@@ -92,9 +113,19 @@ fn look_up(item: ItemNumber, entry: Entry, date: Date, stock: Stock, book: Recip
   line = stock.find(name) else fail Gap { reason: "there is no incoming line {name}" }
 
   // A W line names a line too, so if it's in one of that line's packs, it took packs of that size.
-  taken = recipes_for(book, stock, date, entry).unpack(entry.need())
+  recipes = recipes_for(book, stock, date, entry)
+  taken = recipes.unpack(entry.need())
   if stock.lines[line].goods != taken.goods or stock.lines[line].unit != taken.unit {
     fail Gap { reason: "{name} doesn't hold {taken.unit} of {taken.goods}" }
+  }
+
+  // W lines come off the stock first, whatever their date. So one whose size rests on a later
+  // recipe would let that recipe change what an earlier declaration finds on this line.
+  day = max(stock.lines[line].date, first_open else recipes.day)
+  if day < recipes.day and book.on(day).unpack(entry.need()) != taken {
+    fail Gap {
+      reason: "{entry.unit} was another size on {day}, so write what's taken from {name} in {taken.unit}",
+    }
   }
 
   WriteOff { item, line, amount: Amount { quantity: taken.quantity, value } }

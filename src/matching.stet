@@ -54,6 +54,8 @@ pub fn match_all(take declarations: List<Declaration>, book: RecipeBook) -> Outc
   // The number breaks ties, so that the order of the files makes no difference.
   declarations.sort_by(declaration => (declaration.date, declaration.number[..]))
   var stock = Stock.new(incoming_lines(declarations, book)), refused = List<Refused>()
+  first_open =
+    declarations.first_where(each => each.direction is :outgoing and not each.is_completed())?.date
   spec sorted = declarations
   for at, declaration in declarations {
     invariant every given: Declaration {
@@ -62,7 +64,7 @@ pub fn match_all(take declarations: List<Declaration>, book: RecipeBook) -> Outc
     }
 
     if not declaration.is_completed() { continue }
-    earlier.enter(edit stock, declaration, book) catch gap {
+    earlier.enter(edit stock, declaration, book, first_open) catch gap {
       fail Conflict { reason: "the W lines of {declaration.number} can't stand: {gap.reason}" }
     }
   }

@@ -251,3 +251,19 @@ test "a W line that was written in cartons still takes its own line's cartons" {
     reason: "the W lines of B can't stand: item 1: takes 8 BOX too many of TEA from IN",
   }
 }
+
+test "a W line in cartons doesn't let a later recipe free boxes for an earlier declaration" {
+  given = incoming("IN", "2027-01-02", ["1 TEA IN 30 BOX 30"])
+    + filed("B", "1 TEA IN 1 CTN", ["1 TEA IN 1 CTN 20 IN 1"])
+  ten: List<Text> = ["1 TEA IN 10 BOX"]
+  expect results(given + outgoing("A", "2027-01-04", ten), shrinking)
+    == ["B/1: 20 BOX 20.00 from IN item 1", "A/1: 10 BOX 10.00 from IN item 1"]
+
+  backdated = given + outgoing("A", "2027-01-03", ten)
+  expect results(backdated, "pack TEA CTN = 24 BOX").last()
+    == "A item 1: needs 10 BOX of TEA from IN, and is 4 BOX short"
+  expect results(backdated, shrinking) fails Conflict {
+    reason: "the W lines of B can't stand: item 1: CTN was another size on 2027-01-03, "
+      + "so write what's taken from IN item 1 in BOX",
+  }
+}
