@@ -109,6 +109,16 @@ pub spec fn counted_by(
   book.on(day_that_counts(book, lines, date, entry))
 }
 
+// Says that an item names no line, and that this line holds its own goods, came packed in its unit,
+// and had another size of that pack or of one inside it.
+pub spec fn mixes_sizes(book: RecipeBook, date: Date, entry: Entry, line: IncomingLine) -> Bool {
+  product = entry.goods.product
+  entry.source is none
+    and line.goods == entry.goods
+    and came_packed_in(book, line, entry.unit)
+    and book.any_differ(product, book.packs_in(product, entry.unit), line.date, date)
+}
+
 // The kits that were put together in the free zone for one item, inner ones included.
 pub spec data Assembly { kits: List<Lot> }
 

@@ -5,6 +5,7 @@ import cli
 import file_trees
 import io
 import system
+import ./counting
 import ./declarations { Declaration }
 import ./matching { Outcome }
 import ./recipes { RecipeBook }
@@ -100,10 +101,20 @@ fn summary(outcome: Outcome) -> Text {
 }
 
 // Fails if any output is lost. Console.print would leave that unreported when the exit code is 1.
-fn print_outcome(outcome: Outcome) {
+fn print_outcome(outcome: Outcome, book: RecipeBook) {
   io.with_stdout(add => {
     for refusal in outcome.refused {
       for reason in refusal.reasons { add("refused {refusal.declaration.number}, {reason}\n") }
+    }
+
+    for done in outcome.stock.completed {
+      for doubt in counting.doubts(book, outcome.stock.lines, done) {
+        line = outcome.stock.lines[doubt.write_off.line]
+        add(
+          "warning: {done.declaration.number} item {doubt.write_off.item} takes from {line.name}, "
+            + "whose {doubt.unit} was another size\n"
+        )
+      }
     }
 
     for at in outcome.stock.value_without_goods() {
@@ -123,7 +134,7 @@ fn run(options: Options) -> u8 {
     fail Failure.not_saved("couldn't save {options.out.text()}: {e}")
   }
 
-  print_outcome(outcome) catch e {
+  print_outcome(outcome, packing) catch e {
     fail Failure.not_printed("saved {options.out.text()}, but couldn't write to {e.unquoted()}")
   }
 

@@ -440,6 +440,75 @@ test "an item that names a line takes the packs that it came in at their own siz
   })
 }
 
+test "old packs that are counted at a new size are warned of" with scenarios {
+  with_tool(() => {
+    expect run_with(pallets, [
+      incoming("I1", "2027-01-02", [
+        "1 TEA IN 1 CTN 240.00",
+        "2 TEA IN 10 BOX 100.00",
+        "3 TEA IN 1 PLT 2400.00",
+        "4 MUG CN 10 PCS 140.00",
+      ]),
+      incoming("I2", "2027-02-01", ["1 TEA IN 5 CTN 1100.00"]),
+      outgoing("O1", "2027-02-02", ["1 TEA IN 1 CTN"])
+        + w_line("1 TEA IN 20 BOX 200.00 I1 1")
+        + item("2 MUG CN 10 PCS")
+        + w_line("2 MUG CN 10 PCS 100.00 I1 4"),
+      outgoing("O2", "2027-02-03", ["1 TEA IN 18 CTN"]),
+      outgoing("O3", "2027-02-04", ["1 TEA IN 1 CTN", "2 TEA IN 1 BOX"]),
+      outgoing("O4", "2027-02-05", ["1 TEA IN 1 PLT"]),
+      outgoing("O5", "2027-02-06", ["1 TEA IN 2 CTN"]),
+    ])
+      == with_refusals("""
+        refused O2, item 1: needs 360 BOX of TEA from IN, and is 6 BOX short
+        warning: O3 item 1 takes from I1 item 1, whose CTN was another size
+        warning: O3 item 1 takes from I1 item 3, whose CTN was another size
+        warning: O4 item 1 takes from I1 item 3, whose PLT was another size
+        warning: O5 item 1 takes from I1 item 3, whose CTN was another size
+        warning: I1 item 4 has no goods left, but is still worth 40.00
+        3 completed, 1 refused, 1 kept from before
+        """)
+  })
+}
+
+test "sizes are compared pack by pack, on the two days alone" with scenarios {
+  recipes = """
+    {pallets}
+    from 2027-02-01 pack TEA PLT = 12 CTN
+    from 2027-03-01 pack TEA CTN = 24.0 BOX
+    """
+  with_tool(() => {
+    expect run_with(recipes, [
+      incoming("I1", "2027-01-02", ["1 TEA IN 2 PLT 4800.00"]),
+      outgoing("O1", "2027-02-01", ["1 TEA IN 1 PLT"]),
+      outgoing("O2", "2027-03-01", ["1 TEA IN 1 CTN"]),
+    ])
+      == CommandResult {
+        stdout: "warning: O1 item 1 takes from I1 item 1, whose PLT was another size\n"
+          + "2 completed, 0 refused\n",
+      }
+  })
+}
+
+test "a ready-made kit's packs are warned of, but not its components'" with scenarios {
+  recipes = """
+    {pallets}
+    pack GIFT CTN = 3 SET
+    from 2027-02-01 pack GIFT CTN = 2 SET
+    kit GIFT SET = 1 CTN TEA
+    """
+  with_tool(() => {
+    expect run_with(recipes, [
+      incoming("I1", "2027-01-02", ["1 TEA IN 2 CTN 480.00", "2 GIFT IN 1 CTN 900.00"]),
+      outgoing("O1", "2027-02-01", ["7 GIFT IN 2 CTN"]),
+    ])
+      == CommandResult {
+        stdout: "warning: O1 item 7 takes from I1 item 2, whose CTN was another size\n"
+          + "1 completed, 0 refused\n",
+      }
+  })
+}
+
 test "a bad dated recipe stops the run, and nothing is written" with scenarios {
   with_tool(() => {
     given: List<Text> = [incoming("I1", "2027-01-02", ["1 TEA IN 40 BOX 400.00"])]

@@ -322,6 +322,31 @@ fn Recipes.inside(self, pack: Pack) -> read Contents? {
   (try @book.packs.get(pack)).on(@day)
 }
 
+spec fn Recipes.size(self, product: Text, unit: Text) -> Quantity? {
+  @inside(Pack { product, unit })?.quantity
+}
+
+// Whether a pack, or any pack inside it, has different sizes on two days.
+pub fn RecipeBook.is_resized(self, product: Text, unit: Text, a: Date, b: Date) -> Bool {
+  claim result == @any_differ(product, @packs_in(product, unit), a, b)
+
+  var pack = Pack { product, unit }
+  while @packs.get(pack) is some(sizes) {
+    invariant pack.product == product
+    invariant @any_differ(product, @packs_in(product, pack.unit), a, b)
+      == @any_differ(product, @packs_in(product, unit), a, b)
+
+    if sizes.on(a).quantity != sizes.on(b).quantity { return true }
+    pack.unit = sizes.first.unit
+  }
+
+  false
+}
+
+pub spec fn RecipeBook.any_differ(self, product: Text, units: [Text], a: Date, b: Date) -> Bool {
+  any unit in units { @on(a).size(product, unit) != @on(b).size(product, unit) }
+}
+
 fn Recipes.kit(self, product: Str) -> read Kit? {
   from self
 
