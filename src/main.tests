@@ -551,26 +551,33 @@ fn written(folder: Str) -> Expected {
   }
 }
 
+fn warned(result: CommandResult) -> List<Text> {
+  result.stdout.lines().filter(line => line.starts_with("warning")).map(line => "{line}")
+}
+
 test "what's written agrees with a model that counts piece by piece" (seed: u32) with scenarios {
-  world = World.new(seed)
+  world = World.new(seed, is_dated: each(false, true))
   expected = world.expected([9])
   with_tool(() => {
     write_file("recipes", world.recipes_text())
     write_file("all", world.outgoing_text() + world.incoming_text())
-    expect run_command("all -r recipes -o jan").exit_code == min(expected.refused.size, 1)
+    result = run_command("all -r recipes -o jan")
+    expect result.exit_code == min(expected.refused.size, 1)
+    expect warned(result) == world.size_warnings([9])
     expect written("jan") == expected
   })
 }
 
 test "a later run changes no earlier write-off, and its own stand too" (seed: u32) with scenarios {
-  world = World.new(seed)
+  world = World.new(seed, is_dated: each(false, true))
   with_tool(() => {
     write_file("recipes", world.recipes_text())
     write_file("in", world.incoming_text())
     write_file("first", world.outgoing_text(0, 5))
     write_file("second", world.outgoing_text(5, 9))
     expect run_command("in first -r recipes -o a").stderr == ""
-    expect run_command("in a/completed.txt a/refused.txt second -r recipes -o b").stderr == ""
+    second = run_command("in a/completed.txt a/refused.txt second -r recipes -o b")
+    expect second.stderr == "" and warned(second) == world.size_warnings([5, 9])
     expect written("b") == world.expected([5, 9])
     expect saved("b", "completed").starts_with(saved("a", "completed"))
     expect run_command("in b/completed.txt -r recipes -o c").exit_code == 0
@@ -578,6 +585,38 @@ test "a later run changes no earlier write-off, and its own stand too" (seed: u3
 
     // This run isn't given the refused declarations, so its statement ends before them.
     expect saved("c", "statement") == saved("b", "statement").cut_text(refused_heading).0
+  })
+}
+
+// The declarations in a results file that are dated before a day, with their W lines and reasons.
+fn dated_before(day: Int, text: Str) -> Text {
+  lines = text.lines()
+  var end = lines.find_where(
+    line => line.starts_with("H") and line.words().list()[3] >= "2027-01-0{day}"
+  ) else return text
+  while end > 0 and lines[end - 1].starts_with("#") { end -= 1 }
+  lines[..end].map(line => "{line}\n").join("")
+}
+
+test "later recipes change no letter of an earlier declaration's results" (seed: u32)
+    with scenarios {
+  world = World.new(seed, is_dated: true)
+  day = 3 + Int(seed) % 5
+  with_tool(() => {
+    write_file("fewer", world.as_before(day).recipes_text())
+    write_file("recipes", world.recipes_text())
+    write_file("in", world.incoming_text())
+    write_file("out", world.outgoing_text())
+    expect run_command("in out -r fewer -o a").stderr == ""
+    expect run_command("in out -r recipes -o b").stderr == ""
+    for name in ["completed", "refused"] {
+      expect dated_before(day, saved("a", name)) == dated_before(day, saved("b", name))
+    }
+
+    // Nor does it matter if those were completed before the recipes were added.
+    write_file("done", dated_before(day, saved("a", "completed")))
+    expect run_command("in done -r recipes -o c").exit_code == 0
+    expect saved("c", "completed") == dated_before(day, saved("b", "completed"))
   })
 }
 

@@ -15,12 +15,21 @@ data Pack { halves: Int, unit: Int }
 data Part { product: Int, origin: Text?, halves: Int, unit: Int }
 data Product { packs: List<Pack?>, parts: List<Part> }
 
+// From a day on, a product's pack has another size, or the product has other parts.
+data Revision { day: Int, product: Int, recipe: Recipe }
+type Recipe = pack(unit: Int, halves: Int) | kit(List<Part>)
+
 // Arrivals are listed in the order of their declarations and items.
 data Arrival { declaration: Int, item: Int, day: Int, lot: Lot, fils: Int }
 data Order { lot: Lot, named: Int? }
 data Departure { day: Int, orders: List<Order> }
 
-pub type World { products: List<Product>, arrivals: List<Arrival>, departures: List<Departure> }
+pub type World {
+  products: List<Product>,
+  revisions: List<Revision> = [],
+  arrivals: List<Arrival>,
+  departures: List<Departure>,
+}
 
 const origins: List<Text> = ["IN", "CN"]
 
@@ -40,22 +49,65 @@ fn some_product(edit rng: Rng, number: Int) -> Product {
     product.packs.push(if rng.below(25) == 0 { none } else { pack })
   }
 
-  if number < 3 { return product }
-  for _ in 0..=rng.below(3) {
-    product.parts.push(Part {
-      product: rng.below(number),
-      origin: origins.get(rng.below(4)),
-      halves: some_halves(edit rng),
-      unit: some_unit(edit rng),
-    })
+  if number >= 3 { product.parts = some_parts(edit rng, number) }
+  product
+}
+
+fn some_parts(edit rng: Rng, number: Int) -> List<Part> {
+  List.filled_by(1 + rng.below(3), _ => Part {
+    product: rng.below(number),
+    origin: origins.get(rng.below(4)),
+    halves: some_halves(edit rng),
+    unit: some_unit(edit rng),
+  })
+}
+
+// Gives about one recipe in five a new version on each day. P1 to P3 may become kits only then.
+fn World.revise(edit self, edit rng: Rng) {
+  @products[3].parts = []
+  for number, product in @products {
+    for day in 2..8 {
+      for unit, pack in product.packs {
+        if pack is none or rng.below(5) > 0 { continue }
+        @revisions.push(Revision {
+          day,
+          product: number,
+          recipe: :pack(unit, some_halves(edit rng)),
+        })
+      }
+
+      if number == 0 or rng.below(5) > 0 { continue }
+      @revisions.push(Revision { day, product: number, recipe: :kit(some_parts(edit rng, number)) })
+    }
+  }
+
+  rng.shuffle(edit @revisions)
+}
+
+// The same world, without the recipes that are dated on or after this day.
+pub fn World.as_before(self, day: Int) -> World {
+  World { ..self, revisions: @revisions.filter(each => each.day < day) }
+}
+
+// A product's recipes as they stand on a day.
+fn World.product_on(self, number: Int, day: Int) -> Product {
+  var product = copy @products[number]
+  begun = @revisions.filter(each => each.product == number and each.day <= day)
+  for revision in begun.sorted_by(each => each.day) {
+    match revision.recipe {
+      :pack(unit, halves) =>
+        product.packs[unit] = product.packs[unit].map(pack => Pack { ..pack, halves })
+      :kit(parts) => product.parts = parts
+    }
   }
 
   product
 }
 
-pub fn World.new(seed: u32) -> World {
+pub fn World.new(seed: u32, is_dated: Bool = false) -> World {
   var rng = random.new(seed), world = World { products: [], arrivals: [], departures: [] }
   for number in 0..6 { world.products.push(some_product(edit rng, number)) }
+  if is_dated { world.revise(edit rng) }
   for declaration in 0..12 {
     day = 1 + rng.below(5)
     for item in 1..=1 + rng.below(5) {
@@ -65,7 +117,7 @@ pub fn World.new(seed: u32) -> World {
       var lot = Lot { product, origin: origins[rng.below(2)], unit: some_unit(edit rng), pieces }
 
       // An incoming item that doesn't convert stops the run, which matching.tests tries.
-      if world.unpacked(lot) is none { lot.pieces = 8 }
+      if [1, 2, 3, 4, 5].any(any_day => world.unpacked(lot, any_day) is none) { lot.pieces = 8 }
       world.arrivals.push(Arrival { declaration, item, day, lot, fils: rng.below(200_000) })
     }
   }
@@ -82,6 +134,13 @@ fn World.some_order(self, edit rng: Rng) -> Order {
   at = rng.below(@arrivals.size)
   var lot = Lot { ..@arrivals[at].lot, unit: some_unit(edit rng), pieces: some_pieces(edit rng, 2) }
   if rng.below(3) == 0 { lot.product = rng.below(6) }
+
+  // Where sizes change, more items ask for a line's goods in the unit that they came in.
+  if not @revisions.is_empty() and rng.below(3) == 0 {
+    lot = Lot { ..@arrivals[at].lot, pieces: lot.pieces }
+    return Order { lot, named: if rng.below(2) == 0 { at } else { none } }
+  }
+
   Order { lot, named: if rng.below(6) == 0 { at } else { none } }
 }
 
@@ -95,18 +154,37 @@ fn Lot.fields(self) -> Text { "P{@product} {@origin} {quantity(@pieces)} U{@unit
 
 fn Arrival.number(self) -> Text { "IN-{@declaration.zero_pad(2)}" }
 
-// Outer packs and kits come first, before the recipes that they rely on.
+fn kit_line(product: Int, parts: [Part]) -> Text {
+  listed = parts.map(part => {
+    "{quantity(4 * part.halves)} U{part.unit} P{part.product} {part.origin else ""}"
+  })
+
+  "kit P{product} U0 = {listed.join(" + ")}\n"
+}
+
+fn pack_line(product: Int, unit: Int, pack: Pack) -> Text {
+  "pack P{product} U{unit} = {quantity(4 * pack.halves)} U{pack.unit}\n"
+}
+
+// Dated recipes come first, and then outer packs and kits, before the recipes that they rely on.
 pub fn World.recipes_text(self) -> Text {
   var text = ""
-  for number, product in reverse @products {
-    parts = product.parts.map(part => {
-      "{quantity(4 * part.halves)} U{part.unit} P{part.product} {part.origin else ""}"
-    })
+  for each in @revisions {
+    line = match each.recipe {
+      :kit(parts) => kit_line(each.product, parts)
+      :pack(unit, halves) => {
+        undated = @products[each.product].packs[unit] else panic("only packs are resized")
+        pack_line(each.product, unit, Pack { ..undated, halves })
+      }
+    }
 
-    if not parts.is_empty() { text.add("kit P{number} U0 = {parts.join(" + ")}\n") }
+    text.add("from 2027-01-0{each.day} {line}")
+  }
+
+  for number, product in reverse @products {
+    if not product.parts.is_empty() { text.add(kit_line(number, product.parts)) }
     for unit, recipe in reverse product.packs {
-      pack = recipe else continue
-      text.add("pack P{number} U{unit} = {quantity(4 * pack.halves)} U{pack.unit}\n")
+      if recipe is some(pack) { text.add(pack_line(number, unit, pack)) }
     }
   }
 
@@ -144,9 +222,25 @@ fn times(pieces: Int, halves: Int) -> Int? {
   if pieces * halves % 2 == 0 { pieces * halves / 2 } else { none }
 }
 
-fn World.unpacked(self, lot: Lot) -> Lot? {
-  pack = @products[lot.product].packs[lot.unit] else return lot
-  @unpacked(Lot { ..lot, unit: pack.unit, pieces: try times(lot.pieces, pack.halves) })
+fn World.unpacked(self, lot: Lot, day: Int) -> Lot? {
+  pack = @product_on(lot.product, day).packs[lot.unit] else return lot
+  @unpacked(Lot { ..lot, unit: pack.unit, pieces: try times(lot.pieces, pack.halves) }, day)
+}
+
+// A lot's own unit if that's a pack, and each pack inside it, with their sizes on a day.
+fn World.sizes(self, lot: Lot, day: Int) -> List<(Int, Int)> {
+  pack = @product_on(lot.product, day).packs[lot.unit] else return []
+  @sizes(Lot { ..lot, unit: pack.unit }, day) + [(lot.unit, pack.halves)]
+}
+
+fn World.came_packed_in(self, arrival: Arrival, unit: Int) -> Bool {
+  arrival.lot.unit == unit or @sizes(arrival.lot, arrival.day).any(size => size.0 == unit)
+}
+
+fn World.day_for(self, order: Order, leaving: Int) -> Int {
+  arrival = @arrivals[order.named else return leaving]
+  is_own = arrival.day <= leaving and @came_packed_in(arrival, order.lot.unit)
+  if is_own { arrival.day } else { leaving }
 }
 
 data Piece { departure: Int, item: Int, arrival: Int, fils: Int }
@@ -193,9 +287,10 @@ fn World.hand_out(self, edit shelves: Shelves, departure: Int, item: Int, lot: L
 // Returns whether all of an item could be sent.
 fn World.send(self, edit shelves: Shelves, departure: Int, item: Int) -> Bool {
   order = @departures[departure].orders[item - 1]
-  var wanted: List<Lot> = [@unpacked(order.lot) else return false]
+  day = @day_for(order, @departures[departure].day)
+  var wanted: List<Lot> = [@unpacked(order.lot, day) else return false]
   for product in reverse 0..@products.size {
-    parts = @products[product].parts
+    parts = @product_on(product, day).parts
     lots = wanted.filter(lot => lot.product == product)
     for (origin, unit), alike in lots.group_by(lot => (copy lot.origin, lot.unit)) {
       lot = Lot { product, origin, unit, pieces: alike.sum(each => each.pieces) }
@@ -210,7 +305,7 @@ fn World.send(self, edit shelves: Shelves, departure: Int, item: Int) -> Bool {
           pieces: times(missing, part.halves) else return false,
         }
 
-        wanted.push(@unpacked(packed) else return false)
+        wanted.push(@unpacked(packed, day) else return false)
       }
     }
   }
@@ -233,7 +328,7 @@ fn World.run(self, edit shelves: Shelves, count: Int) {
 }
 
 fn World.shelves_after(self, runs: [Int]) -> Shelves {
-  whole = @arrivals.map(each => @unpacked(each.lot) else panic("every arrival converts"))
+  whole = @arrivals.map(each => @unpacked(each.lot, each.day) else panic("every arrival converts"))
   var shelves = Shelves { whole, left: whole.map(lot => lot.pieces) }
   for count in runs { @run(edit shelves, count) }
   shelves
@@ -309,6 +404,54 @@ pub fn World.warnings(self, corrected: World) -> List<Text> {
   }
 
   warnings
+}
+
+// What the last of some runs should say of packs that were another size.
+pub fn World.size_warnings(self, runs: [Int]) -> List<Text> {
+  kept = @shelves_after(runs[..runs.size - 1]).gone.size
+  var warnings = List<Text>()
+  for piece in @shelves_after(runs).gone[kept..] {
+    (departure, arrival) = (@departures[piece.departure], @arrivals[piece.arrival])
+    order = departure.orders[piece.item - 1]
+    if order.named is none
+        and arrival.lot.product == order.lot.product
+        and @came_packed_in(arrival, order.lot.unit)
+        and @sizes(order.lot, arrival.day) != @sizes(order.lot, departure.day) {
+      _ = warnings.push_unique(
+        "warning: OUT-{piece.departure} item {piece.item} takes from {arrival.number()} "
+          + "item {arrival.item}, whose U{order.lot.unit} was another size"
+      )
+    }
+  }
+
+  warnings
+}
+
+test "the dated worlds have plenty of cases in which the day matters" {
+  var seen = Map<Text, Int>()
+  for seed in 0..150 {
+    world = World.new(u32(seed), is_dated: true)
+    if world.size_warnings([9]).size >= 2 { seen.increment("warnings") }
+    for (at, item), pieces in world.shelves_after([9]).gone
+        .group_by(each => (each.departure, each.item)) {
+      (day, order) = (world.departures[at].day, world.departures[at].orders[item - 1])
+      number = order.lot.product
+      first = world.arrivals[pieces[0].arrival]
+      if order.named is not none
+          and world.sizes(order.lot, first.day) != world.sizes(order.lot, day) {
+        seen.increment(
+          if world.day_for(order, day) == day { "repacked" } else { "in its own packs" }
+        )
+      }
+
+      if first.lot.product != number
+          and world.product_on(number, day).parts != world.products[number].parts {
+        seen.increment(if number <= 3 { "a new kit" } else { "a changed kit" })
+      }
+    }
+  }
+
+  expect seen.size == 5 and seen.all((_, count) => count >= 5)
 }
 
 test "the corrections leave plenty of lines with value but no goods" {
