@@ -45,3 +45,13 @@ pub proof fn parts_add_up(recipes: Recipes, kit: Ware, a: Int, b: Int, ware: War
     }
   }
 }
+
+// A product's stock is counted in the same unit on every day.
+pub proof fn unit_never_changes(book: RecipeBook, product: Text, unit: Text, a: Date, b: Date) {
+  decreases book.ranks.get(Pack { product, unit }) else 0
+  claim book.on(a).inner_unit(product, unit) == book.on(b).inner_unit(product, unit)
+
+  if book.packs.get(Pack { product, unit }) is some(sizes) {
+    unit_never_changes(book, product, sizes.first.unit, a, b)
+  }
+}
