@@ -54,7 +54,7 @@ pub fn doubts(book: RecipeBook, lines: [IncomingLine], done: Completed) -> List<
   }
 
   declaration = done.declaration
-  if declaration.is_completed() { return [] }
+  if not book.has_dated_packs or declaration.is_completed() { return [] }
 
   // Items that name no line are served in their own order, so their write-offs are in it too.
   done.write_offs.filter_map(write_off => {

@@ -35,7 +35,11 @@ pub type RecipeBook {
   packs: Map<Pack, Timeline<Contents>> = Map(),
   ranks: Map<Pack, Size> = Map(),
   kits: Map<Text, KitHistory> = Map(),
-} where packs_nest(packs, ranks) and kits_nest(kits)
+  pub readonly has_dated_packs: Bool = false,
+}
+  where packs_nest(packs, ranks)
+    and kits_nest(kits)
+    and (has_dated_packs or packs.all((_, sizes) => sizes.changes.is_empty()))
 
 // The recipes that hold on one day.
 pub data Recipes { book: read RecipeBook, day: Date }
@@ -81,7 +85,8 @@ pub fn parse(text: Str) -> RecipeBook {
   packs = listing.pack_timelines()
   ranks = rank_packs(packs)
   listing.check_kit_units()
-  RecipeBook { packs, ranks, kits: listing.kit_histories() }
+  has_dated_packs = packs.any((_, sizes) => not sizes.changes.is_empty())
+  RecipeBook { packs, ranks, kits: listing.kit_histories(), has_dated_packs }
 }
 
 fn Listing.add(edit self, words: [Str], line: Int) {
