@@ -124,7 +124,8 @@ fn look_up(
   day = max(stock.lines[line].date, first_open else recipes.day)
   if day < recipes.day and book.on(day).unpack(entry.need()) != taken {
     fail Gap {
-      reason: "{entry.unit} was another size on {day}, so write what's taken from {name} in {taken.unit}",
+      reason: "{entry.unit} was another size on {day}, "
+        + "so write what's taken from {name} in {taken.unit}",
     }
   }
 
