@@ -2,7 +2,7 @@
 
 ## Open questions about the spec
 
-None.
+- How big is a W line that's in a pack, as it is if it was written before that pack had a recipe? The ticket gives a day for items, but not for a W line's own quantity. We count it like an item that names its line, so a W line for 2 of January's cartons always takes 48 boxes. If its item is a February one that names no line, that's 40 boxes, and the run stops until the item names the line or is matched afresh. Counting both at 20 would put 8 boxes back in stock with no warning.
 
 ## Rules that must always hold
 

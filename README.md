@@ -60,17 +60,55 @@ Codes are one ASCII word, aligned left, and numbers are aligned right. The colum
 
 A `pack` says what one unit of a product holds. A `kit` lists the quantity, unit, product and origin of each component. A component with no origin has that of the kit whose recipe lists it. Packs may hold packs, and kits may hold kits. New W lines and the statement count each product in its innermost unit.
 
+### Recipes that change on a date
+
+Any recipe may begin with `from` and a date:
+
+    pack TEA CTN = 24 BOX
+    from 2027-02-01 pack TEA CTN = 20 BOX
+    from 2027-03-01 kit GIFT SET = 3 BOX TEA IN
+
+It holds from that day, inclusive, until a later one for the same pack or kit takes over. An undated recipe holds from the beginning, and the order of the lines doesn't matter. So here 10 cartons that arrive in January and 10 in February make 440 boxes. GIFT has only a dated recipe, so it's an ordinary product until March.
+
+| What's counted | Whose recipes |
+|-|-|
+| An incoming line | Its own date's |
+| An outgoing item | Its declaration's date's, at every level of packs and kits, whenever its goods arrived |
+| An item that names a line that has arrived, and is in a unit that the line came packed in | That line's date's, since those very cartons are leaving |
+
+A line came packed in its declared unit and in each pack inside that. One declared in pallets of cartons came packed in both, and one declared in loose boxes in neither. W lines from an earlier run are checked by the same rules. They stand when a later recipe is added, and a backdated recipe that they don't fit stops the run.
+
+A carton that leaves in February without naming a line is 20 boxes, even if it's written off against January's. The run warns when such an item takes its own goods from a line that came packed in its unit, and that pack or one inside it has different sizes on the two dates:
+
+    warning: O1 item 1 takes from I1 item 1, whose CTN was another size
+
+If old cartons did leave, name their line in the item and match the declaration afresh, without its W lines. There's a warning for each such item and line, in the order of the W lines, after the refusals and before the warnings about value. A kit's components get none, nor do declarations that were refused or kept from before. The figures and the exit code aren't affected.
+
+These stop the run with exit code 2:
+
+- `from` without a real date, as YYYY-MM-DD, and then a recipe.
+- Two recipes for one pack or kit with the same date, or both undated.
+- A dated pack that has no undated recipe too.
+- A pack whose recipes don't all hold the same unit, or a kit whose recipes aren't all for the same unit.
+- A kit that contains itself, taking the recipes of all dates together.
+
 ## What's proved
 
 The proofs begin at the declarations and recipes as they were read, and end at the stock account, before it's printed. They hold for every run that isn't stopped for bad input. src/accounting.stet, src/covering.stet and src/turns.stet define their terms.
 
 **The stock**
 
-- It has one line for each incoming item and no other, with that item's date, goods, value and unpacked quantity. Lines go by date, then by declaration number, and then by item number.
+- It has one line for each incoming item and no other, with that item's date, goods and value, and its quantity unpacked by the recipes of that date. Lines go by date, then by declaration number, and then by item number.
 - No incoming line is written off for more quantity or value than it brought in, or by a declaration dated before it arrived.
 - For each line, the quantity and value taken plus those left equal what it brought in, exactly.
 - The lines that are picked for a warning are just those whose goods have all been written off and whose value hasn't, once each and in the stock's order. Printing the warnings is only tested.
-- Unpacking gives the innermost unit, and multiplies by the size of each pack on the way. It's never rounded, and fails just when a step isn't exact or doesn't fit.
+- Unpacking gives the innermost unit, and multiplies by the size of each pack on the way. It's never rounded, and fails just when a step isn't exact or doesn't fit. The innermost unit is the same on every day.
+
+**Dated recipes**
+
+- The recipe that holds on a day is the latest that's dated on or before it, or else the undated one. Later ones make no difference to which that is.
+- Each item is counted by the recipes of one day, as the table above gives it, and that day is never after its declaration's date. The claims below go by those recipes.
+- The write-offs that are picked for a warning about sizes are just those that the rule above describes. That each is printed once, and in order, is only tested.
 
 **Outgoing declarations**
 
@@ -88,14 +126,15 @@ That last point is proved of a refusal's first reason. For a conversion it's loo
 - W lines from an earlier run have to fit the stock and account for exactly their items. It's proved that none get past otherwise.
 - The declarations have to be all one trader's. It's proved that no run finishes otherwise.
 - Each file has to be empty or end in a line ending. It's proved that no results are saved otherwise, and that the text made for completed.txt and refused.txt is always empty or ends in one.
-- No pack or kit may hold itself.
+- No pack or kit may hold itself, taking all dates together, and a pack has to hold the same unit on every day.
 
 ## What's only tested
 
 - Reading and writing the files, which includes the statement's totals and its list of refusals, and that earlier W lines come back letter for letter.
 - That a run stops only for bad input, and so that sound W lines are accepted.
+- That adding a dated recipe leaves the whole results of earlier declarations as they were, down to the order of their W lines and the reasons for their refusals.
 - That ready-made kits go before components.
 - That an item is refused for a conversion just when it needs that one, and the wording of every reason.
 - The share of a line's value that each item takes. It's proved only for a single draw on one line.
 
-The whole command is compared, over one run, over two and after values are corrected, with a model that hands out goods one piece at a time. Its inputs have generated recipes, with fractions, packs within packs and kits within kits. Each kind of input file is cut at every byte. Saving is tried with crashes and a failing disk, and test/large.py audits the files from 100,000 incoming lines and as many outgoing items. test/scaling.py checks that one long declaration takes about as long as the same items in short ones.
+The whole command is compared, over one run, over two and after values are corrected, with a model that hands out goods one piece at a time. Its inputs have generated recipes, with fractions, packs within packs and kits within kits. The first two comparisons are made both with and without dated recipes. Each kind of input file is cut at every byte. Saving is tried with crashes and a failing disk, and test/large.py audits the files from 100,000 incoming lines and as many outgoing items. test/dated.py does so with as many dated recipes too. test/scaling.py checks that one long declaration takes about as long as the same items in short ones.
