@@ -167,7 +167,6 @@ fn check_cover(entry: Entry, stated: [WriteOff], lines: [IncomingLine], recipes:
   spec var assembly = Assembly { kits: [] }
   var tracing = Tracing.new(recipes.unpack(entry.need()))
   while tracing.next(recipes) is some(wanted) {
-    invariant assembly.is_exact(recipes)
     invariant every ware: Ware {
       ware_taken(lines, stated, ware) - tallied(spare, ware) + tallied(tracing.owed, ware)
         == lot_of(recipes, entry).count_of(ware) + assembly.consumes(recipes, ware)

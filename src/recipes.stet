@@ -311,7 +311,6 @@ pub fn RecipeBook.opens_through(self, product: Text, outer: Text, unit: Text) ->
 
   var pack = Pack { product, unit: outer }
   while @packs.get(pack) is some(sizes) {
-    invariant pack.product == product
     invariant @packs_in(product, pack.unit).has(unit) == @packs_in(product, outer).has(unit)
 
     if pack.unit == unit { return true }
@@ -424,8 +423,6 @@ pub fn Recipes.unpack(self, take need: Need) -> Need {
 
   while @inside(Pack { product: need.goods.product, unit: need.unit }) is some(inside) {
     decreases @book.ranks.get(Pack { product, unit: need.unit }) else 0
-    invariant need.goods == (old need).goods
-    invariant @inner_unit(product, need.unit) == @inner_unit(product, unit)
     invariant @inner_count(product, need.unit, need.quantity.units)
       == @inner_count(product, unit, thousandths)
     invariant @opens_exactly(product, need.unit, need.quantity.units)

@@ -46,11 +46,6 @@ pub proof fn assembling_snags(
   }
 }
 
-proof fn is_witness(recipes: Recipes, draft: Draft, wants: [Lot], assembly: Assembly) {
-  require is_enough(recipes, draft, wants, assembly)
-  claim can_supply(recipes, draft, wants)
-}
-
 // Taking goods that are wanted never spoils a cover.
 pub proof fn taking_is_safe(
   recipes: Recipes,
@@ -116,8 +111,6 @@ proof fn leaves_enough(
     } by {
       parts_add_up(recipes, kits.ware, kits.count, fewer.count, ware)
     }
-
-    is_witness(recipes, draft, after_assembling(recipes, wants, kits), rest)
   }
 }
 

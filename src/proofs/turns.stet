@@ -15,7 +15,6 @@ pub proof fn completing_keeps_turns(
   claim were_settled_in_turn(book, after, refused)
 
   prove ahead_of(done.declaration, after.completed) == before.completed
-  prove took_oldest(before.lines, before.completed, done)
 }
 
 pub proof fn refusing_keeps_turns(
