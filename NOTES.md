@@ -2,7 +2,7 @@
 
 ## Open questions about the spec
 
-- How big is a W line that's in a pack, as it is if it was written before that pack had a recipe? The ticket gives a day for items, but not for a W line's own quantity. We count it like an item that names its line, so a W line for 2 of January's cartons always takes 48 boxes. If its item is a February one that names no line, that's 40 boxes, and the run stops until the item names the line or is matched afresh. Counting both at 20 would put 8 boxes back in stock with no warning.
+- What should `--until` do with a declaration that's dated after the chosen day, but was completed by an earlier run? The ticket leaves every later one for later, but its W lines may have been filed, and rules 1, 7 and 9 protect them. So we count it as left for later, and the statement and the warnings ignore it, but its W lines stay in completed.txt and still hold their stock. A backdated declaration can therefore be refused, as it is without `--until`, for goods that the statement shows. Otherwise it could take goods that are already written off, and the two sets of W lines could never be given together.
 
 ## Rules that must always hold
 
@@ -15,11 +15,13 @@
 7. A write-off that an earlier run made never changes, as long as its completed declaration is given again.
 8. A declaration is refused only if the stock can't cover it, or one of its items doesn't convert.
 9. No run finishes on a file that ends inside a line, and every file that the program writes for the next run can be given back to it.
-10. Every line that's left with value but no goods is warned of, and no other.
+10. Every line that the statement shows with value but no goods is warned of, and no other.
 11. The statement lists each refused declaration once, and no other.
 12. Adding a dated recipe never changes how a declaration dated before it is counted, written off or refused, in any run that finishes.
 13. A product's stock is counted in the same unit on every day.
 14. Recipes with no dates hold on every day, and bring no warning about sizes.
+15. With `--until`, the statement counts no goods that arrive or leave after the chosen day.
+16. `--until` changes neither how a declaration dated on or before that day is written off or refused, nor which input stops the run. Without it, nothing is left for later.
 
 ## Other rules
 
@@ -44,6 +46,6 @@
 - A declaration number that's given twice, a second trader, or input with no declarations stops the run.
 - A file that ends inside a line is called cut short before any other fault in it is reported, even if the cut splits a character. But one that's marked as Windows's UTF-16 is always refused for its encoding.
 - An earlier run's W lines are written back as they were given, even if a new recipe has changed the innermost unit.
-- If such a W line's unit is now a pack, it's unpacked like an item that names its line. The run stops if that makes its size depend on a recipe dated after both that line and a declaration that's still to be matched, since rule 12 would break.
+- If such a W line's unit is now a pack, it's unpacked like an item that names its line, even if its own item names none. The run stops if that makes its size depend on a recipe dated after both that line and a declaration that's still to be matched, even one that's left for later, since rule 12 would break.
 - W lines that no longer fit stop the run, as they may if a recipe that they used has been edited, or one has been backdated. To match such a declaration afresh, delete its W lines.
-- The statement counts a refused declaration's goods as remaining, and the date in its heading takes no account of refused declarations.
+- The statement counts a refused declaration's goods as remaining, and the date in its heading takes no account of refused declarations. With `--until`, that date is the chosen day, even if it's after every declaration.
