@@ -54,6 +54,14 @@ pub spec fn have_arrived(lines: [IncomingLine], write_offs: [WriteOff], date: ti
   }
 }
 
+// `until` is the last day of the run, if one was chosen.
+pub spec fn is_by(date: time.Date, until: time.Date?) -> Bool {
+  last = until else return true
+  date <= last
+}
+
+pub fn is_later(date: time.Date, until: time.Date?) -> Bool { until is some(last) and date > last }
+
 spec fn is_oldest_first(lines: [IncomingLine]) -> Bool {
   every later in 0..lines.size {
     every at in 0..later { lines[at].date <= lines[later].date }
@@ -162,6 +170,45 @@ pub fn Stock.find(self, name: LineName) -> Size? {
   claim result == @lines.find_last_where(line => line.name == name)
 
   @positions.get(name)
+}
+
+// What had been written off a line by the end of a day, or in all if there's none.
+pub spec fn Stock.quantity_gone(self, line: Int, until: time.Date?) -> Int {
+  @completed.sum(done => {
+    if is_by(done.declaration.date, until) { quantity_taken(done.write_offs, line) } else { 0 }
+  })
+}
+
+pub spec fn Stock.value_gone(self, line: Int, until: time.Date?) -> Int {
+  @completed.sum(done => {
+    if is_by(done.declaration.date, until) { value_taken(done.write_offs, line) } else { 0 }
+  })
+}
+
+// Returns what was left at the end of a day on the lines that had arrived, which are the first
+// ones.
+pub fn Stock.left_at(self, until: time.Date?) -> List<Amount> {
+  // No goods count that arrive or leave after that day, and all the others do.
+  claim result.size <= @lines.size
+  claim every at, line in @lines { (at < result.size) == is_by(line.date, until) }
+  claim every at, left in result {
+    @quantity_gone(at, until) + left.quantity.units == @lines[at].brought.quantity.units
+      and @value_gone(at, until) + left.value.units == @lines[at].brought.value.units
+  }
+
+  claim if until is none { result == @left }
+
+  var left = copy @left
+  for done in @completed {
+    if not is_later(done.declaration.date, until) { continue }
+    for write_off in done.write_offs {
+      left[write_off.line].quantity += write_off.amount.quantity
+      left[write_off.line].value += write_off.amount.value
+    }
+  }
+
+  left.truncate(@lines.partition_point(line => not is_later(line.date, until)))
+  left
 }
 
 // Returns the positions of the lines that have no goods left, but still have some value.

@@ -43,6 +43,20 @@ test "one write-off that doesn't fit stops them all" {
   expect stock.left == stock.lines.map(line => line.brought) and stock.completed.is_empty()
 }
 
+test "what was left at the end of a day takes in that day's goods, and none that move later" {
+  var stock = Stock.new([tea("A", 2, 10, 100), tea("B", 5, 4, 60)])
+
+  // An earlier run's declarations are entered first, so these needn't be in date order.
+  stock.complete(leaving_on(6), [write_off(0, 3, 30), write_off(1, 4, 60), write_off(0, 1, 11)])
+  stock.complete(leaving_on(3), [write_off(0, 2, 20)])
+  expect stock.left_at(day(1)).is_empty()
+  expect stock.left_at(day(2)) == [Amount { quantity: 10, value: 100 }]
+  expect stock.left_at(day(each(3, 4))) == [Amount { quantity: 8, value: 80 }]
+  expect stock.left_at(day(5))
+    == [Amount { quantity: 8, value: 80 }, Amount { quantity: 4, value: 60 }]
+  expect stock.left_at(day(6)) == stock.left and stock.left_at(none) == stock.left
+}
+
 fn boxes(quantity: Quantity) -> Need {
   Need { goods: Goods { product: "TEA", origin: "IN" }, quantity, unit: "BOX" }
 }
