@@ -1,28 +1,31 @@
-// freezone FILE... [--recipes FILE] --out FOLDER
+// freezone FILE... [--recipes FILE] [--until DATE] --out FOLDER
 //
 // The only module that touches files. It reads the input, and saves the results as one new folder.
 import cli
 import file_trees
 import io
 import system
+import time { Date }
 import ./counting
 import ./declarations { Declaration }
 import ./matching { Outcome }
 import ./recipes { RecipeBook }
 import ./report
 import ./statement
+import ./stock { is_later }
 
 // Writes off outgoing customs declarations against the incoming lines that they came from.
 data Options {
   files: Files,        // incoming, outgoing and completed declarations, in any order
   recipes: cli.File?,  // the trader's packing recipes
+  until: Date?,        // leave the declarations after this day, as YYYY-MM-DD, for later
   out: cli.File,       // a new folder for the results
 }
 
 type Files = List<cli.File> where it.size > 0, "name at least one file of declarations"
 
 Options is cli.Cli {
-  files as "FILE", recipes as "-r --recipes FILE", out as "-o --out FOLDER"
+  files as "FILE", recipes as "-r --recipes FILE", until as "--until DATE", out as "-o --out FOLDER"
 }
 
 type Failure = bad_input(Text) | not_saved(Text) | not_printed(Text)
@@ -85,19 +88,19 @@ fn save(folder: Path, outcome: Outcome) {
     tree.add_file("completed.txt", add => add(report.completed(outcome.stock)))
     tree.add_file("refused.txt", add => add(report.refused(outcome.refused)))
     tree.add_file("statement.txt", add => {
-      add(statement.text(outcome.trader, outcome.stock, outcome.refused))
+      add(statement.text(outcome.trader, outcome.stock, outcome.refused, outcome.until))
     })
   })
 }
 
 fn summary(outcome: Outcome) -> Text {
   completed = outcome.stock.completed.size - outcome.earlier_count
-  counts = "{completed} completed, {outcome.refused.size} refused"
-  if outcome.earlier_count == 0 {
-    counts
-  } else {
-    "{counts}, {outcome.earlier_count} kept from before"
-  }
+  earlier = outcome.stock.completed[..outcome.earlier_count]
+  kept = earlier.count(done => not is_later(done.declaration.date, outcome.until))
+  var counts = "{completed} completed, {outcome.refused.size} refused"
+  if kept > 0 { counts.add(", {kept} kept from before") }
+  if outcome.later_count > 0 { counts.add(", {outcome.later_count} left for later") }
+  counts
 }
 
 // Fails if any output is lost. Console.print would leave that unreported when the exit code is 1.
@@ -117,8 +120,9 @@ fn print_outcome(outcome: Outcome, book: RecipeBook) {
       }
     }
 
-    for at in outcome.stock.value_without_goods() {
-      (line, left) = (outcome.stock.lines[at], outcome.stock.left[at])
+    remaining = outcome.stock.left_at(outcome.until)
+    for at in outcome.stock.value_without_goods(outcome.until) {
+      (line, left) = (outcome.stock.lines[at], remaining[at])
       add("warning: {line.name} has no goods left, but is still worth {left.value}\n")
     }
 
@@ -129,7 +133,10 @@ fn print_outcome(outcome: Outcome, book: RecipeBook) {
 fn run(options: Options) -> u8 {
   given = read_declarations(options.files)
   packing = read_recipes(options.recipes)
-  outcome = matching.match_all(given, packing) catch e { fail Failure.bad_input(e.reason) }
+  outcome = matching.match_all(given, packing, options.until) catch e {
+    fail Failure.bad_input(e.reason)
+  }
+
   save(options.out.path(), outcome) catch e {
     fail Failure.not_saved("couldn't save {options.out.text()}: {e}")
   }

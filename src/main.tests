@@ -520,6 +520,148 @@ test "a bad dated recipe stops the run, and nothing is written" with scenarios {
   })
 }
 
+fn cartons_in(first: Str = "2027-01-05") -> Text {
+  incoming("I1", first, ["1 TEA IN 10 CTN 2400.00"])
+}
+
+fn two_arrivals() -> Text {
+  cartons_in() + incoming("I2", "2027-02-05", ["1 TEA IN 10 CTN 2200.00"])
+}
+
+fn cartons_out(number: Str, date: Str, count: Int) -> Text {
+  outgoing(number, date, ["1 TEA IN {count} CTN"])
+}
+
+fn after_january() -> Text {
+  cartons_out("O2", "2027-02-10", 2) + cartons_out("O3", "2027-03-02", 50)
+}
+
+fn first_quarter() -> Text {
+  two_arrivals() + cartons_out("O1", "2027-01-20", 4) + after_january()
+}
+
+// Runs the command on these declarations, with cartons that shrink in February.
+fn run_until(day: Str, given: Str, folder: Str = "results") -> CommandResult {
+  write_file("d.txt", given)
+  write_file("r.txt", "pack TEA CTN = 24 BOX\nfrom 2027-02-01 pack TEA CTN = 20 BOX\n")
+  run_command("d.txt --recipes r.txt --until {day} --out {folder}")
+}
+
+const end_of_january = """
+  Stock of trader AE-1001, at the end of 2027-01-31
+
+  WHAT SHOULD REMAIN
+
+  Product  Origin  Unit  Quantity  Value (AED)
+  TEA      IN      BOX        144     1,440.00
+
+  BY INCOMING LINE
+
+  Declaration  Item  Arrived     Product  Origin  Unit   In  Out  Left  Value in  Value out  Value left
+  I1              1  2027-01-05  TEA      IN      BOX   240   96   144  2,400.00     960.00    1,440.00
+
+  """
+
+test "declarations after the chosen day are left for a later run" with scenarios {
+  with_tool(() => {
+    expect run_until("2027-01-31", first_quarter(), "jan")
+      == CommandResult { stdout: "1 completed, 0 refused, 3 left for later\n" }
+    expect saved("jan", "statement") == end_of_january and saved("jan", "refused") == ""
+    expect saved("jan", "completed")
+      == cartons_out("O1", "2027-01-20", 4) + w_line("1 TEA IN 96 BOX 960.00 I1 1")
+
+    expect run_until("2027-02-28", two_arrivals() + saved("jan", "completed") + after_january())
+      == CommandResult {
+        stdout: "warning: O2 item 1 takes from I1 item 1, whose CTN was another size\n"
+          + "1 completed, 0 refused, 1 kept from before, 1 left for later\n",
+      }
+  })
+}
+
+test "the chosen day's own declarations are handled" with scenarios {
+  given = cartons_in("2027-01-31")
+    + cartons_out("O1", "2027-01-31", 4)
+    + cartons_out("O2", "2027-01-31", 7)
+    + cartons_out("O3", "2027-02-01", 1)
+  with_tool(() => {
+    expect run_until("2027-01-31", given) == with_refusals("""
+      refused O2, item 1: needs 168 BOX of TEA from IN, and is 24 BOX short
+      1 completed, 1 refused, 1 left for later
+      """)
+  })
+}
+
+test "an item that names a line that's left for later is told when it arrived" with scenarios {
+  given = two_arrivals() + outgoing("O1", "2027-01-20", ["1 TEA IN 1 CTN - I2 1"])
+  with_tool(() => {
+    expect run_until("2027-01-31", given) == with_refusals("""
+      refused O1, item 1: I2 item 1 didn't arrive until 2027-02-05
+      0 completed, 1 refused, 1 left for later
+      """)
+  })
+}
+
+test "a day before every declaration gives a statement with no rows" with scenarios {
+  with_tool(() => {
+    expect run_until("2026-12-31", first_quarter())
+      == CommandResult { stdout: "0 completed, 0 refused, 5 left for later\n" }
+    expect saved("results", "statement") == """
+      Stock of trader AE-1001, at the end of 2026-12-31
+
+      WHAT SHOULD REMAIN
+
+      Product  Origin  Unit  Quantity  Value (AED)
+
+      BY INCOMING LINE
+
+      Declaration  Item  Arrived  Product  Origin  Unit  In  Out  Left  Value in  Value out  Value left
+
+      """
+  })
+}
+
+test "a day after every declaration leaves none for later" with scenarios {
+  with_tool(() => {
+    expect run_until("2027-03-31", first_quarter()) == with_refusals("""
+      refused O3, item 1: needs 1000 BOX of TEA from IN, and is 696 BOX short
+      warning: O2 item 1 takes from I1 item 1, whose CTN was another size
+      2 completed, 1 refused
+      """)
+    expect saved("results", "statement").lines()[0]
+      == "Stock of trader AE-1001, at the end of 2027-03-31"
+  })
+}
+
+test "--until takes one real day" with scenarios {
+  day = each("2027-02-29", "2027-1-31", "20270131", "31/01/2027", "2027-01-31T00:00", "+2027-01-31")
+  with_tool(() => {
+    expect run_until(day, first_quarter())
+      == stopped(2, "--until must be a date, such as 2026-01-02 (see --help)")
+    expect run_until("2027-01-31 --until 2027-01-31", first_quarter())
+      == stopped(2, "--until was given twice (see --help)")
+    expect read_file("results/completed.txt") is none
+  })
+}
+
+test "bad input stops the run even if it's after the chosen day" with scenarios {
+  (later, message) = each(
+    (
+      incoming("I2", "2027-02-05", ["1 TEA IN 10 CTN 2200.00"]).replace("AE-1001", "AE-2"),
+      "declaration I2 is for trader AE-2, but I1 is for AE-1001",
+    ),
+    (cartons_out("O1", "2027-02-10", 1), "declaration O1 is given twice"),
+    (
+      incoming("I2", "2027-02-05", ["1 TEA IN 99999999999 CTN 1.00"]),
+      "I2 item 1: 99999999999 CTN of TEA, at 20 BOX each, is too large",
+    ),
+  )
+  with_tool(() => {
+    expect run_until("2027-01-31", cartons_in() + cartons_out("O1", "2027-01-20", 4) + later)
+      == stopped(2, message)
+    expect read_file("results/completed.txt") is none
+  })
+}
+
 fn saved(folder: Str, name: Str) -> Text {
   read_file("{folder}/{name}.txt") else panic("every run saves its three files")
 }

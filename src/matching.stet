@@ -1,20 +1,35 @@
 // Takes the outgoing declarations in date order, and completes or refuses each.
+import time { Date }
 import ./accounting { accounts_for, are_in_order, came_as, holds_what_came, is_as_written }
 import ./declarations { Declaration, Entry }
 import ./earlier
 import ./goods { LineName }
 import ./recipes { RecipeBook }
 import ./settling { Refused, settle }
-import ./stock { Amount, Completed, IncomingLine, Stock }
+import ./stock { Amount, Completed, IncomingLine, Stock, is_by, is_later }
 import ./turns { goes_before, is_still_to_come, were_settled_in_turn }
 
 // The stock's completed declarations begin with the `earlier_count` that came with their W lines.
-pub data Outcome { trader: Text, stock: Stock, earlier_count: Size, refused: List<Refused> }
+// Those and the incoming lines are all there, even if they're among the `later_count` declarations
+// that are dated after `until`. So later ones are checked as usual, and filed W lines keep their
+// goods.
+pub data Outcome {
+  trader: Text,
+  until: Date?,
+  stock: Stock,
+  earlier_count: Size,
+  later_count: Size,
+  refused: List<Refused>,
+}
 
 // The declarations contradict each other or the recipes, so no result could be trusted.
 pub data Conflict { reason: Text }
 
-pub fn match_all(take declarations: List<Declaration>, book: RecipeBook) -> Outcome {
+pub fn match_all(
+  take declarations: List<Declaration>,
+  book: RecipeBook,
+  until: Date? = none,
+) -> Outcome {
   claim if succeeds { holds_what_came(book, result.stock.lines, old declarations) }
 
   claim if succeeds { are_in_order(result.stock.lines) }
@@ -24,12 +39,18 @@ pub fn match_all(take declarations: List<Declaration>, book: RecipeBook) -> Outc
     every given in old declarations { given.trader == result.trader }
   }
 
-  // Each outgoing declaration is completed or refused, just once.
+  claim if succeeds {
+    result.until == until
+      and result.later_count == (old declarations).count(each => not is_by(each.date, until))
+  }
+
+  // Each outgoing declaration up to the chosen day is completed or refused, just once. No later one
+  // is matched, and none that an earlier run completed is lost.
   claim if succeeds {
     every given: Declaration {
       result.stock.completed.count(done => done.declaration == given)
           + result.refused.count(refusal => refusal.declaration == given)
-        == if given.direction is :outgoing {
+        == if given.is_completed() or (given.direction is :outgoing and is_by(given.date, until)) {
           (old declarations).count(each => each == given)
         } else {
           0
@@ -50,6 +71,7 @@ pub fn match_all(take declarations: List<Declaration>, book: RecipeBook) -> Outc
 
   check_numbers(declarations)
   trader = only_trader(declarations)
+  later_count = declarations.count(declaration => is_later(declaration.date, until))
 
   // The number breaks ties, so that the order of the files makes no difference.
   declarations.sort_by(declaration => (declaration.date, declaration.number[..]))
@@ -78,7 +100,7 @@ pub fn match_all(take declarations: List<Declaration>, book: RecipeBook) -> Outc
           + refused.count(refusal => refusal.declaration == given)
         == if given.is_completed() {
           sorted.count(each => each == given)
-        } else if given.direction is :outgoing {
+        } else if given.direction is :outgoing and is_by(given.date, until) {
           sorted[..at].count(each => each == given)
         } else {
           0
@@ -86,6 +108,7 @@ pub fn match_all(take declarations: List<Declaration>, book: RecipeBook) -> Outc
     }
 
     if declaration.direction is :incoming or declaration.is_completed() { continue }
+    if is_later(declaration.date, until) { continue }
     spec before = stock
     if settle(edit stock, book, declaration) is some(refusal) {
       proof turns.refusing_keeps_turns(book, stock, refused, refusal)
@@ -101,7 +124,7 @@ pub fn match_all(take declarations: List<Declaration>, book: RecipeBook) -> Outc
     }
   }
 
-  Outcome { trader, stock, earlier_count, refused }
+  Outcome { trader, until, stock, earlier_count, later_count, refused }
 }
 
 // The write-offs account for the declaration, and if it came with W lines, they're those.

@@ -1,26 +1,34 @@
 // The statement of what should remain: a total for each product and origin, then line by line.
 // The trader gets it by itself, so it also lists any declarations that were refused.
+import time { Date }
 import unicode
 import ./settling { Refused }
-import ./stock { Stock }
+import ./stock { Amount, IncomingLine, Stock }
 
 // In thousandths and fils. Many lines together can be more than a Decimal holds.
 type Total { quantity: i128 = 0, value: i128 = 0 }
 
-pub fn text(trader: Str, stock: Stock, refusals: [Refused]) -> Text {
-  dates = stock.lines.map(line => line.date) + stock.completed.map(done => done.declaration.date)
-  as_of = if dates.max() is some(latest) { ", after the declarations up to {latest}" } else { "" }
-  "Stock of trader {trader}{as_of}\n\n"
-    + "WHAT SHOULD REMAIN\n\n{totals_table(stock)}\nBY INCOMING LINE\n\n{lines_table(stock)}"
+pub fn text(trader: Str, stock: Stock, refusals: [Refused], until: Date?) -> Text {
+  remaining = stock.left_at(until)
+  lines = stock.lines[..remaining.size]
+  "Stock of trader {trader}{as_of(stock, until)}\n\n"
+    + "WHAT SHOULD REMAIN\n\n{totals_table(lines, remaining)}\n"
+    + "BY INCOMING LINE\n\n{lines_table(lines, remaining)}"
     + refused_section(refusals)
 }
 
-fn totals_table(stock: Stock) -> Text {
+fn as_of(stock: Stock, until: Date?) -> Text {
+  if until is some(day) { return ", at the end of {day}" }
+  dates = stock.lines.map(line => line.date) + stock.completed.map(done => done.declaration.date)
+  if dates.max() is some(latest) { ", after the declarations up to {latest}" } else { "" }
+}
+
+fn totals_table(lines: [IncomingLine], remaining: [Amount]) -> Text {
   var totals = Map<(Text, Text, Text), Total>()
-  for at, line in stock.lines {
+  for at, line in lines {
     edit total = totals.get_or_insert((line.goods.product, line.goods.origin, line.unit), Total {})
-    total.quantity += stock.left[at].quantity.units
-    total.value += stock.left[at].value.units
+    total.quantity += remaining[at].quantity.units
+    total.value += remaining[at].value.units
   }
 
   var rows: List<List<Text>> = [["Product", "Origin", "Unit", "Quantity", "Value (AED)"]]
@@ -32,13 +40,13 @@ fn totals_table(stock: Stock) -> Text {
   unicode.format_table(rows, [:left, :left, :left, :right, :right])
 }
 
-fn lines_table(stock: Stock) -> Text {
+fn lines_table(lines: [IncomingLine], remaining: [Amount]) -> Text {
   var rows: List<List<Text>> = [
     ["Declaration", "Item", "Arrived", "Product", "Origin", "Unit"]
       + ["In", "Out", "Left", "Value in", "Value out", "Value left"],
   ]
-  for at, line in stock.lines {
-    (brought, left) = (line.brought, stock.left[at])
+  for at, line in lines {
+    (brought, left) = (line.brought, remaining[at])
     rows.push([
       line.name.declaration,
       "{line.name.item}",

@@ -211,8 +211,8 @@ pub fn Stock.left_at(self, until: time.Date?) -> List<Amount> {
   left
 }
 
-// Returns the positions of the lines that have no goods left, but still have some value.
-pub fn Stock.value_without_goods(self) -> List<Size> {
+// Returns the positions of the lines that end a day with no goods left, but still have some value.
+pub fn Stock.value_without_goods(self, until: time.Date?) -> List<Size> {
   claim every later, line in result {
     line < @lines.size and every at in 0..later { result[at] < line }
   }
@@ -220,12 +220,13 @@ pub fn Stock.value_without_goods(self) -> List<Size> {
   // No value stays behind unnoticed once all that a line brought in has been written off.
   claim every at, line in @lines {
     result.has(at)
-      == (@completed.sum(done => quantity_taken(done.write_offs, at)) == line.brought.quantity.units
-        and @completed.sum(done => value_taken(done.write_offs, at)) != line.brought.value.units)
+      == (is_by(line.date, until)
+        and @quantity_gone(at, until) == line.brought.quantity.units
+        and @value_gone(at, until) != line.brought.value.units)
   }
 
   var found = List<Size>()
-  for at, left in @left {
+  for at, left in @left_at(until) {
     if left.quantity == 0 and left.value > 0 { found.push(at) }
   }
 
