@@ -662,6 +662,78 @@ test "bad input stops the run even if it's after the chosen day" with scenarios 
   })
 }
 
+// A declaration that an earlier run completed on 10 February, from one line.
+fn filed_in_february(boxes: Int, value: Str, source: Str) -> Text {
+  outgoing("O2", "2027-02-10", ["1 TEA IN {boxes} BOX"])
+    + w_line("1 TEA IN {boxes} BOX {value} {source} 1")
+}
+
+test "write-offs after the chosen day aren't in the statement, but aren't lost" with scenarios {
+  filed = each(filed_in_february(40, "400.00", "I1"), filed_in_february(40, "440.00", "I2"))
+  with_tool(() => {
+    expect run_until("2027-01-31", two_arrivals() + filed + cartons_out("O1", "2027-01-20", 4), "a")
+      == CommandResult { stdout: "1 completed, 0 refused, 2 left for later\n" }
+    expect saved("a", "statement") == end_of_january and saved("a", "completed").starts_with(filed)
+
+    expect run_until("2027-01-31", two_arrivals() + saved("a", "completed"), "b")
+      == CommandResult { stdout: "0 completed, 0 refused, 1 kept from before, 2 left for later\n" }
+    expect saved("b", "statement") == end_of_january
+
+    expect run_until("2027-02-10", two_arrivals() + saved("b", "completed"), "c")
+      == CommandResult { stdout: "0 completed, 0 refused, 2 kept from before\n" }
+  })
+}
+
+test "goods that were written off after the chosen day can't be taken again" with scenarios {
+  given =
+    cartons_in() + filed_in_february(200, "2000.00", "I1") + cartons_out("O1", "2027-01-20", 4)
+  with_tool(() => {
+    expect run_until("2027-01-31", given) == with_refusals("""
+      refused O1, item 1: needs 96 BOX of TEA from IN, and is 56 BOX short
+      0 completed, 1 refused, 1 left for later
+      """)
+    expect saved("results", "statement").contains("TEA      IN      BOX        240     2,400.00")
+  })
+}
+
+test "value with no goods is warned of from the day that the last goods leave" with scenarios {
+  (source, filed) = each(
+    ("I1", filed_in_february(240, "2360.00", "I1")),
+    ("I2", filed_in_february(200, "2160.00", "I2")),
+  )
+  with_tool(() => {
+    expect run_until("2027-01-31", two_arrivals() + filed, "a")
+      == CommandResult { stdout: "0 completed, 0 refused, 2 left for later\n" }
+    expect run_until("2027-02-09", two_arrivals() + filed, "b")
+      == CommandResult { stdout: "0 completed, 0 refused, 1 left for later\n" }
+    expect run_until("2027-02-10", two_arrivals() + filed, "c") == CommandResult {
+      stdout: "warning: {source} item 1 has no goods left, but is still worth 40.00\n"
+        + "0 completed, 0 refused, 1 kept from before\n",
+    }
+  })
+}
+
+test "W lines after the chosen day stop the run if they can't stand" with scenarios {
+  (later, fault) = each(
+    (
+      filed_in_february(241, "2400.00", "I1"),
+      "I1 item 1 would be written off for more than it brought in",
+    ),
+    (
+      cartons_out("O1", "2027-01-20", 1)
+        + cartons_out("O2", "2027-02-10", 1)
+        + w_line("1 TEA IN 1 CTN 200.00 I0 1"),
+      "item 1: CTN was another size on 2027-01-20, so write what's taken from I0 item 1 in BOX",
+    ),
+  )
+  loose = incoming("I0", "2027-01-02", ["1 TEA IN 30 BOX 300.00"])
+  with_tool(() => {
+    expect run_until("2027-01-10", loose + cartons_in() + later)
+      == stopped(2, "the W lines of O2 can't stand: {fault}")
+    expect read_file("results/completed.txt") is none
+  })
+}
+
 fn saved(folder: Str, name: Str) -> Text {
   read_file("{folder}/{name}.txt") else panic("every run saves its three files")
 }
