@@ -802,6 +802,27 @@ test "a later run changes no earlier write-off, and its own stand too" (seed: u3
   })
 }
 
+test "a run up to any day agrees with the model, even after a run that went past it" (seed: u32)
+    with scenarios {
+  world = World.new(seed, is_dated: true)
+  (day, given_before) = (1 + Int(seed) % 7, each(0, 5))
+  expected = world.expected([given_before, 9], day)
+  with_tool(() => {
+    write_file("recipes", world.recipes_text())
+    write_file("in", world.incoming_text())
+    write_file("first", world.outgoing_text(0, given_before))
+    write_file("second", world.outgoing_text(given_before, 9))
+    expect run_command("in first -r recipes -o a").stderr == ""
+    result =
+      run_command("in a/completed.txt a/refused.txt second -r recipes --until 2027-01-0{day} -o b")
+    expect result.exit_code == min(expected.refused.size, 1)
+    expect warned(result) == world.size_warnings([given_before, 9], day)
+    expect result.stdout.lines().last() == world.summary([given_before, 9], day)
+    expect written("b") == expected
+    expect saved("b", "completed").starts_with(saved("a", "completed"))
+  })
+}
+
 // The declarations in a results file that are dated before a day, with their W lines and reasons.
 fn dated_before(day: Int, text: Str) -> Text {
   lines = text.lines()
@@ -834,6 +855,21 @@ test "later recipes change no letter of an earlier declaration's results" (seed:
   })
 }
 
+test "--until changes no letter of the results of the declarations up to that day" (seed: u32)
+    with scenarios {
+  world = World.new(seed, is_dated: true)
+  day = 1 + Int(seed) % 7
+  with_tool(() => {
+    write_file("recipes", world.recipes_text())
+    write_file("all", world.outgoing_text() + world.incoming_text())
+    expect run_command("all -r recipes -o a").stderr == ""
+    expect run_command("all -r recipes --until 2027-01-0{day} -o b").stderr == ""
+    for name in ["completed", "refused"] {
+      expect saved("b", name) == dated_before(day + 1, saved("a", name))
+    }
+  })
+}
+
 test "after values are corrected, the warnings are the model's" (seed: u32) with scenarios {
   world = World.new(seed)
   corrected = world.corrected(seed)
@@ -848,5 +884,10 @@ test "after values are corrected, the warnings are the model's" (seed: u32) with
     expect result.exit_code == 0
     expect printed[..printed.size - 1].join("\n") == world.warnings(corrected).join("\n")
     expect saved("b", "completed") == saved("a", "completed")
+
+    day = 1 + Int(seed) % 7
+    expect warned(run_command("in a/completed.txt -r recipes --until 2027-01-0{day} -o c"))
+      == world.warnings(corrected, day)
+    expect saved("c", "completed") == saved("a", "completed")
   })
 }

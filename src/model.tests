@@ -313,10 +313,14 @@ fn World.send(self, edit shelves: Shelves, departure: Int, item: Int) -> Bool {
   true
 }
 
-// One run, on those of the first `count` departures that haven't gone yet.
-fn World.run(self, edit shelves: Shelves, count: Int) {
+// Everything has arrived and left by this day, so a run up to it leaves nothing for later.
+const last_day = 7
+
+// One run up to a day, on those of the first `count` departures that haven't gone yet.
+fn World.run(self, edit shelves: Shelves, count: Int, until: Int) {
   for departure in List.filled_by(count, at => at).sorted_by(at => @departures[at].day) {
     if shelves.gone.any(piece => piece.departure == departure) { continue }
+    if @departures[departure].day > until { break }
     var attempt = copy shelves, is_covered = true
     orders = @departures[departure].orders
     for index in List.filled_by(orders.size, at => at).sorted_by(at => orders[at].named is none) {
@@ -327,10 +331,14 @@ fn World.run(self, edit shelves: Shelves, count: Int) {
   }
 }
 
-fn World.shelves_after(self, runs: [Int]) -> Shelves {
+// Only the last run stops at `until`.
+fn World.shelves_after(self, runs: [Int], until: Int = last_day) -> Shelves {
   whole = @arrivals.map(each => @unpacked(each.lot, each.day) else panic("every arrival converts"))
   var shelves = Shelves { whole, left: whole.map(lot => lot.pieces) }
-  for count in runs { @run(edit shelves, count) }
+  for at, count in runs {
+    @run(edit shelves, count, if at == runs.size - 1 { until } else { last_day })
+  }
+
   shelves
 }
 
@@ -345,8 +353,8 @@ pub data Expected {
 // What the last of some runs should write, if each is given this many of the departures. Each text
 // is the words of a line, and each list is sorted, with refusals in the order of their turns. A
 // write-off begins with its declaration's number.
-pub fn World.expected(self, runs: [Int]) -> Expected {
-  shelves = @shelves_after(runs)
+pub fn World.expected(self, runs: [Int], until: Int = last_day) -> Expected {
+  shelves = @shelves_after(runs, until)
   var expected = Expected {}, totals = Map<Text, (Int, Int)>()
   for (departure, item, at), pieces in shelves.gone.group_by(
     each => (each.departure, each.item, each.arrival)
@@ -359,15 +367,19 @@ pub fn World.expected(self, runs: [Int]) -> Expected {
   }
 
   for at in List.filled_by(9, at => at).sorted_by(at => @departures[at].day) {
-    if shelves.gone.any(piece => piece.departure == at) { continue }
+    if @departures[at].day > until or shelves.gone.any(piece => piece.departure == at) { continue }
     expected.refused.push("OUT-{at}")
     expected.statement_refusals.push("OUT-{at} 2027-01-0{@departures[at].day}")
   }
 
   for at, each in @arrivals {
-    (lot, left) = (shelves.whole[at], shelves.left[at])
+    if each.day > until { continue }
+    out = shelves.gone.filter(
+      piece => piece.arrival == at and @departures[piece.departure].day <= until
+    )
+    (lot, left) = (shelves.whole[at], shelves.whole[at].pieces - out.size)
     ware = "P{lot.product} {lot.origin} U{lot.unit}"
-    fils_out = shelves.gone.filter(piece => piece.arrival == at).sum(piece => piece.fils)
+    fils_out = out.sum(piece => piece.fils)
     expected.statement_rows.push(
       "{each.number()} {each.item} 2027-01-0{each.day} {ware} "
         + "{quantity(lot.pieces)} {quantity(lot.pieces - left)} {quantity(left)} "
@@ -383,6 +395,28 @@ pub fn World.expected(self, runs: [Int]) -> Expected {
   expected
 }
 
+// The last line that the last of some runs should print.
+pub fn World.summary(self, runs: [Int], until: Int) -> Text {
+  (before, after) = (@shelves_after(runs[..runs.size - 1]), @shelves_after(runs, until))
+  var completed = 0, refused = 0, kept = 0
+  var later = Set.of(@arrivals.filter(each => each.day > until).map(each => each.declaration)).size
+  for at, departure in @departures {
+    if departure.day > until {
+      later += 1
+    } else if before.gone.any(piece => piece.departure == at) {
+      kept += 1
+    } else if after.gone.any(piece => piece.departure == at) {
+      completed += 1
+    } else {
+      refused += 1
+    }
+  }
+
+  "{completed} completed, {refused} refused"
+    + (if kept > 0 { ", {kept} kept from before" } else { "" })
+    + (if later > 0 { ", {later} left for later" } else { "" })
+}
+
 // The same world, after about half of its incoming values have been corrected upward.
 pub fn World.corrected(self, seed: u32) -> World {
   var rng = random.new(seed), world = copy self
@@ -391,13 +425,17 @@ pub fn World.corrected(self, seed: u32) -> World {
 }
 
 // What's warned of when the write-offs of one run are given again, with the corrected values.
-pub fn World.warnings(self, corrected: World) -> List<Text> {
+pub fn World.warnings(self, corrected: World, until: Int = last_day) -> List<Text> {
   shelves = @shelves_after([9])
   var warnings = List<Text>()
   for at in List.filled_by(@arrivals.size, at => at).sorted_by(at => @arrivals[at].day) {
     each = corrected.arrivals[at]
     fils = each.fils - shelves.gone.filter(piece => piece.arrival == at).sum(piece => piece.fils)
     if shelves.left[at] > 0 or fils == 0 { continue }
+    if shelves.gone.any(piece => piece.arrival == at and @departures[piece.departure].day > until) {
+      continue
+    }
+
     warnings.push(
       "warning: {each.number()} item {each.item} has no goods left, but is still worth {money(fils)}"
     )
@@ -407,10 +445,10 @@ pub fn World.warnings(self, corrected: World) -> List<Text> {
 }
 
 // What the last of some runs should say of packs that were another size.
-pub fn World.size_warnings(self, runs: [Int]) -> List<Text> {
+pub fn World.size_warnings(self, runs: [Int], until: Int = last_day) -> List<Text> {
   kept = @shelves_after(runs[..runs.size - 1]).gone.size
   var warnings = List<Text>()
-  for piece in @shelves_after(runs).gone[kept..] {
+  for piece in @shelves_after(runs, until).gone[kept..] {
     (departure, arrival) = (@departures[piece.departure], @arrivals[piece.arrival])
     order = departure.orders[piece.item - 1]
     if order.named is none
