@@ -117,3 +117,21 @@ warnings = run("corrected.txt", "first/completed.txt", "first/refused.txt", "--o
 assert len(emptied) > SIZE * 0.8 and warnings == [
     f"warning: {number} item {item} has no goods left, but is still worth 1000.00" for number, item in emptied
 ]
+
+# A run up to a day gives the statement that cutting out the later declarations does, even if an
+# earlier run has written those off.
+until = "2022-09-30"
+with open("cut.txt", "w") as file:
+    for name in "in.txt", "out.txt":
+        for line in open(name):
+            if line[0] == "H":
+                day = line.split()[3]
+            if day <= until:
+                file.write(line)
+assert not run("cut.txt", "--out", "cut")
+assert not run("in.txt", "out.txt", "--until", until, "--out", "half")
+assert not run("in.txt", "first/completed.txt", "first/refused.txt", "--until", until, "--out", "audit")
+tables = open("cut/statement.txt").read().partition("\n")[2]
+for folder, completed in ("half", "cut"), ("audit", "first"):
+    assert open(f"{folder}/statement.txt").read() == f"Stock of trader AE-1001, at the end of {until}\n{tables}"
+    assert open(f"{folder}/completed.txt").read() == open(f"{completed}/completed.txt").read()
