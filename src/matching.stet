@@ -79,6 +79,10 @@ pub fn match_all(
   first_open =
     declarations.first_where(each => each.direction is :outgoing and not each.is_completed())?.date
   spec sorted = declarations
+  prove every given: Declaration {
+    sorted.count(each => each == given) == (old declarations).count(each => each == given)
+  }
+
   for at, declaration in declarations {
     invariant every given: Declaration {
       stock.completed.count(done => done.declaration == given)

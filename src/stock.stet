@@ -185,8 +185,7 @@ pub spec fn Stock.value_gone(self, line: Int, until: time.Date?) -> Int {
   })
 }
 
-// Returns what was left at the end of a day on the lines that had arrived, which are the first
-// ones.
+// Returns what was left at the end of a day on the lines that had arrived, which come first.
 pub fn Stock.left_at(self, until: time.Date?) -> List<Amount> {
   // No goods count that arrive or leave after that day, and all the others do.
   claim result.size <= @lines.size
@@ -199,9 +198,28 @@ pub fn Stock.left_at(self, until: time.Date?) -> List<Amount> {
   claim if until is none { result == @left }
 
   var left = copy @left
-  for done in @completed {
+  for count, done in @completed {
+    invariant every at, now in @left {
+      left[at].quantity.units - now.quantity.units == @completed[..count].sum(each => {
+        if is_by(each.declaration.date, until) { 0 } else { quantity_taken(each.write_offs, at) }
+      })
+    }
+
+    invariant every at, now in @left {
+      left[at].value.units - now.value.units == @completed[..count].sum(each => {
+        if is_by(each.declaration.date, until) { 0 } else { value_taken(each.write_offs, at) }
+      })
+    }
+
     if not is_later(done.declaration.date, until) { continue }
-    for write_off in done.write_offs {
+    spec before = left
+    for put_back, write_off in done.write_offs {
+      invariant every at, was in before {
+        left[at].quantity.units
+            == was.quantity.units + quantity_taken(done.write_offs[..put_back], at)
+          and left[at].value.units == was.value.units + value_taken(done.write_offs[..put_back], at)
+      }
+
       left[write_off.line].quantity += write_off.amount.quantity
       left[write_off.line].value += write_off.amount.value
     }
