@@ -423,6 +423,8 @@ pub fn Recipes.unpack(self, take need: Need) -> Need {
 
   while @inside(Pack { product: need.goods.product, unit: need.unit }) is some(inside) {
     decreases @book.ranks.get(Pack { product, unit: need.unit }) else 0
+
+    // Opening a pack doesn't change how much there is in the innermost unit.
     invariant @inner_count(product, need.unit, need.quantity.units)
       == @inner_count(product, unit, thousandths)
     invariant @opens_exactly(product, need.unit, need.quantity.units)
