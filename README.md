@@ -25,6 +25,20 @@ Write-offs that were made before then stand as they are, and the new completed.t
 
     warning: I1 item 1 has no goods left, but is still worth 40.00
 
+### A run up to a chosen day
+
+    tmp/main example/incoming.txt example/outgoing.txt --recipes example/recipes.txt --until 2027-01-06 --out tmp/sixth
+
+With `--until DATE`, as YYYY-MM-DD, declarations dated on or before that day are handled as usual, and later ones are left for later. The statement gives the stock at the end of that day, and counts no goods that arrive or leave after it. A later incoming declaration has no rows in it. A later outgoing one is neither completed nor refused, and brings no warning and no exit code 1. The summary counts both kinds, if there are any:
+
+    1 completed, 0 refused, 1 left for later
+
+**Outgoing declarations that were left for later have to be given again,** since they're in neither completed.txt nor refused.txt.
+
+The exception is one that an earlier run had already completed. It's counted as left for later too, and isn't in the statement, but it stays in the new completed.txt, so giving that file gives it again. Its W lines still hold their goods, so a backdated declaration can't take them, even though the statement shows them in stock.
+
+Bad input stops the run whatever its date. So does an `--until` that isn't a real day, or is given twice.
+
 ## Declarations
 
     H OUT-0001         OUT 2027-01-06 AE-1001      By road to Muscat
@@ -101,7 +115,8 @@ The proofs begin at the declarations and recipes as they were read, and end at t
 - It has one line for each incoming item and no other, with that item's date, goods and value, and its quantity unpacked by the recipes of that date. Lines go by date, then by declaration number, and then by item number.
 - No incoming line is written off for more quantity or value than it brought in, or by a declaration dated before it arrived.
 - For each line, the quantity and value taken plus those left equal what it brought in, exactly.
-- The lines that are picked for a warning are just those whose goods have all been written off and whose value hasn't, once each and in the stock's order. Printing the warnings is only tested.
+- The stock at the end of a chosen day has just the lines that had arrived by then. Each has what it brought in, less exactly the write-offs dated on or before that day, in quantity and in value. Printing that in the statement is only tested.
+- The lines that are picked for a warning are just those whose goods have all been written off and whose value hasn't, by the end of any chosen day, once each and in the stock's order. Printing the warnings is only tested.
 - Unpacking gives the innermost unit, and multiplies by the size of each pack on the way. It's never rounded, and fails just when a step isn't exact or doesn't fit. The innermost unit is the same on every day.
 
 **Dated recipes**
@@ -112,7 +127,8 @@ The proofs begin at the declarations and recipes as they were read, and end at t
 
 **Outgoing declarations**
 
-- Each is either completed or refused, once. One that's refused leaves the stock as it was.
+- Each is either completed or refused, once, unless it's dated after the chosen day. Then it isn't matched, but is kept if it came with W lines. One that's refused leaves the stock as it was.
+- The number that's left for later is that of all the declarations, incoming too, that are dated after the chosen day.
 - They take their turns by date and then by number, after all those that came with W lines.
 - In a completed one, each item's write-offs are exactly its goods, with any kits that aren't taken ready-made replaced by what their recipes list. Nothing is missing, over or rounded, and no other product or origin is taken.
 - An item that names a line takes its own goods, from that line alone. Any other item that's matched in this run takes from a line only if the declaration leaves nothing on the earlier lines of those goods.
@@ -133,8 +149,9 @@ That last point is proved of a refusal's first reason. For a conversion it's loo
 - Reading and writing the files, which includes the statement's totals and its list of refusals, and that earlier W lines come back letter for letter.
 - That a run stops only for bad input, and so that sound W lines are accepted.
 - That adding a dated recipe leaves the whole results of earlier declarations as they were, down to the order of their W lines and the reasons for their refusals.
+- That `--until` leaves the whole results of the declarations up to that day as they are without it, and that later bad input still stops the run.
 - That ready-made kits go before components.
 - That an item is refused for a conversion just when it needs that one, and the wording of every reason.
 - The share of a line's value that each item takes. It's proved only for a single draw on one line.
 
-The whole command is compared, over one run, over two and after values are corrected, with a model that hands out goods one piece at a time. Its inputs have generated recipes, with fractions, packs within packs and kits within kits. The first two comparisons are made both with and without dated recipes. Each kind of input file is cut at every byte. Saving is tried with crashes and a failing disk, and test/large.py audits the files from 100,000 incoming lines and as many outgoing items. test/dated.py does so with as many dated recipes too. test/scaling.py checks that one long declaration takes about as long as the same items in short ones.
+The whole command is compared, over one run, over two and after values are corrected, with a model that hands out goods one piece at a time. Its inputs have generated recipes, with fractions, packs within packs and kits within kits. The first two comparisons are made both with and without dated recipes, and each of the three is made up to a chosen day too. Each kind of input file is cut at every byte. Saving is tried with crashes and a failing disk, and test/large.py audits the files from 100,000 incoming lines and as many outgoing items, with and without `--until`. test/dated.py audits a run of that size with as many dated recipes too. test/scaling.py checks that one long declaration takes about as long as the same items in short ones.
