@@ -11,9 +11,8 @@ type Total { quantity: i128 = 0, value: i128 = 0 }
 pub fn text(trader: Str, stock: Stock, refusals: [Refused], until: Date?) -> Text {
   remaining = stock.left_at(until)
   lines = stock.lines[..remaining.size]
-  "Stock of trader {trader}{as_of(stock, until)}\n\n"
-    + "WHAT SHOULD REMAIN\n\n{totals_table(lines, remaining)}\n"
-    + "BY INCOMING LINE\n\n{lines_table(lines, remaining)}"
+  "Stock of trader {trader}{as_of(stock, until)}\n\nWHAT SHOULD REMAIN\n\n"
+    + "{totals_table(lines, remaining)}\nBY INCOMING LINE\n\n{lines_table(lines, remaining)}"
     + refused_section(refusals)
 }
 
