@@ -108,34 +108,35 @@ These stop the run with exit code 2:
 
 ## What's proved
 
-The proofs begin at the declarations and recipes as they were read, and end at the stock account, before it's printed. They hold for every run that isn't stopped for bad input. src/accounting.stet, src/covering.stet and src/turns.stet define their terms.
+These rules hold for every run that isn't stopped for bad input. They're about one run and the files that it's given, so they can't protect an earlier write-off that's left out. The proofs begin once the declarations, recipes and options have been read, and end before anything is printed, so the saved files, the warnings and the summary are only tested. src/accounting.stet, src/covering.stet and src/turns.stet define their terms.
 
 **The stock**
 
 - It has one line for each incoming item and no other, with that item's date, goods and value, and its quantity unpacked by the recipes of that date. Lines go by date, then by declaration number, and then by item number.
 - No incoming line is written off for more quantity or value than it brought in, or by a declaration dated before it arrived.
 - For each line, the quantity and value taken plus those left equal what it brought in, exactly.
-- The stock at the end of a chosen day has just the lines that had arrived by then. Each has what it brought in, less exactly the write-offs dated on or before that day, in quantity and in value. Printing that in the statement is only tested.
-- The lines that are picked for a warning are just those whose goods have all been written off and whose value hasn't, by the end of any chosen day, once each and in the stock's order. Printing the warnings is only tested.
+- The stock at the end of a chosen day has just the lines that had arrived by then. Each has what it brought in, less exactly the write-offs dated on or before that day, in quantity and in value.
+- A line is picked for a warning about value just when all its goods have been written off, by the end of any chosen day, and some of its value hasn't. Each is picked once, in the stock's order.
 - Unpacking gives the innermost unit, and multiplies by the size of each pack on the way. It's never rounded, and fails just when a step isn't exact or doesn't fit. The innermost unit is the same on every day.
 
 **Dated recipes**
 
-- The recipe that holds on a day is the latest that's dated on or before it, or else the undated one. Later ones make no difference to which that is.
-- Each item is counted by the recipes of one day, as the table above gives it, and that day is never after its declaration's date. The claims below go by those recipes.
-- The write-offs that are picked for a warning about sizes are just those that the rule above describes. That each is printed once, and in order, is only tested.
+- The recipe that holds on a day is the latest that's dated on or before it, or else the undated one. Later ones make no difference. The search by date is proved, but it's only tested that each recipe is filed under its own date, and that a kit is traced by the one that the search finds. Every rule here that mentions recipes relies on that.
+- Each item is counted by the recipes of one day, as the table above gives it, and that day is never after its declaration's date. The rules below go by those recipes.
+- A write-off is picked for a warning about sizes just when "Recipes that change on a date" says so. That each is picked once, and in order, is only tested.
 
 **Outgoing declarations**
 
-- Each is either completed or refused, once, unless it's dated after the chosen day. Then it isn't matched, but is kept if it came with W lines. One that's refused leaves the stock as it was.
-- The number that's left for later is that of all the declarations, incoming too, that are dated after the chosen day.
 - They take their turns by date and then by number, after all those that came with W lines.
+- Each is either completed or refused, once, unless it's dated after the chosen day. Then it isn't matched, but is kept if it came with W lines. One that's refused leaves the stock as it was.
+- The count of those left for later takes in every declaration dated after the chosen day, incoming ones too.
 - In a completed one, each item's write-offs are exactly its goods, with any kits that aren't taken ready-made replaced by what their recipes list. Nothing is missing, over or rounded, and no other product or origin is taken.
 - An item that names a line takes its own goods, from that line alone. Any other item that's matched in this run takes from a line only if the declaration leaves nothing on the earlier lines of those goods.
 - One that came with W lines is never refused. Its write-offs are those lines and no others: the same incoming line, goods and value, and the same quantity once it's unpacked.
-- One is refused for want of stock only if, when its turn comes, no choice of lines and of kits to assemble would cover it. The only other refusal is of an item that leads, through its packs and kits, to a quantity that's inexact or too large, or to a unit that doesn't convert.
+- One is refused for want of stock only if, when its turn comes, no choice of lines and of kits to assemble would cover it.
+- The only other refusal is for a conversion: an item's packs and kits lead to a quantity that's inexact or too large, or to a unit that doesn't convert. It's proved that the item could meet such a fault, and only tested that it did. So the proof doesn't rule out wrongly refusing a kit with a fraction in its recipe or in a component's pack, or goods that are also in stock in a unit that doesn't convert.
 
-That last point is proved of a refusal's first reason. For a conversion it's loose: it shows that the item could meet such a fault, and not that it did. A kit with a fraction in its recipe could, and so could goods that are also in stock in a unit that doesn't convert.
+If a refusal has several reasons, those last two rules cover only the first.
 
 ## What's checked on every run
 
@@ -152,6 +153,6 @@ That last point is proved of a refusal's first reason. For a conversion it's loo
 - That `--until` leaves the whole results of the declarations up to that day as they are without it, and that later bad input still stops the run.
 - That ready-made kits go before components.
 - That an item is refused for a conversion just when it needs that one, and the wording of every reason.
-- The share of a line's value that each item takes. It's proved only for a single draw on one line.
+- That each W line gets its fair share of the incoming line's value. The formula is proved, but not that every new W line goes by it.
 
 The whole command is compared, over one run, over two and after values are corrected, with a model that hands out goods one piece at a time. Its inputs have generated recipes, with fractions, packs within packs and kits within kits. The first two comparisons are made both with and without dated recipes, and each of the three is made up to a chosen day too. Each kind of input file is cut at every byte. Saving is tried with crashes and a failing disk, and test/large.py audits the files from 100,000 incoming lines and as many outgoing items, with and without `--until`. test/dated.py audits a run of that size with as many dated recipes too. test/scaling.py checks that one long declaration takes about as long as the same items in short ones.
