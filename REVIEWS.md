@@ -61,3 +61,29 @@ README.md or NOTES.md allows each of these. Each was tried, and could hurt a use
 9. **A kit may claim any origin.** One made only of Indian tea left as German.
 
 Refusals are also slow if each asks for more than a product's whole stock, and that's spread over many lines. 10,000 of them against 100,000 lines took 37 s. I found no likely input that does this.
+
+## 2027-01-09, a second review, of commit b06a690
+
+No new bug. The one above is still there, and its input gives the same error.
+
+### What was tried
+
+The first review compared the program with a model. This one compared runs with each other, while the recipes grew between them.
+
+- 6,000 histories, about 119,000 runs in all. Between runs came new innermost units, dated packs and kits, backdated declarations, and W lines rewritten in cartons. There was no panic, and no breach of rules 7, 9, 12 or 16 in NOTES.md.
+- In those histories, shuffling the declarations and recipes changed nothing. Three periods in turn gave the same W lines and refusals as one run. A day's stock was the same from completed.txt as from the original files. Without `--until`, the results were those of d34ea5c, from before that option.
+- `--out` and the other options in odd spellings: empty, joined, with a trailing slash, very long, not UTF-8, or through a link. Also a shared folder's permissions, and SIGINT, SIGTERM and SIGHUP at five moments each. The folder was always whole or absent.
+- Files joined with a byte order mark between them, a 100 MB description, a million containers, 4.4 GB of comments through a pipe, and a 624 MB completed.txt given back.
+- One item taking from 200,000 lines, 200,000 items taking from one line, 200,000 kits with dated packs, a kit with 1,000 revisions of 1,000 components, and 5,000 small refusals behind 195,000 emptied lines. None of these took over 5 s.
+
+### For the owner to decide
+
+README.md or NOTES.md allows each of these, and none is in the list above. Each was tried. The first two come from doing just what README.md says.
+
+1. **A refusal can stay refused once it's corrected, since later declarations have taken its goods.** 10 boxes arrive on 5 January and 10 on 1 February. O1, for 10 on 10 January, is refused for a mistyped product, and O2 on 10 February takes January's line. Corrected and given with completed.txt, O1 is "10 BOX short", and the statement keeps 10 boxes that have left. Matched together, both are completed. The cure is to delete O2's W lines, but the reason doesn't mention O2.
+2. **Acting on a warning about sizes can fail in the same way.** 10 cartons of 24 arrive in January, and 10 of 20 in February. O1 takes 10 cartons on 10 February as 200 boxes, with the warning. O2 then takes the 40 boxes that seem to be left on January's line, with none. Naming that line in O1 and matching it afresh gives "needs 240 BOX from I1 item 1, which has 200 BOX left".
+3. **A warning about sizes is printed once, and saved nowhere.** No file has it, and the next run doesn't repeat it. With O1 alone, the statement keeps those 40 boxes and says nothing about them.
+4. **A refusal is forgotten if refused.txt is left out of the next run.** The exit code is 0, and the statement counts its goods as remaining but no longer lists it. README.md's example gives refused.txt again, but its text asks only for "new or corrected" declarations.
+5. **A dated kit recipe with a mistyped product is accepted, and the old recipe goes on.** With `from 2027-03-01 kit GFIT SET = 3 BOX TEA IN`, 2 GIFT on 5 March took 4 boxes and not 6, with no warning. The same slip in a dated pack stops the run.
+6. **An item that names no line can take the line that another declaration names, even on the same day.** With 10 boxes on each of I1 and I2, O1 took I1's, and O2, which named I1, was refused. Within one declaration, both would be covered.
+7. **On one day, IN-10 is older than IN-9,** since numbers are compared as text. So 10 boxes left at IN-10's 200.00, and not IN-9's 100.00.
