@@ -388,6 +388,7 @@ test "a kit goes by its declaration's date at every level" with scenarios {
       == with_refusals("""
         refused O1, item 1: needs 1 SET of HAMPER from AE, and is 1 SET short
         refused O3, item 1: needs 120 BOX of TEA from IN, and is 4 BOX short
+        warning: O4 item 1 takes from I1 item 1, whose CTN was another size
         2 completed, 2 refused
         """)
   })
@@ -490,7 +491,7 @@ test "sizes are compared pack by pack, on the two days alone" with scenarios {
   })
 }
 
-test "a ready-made kit's packs are warned of, but not its components'" with scenarios {
+test "a ready-made kit's packs are warned of, and so are its components'" with scenarios {
   recipes = """
     {pallets}
     pack GIFT CTN = 3 SET
@@ -504,8 +505,79 @@ test "a ready-made kit's packs are warned of, but not its components'" with scen
     ])
       == CommandResult {
         stdout: "warning: O1 item 7 takes from I1 item 2, whose CTN was another size\n"
+          + "warning: O1 item 7 takes from I1 item 1, whose CTN was another size\n"
           + "1 completed, 0 refused\n",
       }
+  })
+}
+
+fn with_warnings(lines: Str) -> CommandResult { CommandResult { stdout: lines + "\n" } }
+
+const gifts = "{pallets}\nkit GIFT SET = 1 CTN TEA IN"
+
+test "old cartons on a pallet or in a kit are warned of" with scenarios {
+  with_tool(() => {
+    expect run_with("{gifts}\nkit SAMPLE SET = 3 BOX TEA IN", [
+      incoming("I1", "2027-01-05", ["1 TEA IN 30 CTN 7200.00"]),
+      outgoing("O1", "2027-02-10", ["1 TEA IN 1 PLT"]),
+      outgoing("O2", "2027-02-11", ["1 TEA IN 1 PLT - I1 1"]),
+      outgoing("O3", "2027-02-12", ["1 GIFT IN 10 SET"]),
+      outgoing("O4", "2027-02-13", ["1 TEA IN 1 CTN - I1 1", "2 SAMPLE IN 2 SET"]),
+    ])
+      == with_warnings("""
+        warning: O1 item 1 takes from I1 item 1, whose CTN was another size
+        warning: O2 item 1 takes from I1 item 1, whose CTN was another size
+        warning: O3 item 1 takes from I1 item 1, whose CTN was another size
+        4 completed, 0 refused
+        """)
+  })
+}
+
+test "a warning names the outermost pack that the item and the line share" with scenarios {
+  with_tool(() => {
+    expect run_with("{gifts}\nkit HAMPER SET = 1 SET GIFT + 1 PLT TEA IN", [
+      incoming("I1", "2027-01-05", ["1 TEA IN 20 BOX 200.00", "2 TEA IN 1 PLT 2400.00"]),
+      incoming("I2", "2027-02-01", ["1 TEA IN 10 CTN 2000.00"]),
+      outgoing("O1", "2027-02-10", ["1 HAMPER IN 1 SET"]),
+      outgoing("O2", "2027-02-11", ["1 GIFT IN 3 SET"]),
+    ])
+      == with_warnings("""
+        warning: O1 item 1 takes from I1 item 2, whose PLT was another size
+        warning: O2 item 1 takes from I1 item 2, whose CTN was another size
+        2 completed, 0 refused
+        """)
+  })
+}
+
+test "cartons don't count if they're in a ready-made kit, or of another origin" with scenarios {
+  with_tool(() => {
+    expect run_with("{gifts}\nkit HAMPER SET = 1 SET GIFT + 3 BOX TEA IN + 3 BOX TEA LK", [
+      incoming("I1", "2027-01-05", [
+        "1 TEA IN 5 CTN 1200.00",
+        "2 TEA LK 5 CTN 1200.00",
+        "3 GIFT AE 1 SET 300.00",
+      ]),
+      outgoing("O1", "2027-02-10", ["1 HAMPER AE 1 SET"]),
+      outgoing("O2", "2027-02-11", ["1 HAMPER AE 1 SET"]),
+    ])
+      == with_warnings("""
+        warning: O2 item 1 takes from I1 item 1, whose CTN was another size
+        2 completed, 0 refused
+        """)
+  })
+}
+
+test "warnings go by the W lines, though an item that names a line is served first" with scenarios {
+  with_tool(() => {
+    expect run_with(pallets, [
+      incoming("I1", "2027-01-05", ["1 TEA IN 30 CTN 7200.00"]),
+      outgoing("O1", "2027-02-10", ["1 TEA IN 1 CTN", "2 TEA IN 1 PLT - I1 1"]),
+    ])
+      == with_warnings("""
+        warning: O1 item 1 takes from I1 item 1, whose CTN was another size
+        warning: O1 item 2 takes from I1 item 1, whose CTN was another size
+        1 completed, 0 refused
+        """)
   })
 }
 
