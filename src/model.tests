@@ -135,9 +135,12 @@ fn World.some_order(self, edit rng: Rng) -> Order {
   var lot = Lot { ..@arrivals[at].lot, unit: some_unit(edit rng), pieces: some_pieces(edit rng, 2) }
   if rng.below(3) == 0 { lot.product = rng.below(6) }
 
-  // Where sizes change, more items ask for a line's goods in the unit that they came in.
-  if not @revisions.is_empty() and rng.below(3) == 0 {
+  // Where sizes change, more items ask for a line's goods in the unit that they came in, or in a
+  // pack of those.
+  if not @revisions.is_empty() and rng.below(2) == 0 {
     lot = Lot { ..@arrivals[at].lot, pieces: lot.pieces }
+    outer = @products[lot.product].packs.find_where(pack => pack?.unit == lot.unit)
+    if outer is some(unit) and lot.unit > 0 and rng.below(3) > 0 { lot.unit = unit }
     return Order { lot, named: if rng.below(2) == 0 { at } else { none } }
   }
 
@@ -245,8 +248,16 @@ fn World.day_for(self, order: Order, leaving: Int) -> Int {
 
 data Piece { departure: Int, item: Int, arrival: Int, fils: Int }
 
+// A component that an item was traced to, in the unit that its kit's recipe lists.
+data Traced { departure: Int, item: Int, lot: Lot }
+
 // `whole` is what each line brought in, unpacked, and `left` is how many pieces it still has.
-data Shelves { whole: List<Lot>, left: List<Int>, gone: List<Piece> = [] }
+data Shelves {
+  whole: List<Lot>,
+  left: List<Int>,
+  gone: List<Piece> = [],
+  traced: List<Traced> = [],
+}
 
 // What the pieces still on a line are worth. Half a fils leaves with the goods.
 fn World.worth(self, shelves: Shelves, at: Int) -> Int {
@@ -305,6 +316,7 @@ fn World.send(self, edit shelves: Shelves, departure: Int, item: Int) -> Bool {
           pieces: times(missing, part.halves) else return false,
         }
 
+        shelves.traced.push(Traced { departure, item, lot: packed })
         wanted.push(@unpacked(packed, day) else return false)
       }
     }
@@ -444,25 +456,60 @@ pub fn World.warnings(self, corrected: World, until: Int = last_day) -> List<Tex
   warnings
 }
 
+// The pack that a piece is warned of for, if any.
+fn World.doubtful_pack(self, shelves: Shelves, piece: Piece) -> Int? {
+  (departure, arrival) = (@departures[piece.departure], @arrivals[piece.arrival])
+  order = departure.orders[piece.item - 1]
+  if @day_for(order, departure.day) != departure.day { return none }
+  traced =
+    shelves.traced.filter(each => each.departure == piece.departure and each.item == piece.item)
+  counted_through = (traced.map(each => each.lot) + [order.lot])
+    .filter(lot => lot.product == arrival.lot.product and lot.origin == arrival.lot.origin)
+    .flat_map(lot => @sizes(lot, departure.day).map(size => size.0))
+  outermost = try counted_through.filter(unit => @came_packed_in(arrival, unit)).max()
+  pack = Lot { ..arrival.lot, unit: outermost }
+  if @sizes(pack, arrival.day) == @sizes(pack, departure.day) { none } else { outermost }
+}
+
 // What the last of some runs should say of packs that were another size.
 pub fn World.size_warnings(self, runs: [Int], until: Int = last_day) -> List<Text> {
   kept = @shelves_after(runs[..runs.size - 1]).gone.size
+  shelves = @shelves_after(runs, until)
   var warnings = List<Text>()
-  for piece in @shelves_after(runs, until).gone[kept..] {
-    (departure, arrival) = (@departures[piece.departure], @arrivals[piece.arrival])
-    order = departure.orders[piece.item - 1]
-    if order.named is none
-        and arrival.lot.product == order.lot.product
-        and @came_packed_in(arrival, order.lot.unit)
-        and @sizes(order.lot, arrival.day) != @sizes(order.lot, departure.day) {
-      _ = warnings.push_unique(
-        "warning: OUT-{piece.departure} item {piece.item} takes from {arrival.number()} "
-          + "item {arrival.item}, whose U{order.lot.unit} was another size"
-      )
-    }
+  for piece in shelves.gone[kept..].sorted_by(
+    each => (@departures[each.departure].day, each.departure, each.item)
+  ) {
+    unit = @doubtful_pack(shelves, piece) else continue
+    arrival = @arrivals[piece.arrival]
+    _ = warnings.push_unique(
+      "warning: OUT-{piece.departure} item {piece.item} takes from {arrival.number()} "
+        + "item {arrival.item}, whose U{unit} was another size"
+    )
   }
 
   warnings
+}
+
+test "the dated worlds have plenty of each kind of warning about sizes" {
+  var seen = Map<Text, Int>()
+  for seed in 0..150 {
+    world = World.new(u32(seed), is_dated: true)
+    shelves = world.shelves_after([9])
+    for _, pieces in shelves.gone.group_by(each => (each.departure, each.item, each.arrival)) {
+      piece = pieces[0]
+      unit = world.doubtful_pack(shelves, piece) else continue
+      order = world.departures[piece.departure].orders[piece.item - 1]
+      if world.arrivals[piece.arrival].lot.product != order.lot.product {
+        seen.increment("a component")
+      } else if order.named is not none {
+        seen.increment("a named line")
+      } else {
+        seen.increment(if unit == order.lot.unit { "its own unit" } else { "an inner pack" })
+      }
+    }
+  }
+
+  expect seen.size == 4 and seen.all((_, count) => count >= 5)
 }
 
 test "the dated worlds have plenty of cases in which the day matters" {
