@@ -3,7 +3,7 @@ part proofs/accounting
 
 import time { Date }
 import ./declarations { Declaration, Entry, Item }
-import ./goods { ItemNumber, Lot, Ware, total }
+import ./goods { ItemNumber, Lot, Need, Ware, total }
 import ./recipes { RecipeBook, Recipes }
 import ./stock { IncomingLine, Stock, WriteOff, quantity_taken, ware_taken }
 
@@ -121,6 +121,8 @@ pub spec fn mixes_sizes(book: RecipeBook, date: Date, entry: Entry, line: Incomi
 
 // The kits that were put together in the free zone for one item, inner ones included.
 pub spec data Assembly { kits: List<Lot> }
+
+pub spec fn assembly_of(kits: [Need]) -> Assembly { Assembly { kits: kits.map(kit => kit.lot()) } }
 
 pub spec fn Assembly.is_exact(self, recipes: Recipes) -> Bool {
   every lot in @kits { lot.count > 0 and recipes.assembles_exactly(lot) }

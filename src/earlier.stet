@@ -2,15 +2,15 @@
 // write-offs stand as they are: matching them afresh could give their lines to someone else.
 import time { Date }
 import ./accounting {
-  Assembly, accounts_for, accounts_for_item, counted_by, is_as_written, item_is_as_written, lot_of,
+  accounts_for, accounts_for_item, assembly_of, counted_by, is_as_written, item_is_as_written,
   of_item, says,
 }
 import ./counting { recipes_for }
 import ./declarations { Declaration, Entry, Item }
-import ./goods { Gap, ItemNumber, Need, Tally, Ware, add_up, quantity_text, tallied }
+import ./goods { Gap, ItemNumber }
 import ./recipes { RecipeBook, Recipes }
-import ./stock { Amount, IncomingLine, Stock, WriteOff, ware_taken }
-import ./tracing { Tracing }
+import ./stock { Amount, IncomingLine, Stock, WriteOff }
+import ./tracing
 
 // Fails if the write-offs don't fit the stock, or don't account for exactly the items. `first_open`
 // is the date of the earliest declaration that's still to be matched, if any is.
@@ -132,8 +132,7 @@ fn look_up(
   WriteOff { item, line, amount: Amount { quantity: taken.quantity, value } }
 }
 
-// Traces the item as if its write-offs were the whole stock. They have to be enough, with none
-// over.
+// The write-offs have to be from any line that the item names, and enough, with none over.
 fn check_cover(entry: Entry, stated: [WriteOff], lines: [IncomingLine], recipes: Recipes) {
   claim if succeeds { accounts_for_item(recipes, lines, entry, stated) }
 
@@ -150,42 +149,6 @@ fn check_cover(entry: Entry, stated: [WriteOff], lines: [IncomingLine], recipes:
     }
   }
 
-  var spare = Tally()
-  for at, write_off in stated {
-    invariant every ware: Ware {
-      tallied(spare, ware) == ware_taken(lines, stated[..at], ware)
-    }
-
-    line = lines[write_off.line]
-    add_up(edit spare, Need {
-      goods: line.goods,
-      quantity: write_off.amount.quantity,
-      unit: line.unit,
-    })
-  }
-
-  spec var assembly = Assembly { kits: [] }
-  var tracing = Tracing.new(recipes.unpack(entry.need()))
-  while tracing.next(recipes) is some(wanted) {
-    invariant every ware: Ware {
-      ware_taken(lines, stated, ware) - tallied(spare, ware) + tallied(tracing.owed, ware)
-        == lot_of(recipes, entry).count_of(ware) + assembly.consumes(recipes, ware)
-    }
-
-    edit available = spare.get_or_insert(wanted.ware(), 0)
-    used = min(available, wanted.quantity)
-    available -= used
-    missing = wanted.quantity - used
-    if missing == 0 { continue }
-    tracing.fall_back(recipes, wanted, missing)
-    spec assembly = Assembly { kits: assembly.kits + [Need { ..wanted, quantity: missing }.lot()] }
-  }
-
-  for ware, quantity in spare {
-    if quantity > 0 {
-      fail Gap { reason: "takes {quantity_text(quantity)} {ware.unit} too many of {ware.goods}" }
-    }
-  }
-
-  proof accounting.is_witness(recipes, lines, entry, stated, assembly)
+  kits = tracing.kits_assembled(recipes, lines, entry, stated)
+  proof accounting.is_witness(recipes, lines, entry, stated, assembly_of(kits))
 }

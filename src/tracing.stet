@@ -1,7 +1,10 @@
 // Traces an item to the goods that it needs. The caller takes each need from `next`, supplies what
 // it can, and passes what's missing to `fall_back`, until nothing is owed.
+import ./accounting { assembly_of, balances, lot_of, opens_exactly }
+import ./declarations { Entry }
 import ./goods { Gap, Need, Quantity, Tally, Ware, add_up, quantity_text, tallied, total }
 import ./recipes { Recipes }
+import ./stock { IncomingLine, WriteOff, ware_taken }
 
 pub type Tracing {
   pub readonly owed: Tally,
@@ -77,4 +80,57 @@ fn shortage(need: Need, missing: Quantity) -> Gap {
     reason: "needs {quantity_text(need.quantity)} {need.unit} of {need.goods}, "
       + "and is {quantity_text(missing)} {need.unit} short",
   }
+}
+
+// Traces an item as if its write-offs were the whole stock, and returns the kits that weren't
+// ready-made. It fails unless the write-offs are enough, with none over.
+pub fn kits_assembled(
+  recipes: Recipes,
+  lines: [IncomingLine],
+  entry: Entry,
+  write_offs: [WriteOff],
+) -> List<Need> {
+  claim if succeeds {
+    opens_exactly(recipes, entry)
+      and balances(recipes, lines, entry, write_offs, assembly_of(result))
+  }
+
+  var spare = Tally()
+  for at, write_off in write_offs {
+    invariant every ware: Ware {
+      tallied(spare, ware) == ware_taken(lines, write_offs[..at], ware)
+    }
+
+    line = lines[write_off.line]
+    add_up(edit spare, Need {
+      goods: line.goods,
+      quantity: write_off.amount.quantity,
+      unit: line.unit,
+    })
+  }
+
+  var kits = List<Need>(), tracing = Tracing.new(recipes.unpack(entry.need()))
+  while tracing.next(recipes) is some(wanted) {
+    invariant assembly_of(kits).is_exact(recipes)
+    invariant every ware: Ware {
+      ware_taken(lines, write_offs, ware) - tallied(spare, ware) + tallied(tracing.owed, ware)
+        == lot_of(recipes, entry).count_of(ware) + assembly_of(kits).consumes(recipes, ware)
+    }
+
+    edit available = spare.get_or_insert(wanted.ware(), 0)
+    used = min(available, wanted.quantity)
+    available -= used
+    missing = wanted.quantity - used
+    if missing == 0 { continue }
+    tracing.fall_back(recipes, wanted, missing)
+    kits.push(Need { ..wanted, quantity: missing })
+  }
+
+  for ware, quantity in spare {
+    if quantity > 0 {
+      fail Gap { reason: "takes {quantity_text(quantity)} {ware.unit} too many of {ware.goods}" }
+    }
+  }
+
+  kits
 }
