@@ -32,7 +32,7 @@
 - Codes are compared exactly, so `tea` isn't `TEA`. On any one day, a product has one size for each unit and one kit recipe.
 - Pack sizes aren't kept with the results. Editing a carton's recipe from 24 boxes to 20, in place of adding a dated one, recounts every carton that it applies to, with no warning about the size while the W lines still fit.
 - The warning about sizes compares pack by pack, on the two dates alone. So 10 cartons of 24 and 12 cartons of 20 are pallets of different sizes, and a size that has changed back is the same.
-- A kit that came in ready-made is its item's own goods, so the warning about sizes covers its packs.
+- A kit that came in ready-made is its item's own goods, so the warning about sizes covers its packs. It isn't traced, so the packs in its recipe count only if the item has some of that kit assembled too.
 - A kit's W lines go from outer kits to inner ones, as they're nested on the declaration's date.
 - A write-off takes its share of the incoming line's value. What stays on the line is rounded to the nearest fils, with half a fils leaving, so the last of the goods take the last of the value.
 - If earlier W lines took more or less than their share of a value, the next write-offs from that line make up the difference. If the line has no goods left, the difference stays on it, and the run warns of it and goes on.

@@ -92,11 +92,24 @@ It holds from that day, inclusive, until a later one for the same pack or kit ta
 
 A line came packed in its declared unit and in each pack inside that. One declared in pallets of cartons came packed in both, and one declared in loose boxes in neither. W lines from an earlier run are checked by the same rules. They stand when a later recipe is added, and a backdated recipe that they don't fit stops the run.
 
-A carton that leaves in February without naming a line is 20 boxes, even if it's written off against January's. The run warns when such an item takes its own goods from a line that came packed in its unit, and that pack or one inside it has different sizes on the two dates:
+A carton that leaves in February is 20 boxes, even if it's written off against January's, unless the item is in cartons and names that line. So is a carton on a pallet or in a kit. The run warns of this:
 
     warning: O1 item 1 takes from I1 item 1, whose CTN was another size
 
-If old cartons did leave, name their line in the item and match the declaration afresh, without its W lines. There's a warning for each such item and line, in the order of the W lines, after the refusals and before the warnings about value. A kit's components get none, nor do declarations that were refused or kept from before. The figures and the exit code aren't affected.
+An item's goods are counted through its own unit, the unit of each component that it's traced to, and the packs inside those. For each line that it takes from, the run finds the outermost of those packs, for those goods, that the line came packed in. It warns, and names that pack, if it or one inside it has different sizes on the two dates.
+
+There's one warning for each such item and line, in the order of the W lines, after the refusals and before the warnings about value. An item that's counted by its named line's date gets none, nor do declarations that were refused or kept from before. The figures and the exit code aren't affected.
+
+If old cartons did leave, correct the declaration as below, and match it afresh, without its W lines.
+
+| They left | Remedy | Its limits |
+|-|-|-|
+| As cartons | Name their line in the item | An item names one line, so cartons from two lines need two items |
+| On a pallet | Declare the cartons in place of the pallet, and name their line | The declaration no longer shows a pallet. Naming the line on the pallet itself helps only if that line came in pallets |
+| In a kit | Declare the components in place of the kit, and name the cartons' line | The declaration no longer shows a kit. A kit itself can't name its components' lines |
+| In a kit that has to be declared as one | Give its recipe in boxes while the old cartons last, as in `from 2027-02-01 kit GIFT SET = 24 BOX TEA IN`, and in cartons again from a later date | It holds for all those kits on those days, whichever cartons went into them, and brings no warning. Any that were already completed have to be matched afresh too |
+
+Each of these can fail if a later declaration has since taken the boxes that seemed to be left. Then match that one afresh too.
 
 These stop the run with exit code 2:
 
@@ -123,7 +136,7 @@ These rules hold for every run that isn't stopped for bad input. They're about o
 
 - The recipe that holds on a day is the latest that's dated on or before it, or else the undated one. Later ones make no difference. The search by date is proved, but it's only tested that each recipe is filed under its own date, and that a kit is traced by the one that the search finds. Every rule here that mentions recipes relies on that.
 - Each item is counted by the recipes of one day, as the table above gives it, and that day is never after its declaration's date. The rules below go by those recipes.
-- A write-off is picked for a warning about sizes just when "Recipes that change on a date" says so. That each is picked once, and in order, is only tested.
+- A write-off is picked for a warning about sizes, and its pack is named, just as "Recipes that change on a date" says. Looking up the units that a kit's recipe lists is only tested, and so is that each write-off is picked once, and in order.
 
 **Outgoing declarations**
 

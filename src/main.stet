@@ -111,7 +111,7 @@ fn print_outcome(outcome: Outcome, book: RecipeBook) {
     }
 
     for done in outcome.stock.completed {
-      for doubt in counting.doubts(book, outcome.stock.lines, done) {
+      for doubt in counting.doubts(book, outcome.stock, done) {
         line = outcome.stock.lines[doubt.write_off.line]
         add(
           "warning: {done.declaration.number} item {doubt.write_off.item} takes from {line.name}, "

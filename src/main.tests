@@ -581,6 +581,20 @@ test "warnings go by the W lines, though an item that names a line is served fir
   })
 }
 
+test "README.md's remedies let old cartons leave at their own size" with scenarios {
+  (more_recipes, fields) = each(
+    ("", "1 TEA IN 10 CTN - I1 1"),
+    ("from 2027-02-01 kit GIFT SET = 24 BOX TEA IN", "1 GIFT IN 10 SET"),
+  )
+  with_tool(() => {
+    expect run_with("{gifts}\n{more_recipes}", [
+      cartons_in(),
+      outgoing("O1", "2027-02-10", [fields]),
+    ]) == CommandResult { stdout: "1 completed, 0 refused\n" }
+    expect saved("results", "completed").ends_with(w_line("1 TEA IN 240 BOX 2400.00 I1 1"))
+  })
+}
+
 test "a bad dated recipe stops the run, and nothing is written" with scenarios {
   with_tool(() => {
     given: List<Text> = [incoming("I1", "2027-01-02", ["1 TEA IN 40 BOX 400.00"])]

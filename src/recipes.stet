@@ -14,6 +14,10 @@ data Contents { quantity: Quantity, unit: Text, line: Int }
 // With no origin, a component has the same one as its kit.
 data Component { product: Text, origin: Text?, per_kit: Contents }
 
+fn Component.goods_in(self, kit: Goods) -> Goods {
+  Goods { product: @product, origin: @origin else kit.origin }
+}
+
 data Kit { unit: Text, components: List<Component>, line: Int }
 
 // A product's recipes as a kit, of which there's none until the first date if all are dated.
@@ -320,6 +324,23 @@ pub fn RecipeBook.opens_through(self, product: Text, outer: Text, unit: Text) ->
   false
 }
 
+// Returns the packs that a ware is counted through, outermost first.
+pub fn RecipeBook.packs_of(self, goods: Goods, unit: Text) -> List<Ware> {
+  claim result == @packs_in(goods.product, unit).map(each => Ware { goods, unit: each })
+
+  var opened = List<Ware>(), pack = Pack { product: goods.product, unit }
+  while @packs.get(pack) is some(sizes) {
+    invariant pack.product == goods.product
+    invariant opened + @packs_in(goods.product, pack.unit).map(each => Ware { goods, unit: each })
+      == @packs_in(goods.product, unit).map(each => Ware { goods, unit: each })
+
+    opened.push(Ware { goods, unit: pack.unit })
+    pack.unit = sizes.first.unit
+  }
+
+  opened
+}
+
 fn Recipes.inside(self, pack: Pack) -> read Contents? {
   from self
 
@@ -358,6 +379,12 @@ fn Recipes.kit(self, product: Str) -> read Kit? {
 }
 
 pub fn Recipes.is_kit(self, product: Str) -> Bool { @kit(product) is not none }
+
+// Returns a kit's components, in the units that its recipe lists them in.
+pub fn Recipes.listed(self, kit: Goods) -> List<Ware> {
+  recipe = @kit(kit.product) else return []
+  recipe.components.map(part => Ware { goods: part.goods_in(kit), unit: part.per_kit.unit })
+}
 
 pub fn Recipes.level(self, product: Str) -> Int { level_on(@book.kits, product, @day) }
 
@@ -478,7 +505,7 @@ pub fn Recipes.components(self, kits: Need) -> List<Need> {
   }
 
   kit.components.map(part => @unpack(Need {
-    goods: Goods { product: part.product, origin: part.origin else kits.goods.origin },
+    goods: part.goods_in(kits.goods),
     quantity: multiply(kits, part.per_kit),
     unit: part.per_kit.unit,
   }))
