@@ -750,8 +750,7 @@ test "bad input stops the run even if it's after the chosen day" with scenarios 
 
 // A declaration that an earlier run completed on 10 February, from one line.
 fn filed_in_february(boxes: Int, value: Str, source: Str) -> Text {
-  outgoing("O2", "2027-02-10", ["1 TEA IN {boxes} BOX"])
-    + w_line("1 TEA IN {boxes} BOX {value} {source} 1")
+  filed_tea("O2", "2027-02-10", boxes, value, source)
 }
 
 test "write-offs after the chosen day aren't in the statement, but aren't lost" with scenarios {
@@ -775,7 +774,7 @@ test "goods that were written off after the chosen day can't be taken again" wit
     cartons_in() + filed_in_february(200, "2000.00", "I1") + cartons_out("O1", "2027-01-20", 4)
   with_tool(() => {
     expect run_until("2027-01-31", given) == with_refusals("""
-      refused O1, item 1: needs 96 BOX of TEA from IN, and is 56 BOX short
+      refused O1, item 1: needs 96 BOX of TEA from IN, and is 56 BOX short; O2 of 2027-02-10 has taken some
       0 completed, 1 refused, 1 left for later
       """)
     expect saved("results", "statement").contains("TEA      IN      BOX        240     2,400.00")
@@ -817,6 +816,90 @@ test "W lines after the chosen day stop the run if they can't stand" with scenar
     expect run_until("2027-01-10", loose + cartons_in() + later)
       == stopped(2, "the W lines of O2 can't stand: {fault}")
     expect read_file("results/completed.txt") is none
+  })
+}
+
+// A declaration that an earlier run completed, with boxes of tea from a declaration's first line.
+fn filed_tea(number: Str, date: Str, boxes: Int, value: Str, source: Str) -> Text {
+  outgoing(number, date, ["1 TEA IN {boxes} BOX"])
+    + w_line("1 TEA IN {boxes} BOX {value} {source} 1")
+}
+
+fn ten_boxes() -> Text { incoming("I1", "2027-01-05", ["1 TEA IN 10 BOX 100.00"]) }
+
+test "a corrected refusal names the later declaration that has its goods" with scenarios {
+  corrected = outgoing("O1", "2027-01-10", ["1 TEA IN 10 BOX"])
+  later = outgoing("O2", "2027-02-10", ["1 TEA IN 10 BOX"])
+  reason =
+    "item 1: needs 10 BOX of TEA from IN, and is 10 BOX short; O2 of 2027-02-10 has taken some"
+  with_tool(() => {
+    write_file("in", ten_boxes() + incoming("I2", "2027-02-01", ["1 TEA IN 10 BOX 200.00"]))
+    write_file("out", corrected.replace("TEA", "TAE") + later)
+    expect run_command("in out -o a").exit_code == 1
+
+    write_file("out", corrected)
+    expect run_command("in a/completed.txt out -o b")
+      == with_refusals("refused O1, {reason}\n0 completed, 1 refused, 1 kept from before")
+    expect saved("b", "refused") == "# {reason}\n{corrected}"
+
+    // Without its W lines, O2 takes February's line.
+    write_file("later", later)
+    expect run_command("in later b/refused.txt -o c")
+      == CommandResult { stdout: "2 completed, 0 refused\n" }
+  })
+}
+
+test "a refusal names the first later declaration to take what it could have had" with scenarios {
+  with_tool(() => {
+    expect run_with("", [
+      incoming("I1", "2027-01-05", ["1 TEA IN 10 BOX 100.00", "2 MUG CN 5 PCS 50.00"]),
+      incoming("I2", "2027-02-01", ["1 TEA IN 10 BOX 200.00"]),
+      filed_tea("O0", "2027-01-06", 1, "10.00", "I1"),
+      filed_tea("O3", "2027-02-05", 2, "40.00", "I2"),
+      filed_tea("O4", "2027-02-12", 4, "40.00", "I1"),
+      filed_tea("O5", "2027-02-10", 5, "50.00", "I1"),
+      outgoing("O1", "2027-01-10", ["1 TEA IN 9 BOX"]),
+      outgoing("O2", "2027-01-11", ["1 MUG CN 6 PCS"]),
+      outgoing("O6", "2027-02-02", ["1 TEA IN 10 BOX - I2 1"]),
+      outgoing("O7", "2027-02-20", ["1 TEA IN 9 BOX"]),
+    ])
+      == with_refusals("""
+        refused O1, item 1: needs 9 BOX of TEA from IN, and is 9 BOX short; O5 of 2027-02-10 has taken some
+        refused O2, item 1: needs 6 PCS of MUG from CN, and is 1 PCS short
+        refused O6, item 1: needs 10 BOX from I2 item 1, which has 8 BOX left; O3 of 2027-02-05 has taken some
+        refused O7, item 1: needs 9 BOX of TEA from IN, and is 1 BOX short
+        0 completed, 4 refused, 4 kept from before
+        """)
+  })
+}
+
+test "on one day, numbers say who's later, and each shortage is looked at" with scenarios {
+  with_tool(() => {
+    expect run_with("kit GIFT SET = 9 BOX TEA IN", [
+      ten_boxes(),
+      filed_tea("A", "2027-01-05", 1, "10.00", "I1"),
+      filed_tea("D", "2027-01-05", 1, "10.00", "I1"),
+      filed_tea("C", "2027-01-05", 1, "10.00", "I1"),
+      outgoing("B", "2027-01-05", ["1 TEA IN 1 KG", "2 GIFT AE 2 SET", "3 TEA LK 1 BOX"]),
+    ])
+      == with_refusals("""
+        refused B, item 1: I1 item 1 is in BOX, which no recipe converts to or from KG
+        refused B, item 2: needs 18 BOX of TEA from IN, and is 11 BOX short; C of 2027-01-05 has taken some
+        refused B, item 3: needs 1 BOX of TEA from LK, and is 1 BOX short
+        0 completed, 1 refused, 3 kept from before
+        """)
+  })
+}
+
+test "a declaration that's left for later is named too" with scenarios {
+  given = ten_boxes()
+    + filed_in_february(10, "100.00", "I1")
+    + outgoing("O1", "2027-01-10", ["1 TEA IN 4 BOX"])
+  with_tool(() => {
+    expect run_until("2027-01-31", given) == with_refusals("""
+      refused O1, item 1: needs 4 BOX of TEA from IN, and is 4 BOX short; O2 of 2027-02-10 has taken some
+      0 completed, 1 refused, 1 left for later
+      """)
   })
 }
 

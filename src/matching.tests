@@ -170,7 +170,7 @@ test "a backdated declaration can't take what a completed one has written off" {
   first = filed("B", "1 TEA IN 6 BOX", ["1 TEA IN 6 BOX 60 IN-1 1"])
   expect results(arrivals() + first + outgoing("A", "2027-01-03", ["1 TEA IN 5 BOX"])) == [
     "B/1: 6 BOX 60.00 from IN-1 item 1",
-    "A item 1: needs 5 BOX of TEA from IN, and is 1 BOX short",
+    "A item 1: needs 5 BOX of TEA from IN, and is 1 BOX short; B of 2027-01-04 has taken some",
   ]
 }
 
@@ -261,7 +261,7 @@ test "a W line in cartons doesn't let a later recipe free boxes for an earlier d
 
   backdated = given + outgoing("A", "2027-01-03", ten)
   expect results(backdated, "pack TEA CTN = 24 BOX").last()
-    == "A item 1: needs 10 BOX of TEA from IN, and is 4 BOX short"
+    == "A item 1: needs 10 BOX of TEA from IN, and is 4 BOX short; B of 2027-01-04 has taken some"
   expect results(backdated, shrinking) fails Conflict {
     reason: "the W lines of B can't stand: item 1: CTN was another size on 2027-01-03, "
       + "so write what's taken from IN item 1 in BOX",
