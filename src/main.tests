@@ -938,6 +938,20 @@ fn warned(result: CommandResult) -> List<Text> {
   result.stdout.lines().filter(line => line.starts_with("warning")).map(line => "{line}")
 }
 
+// Each reason is the same on the screen and in refused.txt, and names whoever the model does.
+fn check_reasons(world: World, given_before: Int, result: CommandResult, folder: Str) {
+  var comments = List<Text>()
+  for line in result.stdout.lines() {
+    (number, some(reason)) = (line.strip_prefix("refused ") else continue).cut_text(", ")
+      else panic("a reason follows the number")
+    expect reason == world.with_taker(given_before, number, reason)
+    comments.push("# {reason}")
+  }
+
+  expect saved(folder, "refused").lines().filter(line => line.starts_with("#")).join("\n")
+    == comments.join("\n")
+}
+
 test "what's written agrees with a model that counts piece by piece" (seed: u32) with scenarios {
   world = World.new(seed, is_dated: each(false, true))
   expected = world.expected([9])
@@ -948,6 +962,7 @@ test "what's written agrees with a model that counts piece by piece" (seed: u32)
     expect result.exit_code == min(expected.refused.size, 1)
     expect warned(result) == world.size_warnings([9])
     expect written("jan") == expected
+    check_reasons(world, 0, result, "jan")
   })
 }
 
@@ -962,6 +977,7 @@ test "a later run changes no earlier write-off, and its own stand too" (seed: u3
     second = run_command("in a/completed.txt a/refused.txt second -r recipes -o b")
     expect second.stderr == "" and warned(second) == world.size_warnings([5, 9])
     expect written("b") == world.expected([5, 9])
+    check_reasons(world, 5, second, "b")
     expect saved("b", "completed").starts_with(saved("a", "completed"))
     expect run_command("in b/completed.txt -r recipes -o c").exit_code == 0
     expect written("c").write_offs == written("b").write_offs
@@ -988,6 +1004,7 @@ test "a run up to any day agrees with the model, even after a run that went past
     expect warned(result) == world.size_warnings([given_before, 9], day)
     expect result.stdout.lines().last() == world.summary([given_before, 9], day)
     expect written("b") == expected
+    check_reasons(world, given_before, result, "b")
     expect saved("b", "completed").starts_with(saved("a", "completed"))
   })
 }

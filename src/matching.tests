@@ -1,5 +1,7 @@
 import ./declarations
 import ./goods { quantity_text }
+import ./model { World }
+import ./report
 import ./samples { header, incoming, item, outgoing, w_line }
 
 fn arrivals() -> Text {
@@ -266,4 +268,25 @@ test "a W line in cartons doesn't let a later recipe free boxes for an earlier d
     reason: "the W lines of B can't stand: item 1: CTN was another size on 2027-01-03, "
       + "so write what's taken from IN item 1 in BOX",
   }
+}
+
+test "in plenty of worlds, each reason names the later declaration that the model does" {
+  var seen = Map<Text, Int>()
+  for seed in 0..100 {
+    world = World.new(u32(seed))
+    (came, book) = (world.incoming_text(), recipes.parse(world.recipes_text()))
+    first = match_all(declarations.parse(came + world.outgoing_text(0, 6)), book)
+    given_back = report.completed(first.stock) + report.refused(first.refused)
+    second = match_all(declarations.parse(came + given_back + world.outgoing_text(6, 9)), book)
+    for refusal in second.refused {
+      for reason in refusal.reasons {
+        expect "{reason}" == world.with_taker(6, refusal.declaration.number, "{reason}")
+        for ending in ["short;", "left;"] {
+          if "{reason}".contains(ending) { seen.increment(ending) }
+        }
+      }
+    }
+  }
+
+  expect seen.size == 2 and seen.all((_, count) => count >= 5)
 }

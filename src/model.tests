@@ -456,6 +456,29 @@ pub fn World.warnings(self, corrected: World, until: Int = last_day) -> List<Tex
   warnings
 }
 
+// Completes the reason for which the second run refused a declaration. The model doesn't word
+// reasons, so it reads what's lacking from this one, and works out only who has taken some.
+pub fn World.with_taker(self, given_before: Int, number: Str, printed: Str) -> Text {
+  reason = printed.cut(';').0
+  refused = number.trim_prefix("OUT-").to_int() else panic("the model's numbers are OUT-0 to OUT-8")
+  day = @departures[refused].day
+  takings = @shelves_after([given_before]).gone.filter(piece => {
+    line = @arrivals[piece.arrival]
+    is_lacking = (reason.ends_with("short")
+        and reason.contains("of P{line.lot.product} from {line.lot.origin},"))
+      or (reason.ends_with("left") and reason.contains("from {line.number()} item {line.item},"))
+    is_lacking
+      and line.day <= day
+      and (@departures[piece.departure].day, piece.departure) > (day, refused)
+  })
+
+  (taken_on, taker) = takings
+      .map(piece => (@departures[piece.departure].day, piece.departure))
+      .min()
+    else return reason
+  "{reason}; OUT-{taker} of 2027-01-0{taken_on} has taken some"
+}
+
 // The pack that a piece is warned of for, if any.
 fn World.doubtful_pack(self, shelves: Shelves, piece: Piece) -> Int? {
   (departure, arrival) = (@departures[piece.departure], @arrivals[piece.arrival])
