@@ -48,4 +48,6 @@
 - An earlier run's W lines are written back as they were given, even if a new recipe has changed the innermost unit.
 - If such a W line's unit is now a pack, it's unpacked like an item that names its line, even if its own item names none. The run stops if that makes its size depend on a recipe dated after both that line and a declaration that's still to be matched, even one that's left for later, since rule 12 would break.
 - W lines that no longer fit stop the run, as they may if a recipe that they used has been edited, or one has been backdated. To match such a declaration afresh, delete its W lines.
+- A reason for a kit names the component that's short, so only a later declaration that took that component is named, and not one that took the kit ready-made. Goods count in any unit.
+- A declaration that's completed in the same run is never named in a reason. It may be in the next run, when it comes with its W lines.
 - The statement counts a refused declaration's goods as remaining, and the date in its heading takes no account of refused declarations. With `--until`, that date is the chosen day, even if it's after every declaration.

@@ -25,6 +25,16 @@ Write-offs that were made before then stand as they are, and the new completed.t
 
     warning: I1 item 1 has no goods left, but is still worth 40.00
 
+### A refusal whose goods a later declaration has taken
+
+W lines from an earlier run come off the stock first, whatever their date. So a corrected or backdated declaration can find its goods gone. It stays refused, and a reason that ends in "short" or "left" says so, on the screen and in refused.txt:
+
+    refused O1, item 1: needs 10 BOX of TEA from IN, and is 10 BOX short; O2 of 2027-02-10 has taken some
+
+O2 came with W lines, goes after O1 by date and then number, and takes the goods that the reason names from a line that had arrived by O1's date. If the reason is about what's left on a named line, only that line counts. Just the first such declaration is named, whether or not it took enough to matter.
+
+To match both afresh, delete all of O2's W lines from a copy of completed.txt, and give that copy with O1. They then take their turns by date. If O1 is still refused and names another, do the same with that one. O2 may get other W lines than those that you filed, or be refused itself.
+
 ### A run up to a chosen day
 
     tmp/main example/incoming.txt example/outgoing.txt --recipes example/recipes.txt --until 2027-01-06 --out tmp/sixth
@@ -165,7 +175,8 @@ If a refusal has several reasons, those last two rules cover only the first.
 - That adding a dated recipe leaves the whole results of earlier declarations as they were, down to the order of their W lines and the reasons for their refusals.
 - That `--until` leaves the whole results of the declarations up to that day as they are without it, and that later bad input still stops the run.
 - That ready-made kits go before components.
+- Which later declaration a reason names. It's proved that naming one changes nothing else about the refusals.
 - That an item is refused for a conversion just when it needs that one, and the wording of every reason.
 - That each W line gets its fair share of the incoming line's value. The formula is proved, but not that every new W line goes by it.
 
-The whole command is compared, over one run, over two and after values are corrected, with a model that hands out goods one piece at a time. Its inputs have generated recipes, with fractions, packs within packs and kits within kits. The first two comparisons are made both with and without dated recipes, and each of the three is made up to a chosen day too. Each kind of input file is cut at every byte. Saving is tried with crashes and a failing disk, and test/large.py audits the files from 100,000 incoming lines and as many outgoing items, with and without `--until`. test/dated.py audits a run of that size with as many dated recipes too. test/scaling.py checks that one long declaration takes about as long as the same items in short ones.
+The whole command is compared, over one run, over two and after values are corrected, with a model that hands out goods one piece at a time. Its inputs have generated recipes, with fractions, packs within packs and kits within kits. The first two comparisons are made both with and without dated recipes, and each of the three is made up to a chosen day too. Each kind of input file is cut at every byte. Saving is tried with crashes and a failing disk, and test/large.py audits the files from 100,000 incoming lines and as many outgoing items, with and without `--until`. test/dated.py audits a run of that size with as many dated recipes too. test/backdated.py checks that 100,000 refusals aren't slowed by looking for later declarations. test/scaling.py checks that one long declaration takes about as long as the same items in short ones.

@@ -21,6 +21,10 @@ pub type Declaration {
   }
   claim @direction is :outgoing or not @is_completed()
 
+// Declarations go in this order. The number breaks ties, so that the order of the files makes no
+// difference.
+pub fn Declaration.turn(self) -> (time.Date, Str) { (@date, @number[..]) }
+
 // Whether an earlier run has written it off.
 pub fn Declaration.is_completed(self) -> Bool {
   // The claims on W lines rely on this to say which declarations have some.

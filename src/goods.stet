@@ -35,8 +35,11 @@ pub spec fn Lot.count_of(self, ware: Ware) -> Int {
 pub spec fn total(lots: [Lot], ware: Ware) -> Int { lots.sum(lot => lot.count_of(ware)) }
 
 // Why a need can't be converted or covered.
-pub data Gap { reason: Text, cause: Cause = :stock }
+pub data Gap { reason: Text, cause: Cause = :stock, lack: Lack? = none }
 pub type Cause = stock | conversion
+
+// What there's too little of: some goods, or what's on the line at a position in the stock.
+pub type Lack = goods(Goods) | line(Size)
 
 pub type Tally = Map<Ware, Quantity>
 

@@ -7,6 +7,7 @@ import ./goods { LineName }
 import ./recipes { RecipeBook }
 import ./settling { Refused, settle }
 import ./stock { Amount, Completed, IncomingLine, Stock, is_by, is_later }
+import ./takers
 import ./turns { goes_before, is_still_to_come, were_settled_in_turn }
 
 // The stock's completed declarations begin with the `earlier_count` that came with their W lines.
@@ -73,8 +74,7 @@ pub fn match_all(
   trader = only_trader(declarations)
   later_count = declarations.count(declaration => is_later(declaration.date, until))
 
-  // The number breaks ties, so that the order of the files makes no difference.
-  declarations.sort_by(declaration => (declaration.date, declaration.number[..]))
+  declarations.sort_by(declaration => declaration.turn())
   var stock = Stock.new(incoming_lines(declarations, book)), refused = List<Refused>()
   first_open =
     declarations.first_where(each => each.direction is :outgoing and not each.is_completed())?.date
@@ -128,6 +128,9 @@ pub fn match_all(
     }
   }
 
+  spec unnamed = refused
+  takers.name_takers(edit refused, stock.completed[..earlier_count], stock.lines)
+  proof turns.naming_keeps_turns(book, stock, unnamed, refused)
   Outcome { trader, until, stock, earlier_count, later_count, refused }
 }
 

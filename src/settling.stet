@@ -1,4 +1,5 @@
 // Completes one outgoing declaration against the stock, or refuses it.
+import time { Date }
 import ./accounting {
   Assembly, accounts_for, accounts_for_item, counted_by, empties_older, lot_of, of_item,
   takes_oldest_first,
@@ -6,17 +7,24 @@ import ./accounting {
 import ./counting { recipes_for }
 import ./covering { asking_of, can_cover, can_supply, may_not_convert, needed }
 import ./declarations { Declaration, Entry }
-import ./goods { Gap, ItemNumber, Lot, Need, Ware, quantity_text, tallied, total }
+import ./goods { Gap, ItemNumber, Lack, Lot, Need, Ware, quantity_text, tallied, total }
 import ./recipes { RecipeBook }
 import ./stock { Draft, Misfit, Stock, WriteOff, ware_taken }
 import ./tracing { Tracing }
 
 pub data Refused { declaration: Declaration, reasons: List<Reason> }
 
-pub data Reason { item: ItemNumber, gap: Gap }
+pub data Reason { item: ItemNumber, gap: Gap, taker: Taker? = none }
+
+// A later declaration whose W lines have taken some of what's lacking.
+pub data Taker { number: Text, date: Date }
 
 pub Reason is Shown {
-  fn text(self) -> Text { "item {@item}: {@gap.reason}" }
+  fn text(self) -> Text {
+    text = "item {@item}: {@gap.reason}"
+    taker = @taker else return text
+    "{text}; {taker.number} of {taker.date} has taken some"
+  }
 }
 
 // Says that the first reason is true. The others may only follow from it.
@@ -196,7 +204,8 @@ fn cover(edit draft: Draft, book: RecipeBook, entry: Entry, later: ProofOnly<Lis
     proof covering.first_fits(book, draft, entry, later, name)
     line = draft.stock.find(name) else fail Gap { reason: "there is no incoming line {name}" }
     draft.take_from(entry.number, need, line) catch misfit {
-      fail Gap { reason: explain(draft, need, misfit) }
+      lack: Lack? = if misfit.reason is :overdrawn { :line(line) } else { none }
+      fail Gap { reason: explain(draft, need, misfit), lack }
     }
 
     proof covering.naming_is_safe(book, old draft, entry, later, draft)

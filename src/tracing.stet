@@ -79,6 +79,7 @@ fn shortage(need: Need, missing: Quantity) -> Gap {
   Gap {
     reason: "needs {quantity_text(need.quantity)} {need.unit} of {need.goods}, "
       + "and is {quantity_text(missing)} {need.unit} short",
+    lack: :goods(need.goods),
   }
 }
 

@@ -6,6 +6,7 @@ import ./declarations { Declaration }
 import ./recipes { RecipeBook }
 import ./settling { Refused, is_justified }
 import ./stock { Completed, IncomingLine, Stock }
+import ./takers { are_alike }
 
 pub spec fn goes_before(a: Declaration, b: Declaration) -> Bool {
   a.date < b.date or (a.date == b.date and a.number < b.number)

@@ -28,3 +28,19 @@ pub proof fn refusing_keeps_turns(
   require is_justified(book, stock, refusal.declaration, refusal.reasons)
   claim were_settled_in_turn(book, stock, refused + [refusal])
 }
+
+pub proof fn naming_keeps_turns(
+  book: RecipeBook,
+  stock: Stock,
+  before: [Refused],
+  after: [Refused],
+) {
+  require were_settled_in_turn(book, stock, before)
+  require after.size == before.size
+    and every at, refusal in before { are_alike(refusal, after[at]) }
+  claim were_settled_in_turn(book, stock, after)
+  claim every given: Declaration {
+    after.count(refusal => refusal.declaration == given)
+      == before.count(refusal => refusal.declaration == given)
+  }
+}

@@ -1,0 +1,48 @@
+// An earlier run's W lines come off the stock first, whatever their date. So a refusal may lack
+// goods that a later declaration has taken, and its reason has to say which.
+import time { Date }
+import ./goods { Lack }
+import ./settling { Reason, Refused, Taker }
+import ./stock { Completed, IncomingLine }
+
+// A write-off, by the position of its declaration and the date of its line.
+data Taking { taker: Size, arrived: Date }
+
+// Says that two refusals differ only in the takers that they name.
+pub spec fn are_alike(a: Refused, b: Refused) -> Bool {
+  a.declaration == b.declaration
+    and a.reasons.size == b.reasons.size
+    and every at, reason in a.reasons {
+      Reason { ..reason, taker: b.reasons[at].taker } == b.reasons[at]
+    }
+}
+
+// `refusals` and `earlier` each go by date and then number. Going back through both together visits
+// each write-off once, however many refusals there are.
+pub fn name_takers(edit refusals: List<Refused>, earlier: [Completed], lines: [IncomingLine]) {
+  claim refusals.size == old refusals.size
+  claim every at, before in old refusals { are_alike(before, refusals[at]) }
+
+  // The takings of the declarations after the refusal, with the first declaration's on top.
+  var takings = Map<Lack, List<Taking>>(), taker = earlier.size
+  for edit refusal in reverse refusals {
+    while taker > 0 and earlier[taker - 1].declaration.turn() > refusal.declaration.turn() {
+      taker -= 1
+      for write_off in earlier[taker].write_offs {
+        line = lines[write_off.line]
+        taking = Taking { taker, arrived: line.date }
+        takings.get_or_insert(:goods(line.goods), []).push(taking)
+        takings.get_or_insert(:line(write_off.line), []).push(taking)
+      }
+    }
+
+    for edit reason in refusal.reasons {
+      edit stack = takings.get(reason.gap.lack else continue) else continue
+
+      // A line that came too late for this refusal did for those before it too.
+      while stack.last() is some(top) and top.arrived > refusal.declaration.date { _ = stack.pop() }
+      first = earlier[stack.last()?.taker else continue].declaration
+      reason.taker = Taker { number: first.number, date: first.date }
+    }
+  }
+}
