@@ -595,6 +595,29 @@ test "README.md's remedies let old cartons leave at their own size" with scenari
   })
 }
 
+const warnings_heading = "\nWARNINGS\n\n"
+
+test "the statement ends with the warnings of both kinds, after the refusals" with scenarios {
+  warnings = """
+    warning: O3 item 1 takes from I1 item 1, whose CTN was another size
+    warning: I0 item 1 has no goods left, but is still worth 40.00
+
+    """
+  with_tool(() => {
+    result = run_with(pallets, [
+      incoming("I0", "2027-01-02", ["1 TEA IN 10 BOX 140.00"]),
+      cartons_in(),
+      filed_tea("O1", "2027-01-03", 10, "100.00", "I0"),
+      cartons_out("O2", "2027-02-10", 99),
+      cartons_out("O3", "2027-02-11", 10),
+    ])
+    expect result.stdout.ends_with("short\n{warnings}1 completed, 1 refused, 1 kept from before\n")
+    expect saved("results", "statement").ends_with(
+      refused_heading + "Declaration  Date\nO2           2027-02-10\n" + warnings_heading + warnings
+    )
+  })
+}
+
 test "a bad dated recipe stops the run, and nothing is written" with scenarios {
   with_tool(() => {
     given: List<Text> = [incoming("I1", "2027-01-02", ["1 TEA IN 40 BOX 400.00"])]
