@@ -957,8 +957,13 @@ fn written(folder: Str) -> Expected {
   }
 }
 
-fn warned(result: CommandResult) -> List<Text> {
-  result.stdout.lines().filter(line => line.starts_with("warning")).map(line => "{line}")
+// Returns the warnings that a run printed, which have to be just those that its statement ends
+// with.
+fn warned(result: CommandResult, folder: Str) -> List<Text> {
+  printed = result.stdout.lines().filter(line => line.starts_with("warning")).map(line => "{line}")
+  expect (saved(folder, "statement").cut_text(warnings_heading).1 else "no heading")
+    == if printed.is_empty() { "no heading" } else { printed.join("\n") + "\n" }
+  printed
 }
 
 // Each reason is the same on the screen and in refused.txt, and names whoever the model does.
@@ -983,7 +988,7 @@ test "what's written agrees with a model that counts piece by piece" (seed: u32)
     write_file("all", world.outgoing_text() + world.incoming_text())
     result = run_command("all -r recipes -o jan")
     expect result.exit_code == min(expected.refused.size, 1)
-    expect warned(result) == world.size_warnings([9])
+    expect warned(result, "jan") == world.size_warnings([9])
     expect written("jan") == expected
     check_reasons(world, 0, result, "jan")
   })
@@ -998,15 +1003,17 @@ test "a later run changes no earlier write-off, and its own stand too" (seed: u3
     write_file("second", world.outgoing_text(5, 9))
     expect run_command("in first -r recipes -o a").stderr == ""
     second = run_command("in a/completed.txt a/refused.txt second -r recipes -o b")
-    expect second.stderr == "" and warned(second) == world.size_warnings([5, 9])
+    expect second.stderr == "" and warned(second, "b") == world.size_warnings([5, 9])
     expect written("b") == world.expected([5, 9])
     check_reasons(world, 5, second, "b")
     expect saved("b", "completed").starts_with(saved("a", "completed"))
     expect run_command("in b/completed.txt -r recipes -o c").exit_code == 0
     expect written("c").write_offs == written("b").write_offs
 
-    // This run isn't given the refused declarations, so its statement ends before them.
-    expect saved("c", "statement") == saved("b", "statement").cut_text(refused_heading).0
+    // This run isn't given the refused declarations, and matches none, so its statement has only
+    // the stock.
+    expect saved("c", "statement")
+      == saved("b", "statement").cut_text(warnings_heading).0.cut_text(refused_heading).0
   })
 }
 
@@ -1024,7 +1031,7 @@ test "a run up to any day agrees with the model, even after a run that went past
     result =
       run_command("in a/completed.txt a/refused.txt second -r recipes --until 2027-01-0{day} -o b")
     expect result.exit_code == min(expected.refused.size, 1)
-    expect warned(result) == world.size_warnings([given_before, 9], day)
+    expect warned(result, "b") == world.size_warnings([given_before, 9], day)
     expect result.stdout.lines().last() == world.summary([given_before, 9], day)
     expect written("b") == expected
     check_reasons(world, given_before, result, "b")
@@ -1092,10 +1099,11 @@ test "after values are corrected, the warnings are the model's" (seed: u32) with
     printed = result.stdout.lines()
     expect result.exit_code == 0
     expect printed[..printed.size - 1].join("\n") == world.warnings(corrected).join("\n")
+    expect warned(result, "b") == world.warnings(corrected)
     expect saved("b", "completed") == saved("a", "completed")
 
     day = 1 + Int(seed) % 7
-    expect warned(run_command("in a/completed.txt -r recipes --until 2027-01-0{day} -o c"))
+    expect warned(run_command("in a/completed.txt -r recipes --until 2027-01-0{day} -o c"), "c")
       == world.warnings(corrected, day)
     expect saved("c", "completed") == saved("a", "completed")
   })

@@ -57,7 +57,9 @@ def run(out, *files):
     assert result.returncode in (0, 1), result.returncode
     printed = result.stdout.splitlines()
     print(printed[-1])
-    return [line for line in printed if line.startswith("warning")]
+    warnings = [line for line in printed if line.startswith("warning")]
+    assert open(f"{out}/statement.txt").read().partition("\nWARNINGS\n\n")[2].splitlines() == warnings
+    return warnings
 
 
 warnings = run("first", "declarations.txt")

@@ -42,7 +42,9 @@ def run(*arguments):
     assert result.returncode == 1, result.returncode
     printed = result.stdout.splitlines()
     print(printed[-1])
-    return [line for line in printed if line.startswith("warning")]
+    warnings = [line for line in printed if line.startswith("warning")]
+    assert open(f"{arguments[-1]}/statement.txt").read().partition("\nWARNINGS\n\n")[2].splitlines() == warnings
+    return warnings
 
 
 with open("in.txt", "w") as file:
