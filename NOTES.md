@@ -22,6 +22,7 @@
 14. Recipes with no dates hold on every day, and bring no warning about sizes.
 15. With `--until`, the statement counts no goods that arrive or leave after the chosen day.
 16. `--until` changes neither how a declaration dated on or before that day is written off or refused, nor which input stops the run. Without it, nothing is left for later.
+17. The statement ends with every warning that its run prints, and no other.
 
 ## Other rules
 

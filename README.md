@@ -13,9 +13,9 @@ Name any number of one trader's declaration files, in any order. `--recipes` nam
 |-|-|
 | completed.txt | The outgoing declarations that were covered, with W (write-off) lines after each item |
 | refused.txt | Those that weren't, each after its reasons. They have used no stock |
-| statement.txt | What should remain, by product and by incoming line, and then the number and date of any refused declarations |
+| statement.txt | What should remain, by product and by incoming line, then the number and date of any refused declarations, and then any warnings, exactly as printed, under `WARNINGS` |
 
-The exit code is 0 if nothing was refused, and 1 if something was, as in the example. It's 2 for bad input, and then nothing is written, or 3 if the folder couldn't be saved. It's 101 if the results were saved but standard output couldn't be written, so any warnings were lost, or 141 if that's because its reader stopped early, as `| head` does.
+The exit code is 0 if nothing was refused, and 1 if something was, as in the example. It's 2 for bad input, and then nothing is written, or 3 if the folder couldn't be saved. It's 101 if the results were saved but standard output couldn't be written, or 141 if that's because its reader stopped early, as `| head` does.
 
 **The program remembers nothing between runs.** Next time, give it all the incoming declarations, the latest completed.txt in place of the outgoing ones that it holds, and any new or corrected ones:
 
@@ -108,7 +108,7 @@ A carton that leaves in February is 20 boxes, even if it's written off against J
 
 An item's goods are counted through its own unit, the unit of each component that it's traced to, and the packs inside those. For each line that it takes from, the run finds the outermost of those packs, for those goods, that the line came packed in. It warns, and names that pack, if it or one inside it has different sizes on the two dates.
 
-There's one warning for each such item and line, in the order of the W lines, after the refusals and before the warnings about value. An item that's counted by its named line's date gets none, nor do declarations that were refused or kept from before. The figures and the exit code aren't affected.
+There's one warning for each such item and line, in the order of the W lines, after the refusals and before the warnings about value. An item that's counted by its named line's date gets none, nor do declarations that were refused or kept from before. So only the statement of the run that matched a declaration has its warnings about sizes, and a later one doesn't repeat them. The figures and the exit code aren't affected.
 
 If old cartons did leave, correct the declaration as below, and match it afresh, without its W lines.
 

@@ -31,7 +31,7 @@ Options is cli.Cli {
 type Failure = bad_input(Text) | not_saved(Text) | not_printed(Text)
 
 // No results are saved from a file that ends inside a line, and there's no other way to read one.
-claim before save(_, _) {
+claim before save(_, _, _) {
   every io.read(_, _) returned contents { ends_between_lines(contents) }
 }
 
@@ -81,14 +81,36 @@ fn read_recipes(named: cli.File?) -> RecipeBook {
   recipes.parse(text) catch e { fail Failure.bad_input("{file.text()}:{e.line}: {e.reason}") }
 }
 
+// A line for each warning, for both the screen and the statement.
+fn warnings_text(outcome: Outcome, book: RecipeBook) -> Text {
+  var text = ""
+  for done in outcome.stock.completed {
+    for doubt in counting.doubts(book, outcome.stock, done) {
+      line = outcome.stock.lines[doubt.write_off.line]
+      text.add(
+        "warning: {done.declaration.number} item {doubt.write_off.item} takes from {line.name}, "
+          + "whose {doubt.unit} was another size\n"
+      )
+    }
+  }
+
+  remaining = outcome.stock.left_at(outcome.until)
+  for at in outcome.stock.value_without_goods(outcome.until) {
+    (line, left) = (outcome.stock.lines[at], remaining[at])
+    text.add("warning: {line.name} has no goods left, but is still worth {left.value}\n")
+  }
+
+  text
+}
+
 // The folder appears whole or not at all, and never replaces an earlier run's record.
-fn save(folder: Path, outcome: Outcome) {
+fn save(folder: Path, outcome: Outcome, warnings: Str) {
   options = system.TreeOptions { max_total_bytes: Size.largest(), mode: 0o666 }
   file_trees.save_tree_with(folder, options, (edit tree) => {
     tree.add_file("completed.txt", add => add(report.completed(outcome.stock)))
     tree.add_file("refused.txt", add => add(report.refused(outcome.refused)))
     tree.add_file("statement.txt", add => {
-      add(statement.text(outcome.trader, outcome.stock, outcome.refused, outcome.until))
+      add(statement.text(outcome.trader, outcome.stock, outcome.refused, outcome.until, warnings))
     })
   })
 }
@@ -104,28 +126,13 @@ fn summary(outcome: Outcome) -> Text {
 }
 
 // Fails if any output is lost. Console.print would leave that unreported when the exit code is 1.
-fn print_outcome(outcome: Outcome, book: RecipeBook) {
+fn print_outcome(outcome: Outcome, warnings: Str) {
   io.with_stdout(add => {
     for refusal in outcome.refused {
       for reason in refusal.reasons { add("refused {refusal.declaration.number}, {reason}\n") }
     }
 
-    for done in outcome.stock.completed {
-      for doubt in counting.doubts(book, outcome.stock, done) {
-        line = outcome.stock.lines[doubt.write_off.line]
-        add(
-          "warning: {done.declaration.number} item {doubt.write_off.item} takes from {line.name}, "
-            + "whose {doubt.unit} was another size\n"
-        )
-      }
-    }
-
-    remaining = outcome.stock.left_at(outcome.until)
-    for at in outcome.stock.value_without_goods(outcome.until) {
-      (line, left) = (outcome.stock.lines[at], remaining[at])
-      add("warning: {line.name} has no goods left, but is still worth {left.value}\n")
-    }
-
+    add(warnings)
     add("{summary(outcome)}\n")
   })
 }
@@ -137,11 +144,12 @@ fn run(options: Options) -> u8 {
     fail Failure.bad_input(e.reason)
   }
 
-  save(options.out.path(), outcome) catch e {
+  warnings = warnings_text(outcome, packing)
+  save(options.out.path(), outcome, warnings) catch e {
     fail Failure.not_saved("couldn't save {options.out.text()}: {e}")
   }
 
-  print_outcome(outcome, packing) catch e {
+  print_outcome(outcome, warnings) catch e {
     fail Failure.not_printed("saved {options.out.text()}, but couldn't write to {e.unquoted()}")
   }
 

@@ -1,5 +1,6 @@
 // The statement of what should remain: a total for each product and origin, then line by line.
-// The trader gets it by itself, so it also lists any declarations that were refused.
+// The trader gets it by itself, so it also lists any declarations that were refused, and any
+// warnings.
 import time { Date }
 import unicode
 import ./settling { Refused }
@@ -8,12 +9,13 @@ import ./stock { Amount, IncomingLine, Stock }
 // In thousandths and fils. Many lines together can be more than a Decimal holds.
 type Total { quantity: i128 = 0, value: i128 = 0 }
 
-pub fn text(trader: Str, stock: Stock, refusals: [Refused], until: Date?) -> Text {
+pub fn text(trader: Str, stock: Stock, refusals: [Refused], until: Date?, warnings: Str) -> Text {
   remaining = stock.left_at(until)
   lines = stock.lines[..remaining.size]
   "Stock of trader {trader}{as_of(stock, until)}\n\nWHAT SHOULD REMAIN\n\n"
     + "{totals_table(lines, remaining)}\nBY INCOMING LINE\n\n{lines_table(lines, remaining)}"
     + refused_section(refusals)
+    + if warnings.is_empty() { "" } else { "\nWARNINGS\n\n{warnings}" }
 }
 
 fn as_of(stock: Stock, until: Date?) -> Text {
