@@ -687,6 +687,40 @@ test "declarations after the chosen day are left for a later run" with scenarios
   })
 }
 
+test "later.txt carries the declarations that were left for later" with scenarios {
+  february = outgoing("O2", "2027-02-10", ["1 TEA IN 4 BOX"])
+  march = outgoing("O4", "2027-03-01", ["1 TEA IN 12 BOX"])
+  with_tool(() => {
+    write_file("in", ten_boxes() + incoming("I2", "2027-02-01", ["1 TEA IN 10 BOX 200.00"]))
+    write_file("done", filed_tea("O3", "2027-02-20", 1, "20.00", "I2"))
+    write_file("out", outgoing("O1", "2027-01-10", ["1 TEA IN 4 BOX"]) + march + february)
+    expect run_command("in done out --until 2027-01-31 -o jan")
+      == CommandResult { stdout: "1 completed, 0 refused, 4 left for later\n" }
+    expect read_file("jan/later.txt") == february + march
+
+    expect run_command(
+      "in jan/completed.txt jan/refused.txt jan/later.txt --until 2027-03-31 -o mar"
+    )
+      == with_refusals("""
+        refused O4, item 1: needs 12 BOX of TEA from IN, and is 1 BOX short
+        1 completed, 1 refused, 2 kept from before
+        """)
+    expect read_file("mar/later.txt") == ""
+
+    expect run_command("in mar/completed.txt mar/later.txt -o apr")
+      == CommandResult { stdout: "0 completed, 0 refused, 3 kept from before\n" }
+    expect read_file("apr/later.txt") is none
+  })
+}
+
+test "later.txt keeps a declaration's own lines, with containers last" with scenarios {
+  with_tool(() => {
+    expect run_command("in out --until 2027-01-05 -o jan").exit_code == 0
+    container = "C MSKU1234565 40HC\n"
+    expect read_file("jan/later.txt") == departure.replace(container, "") + container
+  })
+}
+
 test "the chosen day's own declarations are handled" with scenarios {
   given = cartons_in("2027-01-31")
     + cartons_out("O1", "2027-01-31", 4)
