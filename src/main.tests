@@ -1,4 +1,5 @@
 // These tests run the real main on a simulated machine.
+import random
 import server/scenarios {
   CommandResult, check_all_or_nothing, check_concurrent, read_file, run_command, write_file,
 }
@@ -229,7 +230,9 @@ test "an earlier run's results aren't replaced" with scenarios {
 }
 
 test "whatever fails, the results are all there or not at all" with scenarios {
-  with_tool(() => check_all_or_nothing("in out --out jan"))
+  with_tool(
+    () => check_all_or_nothing(each("in out --out jan", "in out --until 2027-01-05 --out jan"))
+  )
 }
 
 test "two runs into one folder don't mix their results" with scenarios {
@@ -961,7 +964,7 @@ test "a declaration that's left for later is named too" with scenarios {
 }
 
 fn saved(folder: Str, name: Str) -> Text {
-  read_file("{folder}/{name}.txt") else panic("every run saves its three files")
+  read_file("{folder}/{name}.txt") else panic("the run saves this file")
 }
 
 // Reads a run's files back into the model's form.
@@ -1070,6 +1073,35 @@ test "a run up to any day agrees with the model, even after a run that went past
     expect written("b") == expected
     check_reasons(world, given_before, result, "b")
     expect saved("b", "completed").starts_with(saved("a", "completed"))
+  })
+}
+
+// The number of each declaration in the files that a run saved for the next one.
+fn numbers_saved(folder: Str) -> List<Text> {
+  text =
+    ["completed", "refused", "later"].map(name => read_file("{folder}/{name}.txt") else "").join("")
+  text.lines()
+    .filter(line => line.starts_with("H"))
+    .map(line => "{line.words().list()[1]}")
+    .sorted()
+}
+
+test "whichever days are chosen, the saved files carry each declaration once" (seed: u32)
+    with scenarios {
+  world = World.new(seed, is_dated: true)
+  var rng = random.new(seed)
+  with_tool(() => {
+    write_file("recipes", world.recipes_text())
+    write_file("in", world.incoming_text())
+    write_file("out", world.outgoing_text())
+    var given = "out"
+    for folder in ["a", "b", "c"] {
+      until = if rng.below(4) == 0 { "" } else { " --until 2027-01-0{1 + rng.below(7)}" }
+      expect run_command("in {given} -r recipes{until} -o {folder}").stderr == ""
+      expect numbers_saved(folder) == List.filled_by(9, at => "OUT-{at}")
+      given = "{folder}/completed.txt {folder}/refused.txt"
+      if until != "" { given.add(" {folder}/later.txt") }
+    }
   })
 }
 

@@ -137,3 +137,8 @@ tables = open("cut/statement.txt").read().partition("\n")[2]
 for folder, completed in ("half", "cut"), ("audit", "first"):
     assert open(f"{folder}/statement.txt").read() == f"Stock of trader AE-1001, at the end of {until}\n{tables}"
     assert open(f"{folder}/completed.txt").read() == open(f"{completed}/completed.txt").read()
+
+# The files that the run up to that day saved are enough to finish the job.
+assert not run("in.txt", *(f"half/{name}.txt" for name in ("completed", "refused", "later")), "--out", "rest")
+assert open("rest/statement.txt").read() == open("first/statement.txt").read()
+assert open("rest/completed.txt").read() == open("first/completed.txt").read()
