@@ -2,7 +2,7 @@
 
 ## Open questions about the spec
 
-- What should `--until` do with a declaration that's dated after the chosen day, but was completed by an earlier run? The ticket leaves every later one for later, but its W lines may have been filed, and rules 1, 7 and 9 protect them. So we count it as left for later, and the statement and the warnings ignore it, but its W lines stay in completed.txt and still hold their stock. A backdated declaration can therefore be refused, as it is without `--until`, for goods that the statement shows. Otherwise it could take goods that are already written off, and the two sets of W lines could never be given together.
+None.
 
 ## Rules that must always hold
 
@@ -23,6 +23,7 @@
 15. With `--until`, the statement counts no goods that arrive or leave after the chosen day.
 16. `--until` changes neither how a declaration dated on or before that day is written off or refused, nor which input stops the run. Without it, nothing is left for later.
 17. The statement ends with every warning that its run prints, and no other.
+18. Each outgoing declaration is in exactly one of completed.txt, refused.txt and later.txt.
 
 ## Other rules
 

@@ -13,11 +13,12 @@ Name any number of one trader's declaration files, in any order. `--recipes` nam
 |-|-|
 | completed.txt | The outgoing declarations that were covered, with W (write-off) lines after each item |
 | refused.txt | Those that weren't, each after its reasons. They have used no stock |
+| later.txt | Only with `--until`: the outgoing declarations that were left for later and have no W lines, by date and then number. It's empty if there are none |
 | statement.txt | What should remain, by product and by incoming line, then the number and date of any refused declarations, and then any warnings, exactly as printed, under `WARNINGS` |
 
 The exit code is 0 if nothing was refused, and 1 if something was, as in the example. It's 2 for bad input, and then nothing is written, or 3 if the folder couldn't be saved. It's 101 if the results were saved but standard output couldn't be written, or 141 if that's because its reader stopped early, as `| head` does.
 
-**The program remembers nothing between runs.** Next time, give it all the incoming declarations, the latest completed.txt in place of the outgoing ones that it holds, and any new or corrected ones:
+**The program remembers nothing between runs.** Next time, give it all the incoming declarations and any new outgoing ones. In place of the earlier outgoing ones, **give the latest completed.txt, refused.txt and any later.txt again,** with your corrections. Each outgoing declaration is in exactly one of those files, and the run can't tell if one is left out:
 
     tmp/main example/incoming.txt tmp/january/completed.txt tmp/january/refused.txt --recipes example/recipes.txt --out tmp/february
 
@@ -43,7 +44,9 @@ With `--until DATE`, as YYYY-MM-DD, declarations dated on or before that day are
 
     1 completed, 0 refused, 1 left for later
 
-**Outgoing declarations that were left for later have to be given again,** since they're in neither completed.txt nor refused.txt.
+Outgoing declarations that were left for later are saved in later.txt, so give that to the next run too:
+
+    tmp/main example/incoming.txt tmp/sixth/completed.txt tmp/sixth/refused.txt tmp/sixth/later.txt --recipes example/recipes.txt --out tmp/rest
 
 The exception is one that an earlier run had already completed. It's counted as left for later too, and isn't in the statement, but it stays in the new completed.txt, so giving that file gives it again. Its W lines still hold their goods, so a backdated declaration can't take them, even though the statement shows them in stock.
 
@@ -151,7 +154,7 @@ These rules hold for every run that isn't stopped for bad input. They're about o
 **Outgoing declarations**
 
 - They take their turns by date and then by number, after all those that came with W lines.
-- Each is either completed or refused, once, unless it's dated after the chosen day. Then it isn't matched, but is kept if it came with W lines. One that's refused leaves the stock as it was.
+- Each is either completed or refused, once, unless it's dated after the chosen day. Then it isn't matched, but is kept, once: with the completed ones if it came with W lines, and otherwise in the list for later.txt. That list's order is only tested. One that's refused leaves the stock as it was.
 - The count of those left for later takes in every declaration dated after the chosen day, incoming ones too.
 - In a completed one, each item's write-offs are exactly its goods, with any kits that aren't taken ready-made replaced by what their recipes list. Nothing is missing, over or rounded, and no other product or origin is taken.
 - An item that names a line takes its own goods, from that line alone. Any other item that's matched in this run takes from a line only if the declaration leaves nothing on the earlier lines of those goods.
@@ -165,7 +168,7 @@ If a refusal has several reasons, those last two rules cover only the first.
 
 - W lines from an earlier run have to fit the stock and account for exactly their items. It's proved that none get past otherwise.
 - The declarations have to be all one trader's. It's proved that no run finishes otherwise.
-- Each file has to be empty or end in a line ending. It's proved that no results are saved otherwise, and that the text made for completed.txt and refused.txt is always empty or ends in one.
+- Each file has to be empty or end in a line ending. It's proved that no results are saved otherwise, and that the text made for completed.txt, refused.txt and later.txt is always empty or ends in one.
 - No pack or kit may hold itself, taking all dates together, and a pack has to hold the same unit on every day.
 
 ## What's only tested

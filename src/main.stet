@@ -109,6 +109,10 @@ fn save(folder: Path, outcome: Outcome, warnings: Str) {
   file_trees.save_tree_with(folder, options, (edit tree) => {
     tree.add_file("completed.txt", add => add(report.completed(outcome.stock)))
     tree.add_file("refused.txt", add => add(report.refused(outcome.refused)))
+    if outcome.until is not none {
+      tree.add_file("later.txt", add => add(report.later(outcome.unmatched)))
+    }
+
     tree.add_file("statement.txt", add => {
       add(statement.text(outcome.trader, outcome.stock, outcome.refused, outcome.until, warnings))
     })

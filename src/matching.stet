@@ -21,6 +21,7 @@ pub data Outcome {
   earlier_count: Size,
   later_count: Size,
   refused: List<Refused>,
+  unmatched: List<Declaration>,  // The later outgoing ones that have no W lines, in their turns.
 }
 
 // The declarations contradict each other or the recipes, so no result could be trusted.
@@ -52,6 +53,20 @@ pub fn match_all(
       result.stock.completed.count(done => done.declaration == given)
           + result.refused.count(refusal => refusal.declaration == given)
         == if given.is_completed() or (given.direction is :outgoing and is_by(given.date, until)) {
+          (old declarations).count(each => each == given)
+        } else {
+          0
+        }
+    }
+  }
+
+  // No outgoing declaration is lost or doubled, whatever its date.
+  claim if succeeds {
+    every given: Declaration {
+      result.stock.completed.count(done => done.declaration == given)
+          + result.refused.count(refusal => refusal.declaration == given)
+          + result.unmatched.count(each => each == given)
+        == if given.direction is :outgoing {
           (old declarations).count(each => each == given)
         } else {
           0
@@ -96,6 +111,7 @@ pub fn match_all(
   }
 
   earlier_count = stock.completed.size
+  var unmatched = List<Declaration>()
   for at, declaration in take declarations {
     invariant were_settled_in_turn(book, stock, refused)
     invariant every later in at..sorted.size { is_still_to_come(sorted[later], stock, refused) }
@@ -111,8 +127,23 @@ pub fn match_all(
         }
     }
 
+    invariant every given: Declaration {
+      unmatched.count(each => each == given)
+        == if given.direction is :outgoing
+            and not given.is_completed()
+            and not is_by(given.date, until) {
+              sorted[..at].count(each => each == given)
+            } else {
+              0
+            }
+    }
+
     if declaration.direction is :incoming or declaration.is_completed() { continue }
-    if is_later(declaration.date, until) { continue }
+    if is_later(declaration.date, until) {
+      unmatched.push(declaration)
+      continue
+    }
+
     spec before = stock
     if settle(edit stock, book, declaration) is some(refusal) {
       proof turns.refusing_keeps_turns(book, stock, refused, refusal)
@@ -131,7 +162,7 @@ pub fn match_all(
   spec unnamed = refused
   takers.name_takers(edit refused, stock.completed[..earlier_count], stock.lines)
   proof turns.naming_keeps_turns(book, stock, unnamed, refused)
-  Outcome { trader, until, stock, earlier_count, later_count, refused }
+  Outcome { trader, until, stock, earlier_count, later_count, refused, unmatched }
 }
 
 // The write-offs account for the declaration, and if it came with W lines, they're those.

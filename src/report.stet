@@ -39,6 +39,14 @@ pub fn refused(refusals: [Refused]) -> Text {
   out
 }
 
+pub fn later(unmatched: [Declaration]) -> Text {
+  claim result.is_empty() or result.ends_with("\n")
+
+  var out = ""
+  for declaration in unmatched { add_declaration(edit out, declaration, _ => "") }
+  out
+}
+
 fn add_declaration(edit out: Text, declaration: Declaration, after_item: fn(Item) -> Text) {
   out.add("{declaration.header}\n")
   for item in declaration.items { out.add("{item.text}\n{after_item(item)}") }
