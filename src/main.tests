@@ -879,6 +879,24 @@ test "W lines after the chosen day stop the run if they can't stand" with scenar
   })
 }
 
+test "a W line in cartons stops the run if any open declaration saw another size" with scenarios {
+  first = each(outgoing("O1", "2027-01-10", ["1 TEA IN 1 BOX"]), "")
+  with_tool(() => {
+    expect run_with("{pallets}\nfrom 2027-03-01 pack TEA CTN = 24 BOX", [
+      incoming("I1", "2027-01-05", ["1 TEA IN 100 BOX 1000.00"]),
+      first,
+      outgoing("O2", "2027-02-10", ["1 TEA IN 500 BOX"]),
+      cartons_out("O9", "2027-04-01", 1) + w_line("1 TEA IN 1 CTN 240.00 I1 1"),
+    ])
+      == stopped(
+        2,
+        "the W lines of O9 can't stand: item 1: CTN was another size on 2027-02-10, "
+          + "so write what's taken from I1 item 1 in BOX",
+      )
+    expect read_file("results/completed.txt") is none
+  })
+}
+
 // A declaration that an earlier run completed, with boxes of tea from a declaration's first line.
 fn filed_tea(number: Str, date: Str, boxes: Int, value: Str, source: Str) -> Text {
   outgoing(number, date, ["1 TEA IN {boxes} BOX"])
