@@ -1,3 +1,4 @@
+import random
 import ./declarations
 import ./goods { quantity_text }
 import ./model { World }
@@ -289,4 +290,67 @@ test "in plenty of worlds, each reason names the later declaration that the mode
   }
 
   expect seen.size == 2 and seen.all((_, count) => count >= 5)
+}
+
+// The files that a run saves for the next, or why it stops.
+type Ending = saved(Text) | stopped(Text)
+
+fn ending_of(text: Str, packing: Str, until: Date?) -> Ending {
+  outcome = match_all(declarations.parse(text), recipes.parse(packing), until) catch Conflict(e) {
+    return :stopped(e.reason)
+  }
+
+  :saved(
+    report.completed(outcome.stock)
+      + report.refused(outcome.refused)
+      + report.later(outcome.unmatched)
+  )
+}
+
+// Loose boxes arrive, and a W line takes a pallet of them. Sizes come and go, and other
+// declarations are completed, refused or left for later on any day.
+test "a W line in packs stands just if its size is the same for all that are open" (seed: u32) {
+  var rng = random.new(seed)
+  for _ in 0..20 {
+    var packs = "pack TEA PLT = 10 CTN\npack TEA CTN = 24 BOX\n", cartons = 10, boxes = 24
+    var sizes = Map<Int, Int>()
+    for day in 1..=9 {
+      if rng.below(5) == 0 {
+        cartons = [10, 12][rng.below(2)]
+        packs.add("from 2027-01-0{day} pack TEA PLT = {cartons} CTN\n")
+      }
+
+      if rng.below(2) == 0 {
+        boxes = [20, 24][rng.below(2)]
+        packs.add("from 2027-01-0{day} pack TEA CTN = {boxes} BOX\n")
+      }
+
+      sizes[day] = cartons * boxes
+    }
+
+    (arrived, left) = (1 + rng.below(3), 7 + rng.below(3))
+    came = incoming("IN", "2027-01-0{arrived}", ["1 TEA IN 300 BOX 300"])
+    var given =
+      outgoing("W", "2027-01-0{left}", ["1 TEA IN 1 PLT"]) + w_line("1 TEA IN 1 PLT 1 IN 1")
+    var other_size_on = List<Int>()
+    for open in 1..=9 {
+      if rng.below(3) > 0 { continue }
+      given.add(outgoing("O{open}", "2027-01-0{open}", ["1 TEA IN {[1, 500][rng.below(2)]} BOX"]))
+      day = max(open, arrived)
+      if day < left and sizes[day] != sizes[left] { other_size_on.push(day) }
+    }
+
+    match ending_of(came + given, packs, Date.parse("2027-01-0{1 + rng.below(9)}")) {
+      :saved(files) => {
+        expect ending_of(came + files, packs, none) is :saved(_)
+        expect other_size_on.is_empty()
+      }
+      :stopped(reason) => {
+        expect other_size_on.first() is some(day)
+          and reason
+            == "the W lines of W can't stand: item 1: PLT was another size on 2027-01-0{day}, "
+              + "so write what's taken from IN item 1 in BOX"
+      }
+    }
+  }
 }
