@@ -48,7 +48,7 @@ None.
 - A declaration number that's given twice, a second trader, or input with no declarations stops the run.
 - A file that ends inside a line is called cut short before any other fault in it is reported, even if the cut splits a character. But one that's marked as Windows's UTF-16 is always refused for its encoding.
 - An earlier run's W lines are written back as they were given, even if a new recipe has changed the innermost unit.
-- If such a W line's unit is now a pack, it's unpacked like an item that names its line, even if its own item names none. The run stops if that makes its size depend on a recipe dated after both that line and a declaration that's still to be matched, even one that's left for later, since rule 12 would break.
+- If such a W line's unit is now a pack, it's unpacked like an item that names its line, even if its own item names none. The run stops if that makes its size depend on a recipe dated after both that line and any declaration that's still to be matched, even one that's left for later, since rule 12 would break. The reason gives the first such day on which it was another size.
 - W lines that no longer fit stop the run, as they may if a recipe that they used has been edited, or one has been backdated. To match such a declaration afresh, delete its W lines.
 - A reason for a kit names the component that's short, so only a later declaration that took that component is named, and not one that took the kit ready-made. Goods count in any unit.
 - A declaration that's completed in the same run is never named in a reason. It may be in the next run, when it comes with its W lines.

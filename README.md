@@ -174,7 +174,8 @@ If a refusal has several reasons, those last two rules cover only the first.
 ## What's only tested
 
 - Reading and writing the files, which includes the statement's totals and its list of refusals, and that earlier W lines come back letter for letter.
-- That a run stops only for bad input, and so that sound W lines are accepted.
+- That a run stops only for bad input, and so that sound W lines are accepted, and that a run's own files can be given back.
+- That a W line in packs stops the run if it was another size on the date of an earlier declaration that's still to be matched.
 - That adding a dated recipe leaves the whole results of earlier declarations as they were, down to the order of their W lines and the reasons for their refusals.
 - That `--until` leaves the whole results of the declarations up to that day as they are without it, and that later bad input still stops the run.
 - That ready-made kits go before components.

@@ -7,18 +7,18 @@ import ./accounting {
 }
 import ./counting { recipes_for }
 import ./declarations { Declaration, Entry, Item }
-import ./goods { Gap, ItemNumber }
+import ./goods { Gap, ItemNumber, Need }
 import ./recipes { RecipeBook, Recipes }
 import ./stock { Amount, IncomingLine, Stock, WriteOff }
 import ./tracing
 
-// Fails if the write-offs don't fit the stock, or don't account for exactly the items. `first_open`
-// is the date of the earliest declaration that's still to be matched, if any is.
+// Fails if the write-offs don't fit the stock, or don't account for exactly the items. `open_days`
+// has the dates of the declarations that are still to be matched, in order.
 pub fn enter(
   edit stock: Stock,
   take declaration: Declaration,
   book: RecipeBook,
-  first_open: Date?,
+  open_days: [Date],
 ) {
   claim stock.lines == old stock.lines
   claim if succeeds {
@@ -51,7 +51,7 @@ pub fn enter(
       any done in 0..at { declaration.items[done].entry.number == each.item }
     }
 
-    stated = read_item(item, declaration.date, stock, book, first_open) catch gap {
+    stated = read_item(item, declaration.date, stock, book, open_days) catch gap {
       fail Gap { reason: "item {item.entry.number}: {gap.reason}" }
     }
 
@@ -76,7 +76,7 @@ fn read_item(
   date: Date,
   stock: Stock,
   book: RecipeBook,
-  first_open: Date?,
+  open_days: [Date],
 ) -> List<WriteOff> {
   claim if succeeds {
     item_is_as_written(book, stock.lines, date, item, result)
@@ -90,7 +90,7 @@ fn read_item(
   }
 
   stated = item.write_offs.map(
-    each => look_up(item.entry.number, each.entry, date, stock, book, first_open)
+    each => look_up(item.entry.number, each.entry, date, stock, book, open_days)
   )
   check_cover(item.entry, stated, stock.lines, recipes_for(book, stock, date, item.entry))
   stated
@@ -102,7 +102,7 @@ fn look_up(
   date: Date,
   stock: Stock,
   book: RecipeBook,
-  first_open: Date?,
+  open_days: [Date],
 ) -> WriteOff {
   claim if succeeds {
     result.item == item and says(book, stock.lines, date, entry, result)
@@ -119,17 +119,26 @@ fn look_up(
     fail Gap { reason: "{name} doesn't hold {taken.unit} of {taken.goods}" }
   }
 
-  // W lines come off the stock first, whatever their date. So one whose size rests on a later
-  // recipe would let that recipe change what an earlier declaration finds on this line.
-  day = max(stock.lines[line].date, first_open else recipes.day)
-  if day < recipes.day and book.on(day).unpack(entry.need()) != taken {
-    fail Gap {
-      reason: "{entry.unit} was another size on {day}, "
-        + "so write what's taken from {name} in {taken.unit}",
-    }
-  }
-
+  check_size(entry, taken, stock.lines[line], recipes, open_days)
   WriteOff { item, line, amount: Amount { quantity: taken.quantity, value } }
+}
+
+// W lines come off the stock first, whatever their date. So one whose size rests on a later recipe
+// would let that recipe change what an earlier declaration finds on its line. A size can change and
+// change back, so this tries the first open day after each new recipe.
+fn check_size(entry: Entry, taken: Need, line: IncomingLine, recipes: Recipes, open_days: [Date]) {
+  var day = max(line.date, open_days.first() else return)
+  while day < recipes.day {
+    if recipes.book.on(day).unpack(entry.need()) != taken {
+      fail Gap {
+        reason: "{entry.unit} was another size on {day}, "
+          + "so write what's taken from {line.name} in {taken.unit}",
+      }
+    }
+
+    change = recipes.book.next_change(entry.goods, entry.unit, day) else return
+    day = open_days.get(open_days.partition_point(open => open < change)) else return
+  }
 }
 
 // The write-offs have to be from any line that the item names, and enough, with none over.

@@ -91,8 +91,9 @@ pub fn match_all(
 
   declarations.sort_by(declaration => declaration.turn())
   var stock = Stock.new(incoming_lines(declarations, book)), refused = List<Refused>()
-  first_open =
-    declarations.first_where(each => each.direction is :outgoing and not each.is_completed())?.date
+  open_days = declarations.filter_map(
+    each => if each.direction is :outgoing and not each.is_completed() { each.date } else { none }
+  )
   spec sorted = declarations
   prove every given: Declaration {
     sorted.count(each => each == given) == (old declarations).count(each => each == given)
@@ -105,7 +106,7 @@ pub fn match_all(
     }
 
     if not declaration.is_completed() { continue }
-    earlier.enter(edit stock, declaration, book, first_open) catch gap {
+    earlier.enter(edit stock, declaration, book, open_days) catch gap {
       fail Conflict { reason: "the W lines of {declaration.number} can't stand: {gap.reason}" }
     }
   }

@@ -368,6 +368,13 @@ pub fn RecipeBook.is_resized(self, product: Text, unit: Text, a: Date, b: Date) 
   false
 }
 
+// Returns the first date after a day on which a pack, or any pack inside it, has a new recipe.
+pub fn RecipeBook.next_change(self, goods: Goods, unit: Text, day: Date) -> Date? {
+  @packs_of(goods, unit)
+    .filter_map(ware => @packs[Pack { product: goods.product, unit: ware.unit }].next_change(day))
+    .min()
+}
+
 pub spec fn RecipeBook.any_differ(self, product: Text, units: [Text], a: Date, b: Date) -> Bool {
   any unit in units { @on(a).size(product, unit) != @on(b).size(product, unit) }
 }

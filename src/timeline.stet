@@ -41,6 +41,11 @@ pub fn Timeline.on<T>(self, day: Date) -> read T {
   if begun == 0 { @first } else { @changes[begun - 1].value }
 }
 
+// Returns the date of the first change after a day.
+pub fn Timeline.next_change<T>(self, day: Date) -> Date? {
+  @changes.get(@changes.partition_point(change => change.date <= day))?.date
+}
+
 // A change makes no difference to the days before it.
 pub proof fn past_is_kept<T: Copy + Owned>(
   first: T,
