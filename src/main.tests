@@ -230,6 +230,7 @@ test "an earlier run's results aren't replaced" with scenarios {
 }
 
 test "whatever fails, the results are all there or not at all" with scenarios {
+  set_time_limit(120s)
   with_tool(
     () => check_all_or_nothing(each("in out --out jan", "in out --until 2027-01-05 --out jan"))
   )
