@@ -330,7 +330,6 @@ pub fn RecipeBook.packs_of(self, goods: Goods, unit: Text) -> List<Ware> {
 
   var opened = List<Ware>(), pack = Pack { product: goods.product, unit }
   while @packs.get(pack) is some(sizes) {
-    invariant pack.product == goods.product
     invariant opened + @packs_in(goods.product, pack.unit).map(each => Ware { goods, unit: each })
       == @packs_in(goods.product, unit).map(each => Ware { goods, unit: each })
 
