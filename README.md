@@ -105,7 +105,7 @@ It holds from that day, inclusive, until a later one for the same pack or kit ta
 
 A line came packed in its declared unit and in each pack inside that. One declared in pallets of cartons came packed in both, and one declared in loose boxes in neither. W lines from an earlier run are checked by the same rules. They stand when a later recipe is added, and a backdated recipe that they don't fit stops the run.
 
-A carton that leaves in February is 20 boxes, even if it's written off against January's, unless the item is in cartons and names that line. So is a carton on a pallet or in a kit. The run warns of this:
+So a carton that leaves in February, by itself, on a pallet or in a kit, is 20 boxes even if it's written off against January's, unless its item is counted by a named line's date. The run warns of this:
 
     warning: O1 item 1 takes from I1 item 1, whose CTN was another size
 
