@@ -4,7 +4,7 @@ import server/scenarios {
   CommandResult, check_all_or_nothing, check_concurrent, read_file, run_command, write_file,
 }
 import ./model { Expected, World }
-import ./samples { incoming, item, outgoing, w_line }
+import ./samples { filed, incoming, item, outgoing, w_line }
 
 const arrivals = """
   H IN-1             IN  2027-01-02 AE-1001
@@ -163,7 +163,7 @@ test "a declaration that's cut short doesn't lose the line that it names" with s
 
 test "a completed.txt that's cut short doesn't free its stock" with scenarios {
   with_tool(() => {
-    first = outgoing("O1", "2027-01-05", ["1 TEA IN 4 BOX"]) + w_line("1 TEA IN 4 BOX 40 IN-1 1")
+    first = filed("O1", "2027-01-05", ["1 TEA IN 4 BOX 40 IN-1 1"])
     write_file("done", first + outgoing("O2", "2027-01-06", ["1 TEA IN 6 BOX"]).trim_end())
     expect run_command("in done -o jan") == cut_short("done", 5)
   })
@@ -279,29 +279,21 @@ test "completed declarations are carried into the next run" with scenarios {
 
 test "W lines from an earlier run come back just as they were written" with scenarios {
   with_tool(() => {
-    filed = departure_completed.replace(
+    annotated = departure_completed.replace(
       "   50.00 IN-2                1",
       "00050.00 IN-2             0001 Filed 7 Jan",
     )
-    expect filed != departure_completed
-    write_file("done", filed)
+    expect annotated != departure_completed
+    write_file("done", annotated)
     expect run_command("in done --out feb").exit_code == 0
-    expect read_file("feb/completed.txt") == filed
+    expect read_file("feb/completed.txt") == annotated
 
     // A new innermost unit changes how the stock is counted, but not what was filed.
     write_file("packs", "pack TEA BOX = 0.25 KG\n")
     expect run_command("in done -r packs --out mar").exit_code == 0
-    expect read_file("mar/completed.txt") == filed
+    expect read_file("mar/completed.txt") == annotated
     expect saved("mar", "statement").contains("TEA      IN      KG       1.875       150.00")
   })
-}
-
-// A completed declaration that took this much tea from I1 item 1, and 6 mugs from the line named.
-fn tea_and_mugs(boxes: Int, mugs_from: Str) -> Text {
-  outgoing("O1", "2027-01-05", ["1 TEA IN {boxes} BOX"])
-    + w_line("1 TEA IN {boxes} BOX {10 * boxes}.00 I1 1")
-    + item("2 MUG CN 6 PCS")
-    + w_line("2 MUG CN 6 PCS 30.00 {mugs_from}")
 }
 
 test "value with no goods is warned of, oldest line first, after the refusals" with scenarios {
@@ -311,7 +303,10 @@ test "value with no goods is warned of, oldest line first, after the refusals" w
       incoming("I1", "2027-01-02", ["1 TEA IN 10 BOX 140.00"])
         + incoming("I2", "2027-01-01", ["3 MUG CN 6 PCS 1280.50"]),
     )
-    write_file("done", tea_and_mugs(10, "I2 3"))
+    write_file("done", filed("O1", "2027-01-05", [
+      "1 TEA IN 10 BOX 100.00 I1 1",
+      "2 MUG CN 6 PCS 30.00 I2 3",
+    ]))
     write_file("out", outgoing("O2", "2027-01-07", ["1 TEA IN 1 BOX"]))
     expect run_command("in done out -o jan") == CommandResult {
       exit_code: 1,
@@ -329,7 +324,10 @@ test "value with no goods is warned of, oldest line first, after the refusals" w
 test "one fils is warned of, but not a value that left with the last goods" with scenarios {
   with_tool(() => {
     write_file("in", incoming("I1", "2027-01-02", ["1 TEA IN 10 BOX 140", "2 MUG CN 6 PCS 30.01"]))
-    write_file("done", tea_and_mugs(9, "I1 2"))
+    write_file("done", filed("O1", "2027-01-05", [
+      "1 TEA IN 9 BOX 90.00 I1 1",
+      "2 MUG CN 6 PCS 30.00 I1 2",
+    ]))
     write_file("out", outgoing("O2", "2027-01-07", ["1 TEA IN 1 BOX"]))
     expect run_command("in done out -o jan") == CommandResult {
       stdout: "warning: I1 item 2 has no goods left, but is still worth 0.01\n"
@@ -611,7 +609,7 @@ test "the statement ends with the warnings of both kinds, after the refusals" wi
     result = run_with(pallets, [
       incoming("I0", "2027-01-02", ["1 TEA IN 10 BOX 140.00"]),
       cartons_in(),
-      filed_tea("O1", "2027-01-03", 10, "100.00", "I0"),
+      filed("O1", "2027-01-03", ["1 TEA IN 10 BOX 100.00 I0 1"]),
       cartons_out("O2", "2027-02-10", 99),
       cartons_out("O3", "2027-02-11", 10),
     ])
@@ -696,7 +694,7 @@ test "later.txt carries the declarations that were left for later" with scenario
   march = outgoing("O4", "2027-03-01", ["1 TEA IN 12 BOX"])
   with_tool(() => {
     write_file("in", ten_boxes() + incoming("I2", "2027-02-01", ["1 TEA IN 10 BOX 200.00"]))
-    write_file("done", filed_tea("O3", "2027-02-20", 1, "20.00", "I2"))
+    write_file("done", filed("O3", "2027-02-20", ["1 TEA IN 1 BOX 20.00 I2 1"]))
     write_file("out", outgoing("O1", "2027-01-10", ["1 TEA IN 4 BOX"]) + march + february)
     expect run_command("in done out --until 2027-01-31 -o jan")
       == CommandResult { stdout: "1 completed, 0 refused, 4 left for later\n" }
@@ -809,17 +807,15 @@ test "bad input stops the run even if it's after the chosen day" with scenarios 
   })
 }
 
-// A declaration that an earlier run completed on 10 February, from one line.
-fn filed_in_february(boxes: Int, value: Str, source: Str) -> Text {
-  filed_tea("O2", "2027-02-10", boxes, value, source)
-}
-
 test "write-offs after the chosen day aren't in the statement, but aren't lost" with scenarios {
-  filed = each(filed_in_february(40, "400.00", "I1"), filed_in_february(40, "440.00", "I2"))
+  done = each(
+    filed("O2", "2027-02-10", ["1 TEA IN 40 BOX 400.00 I1 1"]),
+    filed("O2", "2027-02-10", ["1 TEA IN 40 BOX 440.00 I2 1"]),
+  )
   with_tool(() => {
-    expect run_until("2027-01-31", two_arrivals() + filed + cartons_out("O1", "2027-01-20", 4), "a")
+    expect run_until("2027-01-31", two_arrivals() + done + cartons_out("O1", "2027-01-20", 4), "a")
       == CommandResult { stdout: "1 completed, 0 refused, 2 left for later\n" }
-    expect saved("a", "statement") == end_of_january and saved("a", "completed").starts_with(filed)
+    expect saved("a", "statement") == end_of_january and saved("a", "completed").starts_with(done)
 
     expect run_until("2027-01-31", two_arrivals() + saved("a", "completed"), "b")
       == CommandResult { stdout: "0 completed, 0 refused, 1 kept from before, 2 left for later\n" }
@@ -831,8 +827,9 @@ test "write-offs after the chosen day aren't in the statement, but aren't lost" 
 }
 
 test "goods that were written off after the chosen day can't be taken again" with scenarios {
-  given =
-    cartons_in() + filed_in_february(200, "2000.00", "I1") + cartons_out("O1", "2027-01-20", 4)
+  given = cartons_in()
+    + filed("O2", "2027-02-10", ["1 TEA IN 200 BOX 2000.00 I1 1"])
+    + cartons_out("O1", "2027-01-20", 4)
   with_tool(() => {
     expect run_until("2027-01-31", given) == with_refusals("""
       refused O1, item 1: needs 96 BOX of TEA from IN, and is 56 BOX short; O2 of 2027-02-10 has taken some
@@ -843,16 +840,16 @@ test "goods that were written off after the chosen day can't be taken again" wit
 }
 
 test "value with no goods is warned of from the day that the last goods leave" with scenarios {
-  (source, filed) = each(
-    ("I1", filed_in_february(240, "2360.00", "I1")),
-    ("I2", filed_in_february(200, "2160.00", "I2")),
+  (source, done) = each(
+    ("I1", filed("O2", "2027-02-10", ["1 TEA IN 240 BOX 2360.00 I1 1"])),
+    ("I2", filed("O2", "2027-02-10", ["1 TEA IN 200 BOX 2160.00 I2 1"])),
   )
   with_tool(() => {
-    expect run_until("2027-01-31", two_arrivals() + filed, "a")
+    expect run_until("2027-01-31", two_arrivals() + done, "a")
       == CommandResult { stdout: "0 completed, 0 refused, 2 left for later\n" }
-    expect run_until("2027-02-09", two_arrivals() + filed, "b")
+    expect run_until("2027-02-09", two_arrivals() + done, "b")
       == CommandResult { stdout: "0 completed, 0 refused, 1 left for later\n" }
-    expect run_until("2027-02-10", two_arrivals() + filed, "c") == CommandResult {
+    expect run_until("2027-02-10", two_arrivals() + done, "c") == CommandResult {
       stdout: "warning: {source} item 1 has no goods left, but is still worth 40.00\n"
         + "0 completed, 0 refused, 1 kept from before\n",
     }
@@ -862,13 +859,12 @@ test "value with no goods is warned of from the day that the last goods leave" w
 test "W lines after the chosen day stop the run if they can't stand" with scenarios {
   (later, fault) = each(
     (
-      filed_in_february(241, "2400.00", "I1"),
+      filed("O2", "2027-02-10", ["1 TEA IN 241 BOX 2400.00 I1 1"]),
       "I1 item 1 would be written off for more than it brought in",
     ),
     (
       cartons_out("O1", "2027-01-20", 1)
-        + cartons_out("O2", "2027-02-10", 1)
-        + w_line("1 TEA IN 1 CTN 200.00 I0 1"),
+        + filed("O2", "2027-02-10", ["1 TEA IN 1 CTN 200.00 I0 1"]),
       "item 1: CTN was another size on 2027-01-20, so write what's taken from I0 item 1 in BOX",
     ),
   )
@@ -887,7 +883,7 @@ test "a W line in cartons stops the run if any open declaration saw another size
       incoming("I1", "2027-01-05", ["1 TEA IN 100 BOX 1000.00"]),
       first,
       outgoing("O2", "2027-02-10", ["1 TEA IN 500 BOX"]),
-      cartons_out("O9", "2027-04-01", 1) + w_line("1 TEA IN 1 CTN 240.00 I1 1"),
+      filed("O9", "2027-04-01", ["1 TEA IN 1 CTN 240.00 I1 1"]),
     ])
       == stopped(
         2,
@@ -896,12 +892,6 @@ test "a W line in cartons stops the run if any open declaration saw another size
       )
     expect read_file("results/completed.txt") is none
   })
-}
-
-// A declaration that an earlier run completed, with boxes of tea from a declaration's first line.
-fn filed_tea(number: Str, date: Str, boxes: Int, value: Str, source: Str) -> Text {
-  outgoing(number, date, ["1 TEA IN {boxes} BOX"])
-    + w_line("1 TEA IN {boxes} BOX {value} {source} 1")
 }
 
 fn ten_boxes() -> Text { incoming("I1", "2027-01-05", ["1 TEA IN 10 BOX 100.00"]) }
@@ -933,10 +923,10 @@ test "a refusal names the first later declaration to take what it could have had
     expect run_with("", [
       incoming("I1", "2027-01-05", ["1 TEA IN 10 BOX 100.00", "2 MUG CN 5 PCS 50.00"]),
       incoming("I2", "2027-02-01", ["1 TEA IN 10 BOX 200.00"]),
-      filed_tea("O0", "2027-01-06", 1, "10.00", "I1"),
-      filed_tea("O3", "2027-02-05", 2, "40.00", "I2"),
-      filed_tea("O4", "2027-02-12", 4, "40.00", "I1"),
-      filed_tea("O5", "2027-02-10", 5, "50.00", "I1"),
+      filed("O0", "2027-01-06", ["1 TEA IN 1 BOX 10.00 I1 1"]),
+      filed("O3", "2027-02-05", ["1 TEA IN 2 BOX 40.00 I2 1"]),
+      filed("O4", "2027-02-12", ["1 TEA IN 4 BOX 40.00 I1 1"]),
+      filed("O5", "2027-02-10", ["1 TEA IN 5 BOX 50.00 I1 1"]),
       outgoing("O1", "2027-01-10", ["1 TEA IN 9 BOX"]),
       outgoing("O2", "2027-01-11", ["1 MUG CN 6 PCS"]),
       outgoing("O6", "2027-02-02", ["1 TEA IN 10 BOX - I2 1"]),
@@ -956,9 +946,9 @@ test "on one day, numbers say who's later, and each shortage is looked at" with 
   with_tool(() => {
     expect run_with("kit GIFT SET = 9 BOX TEA IN", [
       ten_boxes(),
-      filed_tea("A", "2027-01-05", 1, "10.00", "I1"),
-      filed_tea("D", "2027-01-05", 1, "10.00", "I1"),
-      filed_tea("C", "2027-01-05", 1, "10.00", "I1"),
+      filed("A", "2027-01-05", ["1 TEA IN 1 BOX 10.00 I1 1"]),
+      filed("D", "2027-01-05", ["1 TEA IN 1 BOX 10.00 I1 1"]),
+      filed("C", "2027-01-05", ["1 TEA IN 1 BOX 10.00 I1 1"]),
       outgoing("B", "2027-01-05", ["1 TEA IN 1 KG", "2 GIFT AE 2 SET", "3 TEA LK 1 BOX"]),
     ])
       == with_refusals("""
@@ -972,7 +962,7 @@ test "on one day, numbers say who's later, and each shortage is looked at" with 
 
 test "a declaration that's left for later is named too" with scenarios {
   given = ten_boxes()
-    + filed_in_february(10, "100.00", "I1")
+    + filed("O2", "2027-02-10", ["1 TEA IN 10 BOX 100.00 I1 1"])
     + outgoing("O1", "2027-01-10", ["1 TEA IN 4 BOX"])
   with_tool(() => {
     expect run_until("2027-01-31", given) == with_refusals("""

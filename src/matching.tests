@@ -3,7 +3,7 @@ import ./declarations
 import ./goods { quantity_text }
 import ./model { World }
 import ./report
-import ./samples { header, incoming, item, outgoing, w_line }
+import ./samples { filed, header, incoming, item, outgoing, w_line }
 
 fn arrivals() -> Text {
   incoming("IN-2", "2027-01-05", ["1 TEA IN 10 BOX 200", "2 MUG CN 6 PCS 30"])
@@ -165,12 +165,8 @@ test "a later kit recipe changes neither the order of write-offs nor the reason 
   ]
 }
 
-fn filed(number: Str, fields: Str, write_offs: [Text]) -> Text {
-  outgoing(number, "2027-01-04", [fields]) + write_offs.map(each => w_line(each)).join("")
-}
-
 test "a backdated declaration can't take what a completed one has written off" {
-  first = filed("B", "1 TEA IN 6 BOX", ["1 TEA IN 6 BOX 60 IN-1 1"])
+  first = filed("B", "2027-01-04", ["1 TEA IN 6 BOX 60 IN-1 1"])
   expect results(arrivals() + first + outgoing("A", "2027-01-03", ["1 TEA IN 5 BOX"])) == [
     "B/1: 6 BOX 60.00 from IN-1 item 1",
     "A item 1: needs 5 BOX of TEA from IN, and is 1 BOX short; B of 2027-01-04 has taken some",
@@ -178,7 +174,7 @@ test "a backdated declaration can't take what a completed one has written off" {
 }
 
 test "a stated value stands, and the next write-offs make up the difference" {
-  first = filed("A", "1 TEA IN 1 BOX", ["1 TEA IN 1 BOX 25 IN-1 1"])
+  first = filed("A", "2027-01-04", ["1 TEA IN 1 BOX 25 IN-1 1"])
   more = outgoing("B", "2027-01-04", ["1 TEA IN 1 BOX", "2 TEA IN 8 BOX"])
   expect results(arrivals() + first + more) == [
     "A/1: 1 BOX 25.00 from IN-1 item 1",
@@ -187,8 +183,10 @@ test "a stated value stands, and the next write-offs make up the difference" {
   ]
 }
 
-fn objection(text: Str) -> Text {
-  _ = match_all(declarations.parse(arrivals() + text), recipes.parse(gift)) catch Conflict(e) {
+// Returns why the run stops, if these lines follow the header of the declaration B.
+fn objection(lines: Str) -> Text {
+  text = arrivals() + header("B", "OUT", "2027-01-04") + lines
+  _ = match_all(declarations.parse(text), recipes.parse(gift)) catch Conflict(e) {
     return e.reason.trim_prefix("the W lines of B can't stand: ")
   }
 
@@ -196,36 +194,35 @@ fn objection(text: Str) -> Text {
 }
 
 test "W lines that don't fit the stock stop the run" {
-  six = "1 TEA IN 6 BOX"
+  six = item("1 TEA IN 6 BOX")
+  taken = "1 TEA IN 6 BOX 1 IN-1 1"
   overdrawn = "IN-1 item 1 would be written off for more than it brought in"
-  expect objection(
-    ["A", "B"].map(number => filed(number, six, ["1 TEA IN 6 BOX 1 IN-1 1"])).join("")
-  ) == overdrawn
-  expect objection(filed("B", six, ["1 TEA IN 6 BOX 100.01 IN-1 1"])) == overdrawn
-  expect objection(filed("B", six, ["1 TEA IN 6 BOX 60 IN-2 1"]))
+  expect objection(six + w_line(taken) + filed("A", "2027-01-04", [taken])) == overdrawn
+  expect objection(six + w_line("1 TEA IN 6 BOX 100.01 IN-1 1")) == overdrawn
+  expect objection(six + w_line("1 TEA IN 6 BOX 60 IN-2 1"))
     == "IN-2 item 1 didn't arrive until 2027-01-05"
-  expect objection(filed("B", six, ["1 TEA IN 6 BOX 60 IN-9 1"]))
+  expect objection(six + w_line("1 TEA IN 6 BOX 60 IN-9 1"))
     == "item 1: there is no incoming line IN-9 item 1"
-  expect objection(filed("B", six, ["1 TEA IN 6 BOX 60 IN-1 2"]))
+  expect objection(six + w_line("1 TEA IN 6 BOX 60 IN-1 2"))
     == "item 1: IN-1 item 2 doesn't hold BOX of TEA from IN"
 }
 
 test "W lines that don't account for exactly their items stop the run" {
-  six: List<Text> = ["1 TEA IN 6 BOX 60 IN-1 1"]
-  expect objection(filed("B", "1 TEA IN 7 BOX", six))
+  six = w_line("1 TEA IN 6 BOX 60 IN-1 1")
+  expect objection(item("1 TEA IN 7 BOX") + six)
     == "item 1: needs 7 BOX of TEA from IN, and is 1 BOX short"
-  expect objection(filed("B", "1 TEA IN 5 BOX", six))
-    == "item 1: takes 1 BOX too many of TEA from IN"
-  expect objection(filed("B", "1 GIFT AE 3 SET", six))
+  expect objection(item("1 TEA IN 5 BOX") + six) == "item 1: takes 1 BOX too many of TEA from IN"
+  expect objection(item("1 GIFT AE 3 SET") + six)
     == "item 1: needs 3 PCS of MUG from CN, and is 3 PCS short"
-  expect objection(filed("B", "1 TEA IN 6 BOX", six) + item("2 TEA LK 1 BOX"))
+  expect objection(item("1 TEA IN 6 BOX") + six + item("2 TEA LK 1 BOX"))
     == "item 2: needs 1 BOX of TEA from LK, and is 1 BOX short"
-  expect objection(filed("B", "1 TEA IN 6 BOX - IN-2 1", six))
+  expect objection(item("1 TEA IN 6 BOX - IN-2 1") + six)
     == "item 1: names IN-2 item 1, but takes from another line"
 }
 
 test "W lines can't trace a kit that names a line to its components" {
-  kit = filed("B", "1 DUO IN 3 SET - IN-1 1", ["1 TEA IN 6 BOX 60 IN-1 1"])
+  kit = outgoing("B", "2027-01-04", ["1 DUO IN 3 SET - IN-1 1"])
+    + w_line("1 TEA IN 6 BOX 60 IN-1 1")
   expect results(arrivals() + kit, "kit DUO SET = 2 BOX TEA") fails Conflict {
     reason: "the W lines of B can't stand: item 1: IN-1 item 1 is TEA from IN, not DUO from IN",
   }
@@ -245,19 +242,22 @@ test "a named line's own sizes count from the day that it arrives, and not befor
 
 test "a W line that was written in cartons still takes its own line's cartons" {
   two = incoming("IN", "2027-01-02", ["1 TEA IN 2 CTN 10"])
-  both: List<Text> = ["1 TEA IN 2 CTN 10 IN 1"]
-  expect results(two + filed("B", "1 TEA IN 2 CTN - IN 1", both), shrinking)
+  both = w_line("1 TEA IN 2 CTN 10 IN 1")
+  expect results(two + outgoing("B", "2027-01-04", ["1 TEA IN 2 CTN - IN 1"]) + both, shrinking)
     == ["B/1: 48 BOX 10.00 from IN item 1"]
 
   // Counted at the new size, it would put 8 boxes back on a line that it had emptied.
-  expect results(two + filed("B", "1 TEA IN 2 CTN", both), shrinking) fails Conflict {
+  expect results(
+    two + outgoing("B", "2027-01-04", ["1 TEA IN 2 CTN"]) + both,
+    shrinking,
+  ) fails Conflict {
     reason: "the W lines of B can't stand: item 1: takes 8 BOX too many of TEA from IN",
   }
 }
 
 test "a W line in cartons doesn't let a later recipe free boxes for an earlier declaration" {
   given = incoming("IN", "2027-01-02", ["1 TEA IN 30 BOX 30"])
-    + filed("B", "1 TEA IN 1 CTN", ["1 TEA IN 1 CTN 20 IN 1"])
+    + filed("B", "2027-01-04", ["1 TEA IN 1 CTN 20 IN 1"])
   ten: List<Text> = ["1 TEA IN 10 BOX"]
   expect results(given + outgoing("A", "2027-01-04", ten), shrinking)
     == ["B/1: 20 BOX 20.00 from IN item 1", "A/1: 10 BOX 10.00 from IN item 1"]
@@ -330,8 +330,7 @@ test "a W line in packs stands just if its size is the same for all that are ope
 
     (arrived, left) = (1 + rng.below(3), 7 + rng.below(3))
     came = incoming("IN", "2027-01-0{arrived}", ["1 TEA IN 300 BOX 300"])
-    var given =
-      outgoing("W", "2027-01-0{left}", ["1 TEA IN 1 PLT"]) + w_line("1 TEA IN 1 PLT 1 IN 1")
+    var given = filed("W", "2027-01-0{left}", ["1 TEA IN 1 PLT 1 IN 1"])
     var other_size_on = List<Int>()
     for open in 1..=9 {
       if rng.below(3) > 0 { continue }

@@ -1,3 +1,4 @@
+import ./samples { date }
 import ./tracing { Tracing }
 
 const packs = """
@@ -11,8 +12,6 @@ const packs = """
 fn need(quantity: Quantity, unit: Str, product: Str, origin: Str = "IN") -> Need {
   Need { goods: Goods { product, origin }, quantity, unit }
 }
-
-fn date(text: Str) -> Date { Date.parse(text) else panic("it's a real day") }
 
 const some_day = date("2027-01-01")
 

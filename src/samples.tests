@@ -1,7 +1,12 @@
-// Builds declaration lines for tests, from the layout in README.md and not from the program's.
+// Builds input for tests, from the layout in README.md and not from the program's.
+import time { Date }
 
-pub fn header(number: Str, direction: Str, date: Str) -> Text {
-  "H {number.pad_end(16)} {direction.pad_end(3)} {date} AE-1001\n"
+pub fn date(text: Str) -> Date { Date.parse(text) else panic("it's a real day") }
+
+pub fn january(day: Int) -> Date { date("2027-01-{day.zero_pad(2)}") }
+
+pub fn header(number: Str, direction: Str, day: Str) -> Text {
+  "H {number.pad_end(16)} {direction.pad_end(3)} {day} AE-1001\n"
 }
 
 // Lays out words such as "1 TEA IN 10 BOX 50.00 IN-1 2" in their columns. A dash is a blank field.
@@ -21,10 +26,17 @@ pub fn item(fields: Str) -> Text { laid_out("I", fields) }
 
 pub fn w_line(fields: Str) -> Text { laid_out("W", fields) }
 
-pub fn incoming(number: Str, date: Str, items: [Text]) -> Text {
-  header(number, "IN", date) + items.map(fields => item(fields)).join("")
+pub fn incoming(number: Str, day: Str, items: [Text]) -> Text {
+  header(number, "IN", day) + items.map(fields => item(fields)).join("")
 }
 
-pub fn outgoing(number: Str, date: Str, items: [Text]) -> Text {
-  header(number, "OUT", date) + items.map(fields => item(fields)).join("")
+pub fn outgoing(number: Str, day: Str, items: [Text]) -> Text {
+  header(number, "OUT", day) + items.map(fields => item(fields)).join("")
+}
+
+// A declaration that an earlier run completed with these W lines. Each has an item of its own, for
+// just what it takes.
+pub fn filed(number: Str, day: Str, write_offs: [Text]) -> Text {
+  items = write_offs.map(fields => item(fields.words().list()[..5].join(" ")) + w_line(fields))
+  header(number, "OUT", day) + items.join("")
 }

@@ -1,4 +1,4 @@
-fn january(day: Int) -> Date { Date.of(2027, 1, day) else panic("it's in January") }
+import ./samples { january }
 
 test "a change holds from its own day until the next, whatever order they were given in" {
   sizes = Timeline.new(24, Map.of_pairs([(january(5), 12), (january(3), 20)]))
