@@ -54,17 +54,42 @@ const remaining = """
 
 const refused_heading = "\nREFUSED, AND NOT WRITTEN OFF ABOVE\n\n"
 
+const warnings_heading = "\nWARNINGS\n\n"
+
+// The machine starts with `arrivals` in the file "in", and `departure` in "out".
 fn with_tool(scene: fn()) {
   scenarios.run(main, autostart: false, files: [("in", arrivals), ("out", departure)], scene)
+}
+
+// Runs the command on these recipes and declarations.
+fn run_with(
+  recipes: Str,
+  given: [Text],
+  until: Str? = none,
+  folder: Str = "results",
+) -> CommandResult {
+  write_file("d.txt", given.join(""))
+  write_file("r.txt", recipes + "\n")
+  option = if until is some(day) { " --until {day}" } else { "" }
+  run_command("d.txt --recipes r.txt{option} --out {folder}")
+}
+
+// The result of a run that finishes.
+fn printed(exit_code: Int, lines: Str) -> CommandResult {
+  CommandResult { exit_code, stdout: lines + "\n" }
 }
 
 fn stopped(exit_code: Int, message: Str) -> CommandResult {
   CommandResult { exit_code, stderr: "freezone: {message}\n" }
 }
 
+fn saved(folder: Str, name: Str) -> Text {
+  read_file("{folder}/{name}.txt") else panic("the run saves this file")
+}
+
 test "a declaration comes back with its write-offs" with scenarios {
   with_tool(() => {
-    expect run_command("out in --out jan") == CommandResult { stdout: "1 completed, 0 refused\n" }
+    expect run_command("out in --out jan") == printed(0, "1 completed, 0 refused")
     expect read_file("jan/completed.txt") == departure_completed
     expect read_file("jan/refused.txt") == ""
     expect read_file("jan/statement.txt") == remaining
@@ -85,7 +110,7 @@ test "a refused declaration is set aside, and can be given again" with scenarios
     reason = "item 1: needs 5 PCS of MUG from CN, and is 1 PCS short"
     write_file("mugs", mugs)
     expect run_command("in out mugs --out jan")
-      == CommandResult { exit_code: 1, stdout: "refused OUT-2, {reason}\n1 completed, 1 refused\n" }
+      == printed(1, "refused OUT-2, {reason}\n1 completed, 1 refused")
     expect read_file("jan/completed.txt") == departure_completed
     expect read_file("jan/refused.txt") == "# {reason}\n{mugs}"
     expect read_file("jan/statement.txt")
@@ -93,7 +118,7 @@ test "a refused declaration is set aside, and can be given again" with scenarios
 
     write_file("late", incoming("IN-3", "2027-01-07", ["1 MUG CN 1 PCS 5"]))
     expect run_command("in late out jan/refused.txt --out again")
-      == CommandResult { stdout: "2 completed, 0 refused\n" }
+      == printed(0, "2 completed, 0 refused")
   })
 }
 
@@ -146,11 +171,10 @@ test "a recipe file that's cut short doesn't lose a kit's last component" with s
     expect read_file("jan/completed.txt") is none
 
     write_file("whole", "pack TEA CTN = 24 BOX\r\nkit GIFT SET = 2 BOX TEA IN + 1 PCS MUG CN\r\n")
-    expect run_command("in gifts -r whole -o jan")
-      == CommandResult { stdout: "1 completed, 0 refused\n" }
+    expect run_command("in gifts -r whole -o jan") == printed(0, "1 completed, 0 refused")
     expect saved("jan", "completed").contains(w_line("1 MUG CN 2 PCS 10.00 IN-1 2"))
     expect run_command("in jan/completed.txt jan/refused.txt -r whole -o feb")
-      == CommandResult { stdout: "0 completed, 0 refused, 1 kept from before\n" }
+      == printed(0, "0 completed, 0 refused, 1 kept from before")
   })
 }
 
@@ -206,8 +230,7 @@ test "an empty file is whole, with or without a byte order mark" with scenarios 
   with_tool(() => {
     write_file("empty", each("", "\u{feff}"))
     write_file("packs", each("", "\u{feff}"))
-    expect run_command("in out empty -r packs -o jan")
-      == CommandResult { stdout: "1 completed, 0 refused\n" }
+    expect run_command("in out empty -r packs -o jan") == printed(0, "1 completed, 0 refused")
   })
 }
 
@@ -271,7 +294,7 @@ test "completed declarations are carried into the next run" with scenarios {
     write_file("done", departure_completed)
     write_file("mugs", outgoing("OUT-2", "2027-01-03", ["1 MUG CN 4 PCS"]))
     expect run_command("in done mugs --out feb")
-      == CommandResult { stdout: "1 completed, 0 refused, 1 kept from before\n" }
+      == printed(0, "1 completed, 0 refused, 1 kept from before")
     expect read_file("feb/completed.txt") is some(text) and text.starts_with(departure_completed)
     expect run_command("in out done --out mar") == stopped(2, "declaration OUT-1 is given twice")
   })
@@ -308,16 +331,12 @@ test "value with no goods is warned of, oldest line first, after the refusals" w
       "2 MUG CN 6 PCS 30.00 I2 3",
     ]))
     write_file("out", outgoing("O2", "2027-01-07", ["1 TEA IN 1 BOX"]))
-    expect run_command("in done out -o jan") == CommandResult {
-      exit_code: 1,
-      stdout: """
-        refused O2, item 1: needs 1 BOX of TEA from IN, and is 1 BOX short
-        warning: I2 item 3 has no goods left, but is still worth 1250.50
-        warning: I1 item 1 has no goods left, but is still worth 40.00
-        0 completed, 1 refused, 1 kept from before
-
-        """,
-    }
+    expect run_command("in done out -o jan") == printed(1, """
+      refused O2, item 1: needs 1 BOX of TEA from IN, and is 1 BOX short
+      warning: I2 item 3 has no goods left, but is still worth 1250.50
+      warning: I1 item 1 has no goods left, but is still worth 40.00
+      0 completed, 1 refused, 1 kept from before
+      """)
   })
 }
 
@@ -329,22 +348,11 @@ test "one fils is warned of, but not a value that left with the last goods" with
       "2 MUG CN 6 PCS 30.00 I1 2",
     ]))
     write_file("out", outgoing("O2", "2027-01-07", ["1 TEA IN 1 BOX"]))
-    expect run_command("in done out -o jan") == CommandResult {
-      stdout: "warning: I1 item 2 has no goods left, but is still worth 0.01\n"
-        + "1 completed, 0 refused, 1 kept from before\n",
-    }
+    expect run_command("in done out -o jan") == printed(0, """
+      warning: I1 item 2 has no goods left, but is still worth 0.01
+      1 completed, 0 refused, 1 kept from before
+      """)
   })
-}
-
-// Runs the command on these declarations and recipes, into the folder "results".
-fn run_with(recipes: Str, given: [Text]) -> CommandResult {
-  write_file("d.txt", given.join(""))
-  write_file("r.txt", recipes + "\n")
-  run_command("d.txt --recipes r.txt --out results")
-}
-
-fn with_refusals(lines: Str) -> CommandResult {
-  CommandResult { exit_code: 1, stdout: lines + "\n" }
 }
 
 test "cartons come in and go out at the size of their own day" with scenarios {
@@ -362,7 +370,7 @@ test "cartons come in and go out at the size of their own day" with scenarios {
       outgoing("O2", "2027-02-06", ["1 TEA IN 440 BOX"]),
       outgoing("O3", "2027-03-02", ["1 TEA IN 2 CTN"]),
     ])
-      == with_refusals("""
+      == printed(1, """
         refused O1, item 1: needs 441 BOX of TEA from IN, and is 1 BOX short
         refused O3, item 1: needs 24 BOX of TEA from IN, and is 12 BOX short
         1 completed, 2 refused
@@ -387,7 +395,7 @@ test "a kit goes by its declaration's date at every level" with scenarios {
       outgoing("O3", "2027-02-01", ["1 HAMPER AE 3 SET"]),
       outgoing("O4", "2027-02-02", ["1 HAMPER AE 2 SET"]),
     ])
-      == with_refusals("""
+      == printed(1, """
         refused O1, item 1: needs 1 SET of HAMPER from AE, and is 1 SET short
         refused O3, item 1: needs 120 BOX of TEA from IN, and is 4 BOX short
         warning: O4 item 1 takes from I1 item 1, whose CTN was another size
@@ -409,15 +417,16 @@ test "W lines stand when a later recipe is added, but not a backdated one" with 
       2,
       "the W lines of O1 can't stand: item 1: needs 15 BOX of TEA from IN, and is 5 BOX short",
     )
-    expect run_with(recipes.replace("DAY", "2027-01-11"), given) == with_refusals("""
+    expect run_with(recipes.replace("DAY", "2027-01-11"), given) == printed(1, """
       refused O2, item 1: needs 33 BOX of TEA from IN, and is 3 BOX short
       1 completed, 1 refused, 1 kept from before
       """)
   })
 }
 
-const pallets =
-  "pack TEA PLT = 10 CTN\npack TEA CTN = 24 BOX\nfrom 2027-02-01 pack TEA CTN = 20 BOX"
+const shrinking = "pack TEA CTN = 24 BOX\nfrom 2027-02-01 pack TEA CTN = 20 BOX"
+
+const pallets = "pack TEA PLT = 10 CTN\n{shrinking}"
 
 test "an item that names a line takes the packs that it came in at their own size" with scenarios {
   with_tool(() => {
@@ -434,7 +443,7 @@ test "an item that names a line takes the packs that it came in at their own siz
       outgoing("O4", "2027-02-05", ["1 TEA IN 1 PLT - I1 3"]),
       outgoing("O5", "2027-02-06", ["1 TEA IN 9 CTN - I1 1", "2 TEA IN 5 CTN - I1 2"]),
     ])
-      == with_refusals("""
+      == printed(1, """
         refused O2, item 1: needs 240 BOX from I1 item 1, which has 216 BOX left
         refused O3, item 1: needs 120 BOX from I1 item 2, which has 100 BOX left
         refused O4, item 1: needs 200 BOX from I1 item 3, which has 120 BOX left
@@ -462,7 +471,7 @@ test "old packs that are counted at a new size are warned of" with scenarios {
       outgoing("O4", "2027-02-05", ["1 TEA IN 1 PLT"]),
       outgoing("O5", "2027-02-06", ["1 TEA IN 2 CTN"]),
     ])
-      == with_refusals("""
+      == printed(1, """
         refused O2, item 1: needs 360 BOX of TEA from IN, and is 6 BOX short
         warning: O3 item 1 takes from I1 item 1, whose CTN was another size
         warning: O3 item 1 takes from I1 item 3, whose CTN was another size
@@ -486,10 +495,10 @@ test "sizes are compared pack by pack, on the two days alone" with scenarios {
       outgoing("O1", "2027-02-01", ["1 TEA IN 1 PLT"]),
       outgoing("O2", "2027-03-01", ["1 TEA IN 1 CTN"]),
     ])
-      == CommandResult {
-        stdout: "warning: O1 item 1 takes from I1 item 1, whose PLT was another size\n"
-          + "2 completed, 0 refused\n",
-      }
+      == printed(0, """
+        warning: O1 item 1 takes from I1 item 1, whose PLT was another size
+        2 completed, 0 refused
+        """)
   })
 }
 
@@ -505,15 +514,13 @@ test "a ready-made kit's packs are warned of, and so are its components'" with s
       incoming("I1", "2027-01-02", ["1 TEA IN 2 CTN 480.00", "2 GIFT IN 1 CTN 900.00"]),
       outgoing("O1", "2027-02-01", ["7 GIFT IN 2 CTN"]),
     ])
-      == CommandResult {
-        stdout: "warning: O1 item 7 takes from I1 item 2, whose CTN was another size\n"
-          + "warning: O1 item 7 takes from I1 item 1, whose CTN was another size\n"
-          + "1 completed, 0 refused\n",
-      }
+      == printed(0, """
+        warning: O1 item 7 takes from I1 item 2, whose CTN was another size
+        warning: O1 item 7 takes from I1 item 1, whose CTN was another size
+        1 completed, 0 refused
+        """)
   })
 }
-
-fn with_warnings(lines: Str) -> CommandResult { CommandResult { stdout: lines + "\n" } }
 
 const gifts = "{pallets}\nkit GIFT SET = 1 CTN TEA IN"
 
@@ -526,7 +533,7 @@ test "old cartons on a pallet or in a kit are warned of" with scenarios {
       outgoing("O3", "2027-02-12", ["1 GIFT IN 10 SET"]),
       outgoing("O4", "2027-02-13", ["1 TEA IN 1 CTN - I1 1", "2 SAMPLE IN 2 SET"]),
     ])
-      == with_warnings("""
+      == printed(0, """
         warning: O1 item 1 takes from I1 item 1, whose CTN was another size
         warning: O2 item 1 takes from I1 item 1, whose CTN was another size
         warning: O3 item 1 takes from I1 item 1, whose CTN was another size
@@ -543,7 +550,7 @@ test "a warning names the outermost pack that the item and the line share" with 
       outgoing("O1", "2027-02-10", ["1 HAMPER IN 1 SET"]),
       outgoing("O2", "2027-02-11", ["1 GIFT IN 3 SET"]),
     ])
-      == with_warnings("""
+      == printed(0, """
         warning: O1 item 1 takes from I1 item 2, whose PLT was another size
         warning: O2 item 1 takes from I1 item 2, whose CTN was another size
         2 completed, 0 refused
@@ -562,7 +569,7 @@ test "cartons don't count if they're in a ready-made kit, or of another origin" 
       outgoing("O1", "2027-02-10", ["1 HAMPER AE 1 SET"]),
       outgoing("O2", "2027-02-11", ["1 HAMPER AE 1 SET"]),
     ])
-      == with_warnings("""
+      == printed(0, """
         warning: O2 item 1 takes from I1 item 1, whose CTN was another size
         2 completed, 0 refused
         """)
@@ -575,7 +582,7 @@ test "warnings go by the W lines, though an item that names a line is served fir
       incoming("I1", "2027-01-05", ["1 TEA IN 30 CTN 7200.00"]),
       outgoing("O1", "2027-02-10", ["1 TEA IN 1 CTN", "2 TEA IN 1 PLT - I1 1"]),
     ])
-      == with_warnings("""
+      == printed(0, """
         warning: O1 item 1 takes from I1 item 1, whose CTN was another size
         warning: O1 item 2 takes from I1 item 1, whose CTN was another size
         1 completed, 0 refused
@@ -592,12 +599,10 @@ test "README.md's remedies let old cartons leave at their own size" with scenari
     expect run_with("{gifts}\n{more_recipes}", [
       cartons_in(),
       outgoing("O1", "2027-02-10", [fields]),
-    ]) == CommandResult { stdout: "1 completed, 0 refused\n" }
+    ]) == printed(0, "1 completed, 0 refused")
     expect saved("results", "completed").ends_with(w_line("1 TEA IN 240 BOX 2400.00 I1 1"))
   })
 }
-
-const warnings_heading = "\nWARNINGS\n\n"
 
 test "the statement ends with the warnings of both kinds, after the refusals" with scenarios {
   warnings = """
@@ -651,13 +656,6 @@ fn first_quarter() -> Text {
   two_arrivals() + cartons_out("O1", "2027-01-20", 4) + after_january()
 }
 
-// Runs the command on these declarations, with cartons that shrink in February.
-fn run_until(day: Str, given: Str, folder: Str = "results") -> CommandResult {
-  write_file("d.txt", given)
-  write_file("r.txt", "pack TEA CTN = 24 BOX\nfrom 2027-02-01 pack TEA CTN = 20 BOX\n")
-  run_command("d.txt --recipes r.txt --until {day} --out {folder}")
-}
-
 const end_of_january = """
   Stock of trader AE-1001, at the end of 2027-01-31
 
@@ -675,17 +673,21 @@ const end_of_january = """
 
 test "declarations after the chosen day are left for a later run" with scenarios {
   with_tool(() => {
-    expect run_until("2027-01-31", first_quarter(), "jan")
-      == CommandResult { stdout: "1 completed, 0 refused, 3 left for later\n" }
+    expect run_with(shrinking, [first_quarter()], until: "2027-01-31", folder: "jan")
+      == printed(0, "1 completed, 0 refused, 3 left for later")
     expect saved("jan", "statement") == end_of_january and saved("jan", "refused") == ""
     expect saved("jan", "completed")
       == cartons_out("O1", "2027-01-20", 4) + w_line("1 TEA IN 96 BOX 960.00 I1 1")
 
-    expect run_until("2027-02-28", two_arrivals() + saved("jan", "completed") + after_january())
-      == CommandResult {
-        stdout: "warning: O2 item 1 takes from I1 item 1, whose CTN was another size\n"
-          + "1 completed, 0 refused, 1 kept from before, 1 left for later\n",
-      }
+    expect run_with(
+      shrinking,
+      [two_arrivals(), saved("jan", "completed"), after_january()],
+      until: "2027-02-28",
+    )
+      == printed(0, """
+        warning: O2 item 1 takes from I1 item 1, whose CTN was another size
+        1 completed, 0 refused, 1 kept from before, 1 left for later
+        """)
   })
 }
 
@@ -697,20 +699,20 @@ test "later.txt carries the declarations that were left for later" with scenario
     write_file("done", filed("O3", "2027-02-20", ["1 TEA IN 1 BOX 20.00 I2 1"]))
     write_file("out", outgoing("O1", "2027-01-10", ["1 TEA IN 4 BOX"]) + march + february)
     expect run_command("in done out --until 2027-01-31 -o jan")
-      == CommandResult { stdout: "1 completed, 0 refused, 4 left for later\n" }
+      == printed(0, "1 completed, 0 refused, 4 left for later")
     expect read_file("jan/later.txt") == february + march
 
     expect run_command(
       "in jan/completed.txt jan/refused.txt jan/later.txt --until 2027-03-31 -o mar"
     )
-      == with_refusals("""
+      == printed(1, """
         refused O4, item 1: needs 12 BOX of TEA from IN, and is 1 BOX short
         1 completed, 1 refused, 2 kept from before
         """)
     expect read_file("mar/later.txt") == ""
 
     expect run_command("in mar/completed.txt mar/later.txt -o apr")
-      == CommandResult { stdout: "0 completed, 0 refused, 3 kept from before\n" }
+      == printed(0, "0 completed, 0 refused, 3 kept from before")
     expect read_file("apr/later.txt") is none
   })
 }
@@ -729,7 +731,7 @@ test "the chosen day's own declarations are handled" with scenarios {
     + cartons_out("O2", "2027-01-31", 7)
     + cartons_out("O3", "2027-02-01", 1)
   with_tool(() => {
-    expect run_until("2027-01-31", given) == with_refusals("""
+    expect run_with(shrinking, [given], until: "2027-01-31") == printed(1, """
       refused O2, item 1: needs 168 BOX of TEA from IN, and is 24 BOX short
       1 completed, 1 refused, 1 left for later
       """)
@@ -739,7 +741,7 @@ test "the chosen day's own declarations are handled" with scenarios {
 test "an item that names a line that's left for later is told when it arrived" with scenarios {
   given = two_arrivals() + outgoing("O1", "2027-01-20", ["1 TEA IN 1 CTN - I2 1"])
   with_tool(() => {
-    expect run_until("2027-01-31", given) == with_refusals("""
+    expect run_with(shrinking, [given], until: "2027-01-31") == printed(1, """
       refused O1, item 1: I2 item 1 didn't arrive until 2027-02-05
       0 completed, 1 refused, 1 left for later
       """)
@@ -748,8 +750,8 @@ test "an item that names a line that's left for later is told when it arrived" w
 
 test "a day before every declaration gives a statement with no rows" with scenarios {
   with_tool(() => {
-    expect run_until("2026-12-31", first_quarter())
-      == CommandResult { stdout: "0 completed, 0 refused, 5 left for later\n" }
+    expect run_with(shrinking, [first_quarter()], until: "2026-12-31")
+      == printed(0, "0 completed, 0 refused, 5 left for later")
     expect saved("results", "statement") == """
       Stock of trader AE-1001, at the end of 2026-12-31
 
@@ -767,7 +769,7 @@ test "a day before every declaration gives a statement with no rows" with scenar
 
 test "a day after every declaration leaves none for later" with scenarios {
   with_tool(() => {
-    expect run_until("2027-03-31", first_quarter()) == with_refusals("""
+    expect run_with(shrinking, [first_quarter()], until: "2027-03-31") == printed(1, """
       refused O3, item 1: needs 1000 BOX of TEA from IN, and is 696 BOX short
       warning: O2 item 1 takes from I1 item 1, whose CTN was another size
       2 completed, 1 refused
@@ -780,9 +782,9 @@ test "a day after every declaration leaves none for later" with scenarios {
 test "--until takes one real day" with scenarios {
   day = each("2027-02-29", "2027-1-31", "20270131", "31/01/2027", "2027-01-31T00:00", "+2027-01-31")
   with_tool(() => {
-    expect run_until(day, first_quarter())
+    expect run_with(shrinking, [first_quarter()], until: day)
       == stopped(2, "--until must be a date, such as 2026-01-02 (see --help)")
-    expect run_until("2027-01-31 --until 2027-01-31", first_quarter())
+    expect run_with(shrinking, [first_quarter()], until: "2027-01-31 --until 2027-01-31")
       == stopped(2, "--until was given twice (see --help)")
     expect read_file("results/completed.txt") is none
   })
@@ -801,8 +803,11 @@ test "bad input stops the run even if it's after the chosen day" with scenarios 
     ),
   )
   with_tool(() => {
-    expect run_until("2027-01-31", cartons_in() + cartons_out("O1", "2027-01-20", 4) + later)
-      == stopped(2, message)
+    expect run_with(
+      shrinking,
+      [cartons_in(), cartons_out("O1", "2027-01-20", 4), later],
+      until: "2027-01-31",
+    ) == stopped(2, message)
     expect read_file("results/completed.txt") is none
   })
 }
@@ -813,16 +818,28 @@ test "write-offs after the chosen day aren't in the statement, but aren't lost" 
     filed("O2", "2027-02-10", ["1 TEA IN 40 BOX 440.00 I2 1"]),
   )
   with_tool(() => {
-    expect run_until("2027-01-31", two_arrivals() + done + cartons_out("O1", "2027-01-20", 4), "a")
-      == CommandResult { stdout: "1 completed, 0 refused, 2 left for later\n" }
+    expect run_with(
+      shrinking,
+      [two_arrivals(), done, cartons_out("O1", "2027-01-20", 4)],
+      until: "2027-01-31",
+      folder: "a",
+    ) == printed(0, "1 completed, 0 refused, 2 left for later")
     expect saved("a", "statement") == end_of_january and saved("a", "completed").starts_with(done)
 
-    expect run_until("2027-01-31", two_arrivals() + saved("a", "completed"), "b")
-      == CommandResult { stdout: "0 completed, 0 refused, 1 kept from before, 2 left for later\n" }
+    expect run_with(
+      shrinking,
+      [two_arrivals(), saved("a", "completed")],
+      until: "2027-01-31",
+      folder: "b",
+    ) == printed(0, "0 completed, 0 refused, 1 kept from before, 2 left for later")
     expect saved("b", "statement") == end_of_january
 
-    expect run_until("2027-02-10", two_arrivals() + saved("b", "completed"), "c")
-      == CommandResult { stdout: "0 completed, 0 refused, 2 kept from before\n" }
+    expect run_with(
+      shrinking,
+      [two_arrivals(), saved("b", "completed")],
+      until: "2027-02-10",
+      folder: "c",
+    ) == printed(0, "0 completed, 0 refused, 2 kept from before")
   })
 }
 
@@ -831,7 +848,7 @@ test "goods that were written off after the chosen day can't be taken again" wit
     + filed("O2", "2027-02-10", ["1 TEA IN 200 BOX 2000.00 I1 1"])
     + cartons_out("O1", "2027-01-20", 4)
   with_tool(() => {
-    expect run_until("2027-01-31", given) == with_refusals("""
+    expect run_with(shrinking, [given], until: "2027-01-31") == printed(1, """
       refused O1, item 1: needs 96 BOX of TEA from IN, and is 56 BOX short; O2 of 2027-02-10 has taken some
       0 completed, 1 refused, 1 left for later
       """)
@@ -845,14 +862,15 @@ test "value with no goods is warned of from the day that the last goods leave" w
     ("I2", filed("O2", "2027-02-10", ["1 TEA IN 200 BOX 2160.00 I2 1"])),
   )
   with_tool(() => {
-    expect run_until("2027-01-31", two_arrivals() + done, "a")
-      == CommandResult { stdout: "0 completed, 0 refused, 2 left for later\n" }
-    expect run_until("2027-02-09", two_arrivals() + done, "b")
-      == CommandResult { stdout: "0 completed, 0 refused, 1 left for later\n" }
-    expect run_until("2027-02-10", two_arrivals() + done, "c") == CommandResult {
-      stdout: "warning: {source} item 1 has no goods left, but is still worth 40.00\n"
-        + "0 completed, 0 refused, 1 kept from before\n",
-    }
+    expect run_with(shrinking, [two_arrivals(), done], until: "2027-01-31", folder: "a")
+      == printed(0, "0 completed, 0 refused, 2 left for later")
+    expect run_with(shrinking, [two_arrivals(), done], until: "2027-02-09", folder: "b")
+      == printed(0, "0 completed, 0 refused, 1 left for later")
+    expect run_with(shrinking, [two_arrivals(), done], until: "2027-02-10", folder: "c")
+      == printed(0, """
+          warning: {source} item 1 has no goods left, but is still worth 40.00
+          0 completed, 0 refused, 1 kept from before
+          """)
   })
 }
 
@@ -870,7 +888,7 @@ test "W lines after the chosen day stop the run if they can't stand" with scenar
   )
   loose = incoming("I0", "2027-01-02", ["1 TEA IN 30 BOX 300.00"])
   with_tool(() => {
-    expect run_until("2027-01-10", loose + cartons_in() + later)
+    expect run_with(shrinking, [loose, cartons_in(), later], until: "2027-01-10")
       == stopped(2, "the W lines of O2 can't stand: {fault}")
     expect read_file("results/completed.txt") is none
   })
@@ -908,13 +926,12 @@ test "a corrected refusal names the later declaration that has its goods" with s
 
     write_file("out", corrected)
     expect run_command("in a/completed.txt out -o b")
-      == with_refusals("refused O1, {reason}\n0 completed, 1 refused, 1 kept from before")
+      == printed(1, "refused O1, {reason}\n0 completed, 1 refused, 1 kept from before")
     expect saved("b", "refused") == "# {reason}\n{corrected}"
 
     // Without its W lines, O2 takes February's line.
     write_file("later", later)
-    expect run_command("in later b/refused.txt -o c")
-      == CommandResult { stdout: "2 completed, 0 refused\n" }
+    expect run_command("in later b/refused.txt -o c") == printed(0, "2 completed, 0 refused")
   })
 }
 
@@ -932,7 +949,7 @@ test "a refusal names the first later declaration to take what it could have had
       outgoing("O6", "2027-02-02", ["1 TEA IN 10 BOX - I2 1"]),
       outgoing("O7", "2027-02-20", ["1 TEA IN 9 BOX"]),
     ])
-      == with_refusals("""
+      == printed(1, """
         refused O1, item 1: needs 9 BOX of TEA from IN, and is 9 BOX short; O5 of 2027-02-10 has taken some
         refused O2, item 1: needs 6 PCS of MUG from CN, and is 1 PCS short
         refused O6, item 1: needs 10 BOX from I2 item 1, which has 8 BOX left; O3 of 2027-02-05 has taken some
@@ -951,7 +968,7 @@ test "on one day, numbers say who's later, and each shortage is looked at" with 
       filed("C", "2027-01-05", ["1 TEA IN 1 BOX 10.00 I1 1"]),
       outgoing("B", "2027-01-05", ["1 TEA IN 1 KG", "2 GIFT AE 2 SET", "3 TEA LK 1 BOX"]),
     ])
-      == with_refusals("""
+      == printed(1, """
         refused B, item 1: I1 item 1 is in BOX, which no recipe converts to or from KG
         refused B, item 2: needs 18 BOX of TEA from IN, and is 11 BOX short; C of 2027-01-05 has taken some
         refused B, item 3: needs 1 BOX of TEA from LK, and is 1 BOX short
@@ -965,15 +982,11 @@ test "a declaration that's left for later is named too" with scenarios {
     + filed("O2", "2027-02-10", ["1 TEA IN 10 BOX 100.00 I1 1"])
     + outgoing("O1", "2027-01-10", ["1 TEA IN 4 BOX"])
   with_tool(() => {
-    expect run_until("2027-01-31", given) == with_refusals("""
+    expect run_with(shrinking, [given], until: "2027-01-31") == printed(1, """
       refused O1, item 1: needs 4 BOX of TEA from IN, and is 4 BOX short; O2 of 2027-02-10 has taken some
       0 completed, 1 refused, 1 left for later
       """)
   })
-}
-
-fn saved(folder: Str, name: Str) -> Text {
-  read_file("{folder}/{name}.txt") else panic("the run saves this file")
 }
 
 // Reads a run's files back into the model's form.
@@ -1006,10 +1019,10 @@ fn written(folder: Str) -> Expected {
 // Returns the warnings that a run printed, which have to be just those that its statement ends
 // with.
 fn warned(result: CommandResult, folder: Str) -> List<Text> {
-  printed = result.stdout.lines().filter(line => line.starts_with("warning")).map(line => "{line}")
+  warnings = result.stdout.lines().filter(line => line.starts_with("warning")).map(line => "{line}")
   expect (saved(folder, "statement").cut_text(warnings_heading).1 else "no heading")
-    == if printed.is_empty() { "no heading" } else { printed.join("\n") + "\n" }
-  printed
+    == if warnings.is_empty() { "no heading" } else { warnings.join("\n") + "\n" }
+  warnings
 }
 
 // Each reason is the same on the screen and in refused.txt, and names whoever the model does.
@@ -1171,9 +1184,9 @@ test "after values are corrected, the warnings are the model's" (seed: u32) with
 
     write_file("in", corrected.incoming_text())
     result = run_command("in a/completed.txt -r recipes -o b")
-    printed = result.stdout.lines()
+    lines = result.stdout.lines()
     expect result.exit_code == 0
-    expect printed[..printed.size - 1].join("\n") == world.warnings(corrected).join("\n")
+    expect lines[..lines.size - 1].join("\n") == world.warnings(corrected).join("\n")
     expect warned(result, "b") == world.warnings(corrected)
     expect saved("b", "completed") == saved("a", "completed")
 
