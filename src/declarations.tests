@@ -1,4 +1,4 @@
-import ./samples { header, incoming, item, outgoing, w_line }
+import ./tests/samples { header, incoming, item, outgoing, w_line }
 
 const sample = """
   # A comment, and then a blank line.

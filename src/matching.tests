@@ -1,9 +1,9 @@
 import random
 import ./declarations
 import ./goods { quantity_text }
-import ./model { World }
+import ./tests/model { World }
 import ./report
-import ./samples { filed, header, incoming, item, outgoing, w_line }
+import ./tests/samples { filed, header, incoming, item, outgoing, w_line }
 
 fn arrivals() -> Text {
   incoming("IN-2", "2027-01-05", ["1 TEA IN 10 BOX 200", "2 MUG CN 6 PCS 30"])

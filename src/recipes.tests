@@ -1,4 +1,4 @@
-import ./samples { date }
+import ./tests/samples { date }
 import ./tracing { Tracing }
 
 const packs = """

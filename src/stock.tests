@@ -1,4 +1,4 @@
-import ./samples { january, outgoing }
+import ./tests/samples { january, outgoing }
 
 fn tea(name: Str, arrival: Int, quantity: Quantity, value: Value) -> IncomingLine {
   IncomingLine {

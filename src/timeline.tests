@@ -1,4 +1,4 @@
-import ./samples { january }
+import ./tests/samples { january }
 
 test "a change holds from its own day until the next, whatever order they were given in" {
   sizes = Timeline.new(24, Map.of_pairs([(january(5), 12), (january(3), 20)]))
