@@ -3,7 +3,9 @@
 import random
 import server/scenarios { CommandResult, read_file, run_command, write_file }
 import ./tests/model { Expected, World }
-import ./tests/samples { filed, incoming, item, outgoing, w_line }
+import ./tests/samples {
+  cartons_in, cartons_out, filed, incoming, outgoing, shrinking, ten_boxes, w_line,
+}
 
 pub const arrivals = """
   H IN-1             IN  2027-01-02 AE-1001
@@ -160,333 +162,8 @@ test "W lines from an earlier run come back just as they were written" with scen
   })
 }
 
-test "value with no goods is warned of, oldest line first, after the refusals" with scenarios {
-  with_tool(() => {
-    write_file(
-      "in",
-      incoming("I1", "2027-01-02", ["1 TEA IN 10 BOX 140.00"])
-        + incoming("I2", "2027-01-01", ["3 MUG CN 6 PCS 1280.50"]),
-    )
-    write_file("done", filed("O1", "2027-01-05", [
-      "1 TEA IN 10 BOX 100.00 I1 1",
-      "2 MUG CN 6 PCS 30.00 I2 3",
-    ]))
-    write_file("out", outgoing("O2", "2027-01-07", ["1 TEA IN 1 BOX"]))
-    expect run_command("in done out -o jan") == printed(1, """
-      refused O2, item 1: needs 1 BOX of TEA from IN, and is 1 BOX short
-      warning: I2 item 3 has no goods left, but is still worth 1250.50
-      warning: I1 item 1 has no goods left, but is still worth 40.00
-      0 completed, 1 refused, 1 kept from before
-      """)
-  })
-}
-
-test "one fils is warned of, but not a value that left with the last goods" with scenarios {
-  with_tool(() => {
-    write_file("in", incoming("I1", "2027-01-02", ["1 TEA IN 10 BOX 140", "2 MUG CN 6 PCS 30.01"]))
-    write_file("done", filed("O1", "2027-01-05", [
-      "1 TEA IN 9 BOX 90.00 I1 1",
-      "2 MUG CN 6 PCS 30.00 I1 2",
-    ]))
-    write_file("out", outgoing("O2", "2027-01-07", ["1 TEA IN 1 BOX"]))
-    expect run_command("in done out -o jan") == printed(0, """
-      warning: I1 item 2 has no goods left, but is still worth 0.01
-      1 completed, 0 refused, 1 kept from before
-      """)
-  })
-}
-
-test "cartons come in and go out at the size of their own day" with scenarios {
-  recipes = """
-    from 2027-03-01 pack TEA CTN = 12 BOX
-    from 2027-02-01 pack TEA CTN = 20 BOX
-    pack TEA CTN = 24 BOX
-    """
-  with_tool(() => {
-    expect run_with(recipes, [
-      incoming("I1", "2027-01-31", ["1 TEA IN 10 CTN 2400.00"]),
-      incoming("I2", "2027-02-01", ["1 TEA IN 10 CTN 2200.00"]),
-      incoming("I3", "2027-03-01", ["1 TEA IN 1 CTN 130.00"]),
-      outgoing("O1", "2027-02-05", ["1 TEA IN 441 BOX"]),
-      outgoing("O2", "2027-02-06", ["1 TEA IN 440 BOX"]),
-      outgoing("O3", "2027-03-02", ["1 TEA IN 2 CTN"]),
-    ])
-      == printed(1, """
-        refused O1, item 1: needs 441 BOX of TEA from IN, and is 1 BOX short
-        refused O3, item 1: needs 24 BOX of TEA from IN, and is 12 BOX short
-        1 completed, 2 refused
-        """)
-    expect saved("results", "statement").contains("TEA      IN      BOX         12       130.00")
-  })
-}
-
-test "a kit goes by its declaration's date at every level" with scenarios {
-  recipes = """
-    pack TEA CTN = 24 BOX
-    from 2027-02-01 pack TEA CTN = 20 BOX
-    kit GIFT SET = 2 BOX TEA IN
-    from 2027-01-20 kit GIFT SET = 1 CTN TEA IN
-    from 2027-01-10 kit HAMPER SET = 2 SET GIFT
-    """
-  with_tool(() => {
-    expect run_with(recipes, [
-      incoming("I1", "2027-01-02", ["1 TEA IN 5 CTN 1200.00"]),
-      outgoing("O1", "2027-01-09", ["1 HAMPER AE 1 SET"]),
-      outgoing("O2", "2027-01-10", ["1 HAMPER AE 1 SET"]),
-      outgoing("O3", "2027-02-01", ["1 HAMPER AE 3 SET"]),
-      outgoing("O4", "2027-02-02", ["1 HAMPER AE 2 SET"]),
-    ])
-      == printed(1, """
-        refused O1, item 1: needs 1 SET of HAMPER from AE, and is 1 SET short
-        refused O3, item 1: needs 120 BOX of TEA from IN, and is 4 BOX short
-        warning: O4 item 1 takes from I1 item 1, whose CTN was another size
-        2 completed, 2 refused
-        """)
-  })
-}
-
-test "W lines stand when a later recipe is added, but not a backdated one" with scenarios {
-  recipes = "kit GIFT SET = 2 BOX TEA IN\nfrom DAY kit GIFT SET = 3 BOX TEA IN"
-  given: List<Text> = [
-    incoming("I1", "2027-01-02", ["1 TEA IN 40 BOX 400.00"]),
-    outgoing("O1", "2027-01-10", ["1 GIFT AE 5 SET"]) + w_line("1 TEA IN 10 BOX 100.00 I1 1"),
-    outgoing("O2", "2027-02-01", ["1 GIFT AE 11 SET"]),
-    outgoing("O3", "2027-02-02", ["1 GIFT AE 10 SET"]),
-  ]
-  with_tool(() => {
-    expect run_with(recipes.replace("DAY", "2027-01-10"), given) == stopped(
-      2,
-      "the W lines of O1 can't stand: item 1: needs 15 BOX of TEA from IN, and is 5 BOX short",
-    )
-    expect run_with(recipes.replace("DAY", "2027-01-11"), given) == printed(1, """
-      refused O2, item 1: needs 33 BOX of TEA from IN, and is 3 BOX short
-      1 completed, 1 refused, 1 kept from before
-      """)
-  })
-}
-
-const shrinking = "pack TEA CTN = 24 BOX\nfrom 2027-02-01 pack TEA CTN = 20 BOX"
-
-const pallets = "pack TEA PLT = 10 CTN\n{shrinking}"
-
-test "an item that names a line takes the packs that it came in at their own size" with scenarios {
-  with_tool(() => {
-    expect run_with(pallets, [
-      incoming("I1", "2027-01-02", [
-        "1 TEA IN 1 PLT 2400.00",
-        "2 TEA IN 100 BOX 1000.00",
-        "3 TEA IN 5 CTN 1200.00",
-      ]),
-      outgoing("O1", "2027-02-02", ["1 TEA IN 1 CTN - I1 1"])
-        + w_line("1 TEA IN 24 BOX 240.00 I1 1"),
-      outgoing("O2", "2027-02-03", ["1 TEA IN 10 CTN - I1 1"]),
-      outgoing("O3", "2027-02-04", ["1 TEA IN 6 CTN - I1 2"]),
-      outgoing("O4", "2027-02-05", ["1 TEA IN 1 PLT - I1 3"]),
-      outgoing("O5", "2027-02-06", ["1 TEA IN 9 CTN - I1 1", "2 TEA IN 5 CTN - I1 2"]),
-    ])
-      == printed(1, """
-        refused O2, item 1: needs 240 BOX from I1 item 1, which has 216 BOX left
-        refused O3, item 1: needs 120 BOX from I1 item 2, which has 100 BOX left
-        refused O4, item 1: needs 200 BOX from I1 item 3, which has 120 BOX left
-        1 completed, 3 refused, 1 kept from before
-        """)
-  })
-}
-
-test "old packs that are counted at a new size are warned of" with scenarios {
-  with_tool(() => {
-    expect run_with(pallets, [
-      incoming("I1", "2027-01-02", [
-        "1 TEA IN 1 CTN 240.00",
-        "2 TEA IN 10 BOX 100.00",
-        "3 TEA IN 1 PLT 2400.00",
-        "4 MUG CN 10 PCS 140.00",
-      ]),
-      incoming("I2", "2027-02-01", ["1 TEA IN 5 CTN 1100.00"]),
-      outgoing("O1", "2027-02-02", ["1 TEA IN 1 CTN"])
-        + w_line("1 TEA IN 20 BOX 200.00 I1 1")
-        + item("2 MUG CN 10 PCS")
-        + w_line("2 MUG CN 10 PCS 100.00 I1 4"),
-      outgoing("O2", "2027-02-03", ["1 TEA IN 18 CTN"]),
-      outgoing("O3", "2027-02-04", ["1 TEA IN 1 CTN", "2 TEA IN 1 BOX"]),
-      outgoing("O4", "2027-02-05", ["1 TEA IN 1 PLT"]),
-      outgoing("O5", "2027-02-06", ["1 TEA IN 2 CTN"]),
-    ])
-      == printed(1, """
-        refused O2, item 1: needs 360 BOX of TEA from IN, and is 6 BOX short
-        warning: O3 item 1 takes from I1 item 1, whose CTN was another size
-        warning: O3 item 1 takes from I1 item 3, whose CTN was another size
-        warning: O4 item 1 takes from I1 item 3, whose PLT was another size
-        warning: O5 item 1 takes from I1 item 3, whose CTN was another size
-        warning: I1 item 4 has no goods left, but is still worth 40.00
-        3 completed, 1 refused, 1 kept from before
-        """)
-  })
-}
-
-test "sizes are compared pack by pack, on the two days alone" with scenarios {
-  recipes = """
-    {pallets}
-    from 2027-02-01 pack TEA PLT = 12 CTN
-    from 2027-03-01 pack TEA CTN = 24.0 BOX
-    """
-  with_tool(() => {
-    expect run_with(recipes, [
-      incoming("I1", "2027-01-02", ["1 TEA IN 2 PLT 4800.00"]),
-      outgoing("O1", "2027-02-01", ["1 TEA IN 1 PLT"]),
-      outgoing("O2", "2027-03-01", ["1 TEA IN 1 CTN"]),
-    ])
-      == printed(0, """
-        warning: O1 item 1 takes from I1 item 1, whose PLT was another size
-        2 completed, 0 refused
-        """)
-  })
-}
-
-test "a ready-made kit's packs are warned of, and so are its components'" with scenarios {
-  recipes = """
-    {pallets}
-    pack GIFT CTN = 3 SET
-    from 2027-02-01 pack GIFT CTN = 2 SET
-    kit GIFT SET = 1 CTN TEA
-    """
-  with_tool(() => {
-    expect run_with(recipes, [
-      incoming("I1", "2027-01-02", ["1 TEA IN 2 CTN 480.00", "2 GIFT IN 1 CTN 900.00"]),
-      outgoing("O1", "2027-02-01", ["7 GIFT IN 2 CTN"]),
-    ])
-      == printed(0, """
-        warning: O1 item 7 takes from I1 item 2, whose CTN was another size
-        warning: O1 item 7 takes from I1 item 1, whose CTN was another size
-        1 completed, 0 refused
-        """)
-  })
-}
-
-const gifts = "{pallets}\nkit GIFT SET = 1 CTN TEA IN"
-
-test "old cartons on a pallet or in a kit are warned of" with scenarios {
-  with_tool(() => {
-    expect run_with("{gifts}\nkit SAMPLE SET = 3 BOX TEA IN", [
-      incoming("I1", "2027-01-05", ["1 TEA IN 30 CTN 7200.00"]),
-      outgoing("O1", "2027-02-10", ["1 TEA IN 1 PLT"]),
-      outgoing("O2", "2027-02-11", ["1 TEA IN 1 PLT - I1 1"]),
-      outgoing("O3", "2027-02-12", ["1 GIFT IN 10 SET"]),
-      outgoing("O4", "2027-02-13", ["1 TEA IN 1 CTN - I1 1", "2 SAMPLE IN 2 SET"]),
-    ])
-      == printed(0, """
-        warning: O1 item 1 takes from I1 item 1, whose CTN was another size
-        warning: O2 item 1 takes from I1 item 1, whose CTN was another size
-        warning: O3 item 1 takes from I1 item 1, whose CTN was another size
-        4 completed, 0 refused
-        """)
-  })
-}
-
-test "a warning names the outermost pack that the item and the line share" with scenarios {
-  with_tool(() => {
-    expect run_with("{gifts}\nkit HAMPER SET = 1 SET GIFT + 1 PLT TEA IN", [
-      incoming("I1", "2027-01-05", ["1 TEA IN 20 BOX 200.00", "2 TEA IN 1 PLT 2400.00"]),
-      incoming("I2", "2027-02-01", ["1 TEA IN 10 CTN 2000.00"]),
-      outgoing("O1", "2027-02-10", ["1 HAMPER IN 1 SET"]),
-      outgoing("O2", "2027-02-11", ["1 GIFT IN 3 SET"]),
-    ])
-      == printed(0, """
-        warning: O1 item 1 takes from I1 item 2, whose PLT was another size
-        warning: O2 item 1 takes from I1 item 2, whose CTN was another size
-        2 completed, 0 refused
-        """)
-  })
-}
-
-test "cartons don't count if they're in a ready-made kit, or of another origin" with scenarios {
-  with_tool(() => {
-    expect run_with("{gifts}\nkit HAMPER SET = 1 SET GIFT + 3 BOX TEA IN + 3 BOX TEA LK", [
-      incoming("I1", "2027-01-05", [
-        "1 TEA IN 5 CTN 1200.00",
-        "2 TEA LK 5 CTN 1200.00",
-        "3 GIFT AE 1 SET 300.00",
-      ]),
-      outgoing("O1", "2027-02-10", ["1 HAMPER AE 1 SET"]),
-      outgoing("O2", "2027-02-11", ["1 HAMPER AE 1 SET"]),
-    ])
-      == printed(0, """
-        warning: O2 item 1 takes from I1 item 1, whose CTN was another size
-        2 completed, 0 refused
-        """)
-  })
-}
-
-test "warnings go by the W lines, though an item that names a line is served first" with scenarios {
-  with_tool(() => {
-    expect run_with(pallets, [
-      incoming("I1", "2027-01-05", ["1 TEA IN 30 CTN 7200.00"]),
-      outgoing("O1", "2027-02-10", ["1 TEA IN 1 CTN", "2 TEA IN 1 PLT - I1 1"]),
-    ])
-      == printed(0, """
-        warning: O1 item 1 takes from I1 item 1, whose CTN was another size
-        warning: O1 item 2 takes from I1 item 1, whose CTN was another size
-        1 completed, 0 refused
-        """)
-  })
-}
-
-test "README.md's remedies let old cartons leave at their own size" with scenarios {
-  (more_recipes, fields) = each(
-    ("", "1 TEA IN 10 CTN - I1 1"),
-    ("from 2027-02-01 kit GIFT SET = 24 BOX TEA IN", "1 GIFT IN 10 SET"),
-  )
-  with_tool(() => {
-    expect run_with("{gifts}\n{more_recipes}", [
-      cartons_in(),
-      outgoing("O1", "2027-02-10", [fields]),
-    ]) == printed(0, "1 completed, 0 refused")
-    expect saved("results", "completed").ends_with(w_line("1 TEA IN 240 BOX 2400.00 I1 1"))
-  })
-}
-
-test "the statement ends with the warnings of both kinds, after the refusals" with scenarios {
-  warnings = """
-    warning: O3 item 1 takes from I1 item 1, whose CTN was another size
-    warning: I0 item 1 has no goods left, but is still worth 40.00
-
-    """
-  with_tool(() => {
-    result = run_with(pallets, [
-      incoming("I0", "2027-01-02", ["1 TEA IN 10 BOX 140.00"]),
-      cartons_in(),
-      filed("O1", "2027-01-03", ["1 TEA IN 10 BOX 100.00 I0 1"]),
-      cartons_out("O2", "2027-02-10", 99),
-      cartons_out("O3", "2027-02-11", 10),
-    ])
-    expect result.stdout.ends_with("short\n{warnings}1 completed, 1 refused, 1 kept from before\n")
-    expect saved("results", "statement").ends_with(
-      refused_heading + "Declaration  Date\nO2           2027-02-10\n" + warnings_heading + warnings
-    )
-  })
-}
-
-test "a bad dated recipe stops the run, and nothing is written" with scenarios {
-  with_tool(() => {
-    given: List<Text> = [incoming("I1", "2027-01-02", ["1 TEA IN 40 BOX 400.00"])]
-    expect run_with("from 2027-02-01 pack TEA CTN = 20 BOX", given)
-      == stopped(2, "r.txt:1: CTN of TEA needs an undated recipe too")
-    expect run_with("pack TEA CTN = 24 BOX\nfrom 2027-02-01 pack TEA CTN = 4 TRAY", given)
-      == stopped(2, "r.txt:2: CTN of TEA must hold the same unit as on line 1, which is BOX")
-    expect read_file("results/completed.txt") is none
-  })
-}
-
-fn cartons_in(first: Str = "2027-01-05") -> Text {
-  incoming("I1", first, ["1 TEA IN 10 CTN 2400.00"])
-}
-
 fn two_arrivals() -> Text {
   cartons_in() + incoming("I2", "2027-02-05", ["1 TEA IN 10 CTN 2200.00"])
-}
-
-fn cartons_out(number: Str, date: Str, count: Int) -> Text {
-  outgoing(number, date, ["1 TEA IN {count} CTN"])
 }
 
 fn after_january() -> Text {
@@ -734,26 +411,6 @@ test "W lines after the chosen day stop the run if they can't stand" with scenar
     expect read_file("results/completed.txt") is none
   })
 }
-
-test "a W line in cartons stops the run if any open declaration saw another size" with scenarios {
-  first = each(outgoing("O1", "2027-01-10", ["1 TEA IN 1 BOX"]), "")
-  with_tool(() => {
-    expect run_with("{pallets}\nfrom 2027-03-01 pack TEA CTN = 24 BOX", [
-      incoming("I1", "2027-01-05", ["1 TEA IN 100 BOX 1000.00"]),
-      first,
-      outgoing("O2", "2027-02-10", ["1 TEA IN 500 BOX"]),
-      filed("O9", "2027-04-01", ["1 TEA IN 1 CTN 240.00 I1 1"]),
-    ])
-      == stopped(
-        2,
-        "the W lines of O9 can't stand: item 1: CTN was another size on 2027-02-10, "
-          + "so write what's taken from I1 item 1 in BOX",
-      )
-    expect read_file("results/completed.txt") is none
-  })
-}
-
-fn ten_boxes() -> Text { incoming("I1", "2027-01-05", ["1 TEA IN 10 BOX 100.00"]) }
 
 test "a corrected refusal names the later declaration that has its goods" with scenarios {
   corrected = outgoing("O1", "2027-01-10", ["1 TEA IN 10 BOX"])

@@ -40,3 +40,19 @@ pub fn filed(number: Str, day: Str, write_offs: [Text]) -> Text {
   items = write_offs.map(fields => item(fields.words().list()[..5].join(" ")) + w_line(fields))
   header(number, "OUT", day) + items.join("")
 }
+
+pub const shrinking = "pack TEA CTN = 24 BOX\nfrom 2027-02-01 pack TEA CTN = 20 BOX"
+
+pub const pallets = "pack TEA PLT = 10 CTN\n{shrinking}"
+
+pub const gifts = "{pallets}\nkit GIFT SET = 1 CTN TEA IN"
+
+pub fn ten_boxes() -> Text { incoming("I1", "2027-01-05", ["1 TEA IN 10 BOX 100.00"]) }
+
+pub fn cartons_in(day: Str = "2027-01-05") -> Text {
+  incoming("I1", day, ["1 TEA IN 10 CTN 2400.00"])
+}
+
+pub fn cartons_out(number: Str, day: Str, count: Int) -> Text {
+  outgoing(number, day, ["1 TEA IN {count} CTN"])
+}
