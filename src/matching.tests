@@ -1,7 +1,7 @@
 import random
 import ./declarations
 import ./goods { quantity_text }
-import ./tests/model { World }
+import ./tests/model { World, all_departures }
 import ./report
 import ./tests/samples { filed, header, incoming, item, outgoing, w_line }
 
@@ -278,7 +278,10 @@ test "in plenty of worlds, each reason names the later declaration that the mode
     (came, book) = (world.incoming_text(), recipes.parse(world.recipes_text()))
     first = match_all(declarations.parse(came + world.outgoing_text(0, 6)), book)
     given_back = report.completed(first.stock) + report.refused(first.refused)
-    second = match_all(declarations.parse(came + given_back + world.outgoing_text(6, 9)), book)
+    second = match_all(
+      declarations.parse(came + given_back + world.outgoing_text(6, all_departures)),
+      book,
+    )
     for refusal in second.refused {
       for reason in refusal.reasons {
         expect "{reason}" == world.with_taker(6, refusal.declaration.number, "{reason}")

@@ -2,7 +2,7 @@
 import random
 import server/scenarios { CommandResult, read_file, run_command, write_file }
 import /src/main { refused_heading, saved, warnings_heading, with_tool }
-import ./model { Expected, World }
+import ./model { Expected, World, all_departures, last_day }
 
 // Reads a run's files back into the model's form.
 fn written(folder: Str) -> Expected {
@@ -76,13 +76,13 @@ fn dated_before(day: Int, text: Str) -> Text {
 
 test "what's written agrees with a model that counts piece by piece" (seed: u32) with scenarios {
   world = World.new(seed, is_dated: each(false, true))
-  expected = world.expected([9])
+  expected = world.expected([all_departures])
   with_tool(() => {
     write_file("recipes", world.recipes_text())
     write_file("all", world.outgoing_text() + world.incoming_text())
     result = run_command("all -r recipes -o jan")
     expect result.exit_code == min(expected.refused.size, 1)
-    expect warned(result, "jan") == world.size_warnings([9])
+    expect warned(result, "jan") == world.size_warnings([all_departures])
     expect written("jan") == expected
     check_reasons(world, 0, result, "jan")
   })
@@ -94,11 +94,11 @@ test "a later run changes no earlier write-off, and its own stand too" (seed: u3
     write_file("recipes", world.recipes_text())
     write_file("in", world.incoming_text())
     write_file("first", world.outgoing_text(0, 5))
-    write_file("second", world.outgoing_text(5, 9))
+    write_file("second", world.outgoing_text(5, all_departures))
     expect run_command("in first -r recipes -o a").stderr == ""
     second = run_command("in a/completed.txt a/refused.txt second -r recipes -o b")
-    expect second.stderr == "" and warned(second, "b") == world.size_warnings([5, 9])
-    expect written("b") == world.expected([5, 9])
+    expect second.stderr == "" and warned(second, "b") == world.size_warnings([5, all_departures])
+    expect written("b") == world.expected([5, all_departures])
     check_reasons(world, 5, second, "b")
     expect saved("b", "completed").starts_with(saved("a", "completed"))
     expect run_command("in b/completed.txt -r recipes -o c").exit_code == 0
@@ -114,19 +114,19 @@ test "a later run changes no earlier write-off, and its own stand too" (seed: u3
 test "a run up to any day agrees with the model, even after a run that went past it" (seed: u32)
     with scenarios {
   world = World.new(seed, is_dated: true)
-  (day, given_before) = (1 + Int(seed) % 7, each(0, 5))
-  expected = world.expected([given_before, 9], day)
+  (day, given_before) = (1 + Int(seed) % last_day, each(0, 5))
+  expected = world.expected([given_before, all_departures], day)
   with_tool(() => {
     write_file("recipes", world.recipes_text())
     write_file("in", world.incoming_text())
     write_file("first", world.outgoing_text(0, given_before))
-    write_file("second", world.outgoing_text(given_before, 9))
+    write_file("second", world.outgoing_text(given_before, all_departures))
     expect run_command("in first -r recipes -o a").stderr == ""
     result =
       run_command("in a/completed.txt a/refused.txt second -r recipes --until 2027-01-0{day} -o b")
     expect result.exit_code == min(expected.refused.size, 1)
-    expect warned(result, "b") == world.size_warnings([given_before, 9], day)
-    expect result.stdout.lines().last() == world.summary([given_before, 9], day)
+    expect warned(result, "b") == world.size_warnings([given_before, all_departures], day)
+    expect result.stdout.lines().last() == world.summary([given_before, all_departures], day)
     expect written("b") == expected
     check_reasons(world, given_before, result, "b")
     expect saved("b", "completed").starts_with(saved("a", "completed"))
@@ -145,13 +145,13 @@ test "after values are corrected, the warnings are the model's" (seed: u32) with
     result = run_command("in a/completed.txt -r recipes -o b")
     lines = result.stdout.lines()
     expect result.exit_code == 0
-    expect lines[..lines.size - 1].join("\n") == world.warnings(corrected).join("\n")
-    expect warned(result, "b") == world.warnings(corrected)
+    expect lines[..lines.size - 1].join("\n") == world.value_warnings(corrected).join("\n")
+    expect warned(result, "b") == world.value_warnings(corrected)
     expect saved("b", "completed") == saved("a", "completed")
 
-    day = 1 + Int(seed) % 7
+    day = 1 + Int(seed) % last_day
     expect warned(run_command("in a/completed.txt -r recipes --until 2027-01-0{day} -o c"), "c")
-      == world.warnings(corrected, day)
+      == world.value_warnings(corrected, day)
     expect saved("c", "completed") == saved("a", "completed")
   })
 }
@@ -166,9 +166,9 @@ test "whichever days are chosen, the saved files carry each declaration once" (s
     write_file("out", world.outgoing_text())
     var given = "out"
     for folder in ["a", "b", "c"] {
-      until = if rng.below(4) == 0 { "" } else { " --until 2027-01-0{1 + rng.below(7)}" }
+      until = if rng.below(4) == 0 { "" } else { " --until 2027-01-0{1 + rng.below(last_day)}" }
       expect run_command("in {given} -r recipes{until} -o {folder}").stderr == ""
-      expect numbers_saved(folder) == List.filled_by(9, at => "OUT-{at}")
+      expect numbers_saved(folder) == List.filled_by(all_departures, at => "OUT-{at}")
       given = "{folder}/completed.txt {folder}/refused.txt"
       if until != "" { given.add(" {folder}/later.txt") }
     }
@@ -200,7 +200,7 @@ test "later recipes change no letter of an earlier declaration's results" (seed:
 test "--until changes no letter of the results of the declarations up to that day" (seed: u32)
     with scenarios {
   world = World.new(seed, is_dated: true)
-  day = 1 + Int(seed) % 7
+  day = 1 + Int(seed) % last_day
   with_tool(() => {
     write_file("recipes", world.recipes_text())
     write_file("all", world.outgoing_text() + world.incoming_text())

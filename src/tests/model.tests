@@ -33,6 +33,13 @@ pub type World {
 
 const origins: List<Text> = ["IN", "CN"]
 
+// How many declarations a world has of each kind. A run is given some or all of its departures.
+const incoming_count = 12
+pub const all_departures = 9
+
+// Everything has arrived and left by this day, so a run up to it leaves nothing for later.
+pub const last_day = 7
+
 fn some_halves(edit rng: Rng) -> Int { [2, 2, 4, 4, 6, 1, 3][rng.below(7)] }
 
 fn some_unit(edit rng: Rng) -> Int { max(rng.below(6) - 2, 0) }
@@ -108,7 +115,7 @@ pub fn World.new(seed: u32, is_dated: Bool = false) -> World {
   var rng = random.new(seed), world = World { products: [], arrivals: [], departures: [] }
   for number in 0..6 { world.products.push(some_product(edit rng, number)) }
   if is_dated { world.revise(edit rng) }
-  for declaration in 0..12 {
+  for declaration in 0..incoming_count {
     day = 1 + rng.below(5)
     for item in 1..=1 + rng.below(5) {
       // Kits seldom come in ready-made.
@@ -122,7 +129,7 @@ pub fn World.new(seed: u32, is_dated: Bool = false) -> World {
     }
   }
 
-  for _ in 0..9 {
+  for _ in 0..all_departures {
     orders = List.filled_by(1 + rng.below(3), _ => world.some_order(edit rng))
     world.departures.push(Departure { day: 2 + rng.below(6), orders })
   }
@@ -196,7 +203,7 @@ pub fn World.recipes_text(self) -> Text {
 
 pub fn World.incoming_text(self) -> Text {
   var text = ""
-  for declaration in reverse 0..12 {
+  for declaration in reverse 0..incoming_count {
     lines = @arrivals.filter(each => each.declaration == declaration)
     items = lines.map(each => "{each.item} {each.lot.fields()} {money(each.fils)}")
     text.add(incoming(lines[0].number(), "2027-01-0{lines[0].day}", items))
@@ -205,8 +212,8 @@ pub fn World.incoming_text(self) -> Text {
   text
 }
 
-// The declarations whose number is in the range, which is within 0..9.
-pub fn World.outgoing_text(self, from: Int = 0, to: Int = 9) -> Text {
+// The departures whose number is in the range.
+pub fn World.outgoing_text(self, from: Int = 0, to: Int = all_departures) -> Text {
   var text = ""
   for at in reverse from..to {
     var items = List<Text>()
@@ -325,9 +332,6 @@ fn World.send(self, edit shelves: Shelves, departure: Int, item: Int) -> Bool {
   true
 }
 
-// Everything has arrived and left by this day, so a run up to it leaves nothing for later.
-const last_day = 7
-
 // One run up to a day, on those of the first `count` departures that haven't gone yet.
 fn World.run(self, edit shelves: Shelves, count: Int, until: Int) {
   for departure in List.filled_by(count, at => at).sorted_by(at => @departures[at].day) {
@@ -378,7 +382,7 @@ pub fn World.expected(self, runs: [Int], until: Int = last_day) -> Expected {
     )
   }
 
-  for at in List.filled_by(9, at => at).sorted_by(at => @departures[at].day) {
+  for at in List.filled_by(all_departures, at => at).sorted_by(at => @departures[at].day) {
     if @departures[at].day > until or shelves.gone.any(piece => piece.departure == at) { continue }
     expected.refused.push("OUT-{at}")
     expected.statement_refusals.push("OUT-{at} 2027-01-0{@departures[at].day}")
@@ -436,9 +440,9 @@ pub fn World.corrected(self, seed: u32) -> World {
   world
 }
 
-// What's warned of when the write-offs of one run are given again, with the corrected values.
-pub fn World.warnings(self, corrected: World, until: Int = last_day) -> List<Text> {
-  shelves = @shelves_after([9])
+// The warnings about value, when the write-offs of one run are given again with corrected values.
+pub fn World.value_warnings(self, corrected: World, until: Int = last_day) -> List<Text> {
+  shelves = @shelves_after([all_departures])
   var warnings = List<Text>()
   for at in List.filled_by(@arrivals.size, at => at).sorted_by(at => @arrivals[at].day) {
     each = corrected.arrivals[at]
@@ -480,7 +484,7 @@ pub fn World.with_taker(self, given_before: Int, number: Str, printed: Str) -> T
 }
 
 // The pack that a piece is warned of for, if any.
-fn World.doubtful_pack(self, shelves: Shelves, piece: Piece) -> Int? {
+fn World.resized_pack(self, shelves: Shelves, piece: Piece) -> Int? {
   (departure, arrival) = (@departures[piece.departure], @arrivals[piece.arrival])
   order = departure.orders[piece.item - 1]
   if @day_for(order, departure.day) != departure.day { return none }
@@ -502,7 +506,7 @@ pub fn World.size_warnings(self, runs: [Int], until: Int = last_day) -> List<Tex
   for piece in shelves.gone[kept..].sorted_by(
     each => (@departures[each.departure].day, each.departure, each.item)
   ) {
-    unit = @doubtful_pack(shelves, piece) else continue
+    unit = @resized_pack(shelves, piece) else continue
     arrival = @arrivals[piece.arrival]
     _ = warnings.push_unique(
       "warning: OUT-{piece.departure} item {piece.item} takes from {arrival.number()} "
@@ -517,10 +521,10 @@ test "the dated worlds have plenty of each kind of warning about sizes" {
   var seen = Map<Text, Int>()
   for seed in 0..150 {
     world = World.new(u32(seed), is_dated: true)
-    shelves = world.shelves_after([9])
+    shelves = world.shelves_after([all_departures])
     for _, pieces in shelves.gone.group_by(each => (each.departure, each.item, each.arrival)) {
       piece = pieces[0]
-      unit = world.doubtful_pack(shelves, piece) else continue
+      unit = world.resized_pack(shelves, piece) else continue
       order = world.departures[piece.departure].orders[piece.item - 1]
       if world.arrivals[piece.arrival].lot.product != order.lot.product {
         seen.increment("a component")
@@ -539,8 +543,8 @@ test "the dated worlds have plenty of cases in which the day matters" {
   var seen = Map<Text, Int>()
   for seed in 0..150 {
     world = World.new(u32(seed), is_dated: true)
-    if world.size_warnings([9]).size >= 2 { seen.increment("warnings") }
-    for (at, item), pieces in world.shelves_after([9]).gone
+    if world.size_warnings([all_departures]).size >= 2 { seen.increment("warnings") }
+    for (at, item), pieces in world.shelves_after([all_departures]).gone
         .group_by(each => (each.departure, each.item)) {
       (day, order) = (world.departures[at].day, world.departures[at].orders[item - 1])
       number = order.lot.product
@@ -565,14 +569,15 @@ test "the dated worlds have plenty of cases in which the day matters" {
 test "the corrections leave plenty of lines with value but no goods" {
   counts = List.filled_by(40, seed => {
     world = World.new(u32(seed))
-    world.warnings(world.corrected(u32(seed))).size
+    world.value_warnings(world.corrected(u32(seed))).size
   })
 
   expect counts.count(count => count >= 2) >= 10
 }
 
 test "the worlds have plenty of both completed and refused declarations" {
-  refused = List.filled_by(40, seed => World.new(u32(seed)).expected([9]).refused.size).sum()
+  refused =
+    List.filled_by(40, seed => World.new(u32(seed)).expected([all_departures]).refused.size).sum()
   expect 90 < refused < 270  // Of 360.
 }
 
@@ -580,7 +585,7 @@ test "the worlds complete plenty of items that are hard to match" {
   var seen = Map<Text, Int>()
   for seed in 0..40 {
     world = World.new(u32(seed))
-    for (departure, item), pieces in world.shelves_after([9]).gone
+    for (departure, item), pieces in world.shelves_after([all_departures]).gone
         .group_by(each => (each.departure, each.item)) {
       order = world.departures[departure].orders[item - 1]
       product = world.products[order.lot.product]
