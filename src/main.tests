@@ -127,3 +127,63 @@ test "the statement lists a refusal once, however many reasons it has" with scen
       """
   })
 }
+
+test "items that name a line are served first, and their reasons come first" with scenarios {
+  with_tool(() => {
+    expect run_with("", [
+      incoming("I1", "2027-01-05", ["1 TEA IN 10 BOX 100.00", "2 TEA LK 10 BOX 150.00"]),
+      incoming("I2", "2027-01-06", ["1 TEA IN 10 BOX 200.00"]),
+      outgoing("O1", "2027-01-10", [
+        "1 MUG CN 1 PCS",
+        "2 TEA IN 1 BOX - I1 2",
+        "3 TEA IN 1 BOX - I1 3",
+        "4 TEA IN 1 KG - I1 1",
+        "5 TEA IN 10 BOX - I1 1",
+      ]),
+      outgoing("O2", "2027-01-11", ["1 TEA IN 10 BOX", "2 TEA IN 10 BOX - I1 1"]),
+    ])
+      == printed(1, """
+        refused O1, item 2: I1 item 2 is TEA from LK, not TEA from IN
+        refused O1, item 3: there is no incoming line I1 item 3
+        refused O1, item 4: I1 item 1 is in BOX, which no recipe converts to or from KG
+        refused O1, item 1: needs 1 PCS of MUG from CN, and is 1 PCS short
+        1 completed, 1 refused
+        """)
+    expect run_command("d.txt --out results")
+      == stopped(3, "couldn't save results: it already exists")
+  })
+}
+
+test "I10 is older than I9, and a line isn't kept for a later one that names it" with scenarios {
+  came = incoming("I9", "2027-01-05", ["1 TEA IN 10 BOX 100.00"])
+    + incoming("I10", "2027-01-05", ["1 TEA IN 10 BOX 200.00"])
+  with_tool(() => {
+    write_file("in", "\u{feff}" + came.replace("\n", "\r\n"))
+    write_file(
+      "out",
+      outgoing("O2", "2027-01-05", ["1 TEA IN 10 BOX - I10 1"])
+        + outgoing("O1", "2027-01-05", ["1 TEA IN 4 BOX"]),
+    )
+    expect run_command("in out --out jan") == printed(1, """
+      refused O2, item 1: needs 10 BOX from I10 item 1, which has 6 BOX left
+      1 completed, 1 refused
+      """)
+  })
+}
+
+test "what's left after the ready-made kits has to convert exactly too" with scenarios {
+  with_tool(() => {
+    expect run_with("kit BLEND KG = 0.625 KG TEA", [
+      incoming("I1", "2027-01-05", ["1 TEA IN 100 KG 1000.00", "2 TEA LK 6 KG 90.00"]),
+      incoming("I2", "2027-02-01", ["1 BLEND IN 0.5 KG 8.00"]),
+      outgoing("O1", "2027-01-10", ["1 BLEND IN 10 KG"]),
+      outgoing("O2", "2027-01-11", ["1 BLEND LK 10 KG"]),
+      outgoing("O3", "2027-02-10", ["1 BLEND IN 10 KG"]),
+    ])
+      == printed(1, """
+        refused O2, item 1: needs 6.25 KG of TEA from LK, and is 0.25 KG short
+        refused O3, item 1: 9.5 KG of BLEND, at 0.625 KG each, has more than three decimals
+        1 completed, 2 refused
+        """)
+  })
+}

@@ -1,7 +1,7 @@
 // Recipes that change on a date, and the day that counts for each item.
 import server/scenarios { read_file }
 import /src/main { printed, run_with, saved, stopped, with_tool }
-import ./samples { filed, incoming, outgoing, pallets, w_line }
+import ./samples { filed, incoming, outgoing, pallets, ten_boxes, w_line }
 
 test "cartons come in and go out at the size of their own day" with scenarios {
   recipes = """
@@ -122,5 +122,16 @@ test "a bad dated recipe stops the run, and nothing is written" with scenarios {
     expect run_with("pack TEA CTN = 24 BOX\nfrom 2027-02-01 pack TEA CTN = 4 TRAY", given)
       == stopped(2, "r.txt:2: CTN of TEA must hold the same unit as on line 1, which is BOX")
     expect read_file("results/completed.txt") is none
+  })
+}
+
+test "a kit that contains itself stops the run, though it never does on one day" with scenarios {
+  recipes = """
+    from 2027-02-01 kit GIFT SET = 2 BOX TEA IN
+    kit GIFT SET = 1 SET HAMPER
+    from 2027-03-01 kit HAMPER SET = 1 SET GIFT
+    """
+  with_tool(() => {
+    expect run_with(recipes, [ten_boxes()]) == stopped(2, "r.txt:2: kit GIFT contains itself")
   })
 }

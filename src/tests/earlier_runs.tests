@@ -107,3 +107,33 @@ test "a declaration that's left for later is named too" with scenarios {
       """)
   })
 }
+
+test "a refusal for units is completed, unchanged, once the older line has left" with scenarios {
+  came = incoming("I1", "2027-01-02", ["1 TEA IN 2 SACK 80.00"])
+    + incoming("I2", "2027-01-05", ["1 TEA IN 10 BOX 100.00"])
+  with_tool(() => {
+    expect run_with("", [
+      came,
+      outgoing("O1", "2027-01-10", ["1 TEA IN 1 BOX"]),
+      outgoing("O2", "2027-01-20", ["1 TEA IN 2 SACK", "2 TEA IN 1 BOX"]),
+    ])
+      == printed(1, """
+        refused O1, item 1: I1 item 1 is in SACK, which no recipe converts to or from BOX
+        1 completed, 1 refused
+        """)
+
+    write_file("in", came)
+    expect run_command("in results/completed.txt results/refused.txt --out second")
+      == printed(0, "1 completed, 0 refused, 1 kept from before")
+  })
+}
+
+test "a value that's corrected to less than was written off stops the run" with scenarios {
+  fault = "I1 item 1 would be written off for more than it brought in"
+  with_tool(() => {
+    expect run_with("", [
+      incoming("I1", "2027-01-05", ["1 TEA IN 10 BOX 99.99"]),
+      filed("O1", "2027-01-10", ["1 TEA IN 10 BOX 100.00 I1 1"]),
+    ]) == stopped(2, "the W lines of O1 can't stand: {fault}")
+  })
+}
