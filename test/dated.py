@@ -3,15 +3,14 @@
 
 The first argument, if any, is the number of incoming lines, of outgoing items and of recipes.
 """
-import os
 import random
-import subprocess
-import sys
 from bisect import bisect_right
 from collections import Counter
 from datetime import date, timedelta
 
-SIZE = int(sys.argv[1]) if len(sys.argv) > 1 else 100_000
+from helpers import header, item_line, size_asked_for, warnings_of_run
+
+SIZE = size_asked_for()
 DAYS = [str(date(2020, 1, 1) + timedelta(days=n)) for n in range(2000)]
 CHANGES = 100  # Of each pack and each kit.
 PRODUCTS = SIZE // (2 * CHANGES)
@@ -39,30 +38,18 @@ with open("declarations.txt", "w") as file:
         at = number * (len(DAYS) - 60) // (SIZE // 10)
         products = [rng.randrange(PRODUCTS) for _ in range(10)]
         arrived[f"IN-{number}"] = DAYS[at]
-        file.write(f"H {f'IN-{number}':16} IN  {DAYS[at]} AE-1001\n")
+        file.write(header(f"IN-{number}", "IN", DAYS[at]))
         for item, n in enumerate(products, 1):
-            file.write(f"I {item:4} {f'P{n}':16} CN {4:15} CTN    {100:15}\n")
+            file.write(item_line(item, f"P{n}", 4, "CTN", 100))
         day = DAYS[at + rng.randrange(60)]
-        file.write(f"H {f'OUT-{number}':16} OUT {day} AE-1001\n")
+        file.write(header(f"OUT-{number}", "OUT", day))
         for item, n in enumerate(products, 1):
             product, unit = rng.choice([(f"P{n}", "CTN"), (f"K{n}", "SET")])
-            source = f"{f'IN-{number}':16} {item:4}" if unit == "CTN" and rng.randrange(4) == 0 else ""
-            file.write(f"I {item:4} {product:16} CN {3:15} {unit:6} {'':15} {source}\n")
+            source = (f"IN-{number}", item) if unit == "CTN" and rng.randrange(4) == 0 else None
+            file.write(item_line(item, product, 3, unit, source=source))
             items[f"OUT-{number}", str(item)] = (n, unit, DAYS[at] if source else day, bool(source))
 
-
-def run(out, *files):
-    command = [os.environ["PROGRAM"], *files, "--recipes", "recipes.txt", "--out", out]
-    result = subprocess.run(command, stdout=subprocess.PIPE, text=True)
-    assert result.returncode in (0, 1), result.returncode
-    printed = result.stdout.splitlines()
-    print(printed[-1])
-    warnings = [line for line in printed if line.startswith("warning")]
-    assert open(f"{out}/statement.txt").read().partition("\nWARNINGS\n\n")[2].splitlines() == warnings
-    return warnings
-
-
-warnings = run("first", "declarations.txt")
+warnings = warnings_of_run("declarations.txt", out="first", exit_codes=[0, 1])
 owed, expected = Counter(), []
 for line in open("first/completed.txt"):
     words = line.split()
@@ -93,5 +80,5 @@ with open("incoming.txt", "w") as file:
             is_incoming = line.split()[2] == "IN"
         if is_incoming:
             file.write(line)
-assert not run("second", "incoming.txt", "first/completed.txt")
+assert not warnings_of_run("incoming.txt", "first/completed.txt", out="second", exit_codes=[0, 1])
 assert open("second/completed.txt").read() == open("first/completed.txt").read()

@@ -3,15 +3,14 @@
 
 The first argument, if any, is the number of incoming lines and of outgoing items.
 """
-import os
 import random
-import subprocess
-import sys
 from collections import defaultdict
 from datetime import date, timedelta
 from decimal import Decimal
 
-SIZE = int(sys.argv[1]) if len(sys.argv) > 1 else 100_000
+from helpers import header, item_line, size_asked_for, warnings_of_run
+
+SIZE = size_asked_for()
 PRODUCTS = 50
 rng = random.Random(1)
 
@@ -20,10 +19,9 @@ def declarations(direction, per_declaration, fields):
     count = SIZE // per_declaration
     for number in range(count):
         day = date(2020, 1, 1) + timedelta(days=number * 2000 // count)
-        yield f"H {f'{direction}-{number}':16} {direction:3} {day} AE-1001\n"
+        yield header(f"{direction}-{number}", direction, day)
         for item in range(1, per_declaration + 1):
-            product, quantity, unit, value = fields()
-            yield f"I {item:4} {product:16} CN {quantity:15} {unit:6} {value:>15}\n"
+            yield item_line(item, *fields())
 
 
 def incoming_fields():
@@ -36,17 +34,6 @@ def outgoing_fields():
     return f"P{rng.randrange(PRODUCTS)}", rng.randint(1, 125), "PCS", ""
 
 
-def run(*arguments):
-    command = [os.environ["PROGRAM"], *arguments, "--recipes", "recipes.txt"]
-    result = subprocess.run(command, stdout=subprocess.PIPE, text=True)
-    assert result.returncode == 1, result.returncode
-    printed = result.stdout.splitlines()
-    print(printed[-1])
-    warnings = [line for line in printed if line.startswith("warning")]
-    assert open(f"{arguments[-1]}/statement.txt").read().partition("\nWARNINGS\n\n")[2].splitlines() == warnings
-    return warnings
-
-
 with open("in.txt", "w") as file:
     file.writelines(declarations("IN", 100, incoming_fields))
 with open("out.txt", "w") as file:
@@ -56,7 +43,7 @@ with open("recipes.txt", "w") as file:
         file.write(f"pack P{n} CTN = 12 PCS\n")
         file.write(f"kit K{n} SET = 2 PCS P{n} + 1 PCS P{(n + 1) % PRODUCTS}\n")
 
-assert not run("in.txt", "out.txt", "--out", "first")
+assert not warnings_of_run("in.txt", "out.txt", out="first")
 
 brought, arrived, product_of = {}, {}, {}
 for line in open("in.txt"):
@@ -107,7 +94,7 @@ refused = [line.split() for line in open("first/refused.txt") if line.startswith
 listed = [line.split() for line in open("first/statement.txt") if line.startswith("OUT-")]
 assert listed == [[words[1], words[3]] for words in refused]
 
-assert not run("in.txt", "first/completed.txt", "first/refused.txt", "--out", "second")
+assert not warnings_of_run("in.txt", "first/completed.txt", "first/refused.txt", out="second")
 assert open("second/statement.txt").read() == open("first/statement.txt").read()
 assert open("second/completed.txt").read() == open("first/completed.txt").read()
 
@@ -115,7 +102,7 @@ assert open("second/completed.txt").read() == open("first/completed.txt").read()
 with open("corrected.txt", "w") as file:
     for line in open("in.txt"):
         file.write(line if line[0] == "H" else f"{line[:50]}{Decimal(line[50:]) + 1000:15}\n")
-warnings = run("corrected.txt", "first/completed.txt", "first/refused.txt", "--out", "third")
+warnings = warnings_of_run("corrected.txt", "first/completed.txt", "first/refused.txt", out="third")
 assert len(emptied) > SIZE * 0.8 and warnings == [
     f"warning: {number} item {item} has no goods left, but is still worth 1000.00" for number, item in emptied
 ]
@@ -130,15 +117,15 @@ with open("cut.txt", "w") as file:
                 day = line.split()[3]
             if day <= until:
                 file.write(line)
-assert not run("cut.txt", "--out", "cut")
-assert not run("in.txt", "out.txt", "--until", until, "--out", "half")
-assert not run("in.txt", "first/completed.txt", "first/refused.txt", "--until", until, "--out", "audit")
+assert not warnings_of_run("cut.txt", out="cut")
+assert not warnings_of_run("in.txt", "out.txt", "--until", until, out="half")
+assert not warnings_of_run("in.txt", "first/completed.txt", "first/refused.txt", "--until", until, out="audit")
 tables = open("cut/statement.txt").read().partition("\n")[2]
 for folder, completed in ("half", "cut"), ("audit", "first"):
     assert open(f"{folder}/statement.txt").read() == f"Stock of trader AE-1001, at the end of {until}\n{tables}"
     assert open(f"{folder}/completed.txt").read() == open(f"{completed}/completed.txt").read()
 
 # The files that the run up to that day saved are enough to finish the job.
-assert not run("in.txt", *(f"half/{name}.txt" for name in ("completed", "refused", "later")), "--out", "rest")
+assert not warnings_of_run("in.txt", *(f"half/{name}.txt" for name in ("completed", "refused", "later")), out="rest")
 assert open("rest/statement.txt").read() == open("first/statement.txt").read()
 assert open("rest/completed.txt").read() == open("first/completed.txt").read()

@@ -4,11 +4,10 @@
 It tries each way that an item can reach the stock, with each way that a declaration can end. Runs
 are compared by CPU time, so a slow or busy machine makes little difference.
 """
-import os
 import random
-import resource
 import shutil
-import subprocess
+
+from helpers import header, item_line, run
 
 ITEMS = 9999  # The most that a declaration can have.
 LINES = 100_000  # Of one piece each.
@@ -21,18 +20,14 @@ def write(path, direction, items, per_declaration):
         for at, (product, quantity, unit, named) in enumerate(items):
             number, item = divmod(at, per_declaration)
             if item == 0:
-                file.write(f"H {f'{direction}-{number:04}':16} {direction:3} 2027-01-01 AE-1001\n")
-            source = "" if named is None else f"{f'IN-{named // 100:04}':16} {named % 100 + 1:4}"
-            file.write(f"I {item + 1:4} {product:16} CN {quantity:15} {unit:6} {100:15} {source}\n")
+                file.write(header(f"{direction}-{number:04}", direction, "2027-01-01"))
+            source = None if named is None else (f"IN-{named // 100:04}", named % 100 + 1)
+            file.write(item_line(item + 1, product, quantity, unit, 100, source))
 
 
-def seconds(outgoing, out, exit_code):
+def match(outgoing, out, exit_code):
     shutil.rmtree(out, ignore_errors=True)
-    before = resource.getrusage(resource.RUSAGE_CHILDREN)
-    command = [os.environ["PROGRAM"], "in.txt", outgoing, "--recipes", "recipes.txt", "--out", out]
-    assert subprocess.run(command, stdout=subprocess.DEVNULL).returncode == exit_code
-    after = resource.getrusage(resource.RUSAGE_CHILDREN)
-    return after.ru_utime + after.ru_stime - before.ru_utime - before.ru_stime
+    return run("in.txt", outgoing, "--recipes", "recipes.txt", out=out, exit_codes=[exit_code])
 
 
 def compare(what, short, long):
@@ -61,10 +56,10 @@ for ending, (pieces, last_unit, exit_code) in ENDINGS.items():
         items = [make(at, rng.randint(2, 2 * pieces - 2)) for at in range(ITEMS)]
         write("short.txt", "OUT", items, 10)
         write("long.txt", "OUT", items, ITEMS)
-        times = [seconds(f"{name}.txt", name, exit_code) for name in ("short", "long")]
+        times = [match(f"{name}.txt", name, exit_code).cpu_seconds for name in ("short", "long")]
         results.append(compare(f"{kind}, {ending}", *times))
         if exit_code == 0:
-            times = [seconds(f"{name}/completed.txt", "again", 0) for name in ("short", "long")]
+            times = [match(f"{name}/completed.txt", "again", 0).cpu_seconds for name in ("short", "long")]
             results.append(compare(f"{kind}, carried forward", *times))
 
 assert all(results)
