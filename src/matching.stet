@@ -1,14 +1,14 @@
 // Takes the outgoing declarations in date order, and completes or refuses each.
 import time { Date }
-import ./accounting { accounts_for, are_in_order, came_as, holds_what_came, is_as_written }
-import ./declarations { Declaration, Entry }
+import ./accounting { accounts_for, are_in_order, holds_what_came, is_as_written }
+import ./declarations { Declaration }
 import ./earlier
-import ./goods { LineName }
+import ./intake { Conflict }
 import ./recipes { RecipeBook }
 import ./settling { Refused, settle }
-import ./stock { Amount, Completed, IncomingLine, Stock, is_by, is_later }
+import ./stock { Completed, IncomingLine, Stock, is_by, is_later }
 import ./takers
-import ./turns { goes_before, is_still_to_come, were_settled_in_turn }
+import ./turns { is_still_to_come, were_settled_in_turn }
 
 // The stock's completed declarations begin with the `earlier_count` that came with their W lines.
 // Those and the incoming lines are all there, even if they're among the `later_count` declarations
@@ -23,9 +23,6 @@ pub data Outcome {
   refused: List<Refused>,
   unmatched: List<Declaration>,  // The later outgoing ones that have no W lines, in their turns.
 }
-
-// The declarations contradict each other or the recipes, so no result could be trusted.
-pub data Conflict { reason: Text }
 
 pub fn match_all(
   take declarations: List<Declaration>,
@@ -85,12 +82,12 @@ pub fn match_all(
     every refusal in result.refused { not refusal.declaration.is_completed() }
   }
 
-  check_numbers(declarations)
-  trader = only_trader(declarations)
+  intake.check_numbers(declarations)
+  trader = intake.only_trader(declarations)
   later_count = declarations.count(declaration => is_later(declaration.date, until))
 
   declarations.sort_by(declaration => declaration.turn())
-  var stock = Stock.new(incoming_lines(declarations, book)), refused = List<Refused>()
+  var stock = Stock.new(intake.incoming_lines(declarations, book)), refused = List<Refused>()
   open_days = declarations.filter_map(
     each => if each.direction is :outgoing and not each.is_completed() { each.date } else { none }
   )
@@ -171,78 +168,4 @@ spec fn stands(book: RecipeBook, lines: [IncomingLine], done: Completed) -> Bool
   accounts_for(book, lines, done.declaration, done.write_offs)
     and (not done.declaration.is_completed()
       or is_as_written(book, lines, done.declaration, done.write_offs))
-}
-
-spec fn have_own_numbers(declarations: [Declaration]) -> Bool {
-  every later, declaration in declarations {
-    every at in 0..later { declarations[at].number != declaration.number }
-  }
-}
-
-fn check_numbers(declarations: [Declaration]) {
-  claim if succeeds { have_own_numbers(declarations) }
-
-  var numbers = Set<Text>()
-  for declaration in declarations {
-    if numbers.has(declaration.number) {
-      fail Conflict { reason: "declaration {declaration.number} is given twice" }
-    }
-
-    numbers.add(declaration.number)
-  }
-}
-
-fn only_trader(declarations: [Declaration]) -> Text {
-  first = declarations.first() else fail Conflict { reason: "the files hold no declarations" }
-  for declaration in declarations {
-    if declaration.trader != first.trader {
-      fail Conflict {
-        reason: "declaration {declaration.number} is for trader {declaration.trader}, "
-          + "but {first.number} is for {first.trader}",
-      }
-    }
-  }
-
-  first.trader
-}
-
-fn incoming_lines(declarations: [Declaration], book: RecipeBook) -> List<IncomingLine> {
-  proved require every later, declaration in declarations {
-    every at in 0..later { goes_before(declarations[at], declaration) }
-  }
-
-  claim if succeeds {
-    holds_what_came(book, result, declarations) and are_in_order(result)
-  }
-
-  var lines = List<IncomingLine>()
-  for at, declaration in declarations {
-    invariant holds_what_came(book, lines, declarations[..at]) and are_in_order(lines)
-
-    if declaration.direction is :outgoing { continue }
-    lines.append(declaration.items.map(item => incoming_line(declaration, item.entry, book)))
-  }
-
-  lines
-}
-
-fn incoming_line(declaration: Declaration, entry: Entry, book: RecipeBook) -> IncomingLine {
-  require declaration.direction is :incoming
-  claim if succeeds { came_as(book, result, declaration, entry) }
-
-  name = LineName { declaration: declaration.number, item: entry.number }
-  value = entry.value else panic("an incoming item isn't read without a value")
-  unpacked = book.on(declaration.date).unpack(entry.need()) catch e {
-    fail Conflict { reason: "{name}: {e.reason}" }
-  }
-
-  brought = Amount { quantity: unpacked.quantity, value }
-  IncomingLine {
-    name,
-    date: declaration.date,
-    goods: entry.goods,
-    declared_unit: entry.unit,
-    unit: unpacked.unit,
-    brought,
-  }
 }
