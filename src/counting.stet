@@ -94,14 +94,14 @@ fn item_doubts(
 // Returns the write-offs that the desk has to look at, in the order of their W lines.
 pub fn doubts(book: RecipeBook, stock: Stock, done: Completed) -> List<Doubt> {
   claim every doubt in result { done.write_offs.has(doubt.write_off) }
-  claim if done.declaration.is_completed() or not book.has_dated_packs {
+  claim if done.declaration.came_with_w_lines() or not book.has_dated_packs {
     result.is_empty()
   } else {
     every item in done.declaration.items { has_its_doubts(book, stock, done, item.entry, result) }
   }
 
   declaration = done.declaration
-  if not book.has_dated_packs or declaration.is_completed() { return [] }
+  if not book.has_dated_packs or declaration.came_with_w_lines() { return [] }
   by_item = done.write_offs.group_by(write_off => write_off.item)
   var found = List<Doubt>()
   for at, item in declaration.items {

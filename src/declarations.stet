@@ -19,14 +19,15 @@ pub type Declaration {
   claim every later, item in @items {
     every at in 0..later { @items[at].entry.number < item.entry.number }
   }
-  claim @direction is :outgoing or not @is_completed()
+  claim @direction is :outgoing or not @came_with_w_lines()
 
 // Declarations go in this order. The number breaks ties, so that the order of the files makes no
 // difference.
 pub fn Declaration.turn(self) -> (time.Date, Str) { (@date, @number[..]) }
 
-// Whether an earlier run has written it off.
-pub fn Declaration.is_completed(self) -> Bool {
+// Whether an earlier run completed it. One that this run completes has write-offs in the stock, but
+// didn't come with them.
+pub fn Declaration.came_with_w_lines(self) -> Bool {
   // The claims on W lines rely on this to say which declarations have some.
   claim result == (@items.sum(item => item.write_offs.size) > 0)
 

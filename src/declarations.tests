@@ -89,7 +89,7 @@ test "a line that's shifted or cut short isn't misread" {
 test "a W line follows an outgoing item, and says all that it took" {
   tea = item("1 TEA IN 1 BOX")
   taken = w_line("1 TEA IN 1 BOX 5 IN-1 1")
-  expect parse(header("A", "OUT", "2027-01-08") + tea + taken)[0].is_completed()
+  expect parse(header("A", "OUT", "2027-01-08") + tea + taken)[0].came_with_w_lines()
   expect item_complaint(taken) == "2: a W line must follow its item"
   expect item_complaint(item("2 TEA IN 1 BOX") + taken) == "3: a W line must follow its item"
   expect item_complaint(tea + w_line(each("1 TEA IN 1 BOX 5", "1 TEA IN 1 BOX - IN-1 1")))

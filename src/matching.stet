@@ -49,11 +49,12 @@ pub fn match_all(
     every given: Declaration {
       result.stock.completed.count(done => done.declaration == given)
           + result.refused.count(refusal => refusal.declaration == given)
-        == if given.is_completed() or (given.direction is :outgoing and is_by(given.date, until)) {
-          (old declarations).count(each => each == given)
-        } else {
-          0
-        }
+        == if given.came_with_w_lines()
+            or (given.direction is :outgoing and is_by(given.date, until)) {
+              (old declarations).count(each => each == given)
+            } else {
+              0
+            }
     }
   }
 
@@ -79,7 +80,7 @@ pub fn match_all(
 
   // One that an earlier run completed is never refused.
   claim if succeeds {
-    every refusal in result.refused { not refusal.declaration.is_completed() }
+    every refusal in result.refused { not refusal.declaration.came_with_w_lines() }
   }
 
   intake.check_numbers(declarations)
@@ -89,7 +90,11 @@ pub fn match_all(
   declarations.sort_by(declaration => declaration.turn())
   var stock = Stock.new(intake.incoming_lines(declarations, book)), refused = List<Refused>()
   open_days = declarations.filter_map(
-    each => if each.direction is :outgoing and not each.is_completed() { each.date } else { none }
+    each => if each.direction is :outgoing and not each.came_with_w_lines() {
+      each.date
+    } else {
+      none
+    }
   )
   spec sorted = declarations
   prove every given: Declaration {
@@ -99,10 +104,10 @@ pub fn match_all(
   for at, declaration in declarations {
     invariant every given: Declaration {
       stock.completed.count(done => done.declaration == given)
-        == if given.is_completed() { sorted[..at].count(each => each == given) } else { 0 }
+        == if given.came_with_w_lines() { sorted[..at].count(each => each == given) } else { 0 }
     }
 
-    if not declaration.is_completed() { continue }
+    if not declaration.came_with_w_lines() { continue }
     earlier.enter(edit stock, declaration, book, open_days) catch gap {
       fail Conflict { reason: "the W lines of {declaration.number} can't stand: {gap.reason}" }
     }
@@ -116,7 +121,7 @@ pub fn match_all(
     invariant every given: Declaration {
       stock.completed.count(done => done.declaration == given)
           + refused.count(refusal => refusal.declaration == given)
-        == if given.is_completed() {
+        == if given.came_with_w_lines() {
           sorted.count(each => each == given)
         } else if given.direction is :outgoing and is_by(given.date, until) {
           sorted[..at].count(each => each == given)
@@ -128,7 +133,7 @@ pub fn match_all(
     invariant every given: Declaration {
       unmatched.count(each => each == given)
         == if given.direction is :outgoing
-            and not given.is_completed()
+            and not given.came_with_w_lines()
             and not is_by(given.date, until) {
               sorted[..at].count(each => each == given)
             } else {
@@ -136,7 +141,7 @@ pub fn match_all(
             }
     }
 
-    if declaration.direction is :incoming or declaration.is_completed() { continue }
+    if declaration.direction is :incoming or declaration.came_with_w_lines() { continue }
     if is_later(declaration.date, until) {
       unmatched.push(declaration)
       continue
@@ -166,6 +171,6 @@ pub fn match_all(
 // The write-offs account for the declaration, and if it came with W lines, they're those.
 spec fn stands(book: RecipeBook, lines: [IncomingLine], done: Completed) -> Bool {
   accounts_for(book, lines, done.declaration, done.write_offs)
-    and (not done.declaration.is_completed()
+    and (not done.declaration.came_with_w_lines()
       or is_as_written(book, lines, done.declaration, done.write_offs))
 }

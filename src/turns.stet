@@ -15,7 +15,7 @@ pub spec fn goes_before(a: Declaration, b: Declaration) -> Bool {
 // Those that had been completed when this one's turn came. An earlier run's all go first.
 pub spec fn ahead_of(declaration: Declaration, completed: [Completed]) -> [Completed] {
   completed.filter(done => {
-    done.declaration.is_completed() or goes_before(done.declaration, declaration)
+    done.declaration.came_with_w_lines() or goes_before(done.declaration, declaration)
   })
 }
 
@@ -49,7 +49,7 @@ pub spec fn had_cause(
 // first, and each that it refused had to be.
 pub spec fn were_settled_in_turn(book: RecipeBook, stock: Stock, refused: [Refused]) -> Bool {
   (every done in stock.completed {
-    done.declaration.is_completed()
+    done.declaration.came_with_w_lines()
       or took_oldest(stock.lines, ahead_of(done.declaration, stock.completed), done)
   })
     and every refusal in refused {
@@ -60,6 +60,6 @@ pub spec fn were_settled_in_turn(book: RecipeBook, stock: Stock, refused: [Refus
 // Says that this declaration's turn is after that of all those that have been settled.
 pub spec fn is_still_to_come(declaration: Declaration, stock: Stock, refused: [Refused]) -> Bool {
   (every done in stock.completed {
-    done.declaration.is_completed() or goes_before(done.declaration, declaration)
+    done.declaration.came_with_w_lines() or goes_before(done.declaration, declaration)
   }) and every refusal in refused { goes_before(refusal.declaration, declaration) }
 }

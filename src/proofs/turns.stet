@@ -9,7 +9,7 @@ pub proof fn completing_keeps_turns(
 ) {
   require were_settled_in_turn(book, before, refused)
   require is_still_to_come(done.declaration, before, refused)
-  require not done.declaration.is_completed()
+  require not done.declaration.came_with_w_lines()
   require after.lines == before.lines and after.completed == before.completed + [done]
   require takes_oldest_first(before, done.declaration, done.write_offs)
   claim were_settled_in_turn(book, after, refused)
