@@ -8,11 +8,10 @@ import system
 import time { Date }
 import ./counting
 import ./declarations { Declaration }
-import ./matching { Outcome }
+import ./matching { Counts, Outcome }
 import ./recipes { RecipeBook }
 import ./report
 import ./statement
-import ./stock { is_later }
 
 // Writes off outgoing customs declarations against the incoming lines that they came from.
 data Options {
@@ -110,7 +109,7 @@ fn save(folder: Path, outcome: Outcome, warnings: Str) {
     tree.add_file("completed.txt", add => add(report.completed(outcome.stock)))
     tree.add_file("refused.txt", add => add(report.refused(outcome.refused)))
     if outcome.until is not none {
-      tree.add_file("later.txt", add => add(report.later(outcome.unmatched)))
+      tree.add_file("later.txt", add => add(report.later(outcome.later)))
     }
 
     tree.add_file("statement.txt", add => {
@@ -119,14 +118,11 @@ fn save(folder: Path, outcome: Outcome, warnings: Str) {
   })
 }
 
-fn summary(outcome: Outcome) -> Text {
-  completed = outcome.stock.completed.size - outcome.earlier_count
-  earlier = outcome.stock.completed[..outcome.earlier_count]
-  kept = earlier.count(done => not is_later(done.declaration.date, outcome.until))
-  var counts = "{completed} completed, {outcome.refused.size} refused"
-  if kept > 0 { counts.add(", {kept} kept from before") }
-  if outcome.later_count > 0 { counts.add(", {outcome.later_count} left for later") }
-  counts
+fn summary(counts: Counts) -> Text {
+  var text = "{counts.completed} completed, {counts.refused} refused"
+  if counts.kept > 0 { text.add(", {counts.kept} kept from before") }
+  if counts.after_until > 0 { text.add(", {counts.after_until} left for later") }
+  text
 }
 
 // Fails if any output is lost. Console.print would leave that unreported when the exit code is 1.
@@ -137,7 +133,7 @@ fn print_outcome(outcome: Outcome, warnings: Str) {
     }
 
     add(warnings)
-    add("{summary(outcome)}\n")
+    add("{summary(outcome.counts)}\n")
   })
 }
 

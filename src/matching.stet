@@ -1,27 +1,34 @@
-// Takes the outgoing declarations in date order, and completes or refuses each.
+// The steps of a run, from its declarations and recipes to its outcome.
 import time { Date }
 import ./accounting { accounts_for, are_in_order, holds_what_came, is_as_written }
 import ./declarations { Declaration }
 import ./earlier
-import ./intake { Conflict }
+import ./intake { Conflict, Outgoing }
 import ./recipes { RecipeBook }
 import ./settling { Refused, settle }
 import ./stock { Completed, IncomingLine, Stock, is_by, is_later }
 import ./takers
-import ./turns { is_still_to_come, were_settled_in_turn }
+import ./turns { are_in_turn, is_still_to_come, were_settled_in_turn }
 
-// The stock's completed declarations begin with the `earlier_count` that came with their W lines.
-// Those and the incoming lines are all there, even if they're among the `later_count` declarations
-// that are dated after `until`. So later ones are checked as usual, and filed W lines keep their
+// Each outgoing declaration is in one of three lists, which are saved as completed.txt, refused.txt
+// and later.txt. The stock has all the incoming lines and all the W lines that were given, even
+// those dated after `until`. So later ones are checked as usual, and filed W lines keep their
 // goods.
 pub data Outcome {
   trader: Text,
   until: Date?,
   stock: Stock,
-  earlier_count: Size,
-  later_count: Size,
   refused: List<Refused>,
-  unmatched: List<Declaration>,  // The later outgoing ones that have no W lines, in their turns.
+  later: List<Declaration>,
+  counts: Counts,
+}
+
+// How many declarations there are of each kind that the summary gives.
+pub data Counts {
+  completed: Size,  // By this run.
+  refused: Size,
+  kept: Size,         // Those that came with W lines, up to `until`.
+  after_until: Size,  // Of every kind, so there may be more than later.txt holds.
 }
 
 pub fn match_all(
@@ -40,7 +47,7 @@ pub fn match_all(
 
   claim if succeeds {
     result.until == until
-      and result.later_count == (old declarations).count(each => not is_by(each.date, until))
+      and result.counts.after_until == (old declarations).count(each => not is_by(each.date, until))
   }
 
   // Each outgoing declaration up to the chosen day is completed or refused, just once. No later one
@@ -63,7 +70,7 @@ pub fn match_all(
     every given: Declaration {
       result.stock.completed.count(done => done.declaration == given)
           + result.refused.count(refusal => refusal.declaration == given)
-          + result.unmatched.count(each => each == given)
+          + result.later.count(each => each == given)
         == if given.direction is :outgoing {
           (old declarations).count(each => each == given)
         } else {
@@ -85,66 +92,89 @@ pub fn match_all(
 
   intake.check_numbers(declarations)
   trader = intake.only_trader(declarations)
-  later_count = declarations.count(declaration => is_later(declaration.date, until))
+  after_until = declarations.count(declaration => is_later(declaration.date, until))
 
   declarations.sort_by(declaration => declaration.turn())
-  var stock = Stock.new(intake.incoming_lines(declarations, book)), refused = List<Refused>()
-  open_days = declarations.filter_map(
-    each => if each.direction is :outgoing and not each.came_with_w_lines() {
-      each.date
-    } else {
-      none
-    }
-  )
-  spec sorted = declarations
   prove every given: Declaration {
-    sorted.count(each => each == given) == (old declarations).count(each => each == given)
+    declarations.count(each => each == given) == (old declarations).count(each => each == given)
   }
 
-  for at, declaration in declarations {
-    invariant every given: Declaration {
-      stock.completed.count(done => done.declaration == given)
-        == if given.came_with_w_lines() { sorted[..at].count(each => each == given) } else { 0 }
-    }
+  var stock = Stock.new(intake.incoming_lines(declarations, book))
+  prove holds_what_came(book, stock.lines, old declarations)
+  Outgoing { with_w_lines, due, later } = intake.group_outgoing(declarations, until)
+  open_days = due.map(each => each.date) + later.map(each => each.date)
+  enter_w_lines(edit stock, book, with_w_lines, open_days)
+  var refused = settle_in_turn(edit stock, book, due)
 
-    if not declaration.came_with_w_lines() { continue }
-    earlier.enter(edit stock, declaration, book, open_days) catch gap {
-      fail Conflict { reason: "the W lines of {declaration.number} can't stand: {gap.reason}" }
+  spec unnamed = refused
+  takers.name_takers(edit refused, stock)
+  proof turns.naming_keeps_turns(book, stock, unnamed, refused)
+
+  counts = count_up(stock, refused, until, after_until)
+  Outcome { trader, until, stock, refused, later, counts }
+}
+
+// `open_days` has the dates of the declarations that are still to be matched, in order.
+fn enter_w_lines(
+  edit stock: Stock,
+  book: RecipeBook,
+  take declarations: List<Declaration>,
+  open_days: [Date],
+) {
+  proved require stock.completed.is_empty()
+    and every each in declarations { each.came_with_w_lines() }
+  claim stock.lines == old stock.lines
+  claim if succeeds {
+    every given: Declaration {
+      times_settled(given, stock, []) == (old declarations).count(each => each == given)
     }
   }
 
-  earlier_count = stock.completed.size
-  var unmatched = List<Declaration>()
+  claim if succeeds {
+    every done in stock.completed {
+      done.declaration.came_with_w_lines() and stands(book, stock.lines, done)
+    }
+  }
+
   for at, declaration in take declarations {
+    invariant every given: Declaration {
+      times_settled(given, stock, []) == (old declarations)[..at].count(each => each == given)
+    }
+
+    number = copy declaration.number
+    earlier.enter(edit stock, declaration, book, open_days) catch gap {
+      fail Conflict { reason: "the W lines of {number} can't stand: {gap.reason}" }
+    }
+  }
+}
+
+// Completes each declaration that the stock can cover when its turn comes, and returns the others.
+fn settle_in_turn(
+  edit stock: Stock,
+  book: RecipeBook,
+  take due: List<Declaration>,
+) -> List<Refused> {
+  proved require are_in_turn(due) and every each in due { not each.came_with_w_lines() }
+  proved require every done in stock.completed {
+    done.declaration.came_with_w_lines() and stands(book, stock.lines, done)
+  }
+
+  claim stock.lines == old stock.lines
+  claim every done in stock.completed { stands(book, stock.lines, done) }
+  claim were_settled_in_turn(book, stock, result)
+  claim every refusal in result { not refusal.declaration.came_with_w_lines() }
+  claim every given: Declaration {
+    times_settled(given, stock, result)
+      == times_settled(given, old stock, []) + (old due).count(each => each == given)
+  }
+
+  var refused = List<Refused>()
+  for at, declaration in take due {
     invariant were_settled_in_turn(book, stock, refused)
-    invariant every later in at..sorted.size { is_still_to_come(sorted[later], stock, refused) }
+    invariant every next in at..(old due).size { is_still_to_come((old due)[next], stock, refused) }
     invariant every given: Declaration {
-      stock.completed.count(done => done.declaration == given)
-          + refused.count(refusal => refusal.declaration == given)
-        == if given.came_with_w_lines() {
-          sorted.count(each => each == given)
-        } else if given.direction is :outgoing and is_by(given.date, until) {
-          sorted[..at].count(each => each == given)
-        } else {
-          0
-        }
-    }
-
-    invariant every given: Declaration {
-      unmatched.count(each => each == given)
-        == if given.direction is :outgoing
-            and not given.came_with_w_lines()
-            and not is_by(given.date, until) {
-              sorted[..at].count(each => each == given)
-            } else {
-              0
-            }
-    }
-
-    if declaration.direction is :incoming or declaration.came_with_w_lines() { continue }
-    if is_later(declaration.date, until) {
-      unmatched.push(declaration)
-      continue
+      times_settled(given, stock, refused)
+        == times_settled(given, old stock, []) + (old due)[..at].count(each => each == given)
     }
 
     spec before = stock
@@ -152,20 +182,30 @@ pub fn match_all(
       proof turns.refusing_keeps_turns(book, stock, refused, refusal)
       refused.push(refusal)
     } else {
-      proof turns.completing_keeps_turns(
-        book,
-        before,
-        refused,
-        stock.completed[before.completed.size],
-        stock,
-      )
+      spec done = stock.completed[before.completed.size]
+      proof turns.completing_keeps_turns(book, before, refused, done, stock)
     }
   }
 
-  spec unnamed = refused
-  takers.name_takers(edit refused, stock.completed[..earlier_count], stock.lines)
-  proof turns.naming_keeps_turns(book, stock, unnamed, refused)
-  Outcome { trader, until, stock, earlier_count, later_count, refused, unmatched }
+  refused
+}
+
+fn count_up(stock: Stock, refused: [Refused], until: Date?, after_until: Size) -> Counts {
+  var counts = Counts { completed: 0, refused: refused.size, kept: 0, after_until }
+  for done in stock.completed {
+    if not done.declaration.came_with_w_lines() {
+      counts.completed += 1
+    } else if not is_later(done.declaration.date, until) {
+      counts.kept += 1
+    }
+  }
+
+  counts
+}
+
+spec fn times_settled(given: Declaration, stock: Stock, refused: [Refused]) -> Int {
+  stock.completed.count(done => done.declaration == given)
+    + refused.count(refusal => refusal.declaration == given)
 }
 
 // The write-offs account for the declaration, and if it came with W lines, they're those.

@@ -304,9 +304,7 @@ fn ending_of(text: Str, packing: Str, until: Date?) -> Ending {
   }
 
   :saved(
-    report.completed(outcome.stock)
-      + report.refused(outcome.refused)
-      + report.later(outcome.unmatched)
+    report.completed(outcome.stock) + report.refused(outcome.refused) + report.later(outcome.later)
   )
 }
 

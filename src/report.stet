@@ -39,11 +39,11 @@ pub fn refused(refusals: [Refused]) -> Text {
   out
 }
 
-pub fn later(unmatched: [Declaration]) -> Text {
+pub fn later(left_for_later: [Declaration]) -> Text {
   claim result.is_empty() or result.ends_with("\n")
 
   var out = ""
-  for declaration in unmatched { add_declaration(edit out, declaration, _ => "") }
+  for declaration in left_for_later { add_declaration(edit out, declaration, _ => "") }
   out
 }
 

@@ -3,7 +3,7 @@
 import time { Date }
 import ./goods { Lack }
 import ./settling { Reason, Refused, Taker }
-import ./stock { Completed, IncomingLine }
+import ./stock { Stock }
 
 // A write-off, by the position of its declaration and the date of its line.
 data Taking { taker: Size, arrived: Date }
@@ -17,19 +17,25 @@ pub spec fn are_alike(a: Refused, b: Refused) -> Bool {
     }
 }
 
-// `refusals` and `earlier` each go by date and then number. Going back through both together visits
-// each write-off once, however many refusals there are.
-pub fn name_takers(edit refusals: List<Refused>, earlier: [Completed], lines: [IncomingLine]) {
+// The refusals go by date and then number, and so do the declarations that came with W lines. Going
+// back through both together visits each write-off once, however many refusals there are.
+pub fn name_takers(edit refusals: List<Refused>, stock: Stock) {
   claim refusals.size == old refusals.size
   claim every at, before in old refusals { are_alike(before, refusals[at]) }
 
+  var unvisited = List<Size>()
+  for at, done in stock.completed {
+    if done.declaration.came_with_w_lines() { unvisited.push(at) }
+  }
+
   // The takings of the declarations after the refusal, with the first declaration's on top.
-  var takings = Map<Lack, List<Taking>>(), taker = earlier.size
+  var takings = Map<Lack, List<Taking>>()
   for edit refusal in reverse refusals {
-    while taker > 0 and earlier[taker - 1].declaration.turn() > refusal.declaration.turn() {
-      taker -= 1
-      for write_off in earlier[taker].write_offs {
-        line = lines[write_off.line]
+    while unvisited.last() is some(taker)
+        and stock.completed[taker].declaration.turn() > refusal.declaration.turn() {
+      _ = unvisited.pop()
+      for write_off in stock.completed[taker].write_offs {
+        line = stock.lines[write_off.line]
         taking = Taking { taker, arrived: line.date }
         takings.get_or_insert(:goods(line.goods), []).push(taking)
         takings.get_or_insert(:line(write_off.line), []).push(taking)
@@ -41,7 +47,7 @@ pub fn name_takers(edit refusals: List<Refused>, earlier: [Completed], lines: [I
 
       // A line that came too late for this refusal did for those before it too.
       while stack.last() is some(top) and top.arrived > refusal.declaration.date { _ = stack.pop() }
-      first = earlier[stack.last()?.taker else continue].declaration
+      first = stock.completed[stack.last()?.taker else continue].declaration
       reason.taker = Taker { number: first.number, date: first.date }
     }
   }

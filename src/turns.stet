@@ -12,6 +12,12 @@ pub spec fn goes_before(a: Declaration, b: Declaration) -> Bool {
   a.date < b.date or (a.date == b.date and a.number < b.number)
 }
 
+pub spec fn are_in_turn(declarations: [Declaration]) -> Bool {
+  every later, declaration in declarations {
+    every at in 0..later { goes_before(declarations[at], declaration) }
+  }
+}
+
 // Those that had been completed when this one's turn came. An earlier run's all go first.
 pub spec fn ahead_of(declaration: Declaration, completed: [Completed]) -> [Completed] {
   completed.filter(done => {
