@@ -1,6 +1,7 @@
 // Reads the fixed-width declarations. README.md has the layout.
 import time
 import ./goods { Goods, ItemNumber, LineName, Need, Quantity, Value }
+import ./reading { BadLine, Mistake }
 
 pub type Direction = incoming | outgoing
 
@@ -60,10 +61,6 @@ pub data Entry {
 }
 
 pub fn Entry.need(self) -> Need { Need { goods: @goods, quantity: @quantity, unit: @unit } }
-
-pub data BadLine { line: Int, reason: Text }
-
-type Mistake { reason: Text }
 
 // Columns count from 1, and the one after each field is blank.
 pub table Field | label: Str             | first: Size | last: Size {
@@ -217,16 +214,10 @@ fn add_line(edit declarations: List<Declaration>, line: Str) {
 
 pub fn parse(text: Str) -> List<Declaration> {
   var declarations = List<Declaration>(), header_lines = List<Int>()
-  for index, line in text.lines() {
-    // Otherwise a comment or a description would hide all the lines that follow it.
-    if line.has('\r') {
-      fail BadLine { line: index + 1, reason: "lines must end in LF or CR LF" }
-    }
-
-    if line.is_blank() or line.starts_with("#") { continue }
-    add_line(edit declarations, line) catch e { fail BadLine { line: index + 1, reason: e.reason } }
-    if line.starts_with("H") { header_lines.push(index + 1) }
-  }
+  reading.for_each_line(text, (line, number) => {
+    add_line(edit declarations, line)
+    if line.starts_with("H") { header_lines.push(number) }
+  })
 
   if declarations.find_where(declaration => declaration.items.is_empty()) is some(at) {
     fail BadLine { line: header_lines[at], reason: "this declaration has no items" }

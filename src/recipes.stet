@@ -5,6 +5,7 @@ import graph
 import time { Date }
 import ./declarations { Field }
 import ./goods { Gap, Goods, Lot, Need, Quantity, Thousandths, Ware, quantity_text, total }
+import ./reading { BadLine, Mistake }
 import ./timeline { Timeline }
 
 // One of a product's units, such as a carton of tea.
@@ -68,23 +69,13 @@ fn parts_rank_below(kits: Map<Text, KitHistory>, recipe: Kit?, rank: Size) -> Bo
   kit.components.all(part => (kits.get(part.product)?.rank else 0) < rank)
 }
 
-pub data BadRecipe { line: Int, reason: Text }
-
 pub fn RecipeBook.new() -> RecipeBook { RecipeBook {} }
 
 pub fn RecipeBook.on(self, day: Date) -> Recipes { Recipes { book: self, day } }
 
 pub fn parse(text: Str) -> RecipeBook {
   var listing = Listing {}
-  for index, line in text.lines() {
-    // Otherwise a comment would hide all the recipes that follow it.
-    if line.has('\r') {
-      fail BadRecipe { line: index + 1, reason: "lines must end in LF or CR LF" }
-    }
-
-    if line.is_blank() or line.starts_with("#") { continue }
-    listing.add(line.words().list(), index + 1)
-  }
+  reading.for_each_line(text, (line, number) => listing.add(line.words().list(), number))
 
   packs = listing.pack_timelines()
   ranks = rank_packs(packs)
@@ -95,14 +86,14 @@ pub fn parse(text: Str) -> RecipeBook {
 
 fn Listing.add(edit self, words: [Str], line: Int) {
   if not words.all(word => goods.is_code(word)) {
-    fail BadRecipe { line, reason: "a recipe must be ASCII" }
+    fail Mistake { reason: "a recipe must be ASCII" }
   }
 
   if words is not ["from", ..] { return @add_recipe(words, none, line) }
   date = Date.parse(words.get(1) else "")
-    else fail BadRecipe { line, reason: "from must be followed by a real day, as YYYY-MM-DD" }
+    else fail Mistake { reason: "from must be followed by a real day, as YYYY-MM-DD" }
   if words is not [_, _, "pack" | "kit", ..] {
-    fail BadRecipe { line, reason: "from {date} must be followed by a recipe" }
+    fail Mistake { reason: "from {date} must be followed by a recipe" }
   }
 
   @add_recipe(words[2..], date, line)
@@ -113,15 +104,12 @@ fn Listing.add_recipe(edit self, words: [Str], date: Date?, line: Int) {
   match words {
     ["pack", product, unit, "=", quantity, inner_unit] => {
       edit sizes = @packs.get_or_insert(Pack { product, unit }, Map())
-      if sizes.has(date) {
-        fail BadRecipe { line, reason: "{unit} of {product} is {twice}" }
-      }
+      if sizes.has(date) { fail Mistake { reason: "{unit} of {product} is {twice}" } }
 
       sizes[date] = contents(quantity, inner_unit, line)
       first = sizes.value_at(0)
       if first.unit != inner_unit {
-        fail BadRecipe {
-          line,
+        fail Mistake {
           reason: "{unit} of {product} must hold the same unit as on line {first.line}, "
             + "which is {first.unit}",
         }
@@ -129,30 +117,29 @@ fn Listing.add_recipe(edit self, words: [Str], date: Date?, line: Int) {
     }
     ["kit", product, unit, "=", ..] => {
       edit recipes = @kits.get_or_insert(product, Map())
-      if recipes.has(date) { fail BadRecipe { line, reason: "kit {product} is {twice}" } }
+      if recipes.has(date) { fail Mistake { reason: "kit {product} is {twice}" } }
       components = words[4..].split_where(word => word == "+").map(part => component(part, line))
       recipes[date] = Kit { unit, components, line }
       first = recipes.value_at(0)
       if first.unit != unit {
-        fail BadRecipe {
-          line,
+        fail Mistake {
           reason: "kit {product} must be for the same unit as on line {first.line}, "
             + "which is {first.unit}",
         }
       }
     }
-    ["kit", ..] => fail BadRecipe { line, reason: kit_form }
-    else => fail BadRecipe { line, reason: "expected: pack PRODUCT UNIT = QUANTITY UNIT" }
+    ["kit", ..] => fail Mistake { reason: kit_form }
+    else => fail Mistake { reason: "expected: pack PRODUCT UNIT = QUANTITY UNIT" }
   }
 }
 
 const kit_form = "expected: kit PRODUCT UNIT = QUANTITY UNIT PRODUCT [ORIGIN] + ..."
 
 fn component(words: [Str], line: Int) -> Component {
-  if words.size is not 3 | 4 { fail BadRecipe { line, reason: kit_form } }
+  if words.size is not 3 | 4 { fail Mistake { reason: kit_form } }
   origin = words.get(3)
   if origin is some(code) and not goods.is_origin(code) {
-    fail BadRecipe { line, reason: "an origin must be two capital letters" }
+    fail Mistake { reason: "an origin must be two capital letters" }
   }
 
   Component { product: words[2], origin, per_kit: contents(words[0], words[1], line) }
@@ -160,14 +147,11 @@ fn component(words: [Str], line: Int) -> Component {
 
 fn contents(quantity_word: Str, unit: Str, line: Int) -> Contents {
   quantity = goods.parse_quantity(quantity_word)
-    else fail BadRecipe { line, reason: "a quantity {goods.quantity_rule}" }
+    else fail Mistake { reason: "a quantity {goods.quantity_rule}" }
 
   // The unit may end up on a W line, where it has to fit.
   if unit.size > Field.unit.width() {
-    fail BadRecipe {
-      line,
-      reason: "the unit {unit} is longer than {Field.unit.width()} characters",
-    }
+    fail Mistake { reason: "the unit {unit} is longer than {Field.unit.width()} characters" }
   }
 
   Contents { quantity, unit, line }
@@ -185,7 +169,7 @@ fn dated_only<T: Copy + Owned>(recipes: Map<Date?, T>) -> Map<Date, T> {
 fn Listing.pack_timelines(self) -> Map<Pack, Timeline<Contents>> {
   var timelines = Map<Pack, Timeline<Contents>>()
   for pack, sizes in @packs {
-    undated = sizes.get(none) else fail BadRecipe {
+    undated = sizes.get(none) else fail BadLine {
       line: sizes.value_at(0).line,
       reason: "{pack.unit} of {pack.product} needs an undated recipe too",
     }
@@ -202,7 +186,7 @@ fn rank_packs(timelines: Map<Pack, Timeline<Contents>>) -> Map<Pack, Size> {
   match graph.dependency_order(timelines.keys(), edges) {
     :cycle(packs) => {
       pack = packs[0]
-      fail BadRecipe {
+      fail BadLine {
         line: timelines[pack].first.line,
         reason: "{pack.unit} of {pack.product} holds itself",
       }
@@ -218,7 +202,7 @@ fn Listing.check_kit_units(self) {
   for product, recipes in @kits {
     kit = recipes.value_at(0)
     if @packs.has(Pack { product, unit: kit.unit }) {
-      fail BadRecipe {
+      fail BadLine {
         line: kit.line,
         reason: "{kit.unit} of {product} is a pack, so give the recipe for the unit inside it",
       }
@@ -243,7 +227,7 @@ fn Listing.kits_in_order(self) -> List<Text> {
       recipes = @kits[outer].values()
       kit = recipes.first_where(kit => kit.components.any(part => part.product == inner))
         else panic("each step of a cycle is in a recipe")
-      fail BadRecipe { line: kit.line, reason: "kit {outer} contains itself" }
+      fail BadLine { line: kit.line, reason: "kit {outer} contains itself" }
     }
     :sorted(products) => products
   }
