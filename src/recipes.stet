@@ -1,5 +1,6 @@
-// The trader's packing recipes, and the conversions that they allow.
-part proofs/recipes
+// The trader's packing recipes, and which of them hold on a day. The parts in recipes/ read them,
+// check them and convert by them.
+part recipes/parsing, recipes/checking, recipes/converting, proofs/recipes
 
 import graph
 import time { Date }
@@ -26,13 +27,6 @@ data Kit { unit: Text, components: List<Component>, line: Int }
 // On each day, a kit's level is one higher than its highest component's, and other products are at
 // level 0. Levels set the order of write-offs, so each goes by the recipes of its own day alone.
 data KitHistory { recipes: Timeline<Kit?>, levels: Timeline<Int>, rank: Size }
-
-// The recipes as they're read, before they've been checked against each other. Those of one pack or
-// kit are kept by their dates, in the order of their lines.
-type Listing {
-  packs: Map<Pack, Map<Date?, Contents>> = Map(),
-  kits: Map<Text, Map<Date?, Kit>> = Map(),
-}
 
 // The recipes of all dates. No pack or kit holds itself, however indirectly, since ranks fall on
 // the way in.
@@ -72,218 +66,6 @@ fn parts_rank_below(kits: Map<Text, KitHistory>, recipe: Kit?, rank: Size) -> Bo
 pub fn RecipeBook.new() -> RecipeBook { RecipeBook {} }
 
 pub fn RecipeBook.on(self, day: Date) -> Recipes { Recipes { book: self, day } }
-
-pub fn parse(text: Str) -> RecipeBook {
-  var listing = Listing {}
-  reading.for_each_line(text, (line, number) => listing.add(line.words().list(), number))
-
-  packs = listing.pack_timelines()
-  ranks = rank_packs(packs)
-  listing.check_kit_units()
-  has_dated_packs = packs.any((_, sizes) => not sizes.changes.is_empty())
-  RecipeBook { packs, ranks, kits: listing.kit_histories(), has_dated_packs }
-}
-
-fn Listing.add(edit self, words: [Str], line: Int) {
-  if not words.all(word => goods.is_code(word)) {
-    fail Mistake { reason: "a recipe must be ASCII" }
-  }
-
-  if words is not ["from", ..] { return @add_recipe(words, none, line) }
-  date = Date.parse(words.get(1) else "")
-    else fail Mistake { reason: "from must be followed by a real day, as YYYY-MM-DD" }
-  if words is not [_, _, "pack" | "kit", ..] {
-    fail Mistake { reason: "from {date} must be followed by a recipe" }
-  }
-
-  @add_recipe(words[2..], date, line)
-}
-
-fn Listing.add_recipe(edit self, words: [Str], date: Date?, line: Int) {
-  twice = if date is some(day) { "defined twice from {day}" } else { "defined twice" }
-  match words {
-    ["pack", product, unit, "=", quantity, inner_unit] => {
-      edit sizes = @packs.get_or_insert(Pack { product, unit }, Map())
-      if sizes.has(date) { fail Mistake { reason: "{unit} of {product} is {twice}" } }
-
-      sizes[date] = contents(quantity, inner_unit, line)
-      first = sizes.value_at(0)
-      if first.unit != inner_unit {
-        fail Mistake {
-          reason: "{unit} of {product} must hold the same unit as on line {first.line}, "
-            + "which is {first.unit}",
-        }
-      }
-    }
-    ["kit", product, unit, "=", ..] => {
-      edit recipes = @kits.get_or_insert(product, Map())
-      if recipes.has(date) { fail Mistake { reason: "kit {product} is {twice}" } }
-      components = words[4..].split_where(word => word == "+").map(part => component(part, line))
-      recipes[date] = Kit { unit, components, line }
-      first = recipes.value_at(0)
-      if first.unit != unit {
-        fail Mistake {
-          reason: "kit {product} must be for the same unit as on line {first.line}, "
-            + "which is {first.unit}",
-        }
-      }
-    }
-    ["kit", ..] => fail Mistake { reason: kit_form }
-    else => fail Mistake { reason: "expected: pack PRODUCT UNIT = QUANTITY UNIT" }
-  }
-}
-
-const kit_form = "expected: kit PRODUCT UNIT = QUANTITY UNIT PRODUCT [ORIGIN] + ..."
-
-fn component(words: [Str], line: Int) -> Component {
-  if words.size is not 3 | 4 { fail Mistake { reason: kit_form } }
-  origin = words.get(3)
-  if origin is some(code) and not goods.is_origin(code) {
-    fail Mistake { reason: "an origin must be two capital letters" }
-  }
-
-  Component { product: words[2], origin, per_kit: contents(words[0], words[1], line) }
-}
-
-fn contents(quantity_word: Str, unit: Str, line: Int) -> Contents {
-  quantity = goods.parse_quantity(quantity_word)
-    else fail Mistake { reason: "a quantity {goods.quantity_rule}" }
-
-  // The unit may end up on a W line, where it has to fit.
-  if unit.size > Field.unit.width() {
-    fail Mistake { reason: "the unit {unit} is longer than {Field.unit.width()} characters" }
-  }
-
-  Contents { quantity, unit, line }
-}
-
-fn dated_only<T: Copy + Owned>(recipes: Map<Date?, T>) -> Map<Date, T> {
-  var dated = Map<Date, T>()
-  for date, recipe in recipes {
-    if date is some(day) { dated[day] = recipe }
-  }
-
-  dated
-}
-
-fn Listing.pack_timelines(self) -> Map<Pack, Timeline<Contents>> {
-  var timelines = Map<Pack, Timeline<Contents>>()
-  for pack, sizes in @packs {
-    undated = sizes.get(none) else fail BadLine {
-      line: sizes.value_at(0).line,
-      reason: "{pack.unit} of {pack.product} needs an undated recipe too",
-    }
-
-    timelines[pack] = Timeline.new(undated, dated_only(sizes))
-  }
-
-  timelines
-}
-
-fn rank_packs(timelines: Map<Pack, Timeline<Contents>>) -> Map<Pack, Size> {
-  edges = timelines.map((pack, sizes) => (pack, Pack { ..pack, unit: sizes.first.unit }))
-  var ranks = Map<Pack, Size>()
-  match graph.dependency_order(timelines.keys(), edges) {
-    :cycle(packs) => {
-      pack = packs[0]
-      fail BadLine {
-        line: timelines[pack].first.line,
-        reason: "{pack.unit} of {pack.product} holds itself",
-      }
-    }
-    :sorted(packs) => for at, pack in packs { ranks[pack] = at + 1 }
-  }
-
-  ranks
-}
-
-// Kits are traced after they're unpacked, so a recipe for an outer pack would never apply.
-fn Listing.check_kit_units(self) {
-  for product, recipes in @kits {
-    kit = recipes.value_at(0)
-    if @packs.has(Pack { product, unit: kit.unit }) {
-      fail BadLine {
-        line: kit.line,
-        reason: "{kit.unit} of {product} is a pack, so give the recipe for the unit inside it",
-      }
-    }
-  }
-}
-
-// Puts inner kits before outer ones, taking the recipes of all dates together.
-fn Listing.kits_in_order(self) -> List<Text> {
-  var edges = List<(Text, Text)>()
-  for product, recipes in @kits {
-    for _, kit in recipes {
-      for part in kit.components {
-        if @kits.has(part.product) { edges.push((product, part.product)) }
-      }
-    }
-  }
-
-  match take graph.dependency_order(@kits.keys(), edges) {
-    :cycle(products) => {
-      (outer, inner) = (products[0], products[1 % products.size])
-      recipes = @kits[outer].values()
-      kit = recipes.first_where(kit => kit.components.any(part => part.product == inner))
-        else panic("each step of a cycle is in a recipe")
-      fail BadLine { line: kit.line, reason: "kit {outer} contains itself" }
-    }
-    :sorted(products) => products
-  }
-}
-
-fn Listing.kit_histories(self) -> Map<Text, KitHistory> {
-  var histories = Map<Text, KitHistory>()
-  for at, product in @kits_in_order() {
-    var dated = Map<Date, Kit?>()
-    for date, kit in dated_only(@kits[product]) { dated[date] = kit }
-    recipes = Timeline<Kit?>.new(@kits[product].get(none), dated)
-    histories[product] = KitHistory { recipes, levels: levels_of(recipes, histories), rank: at + 1 }
-  }
-
-  histories
-}
-
-// A kit's level can only change on a day when its recipe does, or the level of an inner kit.
-fn levels_of(recipes: Timeline<Kit?>, inner: Map<Text, KitHistory>) -> Timeline<Int> {
-  var products = Set.of(products_in(recipes.first)), days = Set<Date>()
-  for change in recipes.changes {
-    products.extend(products_in(change.value))
-    days.add(change.date)
-  }
-
-  for product in products {
-    history = inner.get(product) else continue
-    for change in history.levels.changes { days.add(change.date) }
-  }
-
-  first = level_of(recipes.first, product => inner.get(product)?.levels.first else 0)
-  var changes = Map<Date, Int>(), before = first
-  for day in days.keys().sorted() {
-    level = level_of(recipes.on(day), product => level_on(inner, product, day))
-    if level != before { changes[day] = level }
-    before = level
-  }
-
-  Timeline.new(first, changes)
-}
-
-fn products_in(recipe: Kit?) -> List<Text> {
-  kit = recipe else return []
-  kit.components.map(part => part.product)
-}
-
-fn level_of(recipe: Kit?, inner_level: fn(Str) -> Int) -> Int {
-  kit = recipe else return 0
-  highest = kit.components.map(part => inner_level(part.product)).max()
-  1 + (highest else panic("a kit has at least one component"))
-}
-
-fn level_on(kits: Map<Text, KitHistory>, product: Str, day: Date) -> Int {
-  history = kits.get(product) else return 0
-  history.levels.on(day)
-}
 
 // The packs that are opened on the way to the innermost unit, which are the same on every day.
 pub spec fn RecipeBook.packs_in(self, product: Text, unit: Text) -> [Text] {
@@ -377,152 +159,3 @@ pub fn Recipes.listed(self, kit: Goods) -> List<Ware> {
 }
 
 pub fn Recipes.level(self, product: Str) -> Int { level_on(@book.kits, product, @day) }
-
-// Says that multiplying these thousandths gives a quantity, with nothing to round.
-spec fn is_exact(thousandths: Int, each_holds: Contents) -> Bool {
-  thousandths * each_holds.quantity.units % 1000 == 0
-    and times(thousandths, each_holds) <= 99_999_999_999_999
-}
-
-spec fn times(thousandths: Int, each_holds: Contents) -> Int {
-  thousandths * each_holds.quantity.units / 1000
-}
-
-// The unit that's reached by opening one pack after another.
-pub spec fn Recipes.inner_unit(self, product: Text, unit: Text) -> Text {
-  decreases @book.ranks.get(Pack { product, unit }) else 0
-  claim result.size <= max(unit.size, Size.max_items())
-
-  inside = @inside(Pack { product, unit }) else return unit
-  @inner_unit(product, inside.unit)
-}
-
-// How many thousandths of the inner unit there are in these thousandths of a unit.
-pub spec fn Recipes.inner_count(self, product: Text, unit: Text, thousandths: Int) -> Int {
-  decreases @book.ranks.get(Pack { product, unit }) else 0
-
-  inside = @inside(Pack { product, unit }) else return thousandths
-  @inner_count(product, inside.unit, times(thousandths, inside))
-}
-
-pub spec fn Recipes.opens_exactly(self, product: Text, unit: Text, thousandths: Int) -> Bool {
-  decreases @book.ranks.get(Pack { product, unit }) else 0
-
-  inside = @inside(Pack { product, unit }) else return true
-  is_exact(thousandths, inside) and @opens_exactly(product, inside.unit, times(thousandths, inside))
-}
-
-pub spec fn Recipes.unpacked(self, goods: Goods, unit: Text, thousandths: Int) -> Lot {
-  Lot {
-    ware: Ware { goods, unit: @inner_unit(goods.product, unit) },
-    count: @inner_count(goods.product, unit, thousandths),
-  }
-}
-
-// Converts to the innermost unit. Stock is counted in that one, since 5 boxes are no exact decimal
-// of a carton of 24.
-pub fn Recipes.unpack(self, take need: Need) -> Need {
-  spec product = (old need).goods.product
-  spec unit = (old need).unit
-  spec thousandths = (old need).quantity.units
-  claim succeeds == @opens_exactly(product, unit, thousandths)
-  claim if succeeds {
-    result.goods == (old need).goods
-      and result.unit == @inner_unit(product, unit)
-      and result.quantity.units == @inner_count(product, unit, thousandths)
-  }
-
-  claim if fails gap { gap.cause is :conversion }
-
-  // What comes out is no pack.
-  claim if succeeds { not @book.packs.has(Pack { product, unit: result.unit }) }
-  claim terminates
-
-  while @inside(Pack { product: need.goods.product, unit: need.unit }) is some(inside) {
-    decreases @book.ranks.get(Pack { product, unit: need.unit }) else 0
-
-    // Opening a pack doesn't change how much there is in the innermost unit.
-    invariant @inner_count(product, need.unit, need.quantity.units)
-      == @inner_count(product, unit, thousandths)
-    invariant @opens_exactly(product, need.unit, need.quantity.units)
-      == @opens_exactly(product, unit, thousandths)
-
-    need.quantity = multiply(need, inside)
-    need.unit = inside.unit
-  }
-
-  need
-}
-
-// What some kits take of one component, unpacked.
-spec fn Recipes.part_of(self, kits: Lot, part: Component) -> Lot {
-  goods = Goods { product: part.product, origin: part.origin else kits.ware.goods.origin }
-  @unpacked(goods, part.per_kit.unit, times(kits.count, part.per_kit))
-}
-
-// What goes into some kits, one level down.
-pub spec fn Recipes.parts_of(self, kits: Lot) -> [Lot] {
-  kit = @kit(kits.ware.goods.product) else return []
-  kit.components.map(part => @part_of(kits, part))
-}
-
-pub spec fn Recipes.has_recipe(self, ware: Ware) -> Bool {
-  @kit(ware.goods.product) is some(kit) and kit.unit == ware.unit
-}
-
-pub spec fn Recipes.assembles_exactly(self, kits: Lot) -> Bool {
-  kit = @kit(kits.ware.goods.product) else return false
-  @has_recipe(kits.ware) and every part in kit.components {
-    is_exact(kits.count, part.per_kit)
-      and @opens_exactly(part.product, part.per_kit.unit, times(kits.count, part.per_kit))
-  }
-}
-
-// Returns what goes into some kits, unpacked.
-pub fn Recipes.components(self, kits: Need) -> List<Need> {
-  require @is_kit(kits.goods.product)
-  claim succeeds == @assembles_exactly(kits.lot())
-  claim if fails gap { gap.cause is :conversion }
-  claim if succeeds { result.map(part => part.lot()) == @parts_of(kits.lot()) }
-
-  kit = @kit(kits.goods.product) else never
-  if kit.unit != kits.unit {
-    fail Gap {
-      reason: "kit {kits.goods.product} is made by the {kit.unit}, "
-        + "which no recipe converts to or from {kits.unit}",
-      cause: :conversion,
-    }
-  }
-
-  kit.components.map(part => @unpack(Need {
-    goods: part.goods_in(kits.goods),
-    quantity: multiply(kits, part.per_kit),
-    unit: part.per_kit.unit,
-  }))
-}
-
-fn multiply(need: Need, each_holds: Contents) -> Quantity {
-  claim succeeds == is_exact(need.quantity.units, each_holds)
-
-  // No quantity is rounded.
-  claim if succeeds {
-    result.units * 1000 == need.quantity.units * each_holds.quantity.units
-  }
-
-  millionths: i128 = need.quantity.units * each_holds.quantity.units
-  if millionths % 1000 != 0 {
-    fail unconvertible(need, each_holds, "has more than three decimals")
-  }
-
-  thousandths = Int.of(millionths / 1000) else fail unconvertible(need, each_holds, "is too large")
-  Quantity.of(Thousandths.units(thousandths))
-    else fail unconvertible(need, each_holds, "is too large")
-}
-
-fn unconvertible(need: Need, each_holds: Contents, fault: Str) -> Gap {
-  Gap {
-    reason: "{quantity_text(need.quantity)} {need.unit} of {need.goods.product}, "
-      + "at {quantity_text(each_holds.quantity)} {each_holds.unit} each, {fault}",
-    cause: :conversion,
-  }
-}

@@ -56,6 +56,11 @@ test "a bad pack is reported with its line" {
   expect complaint(packs + "\npack TEA KG = 4 BOX").ends_with("of TEA holds itself")
 }
 
+test "a recipe that's given twice is reported before a fault in what it holds" {
+  expect complaint("pack T C = 1 B\npack T C = 0 B") == "2: C of T is defined twice"
+  expect complaint("kit K PCS = 1 PCS A\nkit K PCS = 1") == "2: kit K is defined twice"
+}
+
 test "each pack has the size of the day, in whatever order the lines are" {
   book = parse("""
     from 2027-03-01 pack TEA CTN = 12 BOX
