@@ -75,35 +75,52 @@ pub spec fn RecipeBook.packs_in(self, product: Text, unit: Text) -> [Text] {
   [unit] + @packs_in(product, sizes.first.unit)
 }
 
+// Goes through those packs, outermost first.
+type Opening { book: read RecipeBook, pack: Pack }
+
+data Opened { unit: Text, sizes: read Timeline<Contents> }
+
+fn RecipeBook.opening(self, product: Text, unit: Text) -> Opening {
+  Opening { book: self, pack: Pack { product, unit } }
+}
+
+spec fn Opening.remaining(self) -> [Opened] {
+  decreases @book.ranks.get(@pack) else 0
+  claim result.map(each => each.unit) == @book.packs_in(@pack.product, @pack.unit)
+  claim every each in result {
+    @book.packs.get(Pack { product: @pack.product, unit: each.unit }) is some(sizes)
+      and identical(sizes, each.sizes)
+  }
+
+  sizes = @book.packs.get(@pack) else return []
+  [Opened { unit: @pack.unit, sizes }]
+    + Opening { book: @book, pack: Pack { ..@pack, unit: sizes.first.unit } }.remaining()
+}
+
+Opening is Iterator {
+  fn next(edit self) -> Opened? {
+    claim match result {
+      some(opened) => identical((old self).remaining(), [opened] + @remaining())
+      none => (old self).remaining().is_empty()
+    }
+
+    sizes = try @book.packs.get(@pack)
+    Opened { unit: replace(edit @pack.unit, sizes.first.unit), sizes }
+  }
+}
+
 // Whether a unit is a pack that's opened in unpacking the outer one.
 pub fn RecipeBook.opens_through(self, product: Text, outer: Text, unit: Text) -> Bool {
   claim result == @packs_in(product, outer).has(unit)
 
-  var pack = Pack { product, unit: outer }
-  while @packs.get(pack) is some(sizes) {
-    invariant @packs_in(product, pack.unit).has(unit) == @packs_in(product, outer).has(unit)
-
-    if pack.unit == unit { return true }
-    pack.unit = sizes.first.unit
-  }
-
-  false
+  @opening(product, outer).any(pack => pack.unit == unit)
 }
 
 // Returns the packs that a ware is counted through, outermost first.
 pub fn RecipeBook.packs_of(self, goods: Goods, unit: Text) -> List<Ware> {
   claim result == @packs_in(goods.product, unit).map(each => Ware { goods, unit: each })
 
-  var opened = List<Ware>(), pack = Pack { product: goods.product, unit }
-  while @packs.get(pack) is some(sizes) {
-    invariant opened + @packs_in(goods.product, pack.unit).map(each => Ware { goods, unit: each })
-      == @packs_in(goods.product, unit).map(each => Ware { goods, unit: each })
-
-    opened.push(Ware { goods, unit: pack.unit })
-    pack.unit = sizes.first.unit
-  }
-
-  opened
+  @opening(goods.product, unit).map(pack => Ware { goods, unit: pack.unit })
 }
 
 fn Recipes.inside(self, pack: Pack) -> read Contents? {
@@ -120,24 +137,12 @@ spec fn Recipes.size(self, product: Text, unit: Text) -> Quantity? {
 pub fn RecipeBook.is_resized(self, product: Text, unit: Text, a: Date, b: Date) -> Bool {
   claim result == @any_differ(product, @packs_in(product, unit), a, b)
 
-  var pack = Pack { product, unit }
-  while @packs.get(pack) is some(sizes) {
-    invariant pack.product == product
-    invariant @any_differ(product, @packs_in(product, pack.unit), a, b)
-      == @any_differ(product, @packs_in(product, unit), a, b)
-
-    if sizes.on(a).quantity != sizes.on(b).quantity { return true }
-    pack.unit = sizes.first.unit
-  }
-
-  false
+  @opening(product, unit).any(pack => pack.sizes.on(a).quantity != pack.sizes.on(b).quantity)
 }
 
 // Returns the first date after a day on which a pack, or any pack inside it, has a new recipe.
 pub fn RecipeBook.next_change(self, goods: Goods, unit: Text, day: Date) -> Date? {
-  @packs_of(goods, unit)
-    .filter_map(ware => @packs[Pack { product: goods.product, unit: ware.unit }].next_change(day))
-    .min()
+  @opening(goods.product, unit).filter_map(pack => pack.sizes.next_change(day)).min()
 }
 
 pub spec fn RecipeBook.any_differ(self, product: Text, units: [Text], a: Date, b: Date) -> Bool {
