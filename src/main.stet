@@ -6,12 +6,12 @@ import file_trees
 import io
 import system
 import time { Date }
-import ./counting
 import ./declarations { Declaration }
 import ./matching { Counts, Outcome }
 import ./recipes { RecipeBook }
 import ./report
 import ./statement
+import ./warnings
 
 // Writes off outgoing customs declarations against the incoming lines that they came from.
 data Options {
@@ -80,30 +80,8 @@ fn read_recipes(named: cli.File?) -> RecipeBook {
   recipes.parse(text) catch e { fail Failure.bad_input("{file.text()}:{e.line}: {e.reason}") }
 }
 
-// A line for each warning, for both the screen and the statement.
-fn warnings_text(outcome: Outcome, book: RecipeBook) -> Text {
-  var text = ""
-  for done in outcome.stock.completed {
-    for doubt in counting.doubts(book, outcome.stock, done) {
-      line = outcome.stock.lines[doubt.write_off.line]
-      text.add(
-        "warning: {done.declaration.number} item {doubt.write_off.item} takes from {line.name}, "
-          + "whose {doubt.unit} was another size\n"
-      )
-    }
-  }
-
-  remaining = outcome.stock.left_at(outcome.until)
-  for at in outcome.stock.value_without_goods(outcome.until) {
-    (line, left) = (outcome.stock.lines[at], remaining[at])
-    text.add("warning: {line.name} has no goods left, but is still worth {left.value}\n")
-  }
-
-  text
-}
-
 // The folder appears whole or not at all, and never replaces an earlier run's record.
-fn save(folder: Path, outcome: Outcome, warnings: Str) {
+fn save(folder: Path, outcome: Outcome, warning_lines: Str) {
   options = system.TreeOptions { max_total_bytes: Size.largest(), mode: 0o666 }
   file_trees.save_tree_with(folder, options, (edit tree) => {
     tree.add_file("completed.txt", add => add(report.completed(outcome.stock)))
@@ -113,7 +91,9 @@ fn save(folder: Path, outcome: Outcome, warnings: Str) {
     }
 
     tree.add_file("statement.txt", add => {
-      add(statement.text(outcome.trader, outcome.stock, outcome.refused, outcome.until, warnings))
+      add(
+        statement.text(outcome.trader, outcome.stock, outcome.refused, outcome.until, warning_lines)
+      )
     })
   })
 }
@@ -126,13 +106,13 @@ fn summary(counts: Counts) -> Text {
 }
 
 // Fails if any output is lost. Console.print would leave that unreported when the exit code is 1.
-fn print_outcome(outcome: Outcome, warnings: Str) {
+fn print_outcome(outcome: Outcome, warning_lines: Str) {
   io.with_stdout(add => {
     for refusal in outcome.refused {
       for reason in refusal.reasons { add("refused {refusal.declaration.number}, {reason}\n") }
     }
 
-    add(warnings)
+    add(warning_lines)
     add("{summary(outcome.counts)}\n")
   })
 }
@@ -144,12 +124,12 @@ fn run(options: Options) -> u8 {
     fail Failure.bad_input(e.reason)
   }
 
-  warnings = warnings_text(outcome, packing)
-  save(options.out.path(), outcome, warnings) catch e {
+  warning_lines = warnings.text(packing, outcome.stock, outcome.until)
+  save(options.out.path(), outcome, warning_lines) catch e {
     fail Failure.not_saved("couldn't save {options.out.text()}: {e}")
   }
 
-  print_outcome(outcome, warnings) catch e {
+  print_outcome(outcome, warning_lines) catch e {
     fail Failure.not_printed("saved {options.out.text()}, but couldn't write to {e.unquoted()}")
   }
 

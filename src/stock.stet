@@ -229,28 +229,6 @@ pub fn Stock.left_at(self, until: time.Date?) -> List<Amount> {
   left
 }
 
-// Returns the positions of the lines that end a day with no goods left, but still have some value.
-pub fn Stock.value_without_goods(self, until: time.Date?) -> List<Size> {
-  claim every later, line in result {
-    line < @lines.size and every at in 0..later { result[at] < line }
-  }
-
-  // No value stays behind unnoticed once all that a line brought in has been written off.
-  claim every at, line in @lines {
-    result.has(at)
-      == (is_by(line.date, until)
-        and @quantity_gone(at, until) == line.brought.quantity.units
-        and @value_gone(at, until) != line.brought.value.units)
-  }
-
-  var found = List<Size>()
-  for at, left in @left_at(until) {
-    if left.quantity == 0 and left.value > 0 { found.push(at) }
-  }
-
-  found
-}
-
 pub spec fn Stock.has_room(self, write_offs: [WriteOff], date: time.Date) -> Bool {
   have_arrived(@lines, write_offs, date) and every at, left in @left {
     quantity_taken(write_offs, at) <= left.quantity.units

@@ -1,4 +1,4 @@
-part of counting
+part of warnings
 
 proof fn are_witnesses(
   recipes: Recipes,
