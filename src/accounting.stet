@@ -138,43 +138,6 @@ pub spec fn balances(
   }
 }
 
-// Says that a pack is this ware's unit, or is inside that.
-pub spec fn opens(book: RecipeBook, ware: Ware, pack: Ware) -> Bool {
-  ware.goods == pack.goods and book.packs_in(ware.goods.product, ware.unit).has(pack.unit)
-}
-
-// An item's goods are counted through its own unit, the unit of each component that it's traced to,
-// and the packs inside those.
-pub spec fn is_counted_through(
-  recipes: Recipes,
-  entry: Entry,
-  assembly: Assembly,
-  pack: Ware,
-) -> Bool {
-  opens(recipes.book, Ware { goods: entry.goods, unit: entry.unit }, pack)
-    or any kit in assembly.kits {
-      any part in recipes.listed(kit.ware.goods) { opens(recipes.book, part, pack) }
-    }
-}
-
-// Says that a unit is the outermost of the counted packs that a line came packed in, and that it or
-// one inside it had another size on the line's date than it's counted at.
-pub spec fn mixes_sizes(
-  recipes: Recipes,
-  counted: Set<Ware>,
-  line: IncomingLine,
-  unit: Text,
-) -> Bool {
-  (book, product) = (recipes.book, line.goods.product)
-  packs = book.packs_in(product, line.declared_unit)
-  book.any_differ(product, book.packs_in(product, unit), line.date, recipes.day)
-    and any at in 0..packs.size {
-      packs[at] == unit and counted.has(Ware { goods: line.goods, unit }) and every outer in 0..at {
-        not counted.has(Ware { goods: line.goods, unit: packs[outer] })
-      }
-    }
-}
-
 // An item that names a line takes its own goods from that line, and nothing else.
 pub spec fn keeps_to_name(lines: [IncomingLine], entry: Entry, write_offs: [WriteOff]) -> Bool {
   name = entry.source else return true
