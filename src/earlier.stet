@@ -7,10 +7,14 @@ import ./accounting {
 }
 import ./counting { recipes_for }
 import ./declarations { Declaration, Entry, Item }
-import ./goods { Gap, ItemNumber, Need }
+import ./goods { Gap, ItemNumber, Need, quantity_text }
 import ./recipes { RecipeBook, Recipes }
 import ./stock { Amount, IncomingLine, Stock, WriteOff }
-import ./tracing
+import ./tracing { Surplus }
+import ./wrong_lines
+
+// Why a declaration's W lines can't stand, which stops the run.
+pub data Objection { reason: Text }
 
 // Fails if the write-offs don't fit the stock, or don't account for exactly the items. `open_days`
 // has the dates of the declarations that are still to be matched, in order.
@@ -51,8 +55,15 @@ pub fn enter(
       any done in 0..at { declaration.items[done].entry.number == each.item }
     }
 
-    stated = read_item(item, declaration.date, stock, book, open_days) catch gap {
-      fail Gap { reason: "item {item.entry.number}: {gap.reason}" }
+    stated = read_item(item, declaration.date, stock, book, open_days) catch fault {
+      reason = match take fault {
+        Objection(objection) => objection.reason
+        Gap(gap) => gap.reason
+        Surplus(over) =>
+          "takes {quantity_text(over.quantity)} {over.ware.unit} too many of {over.ware.goods}"
+      }
+
+      fail Objection { reason: "item {item.entry.number}: {reason}" }
     }
 
     proof accounting.adds_to_one_item(write_offs, stated, item.entry.number)
@@ -61,9 +72,9 @@ pub fn enter(
 
   stock.complete(declaration, write_offs) catch misfit {
     line = stock.lines[misfit.line]
-    fail Gap {
+    fail Objection {
       reason: if misfit.reason is :not_arrived {
-        "{line.name} didn't arrive until {line.date}"
+        wrong_lines.not_arrived(line)
       } else {
         "{line.name} would be written off for more than it brought in"
       },
@@ -110,13 +121,13 @@ fn look_up(
 
   (some(name), some(value)) = (entry.source, entry.value)
     else panic("a W line isn't read without its value and its incoming line")
-  line = stock.find(name) else fail Gap { reason: "there is no incoming line {name}" }
+  line = stock.find(name) else fail Objection { reason: wrong_lines.missing(name) }
 
   // A W line names a line too, so if it's in one of that line's packs, it took packs of that size.
   recipes = recipes_for(book, stock, date, entry)
   taken = recipes.unpack(entry.need())
   if stock.lines[line].goods != taken.goods or stock.lines[line].unit != taken.unit {
-    fail Gap { reason: "{name} doesn't hold {taken.unit} of {taken.goods}" }
+    fail Objection { reason: "{name} doesn't hold {taken.unit} of {taken.goods}" }
   }
 
   check_size(entry, taken, stock.lines[line], recipes, open_days)
@@ -130,7 +141,7 @@ fn check_size(entry: Entry, taken: Need, line: IncomingLine, recipes: Recipes, o
   var day = max(line.date, open_days.first() else return)
   while day < recipes.day {
     if recipes.book.on(day).unpack(entry.need()) != taken {
-      fail Gap {
+      fail Objection {
         reason: "{entry.unit} was another size on {day}, "
           + "so write what's taken from {line.name} in {taken.unit}",
       }
@@ -149,11 +160,11 @@ fn check_cover(entry: Entry, stated: [WriteOff], lines: [IncomingLine], recipes:
     for write_off in stated {
       line = lines[write_off.line]
       if line.name != name {
-        fail Gap { reason: "names {name}, but takes from another line" }
+        fail Objection { reason: "names {name}, but takes from another line" }
       }
 
       if line.goods != entry.goods {
-        fail Gap { reason: "{name} is {line.goods}, not {entry.goods}" }
+        fail Objection { reason: wrong_lines.other_goods(line, entry.goods) }
       }
     }
   }

@@ -34,9 +34,13 @@ pub spec fn Lot.count_of(self, ware: Ware) -> Int {
 
 pub spec fn total(lots: [Lot], ware: Ware) -> Int { lots.sum(lot => lot.count_of(ware)) }
 
-// Why a need can't be converted or covered.
-pub data Gap { reason: Text, cause: Cause = :stock, lack: Lack? = none }
-pub type Cause = stock | conversion
+// Why a need can't be converted or covered. `reason` puts the cause in words, with its figures.
+pub data Gap { cause: Cause, reason: Text }
+
+pub type Cause =
+  | too_little(Lack)
+  | wrong_line  // The line that an item names isn't there, hasn't arrived or holds something else.
+  | conversion  // A quantity is inexact or too large, or goods are in a unit that doesn't convert.
 
 // What there's too little of: some goods, or what's on the line at a position in the stock.
 pub type Lack = goods(Goods) | line(Size)
@@ -55,7 +59,7 @@ pub fn add_up(edit tally: Tally, need: Need) {
 
   edit sum = tally.get_or_insert(need.ware(), 0)
   sum = Quantity.of(sum + need.quantity)
-    else fail Gap { reason: "the quantity of {need.goods} is too large", cause: :conversion }
+    else fail Gap { cause: :conversion, reason: "the quantity of {need.goods} is too large" }
 }
 
 // Names an item of an incoming declaration.

@@ -142,8 +142,8 @@ fn enter_w_lines(
     }
 
     number = copy declaration.number
-    earlier.enter(edit stock, declaration, book, open_days) catch gap {
-      fail Conflict { reason: "the W lines of {number} can't stand: {gap.reason}" }
+    earlier.enter(edit stock, declaration, book, open_days) catch objection {
+      fail Conflict { reason: "the W lines of {number} can't stand: {objection.reason}" }
     }
   }
 }

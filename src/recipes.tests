@@ -34,13 +34,11 @@ test "a conversion is exact or refused" {
   expect recipes.unpack(need(0.001, "BOX", "TEA")) fails Gap {
     reason: "0.001 BOX of TEA, at 0.25 KG each, has more than three decimals",
     cause: :conversion,
-    lack: none,
   }
 
   expect recipes.unpack(need(2, "SHIP", "SAND")) fails Gap {
     reason: "2 SHIP of SAND, at 99999999999 KG each, is too large",
     cause: :conversion,
-    lack: none,
   }
 
   expect recipes.unpack(need(99_999_999_999, "SHIP", "SAND")) fails Gap { .. }
@@ -144,13 +142,12 @@ test "a kit that can't be traced exactly is refused" {
   expect traced(parse(kits), need(1, "KG", "GIFT")) fails Gap {
     reason: "kit GIFT is made by the SET, which no recipe converts to or from KG",
     cause: :conversion,
-    lack: none,
   }
 
   expect traced(
     parse("kit K PCS = 1 PCS A + 1 PCS A"),
     need(60_000_000_000, "PCS", "K"),
-  ) fails Gap { reason: "the quantity of A from IN is too large", cause: :conversion, lack: none }
+  ) fails Gap { reason: "the quantity of A from IN is too large", cause: :conversion }
 }
 
 test "a bad kit is reported with its line" {

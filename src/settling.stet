@@ -7,10 +7,11 @@ import ./accounting {
 import ./counting { recipes_for }
 import ./covering { asking_of, can_cover, can_supply, may_not_convert, needed }
 import ./declarations { Declaration, Entry }
-import ./goods { Gap, ItemNumber, Lack, Lot, Need, Ware, quantity_text, tallied, total }
+import ./goods { Cause, Gap, ItemNumber, Lot, Need, Ware, quantity_text, tallied, total }
 import ./recipes { RecipeBook }
 import ./stock { Draft, Misfit, Stock, WriteOff, ware_taken }
 import ./tracing { Tracing }
+import ./wrong_lines
 
 pub data Refused { declaration: Declaration, reasons: List<Reason> }
 
@@ -37,7 +38,7 @@ pub spec fn is_justified(
   first = reasons.first() else return false
   entries = declaration.items.map(item => item.entry)
   match first.gap.cause {
-    :stock => not can_cover(book, Draft.new(stock, declaration.date), entries)
+    :too_little(_) | :wrong_line => not can_cover(book, Draft.new(stock, declaration.date), entries)
     :conversion => any entry in entries {
       entry.number == first.item
         and may_not_convert(
@@ -189,10 +190,9 @@ fn cover(edit draft: Draft, book: RecipeBook, entry: Entry, later: ProofOnly<Lis
   spec is_coverable = can_cover(book, old draft, [entry] + later)
   claim if is_coverable and succeeds { can_cover(book, draft, later) }
   claim if fails gap {
-    if gap.cause is :stock {
-      not is_coverable
-    } else {
-      may_not_convert(counted, draft.stock, draft.date, entry)
+    match gap.cause {
+      :too_little(_) | :wrong_line => not is_coverable
+      :conversion => may_not_convert(counted, draft.stock, draft.date, entry)
     }
   }
 
@@ -202,10 +202,16 @@ fn cover(edit draft: Draft, book: RecipeBook, entry: Entry, later: ProofOnly<Lis
   spec var assembly = Assembly { kits: [] }
   if entry.source is some(name) {
     proof covering.first_fits(book, draft, entry, later, name)
-    line = draft.stock.find(name) else fail Gap { reason: "there is no incoming line {name}" }
+    line = draft.stock.find(name)
+      else fail Gap { cause: :wrong_line, reason: wrong_lines.missing(name) }
     draft.take_from(entry.number, need, line) catch misfit {
-      lack: Lack? = if misfit.reason is :overdrawn { :line(line) } else { none }
-      fail Gap { reason: explain(draft, need, misfit), lack }
+      cause: Cause = if misfit.reason is :overdrawn {
+        :too_little(:line(line))
+      } else {
+        :wrong_line
+      }
+
+      fail Gap { cause, reason: explain(draft, need, misfit) }
     }
 
     proof covering.naming_is_safe(book, old draft, entry, later, draft)
@@ -243,7 +249,7 @@ fn cover(edit draft: Draft, book: RecipeBook, entry: Entry, later: ProofOnly<Lis
     spec before = draft
     proof covering.snags(recipes, draft.stock, draft.date, entry, assembly, wanted.lot())
     missing = draft.take_oldest(entry.number, wanted) catch misfit {
-      fail Gap { reason: explain(draft, wanted, misfit), cause: :conversion }
+      fail Gap { cause: :conversion, reason: explain(draft, wanted, misfit) }
     }
 
     spec rest = wants + [Lot { ware: wanted.ware(), count: missing.units - wanted.quantity.units }]
@@ -267,8 +273,8 @@ fn explain(draft: Draft, need: Need, misfit: Misfit) -> Text {
   line = draft.stock.lines[misfit.line]
   left = draft.left(misfit.line)
   match misfit.reason {
-    :not_arrived => "{line.name} didn't arrive until {line.date}"
-    :other_goods => "{line.name} is {line.goods}, not {need.goods}"
+    :not_arrived => wrong_lines.not_arrived(line)
+    :other_goods => wrong_lines.other_goods(line, need.goods)
     :other_unit => "{line.name} is in {line.unit}, which no recipe converts to or from {need.unit}"
     :overdrawn => "needs {quantity_text(need.quantity)} {need.unit} from {line.name}, "
       + "which has {quantity_text(left.quantity)} {line.unit} left"

@@ -43,7 +43,8 @@ pub fn name_takers(edit refusals: List<Refused>, stock: Stock) {
     }
 
     for edit reason in refusal.reasons {
-      edit stack = takings.get(reason.gap.lack else continue) else continue
+      :too_little(lack) = reason.gap.cause else continue
+      edit stack = takings.get(lack) else continue
 
       // A line that came too late for this refusal did for those before it too.
       while stack.last() is some(top) and top.arrived > refusal.declaration.date { _ = stack.pop() }

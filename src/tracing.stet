@@ -77,14 +77,18 @@ pub fn Tracing.fall_back(edit self, recipes: Recipes, wanted: Need, missing: Qua
 
 fn shortage(need: Need, missing: Quantity) -> Gap {
   Gap {
+    cause: :too_little(:goods(need.goods)),
     reason: "needs {quantity_text(need.quantity)} {need.unit} of {need.goods}, "
       + "and is {quantity_text(missing)} {need.unit} short",
-    lack: :goods(need.goods),
   }
 }
 
+// What an item's write-offs take beyond what it needs.
+pub data Surplus { ware: Ware, quantity: Quantity }
+
 // Traces an item as if its write-offs were the whole stock, and returns the kits that weren't
-// ready-made. It fails unless the write-offs are enough, with none over.
+// ready-made. It fails with a Gap unless the write-offs are enough, and with a Surplus if any are
+// over.
 pub fn kits_assembled(
   recipes: Recipes,
   lines: [IncomingLine],
@@ -128,9 +132,7 @@ pub fn kits_assembled(
   }
 
   for ware, quantity in spare {
-    if quantity > 0 {
-      fail Gap { reason: "takes {quantity_text(quantity)} {ware.unit} too many of {ware.goods}" }
-    }
+    if quantity > 0 { fail Surplus { ware, quantity } }
   }
 
   kits

@@ -111,9 +111,9 @@ pub fn Recipes.components(self, kits: Need) -> List<Need> {
   kit = @kit(kits.goods.product) else never
   if kit.unit != kits.unit {
     fail Gap {
+      cause: :conversion,
       reason: "kit {kits.goods.product} is made by the {kit.unit}, "
         + "which no recipe converts to or from {kits.unit}",
-      cause: :conversion,
     }
   }
 
@@ -144,8 +144,8 @@ fn multiply(need: Need, each_holds: Contents) -> Quantity {
 
 fn unconvertible(need: Need, each_holds: Contents, fault: Str) -> Gap {
   Gap {
+    cause: :conversion,
     reason: "{quantity_text(need.quantity)} {need.unit} of {need.goods.product}, "
       + "at {quantity_text(each_holds.quantity)} {each_holds.unit} each, {fault}",
-    cause: :conversion,
   }
 }
