@@ -38,6 +38,14 @@ test "an item takes the same product and origin, oldest first" {
     == ["OUT/1: 10 BOX 100.00 from IN-1 item 1", "OUT/1: 2 BOX 40.00 from IN-2 item 1"]
 }
 
+test "the stock's lines go by date, whatever order they were given in" {
+  given = [("late", 9), ("B", 3), ("LK", 2), ("A", 1)].map(
+    ((number, day)) => incoming(number, "2027-01-0{day}", ["1 TEA IN 1 BOX 10"])
+  )
+  outcome = match_all(declarations.parse(given.join("")), RecipeBook.new())
+  expect outcome.stock.lines.map(line => line.name.declaration) == ["A", "LK", "B", "late"]
+}
+
 test "goods can't leave before they arrive" {
   expect results_of("2027-01-04", ["1 TEA IN 12 BOX"])
     == ["OUT item 1: needs 12 BOX of TEA from IN, and is 2 BOX short"]

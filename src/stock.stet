@@ -124,14 +124,11 @@ pub type Stock {
   }
   claim every done in @completed { have_arrived(@lines, done.write_offs, done.declaration.date) }
 
+// The lines are written off in the order that they're given in.
 pub fn Stock.new(take lines: List<IncomingLine>) -> Stock {
-  claim is_permutation(result.lines, old lines) and result.completed.is_empty()
+  proved require is_oldest_first(lines)
+  claim result.lines == old lines and result.completed.is_empty()
 
-  // Lines of the same day keep their order.
-  claim keeps_ties(result.lines, old lines, (a, b) => a.date < b.date)
-  claim if is_oldest_first(old lines) { result.lines == old lines }
-
-  lines.sort_by(line => line.date)
   var next_alike = List<Size>.filled(lines.size, 0), oldest = Map<Goods, Size>()
   for at in reverse 0..lines.size {
     invariant every goods, first in oldest {
