@@ -5,7 +5,7 @@ part proofs/covering
 import time
 import ./accounting { Assembly, counted_by, lot_of, opens_exactly }
 import ./declarations { Entry }
-import ./goods { LineName, Lot, Ware, total }
+import ./goods { LineName, Lot, Ware, max_thousandths, total }
 import ./recipes { RecipeBook, Recipes, counts_add_up, parts_add_up }
 import ./stock { Draft, IncomingLine, Stock }
 
@@ -86,7 +86,7 @@ spec fn leads_to_snag(
   assembly.is_exact(recipes)
     and (every ware: Ware { needed(recipes, entry, assembly, ware) >= 0 })
     and 0 < lot.count <= needed(recipes, entry, assembly, lot.ware)
-    and (lot.count > 99_999_999_999_999
+    and (lot.count > max_thousandths
       or stock.has_other_unit(lot.ware, date)
       or (recipes.is_kit(lot.ware.goods.product) and not recipes.assembles_exactly(lot)))
 }

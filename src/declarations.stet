@@ -35,17 +35,6 @@ pub fn Declaration.came_with_w_lines(self) -> Bool {
   @items.any(item => not item.write_offs.is_empty())
 }
 
-// Returns the fields of the item that has this number.
-pub fn Declaration.entry(self, number: ItemNumber) -> read Entry? {
-  claim match result {
-    some(entry) => entry.number == number and any item in @items { item.entry == entry }
-    none => every item in @items { item.entry.number != number }
-  }
-
-  item = try @items.get(@items.partition_point(item => item.entry.number < number))
-  if item.entry.number == number { item.entry } else { none }
-}
-
 pub data Item { entry: Entry, text: Text, write_offs: List<WLine> = [] }
 
 pub data WLine { entry: Entry, text: Text }

@@ -6,6 +6,9 @@ pub type Quantity = Thousandths where 0 <= it <= 99_999_999_999.999
 pub type Dirhams = Decimal(2)
 pub type Value = Dirhams where 0 <= it <= 999_999_999_999.99
 
+// The largest Quantity, for claims, which count in thousandths.
+pub const max_thousandths = 99_999_999_999_999
+
 pub type ItemNumber = Int where 1 <= it <= 9999
 
 // Goods can stand in for each other only if both the product and the origin are the same.
@@ -50,7 +53,7 @@ pub type Tally = Map<Ware, Quantity>
 pub spec fn tallied(tally: Tally, ware: Ware) -> Int { (tally.get(ware) else 0).units }
 
 pub fn add_up(edit tally: Tally, need: Need) {
-  claim succeeds == (tallied(old tally, need.ware()) + need.quantity.units <= 99_999_999_999_999)
+  claim succeeds == (tallied(old tally, need.ware()) + need.quantity.units <= max_thousandths)
   claim if succeeds {
     every ware: Ware {
       tallied(tally, ware) == tallied(old tally, ware) + need.lot().count_of(ware)
@@ -99,6 +102,11 @@ test "numbers are read exactly, or not at all" {
   expect parse_quantity(each("", ".", "0", "-1", "1e3", "1,000", "1.0005", "100000000000")) is none
   expect parse_value("0") == 0 and parse_value("19.99") == 19.99
   expect parse_value(each("", "+1", "1.005", "1.2.3", "1000000000000")) is none
+}
+
+test "max_thousandths is the largest quantity" {
+  expect Quantity.of(Thousandths.units(max_thousandths)) is not none
+  expect Quantity.of(Thousandths.units(max_thousandths + 1)) is none
 }
 
 expect quantity_text(120) == "120" and quantity_text(0.25) == "0.25" and quantity_text(0) == "0"

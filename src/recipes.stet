@@ -5,7 +5,9 @@ part recipes/parsing, recipes/checking, recipes/converting, proofs/recipes
 import graph
 import time { Date }
 import ./declarations { Field }
-import ./goods { Gap, Goods, Lot, Need, Quantity, Thousandths, Ware, quantity_text, total }
+import ./goods {
+  Gap, Goods, Lot, Need, Quantity, Thousandths, Ware, max_thousandths, quantity_text, total,
+}
 import ./reading { BadLine, Mistake }
 import ./timeline { Timeline }
 

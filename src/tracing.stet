@@ -2,7 +2,9 @@
 // it can, and passes what's missing to `fall_back`, until nothing is owed.
 import ./accounting { assembly_of, balances, lot_of, opens_exactly }
 import ./declarations { Entry }
-import ./goods { Gap, Need, Quantity, Tally, Ware, add_up, quantity_text, tallied, total }
+import ./goods {
+  Gap, Need, Quantity, Tally, Ware, add_up, max_thousandths, quantity_text, tallied, total,
+}
 import ./recipes { Recipes }
 import ./stock { IncomingLine, WriteOff, ware_taken }
 
@@ -54,7 +56,7 @@ pub fn Tracing.fall_back(edit self, recipes: Recipes, wanted: Need, missing: Qua
 
   claim if fails and recipes.assembles_exactly(kits) {
     any ware: Ware {
-      tallied(old @owed, ware) + total(recipes.parts_of(kits), ware) > 99_999_999_999_999
+      tallied(old @owed, ware) + total(recipes.parts_of(kits), ware) > max_thousandths
     }
   }
 

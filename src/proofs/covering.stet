@@ -31,7 +31,7 @@ pub proof fn assembling_snags(
   }
 
   claim every ware: Ware {
-    if recipes.assembles_exactly(kits) and needed(recipes, entry, next, ware) > 99_999_999_999_999 {
+    if recipes.assembles_exactly(kits) and needed(recipes, entry, next, ware) > max_thousandths {
       may_not_convert(recipes, stock, date, entry)
     }
   } by {

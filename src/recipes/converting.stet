@@ -4,7 +4,7 @@ part of recipes
 // Says that multiplying these thousandths gives a quantity, with nothing to round.
 spec fn is_exact(thousandths: Int, each_holds: Contents) -> Bool {
   thousandths * each_holds.quantity.units % 1000 == 0
-    and times(thousandths, each_holds) <= 99_999_999_999_999
+    and times(thousandths, each_holds) <= max_thousandths
 }
 
 spec fn times(thousandths: Int, each_holds: Contents) -> Int {
