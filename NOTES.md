@@ -23,7 +23,6 @@ None.
 
 ### Order
 
-- Declarations go by date, and then by number compared as text. Incoming lines of one declaration go by item number.
 - Declarations have no time of day, so goods may leave on the day that they arrive.
 - Within a declaration, items that name a line are served first. If the named line is short, the declaration is refused, and doesn't fall back to the oldest.
 
@@ -35,28 +34,34 @@ None.
 - Kits that came in ready-made are written off first, and only the rest is traced to components, even where that rest is inexact. With 0.625 KG of a component to the KG, 10 KG of a blend can be assembled, but is refused if 0.5 KG came in ready-made. A recipe in grams avoids that.
 - A kit may have any origin, whatever its components' are. One that names a line has to have come in on that line as a kit.
 - A kit's W lines go from outer kits to inner ones, as they're nested on the declaration's date.
-- Pack sizes aren't kept with the results. Editing a carton's recipe from 24 boxes to 20, in place of adding a dated one, recounts every carton that it applies to, with no warning about the size while the W lines still fit.
+- A kit with only dated recipes is an ordinary product until the first of them.
 
 ### Values
 
 - A write-off takes its share of the incoming line's value. What stays on the line is rounded to the nearest fils, with half a fils leaving, so the last of the goods take the last of the value.
-- If earlier W lines took more or less than their share of a value, the next write-offs from that line make up the difference.
+- Earlier W lines may take more or less than their share, and the next write-offs from that line make up the difference.
 - An outgoing item's own value is kept as written, and plays no part in matching. Nor do containers, which are written after the items.
 
 ### W lines from an earlier run
 
-- W lines that no longer fit stop the run, as they may if a recipe that they used has been edited. To match such a declaration afresh, delete its W lines.
+- They're checked by the same recipes as new ones. So they stand when a later recipe is added, and stop the run if they don't fit one that's been edited or backdated.
 - If a W line's unit is a pack, it's unpacked like an item that names its line, even if its own item names none. The run stops if that makes its size depend on a recipe dated after both that line and any declaration that's still to be matched, even one that's left for later, since rule 6 would break. The reason gives the first such day on which it was another size.
 
-### Reasons, warnings and the statement
+### The later declaration that a reason names
 
+- A reason that ends in "short" or "left" names the first declaration that came with W lines, goes after the refused one, and takes those goods from a line that had arrived by the refused one's date. It needn't have taken enough to matter. If the reason is about a named line, only that line counts.
 - A reason for a kit names the component that's short, so only a later declaration that took that component is named, and not one that took the kit ready-made. Goods count in any unit.
-- A declaration that's completed in the same run is never named in a reason. It may be in the next run, when it comes with its W lines.
+
+### Warnings and the statement
+
+- An item's goods are counted through its own unit, the unit of each component that it's traced to, and the packs inside those. For each line that it takes from, the outermost of those packs that the line came in, for those goods, is warned of if it or one inside it was another size. An item that's counted by its named line's date gets no warning.
 - The warning about sizes compares pack by pack, on the two dates alone. So 10 cartons of 24 and 12 cartons of 20 are pallets of different sizes, and a size that has changed back is the same.
 - A kit that came in ready-made is its item's own goods, so the warning about sizes covers its packs. It isn't traced, so the packs in its recipe count only if the item has some of that kit assembled too.
+- Only the run that completes a declaration warns of its sizes, once for each item and line, in the order of the W lines. Those warnings come after the refusals. The warnings about value follow, in the order of the stock, and then the summary.
 - The statement counts a refused declaration's goods as remaining, and the date in its heading takes no account of refused declarations. With `--until`, that date is the chosen day, even if it's after every declaration.
 
 ### Bad input
 
-- A declaration number that's given twice, a second trader, or input with no declarations stops the run.
+- A declaration number that's given twice, a second trader, or input with no declarations stops the run. So does an option that's given twice, or a date that isn't a real day.
+- A file may begin with a byte order mark, and may be empty.
 - A file that ends inside a line is called cut short before any other fault in it is reported, even if the cut splits a character. But one that's marked as Windows's UTF-16 is always refused for its encoding.
