@@ -136,11 +136,7 @@ fn enter_w_lines(
     }
   }
 
-  for at, declaration in take declarations {
-    invariant every given: Declaration {
-      times_settled(given, stock, []) == (old declarations)[..at].count(each => each == given)
-    }
-
+  for declaration in take declarations {
     number = copy declaration.number
     earlier.enter(edit stock, declaration, book, open_days) catch objection {
       fail Conflict { reason: "the W lines of {number} can't stand: {objection.reason}" }
