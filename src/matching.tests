@@ -236,7 +236,7 @@ test "W lines can't trace a kit that names a line to its components" {
   }
 }
 
-const shrinking = "pack TEA CTN = 24 BOX\nfrom 2027-01-04 pack TEA CTN = 20 BOX"
+const smaller_from_4th = "pack TEA CTN = 24 BOX\nfrom 2027-01-04 pack TEA CTN = 20 BOX"
 
 test "a named line's own sizes count from the day that it arrives, and not before" {
   // By the line's date, 0.001 CTN wouldn't convert.
@@ -251,13 +251,15 @@ test "a named line's own sizes count from the day that it arrives, and not befor
 test "a W line that was written in cartons still takes its own line's cartons" {
   two = incoming("IN", "2027-01-02", ["1 TEA IN 2 CTN 10"])
   both = w_line("1 TEA IN 2 CTN 10 IN 1")
-  expect results(two + outgoing("B", "2027-01-04", ["1 TEA IN 2 CTN - IN 1"]) + both, shrinking)
-    == ["B/1: 48 BOX 10.00 from IN item 1"]
+  expect results(
+    two + outgoing("B", "2027-01-04", ["1 TEA IN 2 CTN - IN 1"]) + both,
+    smaller_from_4th,
+  ) == ["B/1: 48 BOX 10.00 from IN item 1"]
 
   // Counted at the new size, it would put 8 boxes back on a line that it had emptied.
   expect results(
     two + outgoing("B", "2027-01-04", ["1 TEA IN 2 CTN"]) + both,
-    shrinking,
+    smaller_from_4th,
   ) fails Conflict {
     reason: "the W lines of B can't stand: item 1: takes 8 BOX too many of TEA from IN",
   }
@@ -267,13 +269,13 @@ test "a W line in cartons doesn't let a later recipe free boxes for an earlier d
   given = incoming("IN", "2027-01-02", ["1 TEA IN 30 BOX 30"])
     + filed("B", "2027-01-04", ["1 TEA IN 1 CTN 20 IN 1"])
   ten: List<Text> = ["1 TEA IN 10 BOX"]
-  expect results(given + outgoing("A", "2027-01-04", ten), shrinking)
+  expect results(given + outgoing("A", "2027-01-04", ten), smaller_from_4th)
     == ["B/1: 20 BOX 20.00 from IN item 1", "A/1: 10 BOX 10.00 from IN item 1"]
 
   backdated = given + outgoing("A", "2027-01-03", ten)
   expect results(backdated, "pack TEA CTN = 24 BOX").last()
     == "A item 1: needs 10 BOX of TEA from IN, and is 4 BOX short; B of 2027-01-04 has taken some"
-  expect results(backdated, shrinking) fails Conflict {
+  expect results(backdated, smaller_from_4th) fails Conflict {
     reason: "the W lines of B can't stand: item 1: CTN was another size on 2027-01-03, "
       + "so write what's taken from IN item 1 in BOX",
   }

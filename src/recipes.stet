@@ -166,3 +166,8 @@ pub fn Recipes.listed(self, kit: Goods) -> List<Ware> {
 }
 
 pub fn Recipes.level(self, product: Str) -> Int { level_on(@book.kits, product, @day) }
+
+fn level_on(kits: Map<Text, KitHistory>, product: Str, day: Date) -> Int {
+  history = kits.get(product) else return 0
+  history.levels.on(day)
+}

@@ -176,8 +176,3 @@ fn level_of(recipe: Kit?, inner_level: fn(Str) -> Int) -> Int {
   highest = kit.components.map(part => inner_level(part.product)).max()
   1 + (highest else panic("a kit has at least one component"))
 }
-
-fn level_on(kits: Map<Text, KitHistory>, product: Str, day: Date) -> Int {
-  history = kits.get(product) else return 0
-  history.levels.on(day)
-}
